@@ -1,0 +1,51 @@
+// Days, spans of days and lengths of time.
+import time
+
+// Days are numbered, so that the clocks can subtract them.
+pub type Day = time.DayNumber
+
+// 9999-12-31. A span with no end runs to this day.
+pub const last_day: Day = 2_932_896
+
+// The days from `first` to `last`, including both.
+pub data Span { first: Day, last: Day } where first <= last
+
+pub const always = Span { first: -719_528, last: last_day }
+
+pub fn Span.has(self, day: Int) -> Bool { @first <= day <= @last }
+
+// Reads a date such as 2026-02-10.
+pub fn read_day(text: Str) -> Day? { (try time.Date.parse(text)).day_number() }
+
+// Reads 2026-02-10..2026-05-31, or 2026-02-10.. for a span with no end, or one date for one day.
+pub fn read_span(text: Str) -> Span? {
+  (from, to) = text.cut_text("..")
+  first = try read_day(from)
+  end = to else from
+  last = if end.is_empty() { last_day } else { try read_day(end) }
+  if first <= last { Span { first, last } } else { none }
+}
+
+pub fn date(day: Day) -> time.Date { time.Date.from_day_number(day) }
+
+pub type Count = Int where it >= 1
+
+pub table Unit | plural: Str {
+  day          | "days"
+  month        | "months"
+  year         | "years"
+}
+
+pub data Length { count: Count, unit: Unit }
+
+// Returns the day that's this long after `start`, or none if that's past the calendar's end. A
+// month after January 31 is the last day of February.
+pub fn Length.after(self, start: Day) -> Day? {
+  end = match @unit {
+    :day => date(start).plus_days(@count)
+    :month => date(start).plus_months(@count)
+    :year => date(start).plus_months(try @count.checked_mul(12))
+  }
+
+  (try end).day_number()
+}
