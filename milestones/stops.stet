@@ -24,9 +24,30 @@ pub data Countdown {
 pub fn Stops.count_down(self, start: Day, plain_due: Day) -> Countdown {
   require start < plain_due
 
+  // The deadline is the day on which the clock has run for all the days that it allows.
+  claim if result.due is some(due) {
+    @days_run(start, due) == plain_due - start and @days_run(start, due - 1) < plain_due - start
+  } else {
+    @days_run(start, last_day) < plain_due - start
+  }
+
+  // Stops never bring it closer, and each day that they add is accounted for once.
+  claim if result.due is some(due) {
+    due >= plain_due and due == plain_due + result.leave_days + result.extension_days
+  }
+
+  claim if @extension_limit is some(limit) { result.extension_days <= limit }
+
   var day: Int = start, days_left = plain_due - start
   var leave_days = 0, extension_days = 0, refused_days = 0
   while days_left > 0 and day < last_day {
+    decreases last_day - day
+    invariant start <= day <= last_day and days_left >= 0
+    invariant leave_days == @days_on_leave(start, day)
+    invariant extension_days == @within_limit(@days_extended(start, day))
+    invariant days_left == plain_due - start - @days_run(start, day)
+    invariant if days_left == 0 { @days_run(start, day - 1) < plain_due - start }
+
     // These days are all alike, so they're counted together.
     next = day + 1
     days = min(last_alike(@leaves, next), last_alike(@extensions, next)) - day
@@ -37,6 +58,7 @@ pub fn Stops.count_down(self, start: Day, plain_due: Day) -> Countdown {
       days
     }
 
+    spec from = day
     if covers(@leaves, next) {
       leave_days += days
       day += days
@@ -49,6 +71,9 @@ pub fn Stops.count_down(self, start: Day, plain_due: Day) -> Countdown {
       days_left -= used
       day += used
     }
+
+    proof count_alike_days(self, start, from, day)
+    proof count_alike_days(self, start, from, day - 1)
   }
 
   Countdown {
@@ -63,6 +88,11 @@ fn covers(spans: [Span], day: Int) -> Bool { spans.any(span => span.has(day)) }
 
 // Returns the last day, from `day` on, before any of the spans begins or has ended.
 fn last_alike(spans: [Span], day: Day) -> Day {
+  claim result >= day
+  claim every span in spans {
+    every later in day..=result { span.has(later) == span.has(day) }
+  }
+
   var last = last_day
   for span in spans {
     if day < span.first {
@@ -73,4 +103,109 @@ fn last_alike(spans: [Span], day: Day) -> Day {
   }
 
   last
+}
+
+// What the claims mean by the days that a clock has run, from the day after `start` through `day`.
+// It looks at each day once, however many spans cover it.
+spec fn Stops.days_run(self, start: Int, day: Int) -> Int {
+  day - start - @days_on_leave(start, day) - @within_limit(@days_extended(start, day))
+}
+
+spec fn Stops.days_on_leave(self, start: Int, day: Int) -> Int {
+  decreases day - start
+  claim result >= 0
+
+  if day <= start { 0 } else { @days_on_leave(start, day - 1) + Int(is_in(@leaves, day)) }
+}
+
+spec fn Stops.days_extended(self, start: Int, day: Int) -> Int {
+  decreases day - start
+  claim result >= 0
+
+  if day <= start { return 0 }
+  @days_extended(start, day - 1) + Int(is_in(@extensions, day) and not is_in(@leaves, day))
+}
+
+spec fn Stops.within_limit(self, days: Int) -> Int {
+  if @extension_limit is some(limit) { min(days, limit) } else { days }
+}
+
+spec fn is_in(spans: [Span], day: Int) -> Bool {
+  any span in spans { span.first <= day <= span.last }
+}
+
+// Days that are all alike can be counted together.
+proof fn count_alike_days(stops: Stops, start: Int, from: Int, to: Int) {
+  decreases to - from
+
+  spec is_leave = is_in(stops.leaves, from + 1)
+  spec is_extension = is_in(stops.extensions, from + 1)
+
+  require start <= from <= to
+  require every day in from + 1..=to {
+    is_in(stops.leaves, day) == is_leave and is_in(stops.extensions, day) == is_extension
+  }
+
+  claim stops.days_on_leave(start, to)
+    == stops.days_on_leave(start, from) + if is_leave { to - from } else { 0 }
+  claim stops.days_extended(start, to)
+    == stops.days_extended(start, from) + if is_extension and not is_leave { to - from } else { 0 }
+
+  if from < to { count_alike_days(stops, start, from, to - 1) }
+}
+
+// More leave, or more extensions, never bring a deadline closer.
+pub proof fn more_stops_never_hurt(fewer: Stops, more: Stops, start: Day, plain_due: Day) {
+  require start < plain_due, fewer.is_part_of(more)
+  claim if more.count_down(start, plain_due).due is some(later) {
+    fewer.count_down(start, plain_due).due is some(sooner) and sooner <= later
+  }
+
+  if more.count_down(start, plain_due).due is some(later) {
+    runs_no_faster(fewer, more, start, later)
+    never_runs_backward(fewer, start, later, last_day)
+    if fewer.count_down(start, plain_due).due is some(sooner) and sooner > later {
+      never_runs_backward(fewer, start, later, sooner - 1)
+    }
+  }
+}
+
+// Only the days that are covered matter, and not how many spans cover them.
+pub proof fn overlaps_change_nothing(one: Stops, other: Stops, start: Day, plain_due: Day) {
+  require start < plain_due, one.is_part_of(other), other.is_part_of(one)
+  claim one.count_down(start, plain_due).due == other.count_down(start, plain_due).due
+
+  more_stops_never_hurt(one, other, start, plain_due)
+  more_stops_never_hurt(other, one, start, plain_due)
+}
+
+// Each day of leave is one in `more` too, and each day of an extension is one there, or is leave.
+pub spec fn Stops.is_part_of(self, more: Stops) -> Bool {
+  @extension_limit == more.extension_limit and every day: Int {
+    if is_in(@leaves, day) {
+      is_in(more.leaves, day)
+    } else if is_in(@extensions, day) {
+      is_in(more.extensions, day) or is_in(more.leaves, day)
+    } else {
+      true
+    }
+  }
+}
+
+proof fn runs_no_faster(fewer: Stops, more: Stops, start: Int, day: Int) {
+  decreases day - start
+  require fewer.is_part_of(more)
+  claim fewer.days_on_leave(start, day) <= more.days_on_leave(start, day)
+  claim fewer.days_on_leave(start, day) + fewer.days_extended(start, day)
+    <= more.days_on_leave(start, day) + more.days_extended(start, day)
+
+  if day > start { runs_no_faster(fewer, more, start, day - 1) }
+}
+
+proof fn never_runs_backward(stops: Stops, start: Int, from: Int, to: Int) {
+  decreases to - from
+  require from <= to
+  claim stops.days_run(start, from) <= stops.days_run(start, to)
+
+  if from < to { never_runs_backward(stops, start, from, to - 1) }
 }
