@@ -1,0 +1,74 @@
+import ./helpers { span }
+
+const sample = """
+  leaves medical personal
+  faculty ito 2010-01-01..
+  faculty ito 2016-07-01.. tenured licensed
+  milestone qualifier
+    parts statics dynamics
+    attempts 2
+    needs 3 members
+    needs 1 outside member during 2024-09-01..
+  milestone proposal
+    after qualifier
+    needs adviser
+  milestone defense
+    after proposal
+    needs tenured adviser
+  candidacy proposal
+  """
+
+// Returns the mistake in the sample when these lines are added, counting lines from the first one.
+fn mistake_in(extra: Str) -> Text {
+  _ = Handbook.read("{sample}\n{extra}") catch e {
+    return "{(e.line else 0) - sample.lines().size}: {e.message}"
+  }
+
+  "accepted"
+}
+
+test "a milestone has its parts, attempts and requirements" {
+  [qualifier, proposal, defense] = Handbook.read(sample).milestones else panic("there are three")
+  expect qualifier.parts == ["statics", "dynamics"] and qualifier.attempt_limit == 2
+  expect qualifier.requirements == [
+    Requirement { who: :members(3), quality: none },
+    Requirement { who: :members(1), quality: "outside", during: span("2024-09-01..") },
+  ]
+
+  expect proposal.parts == ["proposal"] and proposal.attempt_limit is none
+  expect proposal.requirements == [Requirement { who: :adviser, quality: none }]
+  expect defense.requirements == [Requirement { who: :adviser, quality: "tenured" }]
+}
+
+test "prerequisites and candidacy include what their milestones depend on" {
+  handbook = Handbook.read(sample)
+  expect handbook.milestones[2].prerequisites.map(id => Int(id)) == [0, 1]
+  expect handbook.candidacy.map(id => Int(id)) == [0, 1]
+}
+
+test "a person can have several appointments" {
+  expect Handbook.read(sample).faculty["ito"] == [
+    Appointment { during: span("2010-01-01.."), qualities: [] },
+    Appointment { during: span("2016-07-01.."), qualities: ["tenured", "licensed"] },
+  ]
+}
+
+test "a mistake is reported with its line" {
+  expect mistake_in("milestone defense") == "1: there's already a milestone called defense"
+  expect mistake_in("milestone x\n after x") == "2: no milestone called x has been declared"
+  expect mistake_in("milestone x\n parts a a") == "2: a is listed twice"
+  expect mistake_in("milestone x\n attempts 1\n attempts 2")
+    == "3: there's already a line for attempts"
+  expect mistake_in("milestone x\n attempts 0")
+    == "2: expected a whole number from 1 up, but found 0"
+  expect mistake_in("milestone x\n needs 2 adviser").starts_with("2: expected needs")
+  expect mistake_in("milestone x\n tries 2").starts_with("2: expected parts")
+  expect mistake_in("candidacy defense") == "1: there's already a line for candidacy"
+  expect mistake_in("faculty none 2020-01-01..") == "1: nobody can be called none"
+  expect mistake_in("faculty kim 2020-02-30..").starts_with("1: expected dates in order")
+  expect mistake_in("faculty kim 2020-01-01..\n tenured")
+    == "2: a faculty line can't have indented lines below it"
+  expect mistake_in("attempts 2").starts_with("1: expected leaves")
+}
+
+expect Handbook.read("milestone x") fails Mistake { line: none, .. }
