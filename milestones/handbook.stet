@@ -1,15 +1,17 @@
 // The department's rules, as its coordinator writes them. README.md describes the format.
-import ./calendar { Count }
+import ./calendar { Count, Length, Unit }
 import ./committee { Appointment, Faculty, Requirement }
 import ./lines { Block, Line, Mistake }
 
 pub type MilestoneId = index of Handbook.milestones
+pub type ClockId = index of Handbook.clocks
 
 pub type Handbook {
   pub readonly leave_kinds: List<Text> = [],
   pub readonly faculty: Faculty = Map(),
   pub readonly milestones: List<Milestone> = [],  // Each comes after its prerequisites.
   pub readonly candidacy: List<MilestoneId> = [],
+  pub readonly clocks: List<ClockTerms> = [],
 }
 
 pub data Milestone {
@@ -19,6 +21,26 @@ pub data Milestone {
   attempt_limit: Count? = none,
   requirements: List<Requirement> = [],
 }
+
+pub data ClockTerms {
+  name: Text,
+  length: Length,
+  purpose: Purpose,
+  pauses_for: List<Text> = [],  // The kinds of leave that stop it.
+  extension_limit: Size? = 0,   // The most days that extensions may add, or none for any number.
+}
+
+// What a clock times, which decides when it runs and what happens when it runs out.
+pub type Purpose =
+  | reach(from: Point, to: Point, penalty: Penalty)
+  | conditions(MilestoneId)  // how long a student has to meet the condition on a part
+  | parts(MilestoneId)  // how long a part stays good while the milestone is unfinished
+  | result(of: MilestoneId, until: Point?)  // how long the passed milestone stays good
+
+// A point in a student's studies.
+pub type Point = admission | candidacy | degree | milestone(MilestoneId)
+
+pub type Penalty = probation | dismissal
 
 // A name has to be declared above the lines that use it, so prerequisites can't form a cycle.
 pub fn Handbook.read(text: Str) -> Handbook {
@@ -38,6 +60,9 @@ fn Handbook.add(edit self, block: Block) {
   line = block.head
   match line.words {
     ["milestone", name] => return @add_milestone(name, block)
+    ["clock", name, count, unit, _, ..] => {
+      return @add_clock(name, read_length(line, count, unit), block)
+    }
     ["leaves", _, ..] => @leave_kinds = line.names(line.words[1..])
     ["faculty", name, dates, ..] => {
       if name == "none" { fail line.mistake("nobody can be called none") }
@@ -58,6 +83,10 @@ fn Handbook.add(edit self, block: Block) {
 fn Handbook.add_milestone(edit self, name: Str, block: Block) {
   if @milestones.any(other => other.name == name) {
     fail block.head.mistake("there's already a milestone called {name}")
+  }
+
+  if fixed_point(name) is not none {
+    fail block.head.mistake("a milestone can't be called {name}")
   }
 
   lines.refuse_repeats(block.body, ["parts", "after", "attempts"])
@@ -99,6 +128,68 @@ fn read_requirement(line: Line) -> Requirement {
   }
 }
 
+fn Handbook.add_clock(edit self, name: Str, length: Length, block: Block) {
+  if @clocks.any(other => other.name == name) {
+    fail block.head.mistake("there's already a clock called {name}")
+  }
+
+  lines.refuse_repeats(block.body, ["pauses", "extends"])
+  var clock = ClockTerms { name, length, purpose: @read_purpose(block.head) }
+  for line in block.body {
+    match line.words {
+      ["pauses", "for", _, ..] => {
+        clock.pauses_for = line.words[2..].map(kind => @leave_named(line, kind))
+      }
+      ["extends", "freely"] => clock.extension_limit = none
+      ["extends", "by", count, "day" | "days"] => {
+        clock.extension_limit = Size.of(line.count(count))
+          else fail line.mistake("that's too many days, so write extends freely")
+      }
+      else => fail line.mistake("expected pauses for KIND..., extends by N days or extends freely")
+    }
+  }
+
+  @clocks.push(clock)
+}
+
+fn read_length(line: Line, count: Str, unit: Str) -> Length {
+  found = Unit.all.first_where(each => each.name == unit or each.plural == unit)
+    else fail line.mistake("expected days, months or years, but found {unit}")
+  Length { count: line.count(count), unit: found }
+}
+
+fn Handbook.read_purpose(self, line: Line) -> Purpose {
+  match line.words[4..] {
+    ["from", from, "to", to, "else", word] => {
+      penalty = Penalty.from_name(word)
+        else fail line.mistake("expected probation or dismissal, but found {word}")
+      :reach(@point_named(line, from), @point_named(line, to), penalty)
+    }
+    ["for", "conditions", "of", name] => :conditions(@milestone_named(line, name))
+    ["for", "parts", "of", name] => :parts(@milestone_named(line, name))
+    ["for", "result", "of", name] => :result(@milestone_named(line, name), none)
+    ["for", "result", "of", name, "until", until] => {
+      :result(@milestone_named(line, name), @point_named(line, until))
+    }
+    else => fail line.mistake(
+      "expected from POINT to POINT else PENALTY, or for conditions, parts or result of MILESTONE"
+    )
+  }
+}
+
+fn Handbook.point_named(self, line: Line, name: Str) -> Point {
+  fixed_point(name) else :milestone(@milestone_named(line, name))
+}
+
+fn fixed_point(name: Str) -> Point? {
+  match name {
+    "admission" => :admission
+    "candidacy" => :candidacy
+    "degree" => :degree
+    else => none
+  }
+}
+
 // Returns the named milestones and all that they depend on, in the handbook's order.
 fn Handbook.with_prerequisites(self, line: Line, names: [Str]) -> List<MilestoneId> {
   var ids = Set<MilestoneId>()
@@ -115,4 +206,12 @@ pub fn Handbook.milestone_named(self, line: Line, name: Str) -> MilestoneId {
   at = @milestones.find_where(milestone => milestone.name == name)
     else fail line.mistake("no milestone called {name} has been declared")
   MilestoneId.at(@milestones, at)
+}
+
+pub fn Handbook.leave_named(self, line: Line, kind: Str) -> Text {
+  if not @leave_kinds.has(kind) {
+    fail line.mistake("no leave called {kind} has been declared")
+  }
+
+  kind
 }

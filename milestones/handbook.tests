@@ -72,3 +72,46 @@ test "a mistake is reported with its line" {
 }
 
 expect Handbook.read("milestone x") fails Mistake { line: none, .. }
+
+fn clock_from(text: Str) -> ClockTerms { Handbook.read("{sample}\n{text}").clocks[0] }
+
+test "a clock has its own length, pauses and limit on extensions" {
+  head = "clock limit 7 years from admission to degree else dismissal"
+  plain = ClockTerms {
+    name: "limit",
+    length: Length { count: 7, unit: :year },
+    purpose: :reach(:admission, :degree, :dismissal),
+    pauses_for: [],
+    extension_limit: 0,
+  }
+
+  expect clock_from(head) == plain
+  expect clock_from("{head}\n extends freely") == ClockTerms { ..plain, extension_limit: none }
+  expect clock_from("{head}\n pauses for medical\n extends by 90 days")
+    == ClockTerms { ..plain, pauses_for: ["medical"], extension_limit: 90 }
+}
+
+test "a clock can time a goal, a condition, a part or a result" {
+  proposal = MilestoneId.at(Handbook.read(sample).milestones, 1)
+  expect clock_from("clock c 1 day from proposal to candidacy else probation").purpose
+    == :reach(:milestone(proposal), :candidacy, :probation)
+  expect clock_from("clock c 1 day for conditions of proposal").purpose == :conditions(proposal)
+  expect clock_from("clock c 1 day for parts of proposal").purpose == :parts(proposal)
+  expect clock_from("clock c 1 day for result of proposal").purpose == :result(proposal, none)
+  expect clock_from("clock c 1 day for result of proposal until candidacy").purpose
+    == :result(proposal, :candidacy)
+}
+
+test "a mistake in a clock is reported with its line" {
+  head = "clock c 6 months for parts of qualifier"
+  expect mistake_in("{head}\n{head}") == "2: there's already a clock called c"
+  expect mistake_in("{head}\n pauses for jury") == "2: no leave called jury has been declared"
+  expect mistake_in("{head}\n extends by 2 months").starts_with("2: expected pauses")
+  expect mistake_in("{head}\n extends by {Int.max_value()} days").starts_with("2: that's too many")
+  expect mistake_in(head.replace("months", "terms"))
+    == "1: expected days, months or years, but found terms"
+  expect mistake_in(head.replace("parts", "all")).starts_with("1: expected from POINT")
+  expect mistake_in("clock c 1 day from admission to degree else fine")
+    == "1: expected probation or dismissal, but found fine"
+  expect mistake_in("milestone degree") == "1: a milestone can't be called degree"
+}
