@@ -1,0 +1,158 @@
+// What has happened to each student, as the coordinator writes it. README.md describes the format.
+// The order of a student's lines never matters, so two lines that contradict each other are
+// refused.
+import ./calendar { Day, Span }
+import ./committee { Changes }
+import ./handbook { ClockId, Handbook, Milestone, MilestoneId }
+import ./lines { Block, Line }
+import ./progress { Mark }
+
+pub data Student {
+  name: Text,
+  admitted: Day,
+  changes: Changes = Changes {},
+  leaves: List<Leave> = [],
+  extensions: List<Extension> = [],
+  sittings: Map<(Day, MilestoneId), Sitting> = Map(),
+  conditions_met: List<ConditionMet> = [],
+}
+
+pub data Leave { kind: Text, during: Span }
+pub data Extension { clock: ClockId, during: Span }
+pub data ConditionMet { day: Day, milestone: MilestoneId, part: Size }
+
+// There's a mark for each of the milestone's parts, which is none if that part wasn't sat.
+pub data Sitting { marks: List<Mark?>, voided_on: Day? = none }
+
+pub fn read_students(text: Str, handbook: Handbook) -> List<Student> {
+  var students = List<Student>(), names = Set<Text>()
+  for block in lines.blocks(text) {
+    student = read_student(block, handbook)
+    if names.has(student.name) {
+      fail block.head.mistake("there's already a student called {student.name}")
+    }
+
+    names.add(student.name)
+    students.push(student)
+  }
+
+  students
+}
+
+fn read_student(block: Block, handbook: Handbook) -> Student {
+  words = block.head.words
+  if words is not ["student", _, _, _, ..] or words[words.size - 2] != "admitted" {
+    fail block.head.mistake("expected student NAME admitted DATE, with the events indented below")
+  }
+
+  var student = Student {
+    name: words[1..words.size - 2].join(" "),
+    admitted: block.head.day(words[words.size - 1]),
+  }
+
+  // Voids are read last, since each has to find its sitting.
+  for line in block.body.sorted_by(each => each.words is [_, "void", ..]) {
+    student.add(line, handbook)
+  }
+
+  student
+}
+
+fn Student.add(edit self, line: Line, handbook: Handbook) {
+  match line.words {
+    [date, "adviser", name] => {
+      day = line.day(date)
+      if @changes.advisers.has(day) { fail line.mistake("the adviser already changes that day") }
+      @changes.advisers[day] = read_people(line, [name], handbook).first()
+    }
+    [date, "committee", _, ..] => {
+      day = line.day(date)
+      if @changes.members.has(day) { fail line.mistake("the committee already changes that day") }
+      @changes.members[day] = read_people(line, line.words[2..], handbook)
+    }
+    [dates, "leave", kind] => {
+      @leaves.push(Leave { during: line.span(dates), kind: handbook.leave_named(line, kind) })
+    }
+    [dates, "extension", _, ..] => for name in line.words[2..] {
+      @extensions.push(Extension {
+        during: line.span(dates),
+        clock: extended(line, name, handbook),
+      })
+    }
+    [date, "exam", name, _, ..] => {
+      day = line.day(date)
+      id = handbook.milestone_named(line, name)
+      if @sittings.has((day, id)) { fail line.mistake("{name} already has a sitting that day") }
+      @sittings[(day, id)] = Sitting { marks: read_marks(line, handbook.milestones[id]) }
+    }
+    [date, "void", name, sat_on] => {
+      day = line.day(date)
+      edit sitting = @sittings.get((line.day(sat_on), handbook.milestone_named(line, name)))
+        else fail line.mistake("{name} has no sitting on {sat_on}")
+      if day < line.day(sat_on) {
+        fail line.mistake("a sitting can't be voided before it's held")
+      }
+
+      if sitting.voided_on is not none { fail line.mistake("that sitting is already voided") }
+      sitting.voided_on = day
+    }
+    [date, "met", name] | [date, "met", name, _] => {
+      day = line.day(date)
+      id = handbook.milestone_named(line, name)
+      part = part_named(line, line.words.get(3), handbook.milestones[id])
+      @conditions_met.push(ConditionMet { day, milestone: id, part })
+    }
+    else => fail line.mistake(
+      "expected a date, and then adviser NAME, committee NAME..., leave KIND, extension CLOCK..., "
+        + "exam MILESTONE MARK..., void MILESTONE DATE or met MILESTONE [PART]"
+    )
+  }
+}
+
+fn read_people(line: Line, names: [Str], handbook: Handbook) -> List<Text> {
+  if names is ["none"] { return [] }
+  for name in names {
+    if not handbook.faculty.has(name) { fail line.mistake("{name} isn't listed as faculty") }
+  }
+
+  line.names(names)
+}
+
+fn extended(line: Line, name: Str, handbook: Handbook) -> ClockId {
+  at = handbook.clocks.find_where(clock => clock.name == name)
+    else fail line.mistake("no clock called {name} has been declared")
+  if handbook.clocks[at].extension_limit == 0 { fail line.mistake("{name} can't be extended") }
+  ClockId.at(handbook.clocks, at)
+}
+
+fn read_marks(line: Line, milestone: Milestone) -> List<Mark?> {
+  var marks = List<Mark?>.filled(milestone.parts.size, none)
+  for word in line.words[3..] {
+    (before, after) = word.cut_last('=')
+    at = part_named(line, if after is none { none } else { before }, milestone)
+    if marks[at] is not none { fail line.mistake("{milestone.parts[at]} has two marks") }
+    marks[at] = match (after else before) {
+      "pass" => :passed
+      "conditional" => :conditional
+      "fail" => :failed
+      else => fail line.mistake("expected pass, conditional or fail, but found {word}")
+    }
+  }
+
+  marks
+}
+
+// The name can be left out only if there's one part. Otherwise a bare "pass" at a retake would pass
+// parts that weren't sat, if they'd gone stale or an earlier sitting were voided.
+fn part_named(line: Line, name: Str?, milestone: Milestone) -> Size {
+  if name is some(part) {
+    return milestone.parts.find_where(each => each == part)
+      else fail line.mistake("{milestone.name} has no part called {part}")
+  }
+
+  if milestone.parts.size > 1 {
+    fail line.mistake("say which part of {milestone.name}: {milestone.parts.join(", ")}")
+  }
+
+  0
+}

@@ -1,0 +1,98 @@
+import ./helpers { day, plain_handbook, span }
+
+const clocks = """
+  clock fixed 9 years from admission to degree else dismissal
+  clock limit 7 years from admission to degree else probation
+    extends freely
+  """
+
+fn read_text(text: Str) -> List<Student> {
+  read_students(text, Handbook.read("{plain_handbook}\n{clocks}"))
+}
+
+fn ana(events: [Str]) -> Student {
+  read_text("student Ana de la Peña admitted 2020-09-01\n  {events.join("\n  ")}")[0]
+}
+
+fn mistake_in(events: [Str]) -> Text {
+  _ = ana(events) catch e { return "{e.line else 0}: {e.message}" }
+  "accepted"
+}
+
+expect read_text("# Nobody yet.").is_empty()
+expect ana([]) == Student { name: "Ana de la Peña", admitted: day("2020-09-01") }
+
+test "advisers and committees come and go" {
+  changes = ana([
+    "2021-01-01 adviser ito",
+    "2021-01-01 committee kim rao",
+    "2022-01-01 adviser none",
+  ]).changes
+  expect changes.committee_on(day("2021-12-31")).adviser == "ito"
+  expect changes.committee_on(day("2022-01-01"))
+    == committee.Committee { adviser: none, members: ["kim", "rao"] }
+}
+
+test "leaves and extensions are for spans of days" {
+  student = ana(["2021-01-01..2021-03-31 leave medical", "2021-02-01.. extension limit"])
+  expect student.leaves == [Leave { kind: "medical", during: span("2021-01-01..2021-03-31") }]
+  expect student.extensions.map(each => (Int(each.clock), each.during))
+    == [(1, span("2021-02-01.."))]
+}
+
+test "a sitting has a mark for each part that was sat, and its void may come first" {
+  student = ana([
+    "2021-07-01 void qualifier 2021-05-01",
+    "2021-05-01 exam qualifier dynamics=fail statics=conditional",
+    "2021-06-01 exam qualifier dynamics=pass",
+    "2021-06-01 exam proposal pass",
+  ])
+
+  expect student.sittings.values() == [
+    Sitting { marks: [:conditional, :failed], voided_on: day("2021-07-01") },
+    Sitting { marks: [none, :passed] },
+    Sitting { marks: [:passed] },
+  ]
+}
+
+test "a condition names its part, unless there's only one" {
+  student = ana(["2021-07-01 met qualifier dynamics", "2021-08-01 met proposal"])
+  expect student.conditions_met.map(met => (Int(met.milestone), met.part)) == [(0, 1), (1, 0)]
+}
+
+test "names that the handbook doesn't have are refused" {
+  expect mistake_in(["2021-01-01 adviser lee"]) == "2: lee isn't listed as faculty"
+  expect mistake_in(["2021-01-01 leave jury"]) == "2: no leave called jury has been declared"
+  expect mistake_in(["2021-01-01 extension x"]) == "2: no clock called x has been declared"
+  expect mistake_in(["2021-01-01 extension limit fixed"]) == "2: fixed can't be extended"
+  expect mistake_in(["2021-01-01 exam x pass"]) == "2: no milestone called x has been declared"
+  expect mistake_in(["2021-01-01 met qualifier x"]) == "2: qualifier has no part called x"
+  expect mistake_in(["2021-01-01 exam proposal ok"])
+    == "2: expected pass, conditional or fail, but found ok"
+  expect mistake_in(["2021-01-01 graduated"]).starts_with("2: expected a date, and then")
+}
+
+test "lines that could mean two things are refused" {
+  sitting = "2021-05-01 exam proposal fail"
+  void = "2021-06-01 void proposal 2021-05-01"
+  expect mistake_in(["2021-05-01 exam qualifier pass"])
+    == "2: say which part of qualifier: statics, dynamics"
+  expect mistake_in(["2021-05-01 exam proposal pass fail"]) == "2: proposal has two marks"
+  expect mistake_in([sitting, sitting]) == "3: proposal already has a sitting that day"
+  expect mistake_in([void]) == "2: proposal has no sitting on 2021-05-01"
+  expect mistake_in([sitting, void, void]) == "4: that sitting is already voided"
+  expect mistake_in([sitting, "2021-04-30 void proposal 2021-05-01"])
+    == "3: a sitting can't be voided before it's held"
+  expect mistake_in(["2021-01-01 adviser ito", "2021-01-01 adviser kim"])
+    == "3: the adviser already changes that day"
+  expect mistake_in(["2021-01-01 committee ito", "2021-01-01 committee none"])
+    == "3: the committee already changes that day"
+}
+
+test "a student needs a name of their own, and a date of admission" {
+  expect read_text(
+    "student A admitted 2020-09-01\nstudent A admitted 2021-09-01"
+  ) fails lines.Mistake { line: 2, .. }
+  head = each("student", "student admitted 2020-09-01", "student A B C", "2021-01-01 adviser ito")
+  expect read_text(head) fails lines.Mistake { line: 1, .. }
+}
