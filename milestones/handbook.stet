@@ -2,6 +2,7 @@
 import ./calendar { Count, Length, Unit }
 import ./committee { Appointment, Faculty, Requirement }
 import ./lines { Block, Line, Mistake }
+import ./progress { Progress }
 
 pub type MilestoneId = index of Handbook.milestones
 pub type ClockId = index of Handbook.clocks
@@ -20,6 +21,13 @@ pub data Milestone {
   prerequisites: List<MilestoneId> = [],  // These include the prerequisites' own.
   attempt_limit: Count? = none,
   requirements: List<Requirement> = [],
+}
+
+// Returns the progress of a student who hasn't sat it.
+pub fn Milestone.fresh(self) -> Progress { Progress.new(@parts.size, @attempt_limit) }
+
+pub fn Milestone.part_title(self, at: Size) -> Text {
+  if @parts.size == 1 { @name } else { "{@name} {@parts[at]}" }
 }
 
 pub data ClockTerms {

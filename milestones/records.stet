@@ -24,6 +24,13 @@ pub data ConditionMet { day: Day, milestone: MilestoneId, part: Size }
 // There's a mark for each of the milestone's parts, which is none if that part wasn't sat.
 pub data Sitting { marks: List<Mark?>, voided_on: Day? = none }
 
+// Returns the leave that covers this day. Of several, it's the one that ends last.
+pub fn Student.leave_on(self, day: Day) -> Leave? {
+  @leaves
+    .filter(leave => leave.during.has(day))
+    .max_by(leave => (leave.during.last, leave.kind[..]))
+}
+
 pub fn read_students(text: Str, handbook: Handbook) -> List<Student> {
   var students = List<Student>(), names = Set<Text>()
   for block in lines.blocks(text) {
