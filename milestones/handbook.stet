@@ -189,6 +189,15 @@ fn Handbook.point_named(self, line: Line, name: Str) -> Point {
   fixed_point(name) else :milestone(@milestone_named(line, name))
 }
 
+pub fn Handbook.point_name(self, point: Point) -> Text {
+  match point {
+    :admission => "admission"
+    :candidacy => "candidacy"
+    :degree => "degree"
+    :milestone(id) => @milestones[id].name
+  }
+}
+
 fn fixed_point(name: Str) -> Point? {
   match name {
     "admission" => :admission

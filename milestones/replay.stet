@@ -1,5 +1,6 @@
 // Replays one student's record, in date order, into their standing on a day.
 import ./calendar { Day }
+import ./deadlines { Deadline }
 import ./handbook { Handbook, MilestoneId, Point }
 import ./progress { Progress }
 import ./records { ConditionMet, Sitting, Student }
@@ -22,12 +23,14 @@ type Action = sit(Sitting) | meet_condition(part: Size)
 pub fn standing_on(handbook: Handbook, student: Student, today: Day) -> Standing {
   var replay = Replay.new(handbook, student, today)
   for event in events_through(student, today) {
+    replay.pass_time(event.day)
     match event.action {
       :sit(sitting) => replay.hear(event.milestone, sitting, event.day)
       :meet_condition(part) => replay.meet_condition(event.milestone, part, event.day)
     }
   }
 
+  replay.pass_time(today)
   replay.standing()
 }
 
@@ -52,6 +55,35 @@ fn Replay.new(handbook: Handbook, student: Student, today: Day) -> Replay {
   var replay = Replay { handbook, student, today, progress }
   if student.admitted <= today { replay.reached[:admission] = student.admitted }
   replay
+}
+
+// Applies each deadline that fell before this day, in order, since one expiry can end other clocks.
+fn Replay.pass_time(edit self, day: Day) {
+  loop {
+    // Probation changes nothing here. It's shown by a deadline that stays in the list, overdue.
+    missed = @deadlines().filter(each => each.rank() < day and each.stake is not :goal(:probation))
+    earliest = missed.map(each => each.rank()).min() else return
+    for deadline in missed {
+      if deadline.rank() == earliest { @expire(deadline, earliest + 1) }
+    }
+  }
+}
+
+fn Replay.deadlines(self) -> List<Deadline> {
+  if @dismissal is not none or @reached.has(:degree) { return [] }
+  deadlines.running(@handbook, @student, @progress, @reached)
+}
+
+fn Replay.expire(edit self, deadline: Deadline, day: Day) {
+  @notes.push(Note { day, subject: deadline.subject, remark: :expired(deadline) })
+  match deadline.stake {
+    :goal(_) => @dismiss(day, :out_of_time(deadline))
+    :condition(id, part) | :part(id, part) => {
+      @progress[id].lose(part)
+      @take_stock(id, day)
+    }
+    :result(id) => @progress[id] = @handbook.milestones[id].fresh()
+  }
 }
 
 // Counts a sitting, or notes why it doesn't count. One that doesn't count uses no attempt.
@@ -159,6 +191,7 @@ fn Replay.standing(self) -> Standing {
     status: @status(),
     leave: @student.leave_on(@today),
     milestones,
+    deadlines: @deadlines().sorted_by(deadline => deadline.urgency()),
     notes: @notes,
   }
 }

@@ -108,3 +108,115 @@ test "nothing is attempted on leave, before admission or twice in a day" {
     == [:not_counted(:not_admitted)]
   expect ana([partial], "2021-05-01").milestones[0].obstacle == :already_sat_today
 }
+
+fn Standing.dues(self) -> Text {
+  @deadlines.map(each => "{each.clock} {each.subject} {due_text(each)}").join(", ")
+}
+
+fn due_text(deadline: Deadline) -> Text {
+  "{calendar.date(deadline.countdown.due else return "open")}"
+}
+
+const goals = """
+  clock qualifying 12 months from admission to qualifier else probation
+    pauses for medical personal
+    extends by 30 days
+  clock limit 5 years from admission to degree else dismissal
+    pauses for medical
+    extends freely
+  clock research 2 years from candidacy to defense else probation
+  """
+
+test "each clock pauses and extends on its own terms" {
+  events = [
+    "2021-01-01..2021-01-10 leave medical",
+    "2021-01-06..2021-01-25 leave personal",
+    "2021-01-01..2021-03-31 extension qualifying limit",
+  ]
+
+  expect ana([], "2021-01-01", goals).dues()
+    == "qualifying qualifier 2021-09-01, limit degree 2025-09-01"
+  expect ana(events[..2], "2021-01-01", goals).dues()
+    == "qualifying qualifier 2021-09-26, limit degree 2025-09-11"
+  expect ana(events, "2021-01-01", goals).dues()
+    == "qualifying qualifier 2021-10-26, limit degree 2025-11-30"
+  expect ana(["2021-01-01.. leave personal"], "2021-01-01", goals).dues()
+    == "limit degree 2025-09-01, qualifying qualifier open"
+}
+
+test "a goal's clock runs from its starting point until the goal is reached" {
+  expect ana([], "2020-08-31", goals).dues() == ""
+  expect ana([qualified, proposed], "2022-05-01", goals).dues()
+    == "research defense 2024-05-01, limit degree 2025-09-01"
+}
+
+test "probation lasts until the goal is reached, and doesn't hide the next deadline" {
+  events = ["2021-12-01 exam qualifier statics=pass dynamics=pass"]
+  on_time = ana(events, "2021-09-01", goals)
+  expect not on_time.is_on_probation() and on_time.controlling_deadline()?.clock == "qualifying"
+
+  late = ana(events, "2021-09-02", goals)
+  expect late.is_on_probation() and late.controlling_deadline()?.clock == "limit"
+  expect late.open_names() == ["qualifier"]
+  expect not ana(events, "2021-12-01", goals).is_on_probation()
+}
+
+test "an exam on the last day is in time, and a later one needs an extension" {
+  ready = [qualified, proposed, "2022-06-01 adviser ito", "2022-06-01 committee kim"]
+  done = ana(ready + ["2025-09-01 exam defense pass"], "2030-01-01", goals)
+  expect done.status == :complete(day("2025-09-01")) and done.dues() == ""
+
+  late = ready[..] + ["2025-09-02 exam defense pass"]
+  expect ana(late, "2030-01-01", goals).status is :dismissed(on, :out_of_time(_))
+    and on == day("2025-09-02")
+  expect ana(late + ["2025-09-02.. extension limit"], "2030-01-01", goals).status
+    is :dismissed(_, _)
+  expect ana(late + ["2025-09-01 extension limit"], "2030-01-01", goals).status is :complete(_)
+}
+
+test "of two deadlines on the same day, the one that costs more controls" {
+  clocks = """
+    clock soft 1 year from admission to qualifier else probation
+    clock hard 12 months from admission to qualifier else dismissal
+    """
+
+  expect ana([], "2021-01-01", clocks).controlling_deadline()?.clock == "hard"
+}
+
+test "a condition that isn't met in time makes its part owed again" {
+  clock = "clock fixes 30 days for conditions of qualifier"
+  sitting = "2021-05-01 exam qualifier statics=pass dynamics=conditional"
+  expect ana([sitting], "2021-05-02", clock).dues() == "fixes qualifier dynamics 2021-05-31"
+  expect ana([sitting, "2021-05-31 met qualifier dynamics"], "2022-01-01", clock).open_names()
+    == ["proposal"]
+
+  late = ana([sitting, "2021-06-01 met qualifier dynamics"], "2022-01-01", clock)
+  expect late.milestones[0].progress.parts == [:passed(day("2021-05-01")), :owed]
+  expect late.remarks() is [:expired(_), :no_open_condition] and late.attempts() == [1, 0, 0]
+
+  last_attempt =
+    ana([partial, "2021-06-01 exam qualifier dynamics=conditional"], "2022-01-01", clock)
+  expect last_attempt.status == :dismissed(day("2021-07-02"), :out_of_attempts("qualifier"))
+}
+
+test "a passed part goes stale unless the milestone is finished in time" {
+  clock = "clock fresh 6 months for parts of qualifier"
+  expect ana([partial], "2021-11-01", clock).dues() == "fresh qualifier statics 2021-11-01"
+  expect ana([partial], "2021-11-02", clock).milestones[0].progress.parts == [:owed, :owed]
+  expect ana([partial, "2021-11-01 exam qualifier dynamics=pass"], "2030-01-01", clock).open_names()
+    == ["proposal"]
+}
+
+test "a stale result lapses candidacy, and is sat again with all its attempts" {
+  clock = "clock shelf 3 years for result of qualifier"
+  events = [qualified, proposed, "2024-09-01 exam qualifier statics=pass dynamics=pass"]
+  expect ana(events, "2024-05-01", clock).status == :candidate
+
+  stale = ana(events, "2024-05-02", clock)
+  expect stale.status == :candidacy_lapsed and stale.attempts() == [0, 1, 0]
+  expect stale.milestones[2].obstacle == :prerequisite("qualifier")
+
+  again = ana(events, "2024-09-01", clock)
+  expect again.status == :candidate and again.dues() == "shelf qualifier 2027-09-01"
+  expect ana([qualified, proposed], "2030-01-01", "{clock} until candidacy").status == :candidate
+}

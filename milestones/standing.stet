@@ -1,6 +1,7 @@
 // Where a student stands on one day. This is what a replay returns.
 import ./calendar { Day }
 import ./committee { Requirement }
+import ./deadlines { Deadline }
 import ./progress { Progress }
 import ./records { Leave }
 
@@ -10,6 +11,7 @@ pub data Standing {
   status: Status,
   leave: Leave?,
   milestones: List<MilestoneStanding>,
+  deadlines: List<Deadline>,  // Every clock that's running or overdue, the most urgent first.
   notes: List<Note>,
 }
 
@@ -21,7 +23,7 @@ pub type Status =
   | complete(Day)
   | dismissed(Day, Cause)
 
-pub type Cause = out_of_attempts(milestone: Text)
+pub type Cause = out_of_attempts(milestone: Text) | out_of_time(Deadline)
 
 pub data MilestoneStanding {
   name: Text,
@@ -50,6 +52,14 @@ pub type Remark =
   | nothing_owed_was_sat
   | mark_ignored  // The part wasn't owed.
   | no_open_condition
+  | expired(Deadline)
+
+pub fn Standing.controlling_deadline(self) -> Deadline? { deadlines.controlling(@deadlines, @day) }
+
+// A student is on probation from missing such a goal's deadline until they reach the goal.
+pub fn Standing.is_on_probation(self) -> Bool {
+  @deadlines.any(deadline => deadline.stake is :goal(:probation) and deadline.rank() < @day)
+}
 
 // Returns the milestones that may be attempted now.
 pub fn Standing.open_milestones(self) -> List<MilestoneStanding> {
