@@ -17,7 +17,7 @@ pub type Progress {
   // A milestone is passed just when all its parts are, with no condition left open.
   claim (@passed_on is not none) == @parts.all(part => part is :passed(_))
 
-pub fn Progress.new(part_count: Count, attempt_limit: Count?) -> Progress {
+internal fn Progress.new(part_count: Count, attempt_limit: Count?) -> Progress {
   claim result.attempts_used == 0 and result.attempt_limit == attempt_limit
   claim result.parts.size == part_count and result.parts.all(part => part is :owed)
 
@@ -29,7 +29,7 @@ pub fn Progress.owes_a_part(self) -> Bool { @parts.has(:owed) }
 pub fn Progress.has_attempts_left(self) -> Bool { @attempt_limit != @attempts_used }
 
 // Records a sitting that counts. It has a mark for each part, or none for a part that wasn't sat.
-pub fn Progress.sit(edit self, marks: [Mark?], day: Day) {
+internal fn Progress.sit(edit self, marks: [Mark?], day: Day) {
   require marks.size == @parts.size, @owes_a_part(), @has_attempts_left()
 
   claim @attempts_used == old @attempts_used + 1 and @attempt_limit == old @attempt_limit
@@ -69,7 +69,7 @@ fn passing_day(parts: [Part], day: Day) -> Day? {
 }
 
 // Clears a part's condition. Returns false if it has none that's open.
-pub fn Progress.meet_condition(edit self, at: Size, day: Day) -> Bool {
+internal fn Progress.meet_condition(edit self, at: Size, day: Day) -> Bool {
   require at < @parts.size
 
   claim result == (old @parts[at] is :conditional(_))
@@ -83,7 +83,7 @@ pub fn Progress.meet_condition(edit self, at: Size, day: Day) -> Bool {
 }
 
 // Makes a part owed again, because it went stale or its condition lapsed.
-pub fn Progress.lose(edit self, at: Size) {
+internal fn Progress.lose(edit self, at: Size) {
   require at < @parts.size
 
   claim @parts == (old @parts).with_item_at(at, :owed) and @attempts_used == old @attempts_used
