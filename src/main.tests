@@ -1,0 +1,64 @@
+// These tests run the real main on a simulated machine.
+import server/scenarios { CommandResult, run_command, write_file }
+
+const example_handbook: Str = embed "../example/handbook.txt"
+const example_students: Str = embed "../example/students.txt"
+const example_standing: Str = embed "../example/standing.txt"
+
+fn with_tool(scene: fn()) {
+  files = [("handbook", example_handbook), ("students", example_students)]
+  scenarios.run(main, autostart: false, files: files.map(x => (x.0, x.1.bytes)), scene)
+}
+
+test "the example prints its standings" with scenarios {
+  with_tool(() => {
+    expect run_command("handbook students --on 2027-01-07")
+      == CommandResult { stdout: example_standing }
+  })
+}
+
+test "a mistake in the input names its file and line, and no standing is printed" with scenarios {
+  with_tool(() => {
+    write_file("typo", "student A admitted 2020-09-01\n  2021-01-01 adviser okafur\n")
+    write_file("empty", "")
+    expect run_command("handbook typo --on 2027-01-07") == CommandResult {
+      exit_code: 1,
+      stderr: "milestones: typo:2: okafur isn't listed as faculty\n",
+    }
+
+    expect run_command("empty students --on 2027-01-07") == CommandResult {
+      exit_code: 1,
+      stderr: "milestones: empty: a candidacy line has to name the milestones it takes\n",
+    }
+  })
+}
+
+test "a missing file or a bad date exits with 2" with scenarios {
+  with_tool(() => {
+    expect run_command("handbook x --on 2027-01-07")
+      == CommandResult { exit_code: 2, stderr: "milestones: \"x\": no such file or folder\n" }
+    expect run_command("handbook students --on 2027-02-30").exit_code == 2
+  })
+}
+
+// A byte from the files' own alphabet is likelier to leave them readable, and so reach the replay.
+test "damaged input is refused or replayed, and never crashes" (
+  in_handbook: Bool,
+  position: u16,
+  source: u16?,
+) {
+  var damaged = copy (if in_handbook { example_handbook } else { example_students }).bytes
+  at = Int(position) % damaged.size
+  if source is some(from) {
+    damaged[at] = damaged[Int(from) % damaged.size]
+  } else {
+    damaged.truncate(at)
+  }
+
+  text = damaged.utf8() else panic("the examples are ASCII")
+  handbook = if in_handbook { text } else { example_handbook }
+  students = if in_handbook { example_students } else { text }
+  department = Department.read(handbook, students) catch _ { return }
+  on = time.Date.parse(each("0000-01-01", "2027-01-07", "9999-12-31")) else panic("that's a date")
+  for standing in department.standings(on) { expect milestones.text(standing).ends_with("\n") }
+}

@@ -1,0 +1,35 @@
+#!/bin/sh
+# Runs the built command on today's date, and on far more students than a department has.
+set -eu
+
+cat > handbook <<'END'
+leaves medical
+milestone qualifier
+  attempts 2
+candidacy qualifier
+clock limit 2 years from admission to degree else dismissal
+  pauses for medical
+  extends freely
+END
+
+# With no date, it reports on today in the local time zone. The day may change while it runs.
+: > nobody
+for zone in EAST-14 WEST+12; do
+  before=$(TZ=$zone date +%F)
+  printed=$(TZ=$zone "$PROGRAM" handbook nobody)
+  after=$(TZ=$zone date +%F)
+  [ "$printed" = "Standing on $before" ] || [ "$printed" = "Standing on $after" ]
+done
+
+# Each student has 59 days that are stopped, in spans that overlap.
+awk 'BEGIN {
+  for (n = 1; n <= 50000; n++) {
+    print "student Number " n " admitted 2025-09-01"
+    print "  2026-01-01..2026-01-31 leave medical"
+    print "  2026-01-15..2026-02-28 extension limit"
+    print "  2026-05-01 exam qualifier fail"
+  }
+}' > many
+"$PROGRAM" handbook many --on 2027-01-07 > out
+[ "$(grep -c 'Controlling deadline: 2027-10-30' out)" = 50000 ]
+[ "$(grep -c 'May attempt now: qualifier (attempt 2 of 2)' out)" = 50000 ]
