@@ -1,0 +1,388 @@
+// Compares the library with a slow model, which lives through each day and ticks each clock by
+// hand. The model calls none of the library's code. The two share only the text of a random
+// history.
+import milestones { Department, Standing }
+import random
+import time
+
+// Days count from 1970-01-01. The milestones are m0, m1 and m2, and each needs the one before.
+// Only m0 has two parts. Candidacy takes m1, and m2 needs an adviser and two members.
+const admitted = 3
+const part_counts = [2, 1, 1]
+const points: List<Text> = ["admission", "m0", "m1", "m2", "candidacy", "degree"]
+const marks: List<Text> = ["pass", "pass", "pass", "conditional", "fail"]
+
+type Kind = probation | dismissal | conditions | parts | result
+
+// A clock can pause for leave of kind 0, 1 or both. `to` is a goal's end, or a result's.
+data Timer { kind: Kind, days: Int, of: Int, from: Text, to: Text, pauses: List<Int>, limit: Int }
+data Stop { first: Int, last: Int, of: Int }
+data Exam { day: Int, of: Int, marks: List<Text>, voided_on: Int? }
+
+data History {
+  attempts: Int,
+  retires: Int,   // The last day on which the adviser `ito` is appointed.
+  replaced: Int,  // The day when `rao` takes over.
+  timers: List<Timer> = [],
+  leaves: List<Stop> = [],
+  extensions: List<Stop> = [],
+  exams: List<Exam> = [],
+  met: List<(Int, Int, Int)> = [],  // The day, the milestone and the part.
+}
+
+fn random_history(seed: u64) -> History {
+  var rng = random.new(seed)
+  var history = History {
+    attempts: 1 + rng.below(3),
+    retires: rng.below(90),
+    replaced: 1 + rng.below(70),
+  }
+
+  for of in 0..rng.below(6) {
+    history.timers.push(Timer {
+      kind: Kind.all[rng.below(5)],
+      days: 1 + rng.below(30),
+      of: rng.below(3),
+      from: points[rng.below(5)],
+      to: points[1 + rng.below(5)],
+      pauses: [0, 1].filter(_ => rng.below(2) == 0),
+      limit: 1 + rng.below(12),
+    })
+
+    for _ in 0..rng.below(3) { history.extensions.push(random_stop(edit rng, of)) }
+  }
+
+  for _ in 0..rng.below(3) { history.leaves.push(random_stop(edit rng, rng.below(2))) }
+  for day in 0..60 {
+    for of in 0..3 {
+      for part in 0..part_counts[of] {
+        if rng.below(10) == 0 { history.met.push((day, of, part)) }
+      }
+
+      if rng.below(6) > 0 { continue }
+      var given = List.filled_by(part_counts[of], _ => marks[rng.below(5)])
+      if of == 0 and rng.below(3) == 0 { given[rng.below(2)] = "" }
+      voided_on = if rng.below(8) == 0 { some(day + rng.below(20)) } else { none }
+      history.exams.push(Exam { day, of, marks: given, voided_on })
+    }
+  }
+
+  history
+}
+
+fn random_stop(edit rng: random.Rng, of: Int) -> Stop {
+  first = rng.below(50)
+  Stop { first, last: first + rng.below(12), of }
+}
+
+fn date(day: Int) -> time.Date { time.Date.from_day_number(day) }
+
+fn History.handbook(self) -> Text {
+  var text = """
+    leaves k0 k1
+    faculty ito {date(0)}..{date(@retires)}
+    faculty rao {date(0)}..
+    faculty kim {date(0)}..
+    milestone m0
+      parts p0 p1
+      attempts {@attempts}
+    milestone m1
+      parts p0
+      after m0
+      attempts {@attempts}
+    milestone m2
+      parts p0
+      after m1
+      attempts {@attempts}
+      needs adviser
+      needs 2 members
+    candidacy m1
+    """
+
+  for at, timer in @timers {
+    purpose = match timer.kind {
+      :probation | :dismissal => "from {timer.from} to {timer.to} else {timer.kind.name}"
+      :conditions | :parts => "for {timer.kind.name} of m{timer.of}"
+      :result => "for result of m{timer.of} until {timer.to}"
+    }
+
+    text.add("\nclock c{at} {timer.days} days {purpose}\n extends by {timer.limit} days")
+    if not timer.pauses.is_empty() {
+      text.add("\n pauses for {timer.pauses.map(kind => "k{kind}").join(" ")}")
+    }
+  }
+
+  text
+}
+
+// The lines are shuffled, since their order shouldn't matter.
+fn History.records(self, seed: u64) -> Text {
+  var lines: List<Text> = [
+    "{date(0)} adviser ito",
+    "{date(0)} committee kim",
+    "{date(@replaced)} adviser rao",
+  ]
+  for stop in @leaves {
+    lines.push("{date(stop.first)}..{date(stop.last)} leave k{stop.of}")
+  }
+
+  for stop in @extensions {
+    lines.push("{date(stop.first)}..{date(stop.last)} extension c{stop.of}")
+  }
+
+  for (day, of, part) in @met { lines.push("{date(day)} met m{of} p{part}") }
+  for exam in @exams {
+    var line = "{date(exam.day)} exam m{exam.of}"
+    for part, mark in exam.marks {
+      if mark != "" { line.add(" p{part}={mark}") }
+    }
+
+    lines.push(line)
+    if exam.voided_on is some(day) { lines.push("{date(day)} void m{exam.of} {date(exam.day)}") }
+  }
+
+  var rng = random.new(seed)
+  rng.shuffle(edit lines)
+  "student A admitted {date(admitted)}\n {lines.join("\n ")}"
+}
+
+data Run { timer: Int, part: Int, days_left: Int, extended: Int = 0, ran_out_on: Int? = none }
+
+data Model {
+  history: History,
+  parts: List<List<Text>> = [["fail", "fail"], ["fail"], ["fail"]],
+  attempts: List<Int> = [0, 0, 0],
+  reached: List<Text> = [],
+  runs: List<Run> = [],
+  dismissed_on: Int? = none,
+  completed_on: Int? = none,
+}
+
+fn is_within(stops: [Stop], day: Int, of: [Int]) -> Bool {
+  stops.any(stop => stop.first <= day <= stop.last and of.has(stop.of))
+}
+
+fn Run.tick(edit self, history: History, day: Int) {
+  timer = history.timers[@timer]
+  if @days_left == 0 or is_within(history.leaves, day, timer.pauses) { return }
+  if is_within(history.extensions, day, [@timer]) and @extended < timer.limit {
+    @extended += 1
+    return
+  }
+
+  @days_left -= 1
+  if @days_left == 0 { @ran_out_on = day }
+}
+
+fn Model.has_passed(self, of: Int) -> Bool { @parts[of].all(mark => mark == "pass") }
+fn Model.has_ended(self) -> Bool { @dismissed_on is not none or @completed_on is not none }
+
+fn Model.may_sit(self, of: Int, day: Int) -> Bool {
+  has_adviser = day <= @history.retires or day >= @history.replaced
+  day >= admitted
+    and not @has_ended()
+    and @parts[of].has("fail")
+    and [0, 1][..of].all(before => @has_passed(before))
+    and not is_within(@history.leaves, day, [0, 1])
+    and (of != 2 or has_adviser)
+}
+
+// Starts and stops the clocks, and applies the limit on attempts.
+fn Model.settle(edit self, day: Int) {
+  for of in 0..3 {
+    if @has_passed(of) { @reached.push_unique("m{of}") }
+    if @attempts[of] == @history.attempts and @parts[of].has("fail") and not @has_ended() {
+      @dismissed_on = day
+    }
+  }
+
+  if day >= admitted { @reached.push_unique("admission") }
+  if @has_passed(0) and @has_passed(1) { @reached.push_unique("candidacy") }
+  if [0, 1, 2].all(of => @has_passed(of)) and not @has_ended() { @completed_on = day }
+
+  var runs = List<Run>()
+  for at, timer in @history.timers {
+    for part, mark in @parts[timer.of] {
+      is_running = match timer.kind {
+        :probation | :dismissal =>
+          part == 0 and @reached.has(timer.from) and not @reached.has(timer.to)
+        :conditions => mark == "conditional"
+        :parts => mark != "fail" and not @has_passed(timer.of)
+        :result => part == 0 and @has_passed(timer.of) and not @reached.has(timer.to)
+      }
+
+      if not is_running or @has_ended() { continue }
+      going = @runs.first_where(run => run.timer == at and run.part == part)
+      runs.push(going else Run { timer: at, part, days_left: timer.days })
+    }
+  }
+
+  @runs = runs
+}
+
+fn Model.live(edit self, day: Int, today: Int) {
+  for run in @runs.filter(each => each.days_left == 0) {
+    timer = @history.timers[run.timer]
+    match timer.kind {
+      :probation => {}
+      :dismissal => @dismissed_on = day
+      :conditions | :parts => @parts[timer.of][run.part] = "fail"
+      :result => {
+        @parts[timer.of].fill("fail")
+        @attempts[timer.of] = 0
+      }
+    }
+  }
+
+  for edit run in @runs { run.tick(@history, day) }
+  @settle(day)
+  for of in 0..3 {
+    for exam in @history.exams.filter(each => each.day == day and each.of == of) {
+      if exam.voided_on is some(voided_on) and voided_on <= today { continue }
+      if @may_sit(of, day) { @sit(exam) }
+    }
+
+    @settle(day)
+    for part in 0..part_counts[of] {
+      if @history.met.has((day, of, part))
+          and @parts[of][part] == "conditional"
+          and not @has_ended() {
+        @parts[of][part] = "pass"
+      }
+    }
+
+    @settle(day)
+  }
+}
+
+fn Model.sit(edit self, exam: Exam) {
+  var has_counted = false
+  for part, mark in exam.marks {
+    if mark != "" and @parts[exam.of][part] == "fail" {
+      @parts[exam.of][part] = mark
+      has_counted = true
+    }
+  }
+
+  if has_counted { @attempts[exam.of] += 1 }
+}
+
+data Summary {
+  status: Text,
+  is_on_probation: Bool,
+  parts: List<List<Text>>,
+  attempts: List<Int>,
+  open: List<Text>,
+  dues: List<(Text, Int)>,
+  controlling: Int?,
+}
+
+fn modeled(history: History, today: Int) -> Summary {
+  var model = Model { history }
+  for day in 0..=today { model.live(day, today) }
+
+  dues = model.runs.map(run => {
+    var ahead = copy run, day = today
+    while ahead.days_left > 0 {
+      day += 1
+      ahead.tick(history, day)
+    }
+
+    ("c{run.timer}", ahead.ran_out_on else panic("it has run out"))
+  })
+
+  var status = if model.reached.has("candidacy") { "lapsed" } else { "precandidate" }
+  if model.has_passed(0) and model.has_passed(1) { status = "candidate" }
+  if model.completed_on is some(day) { status = "complete {day}" }
+  if model.dismissed_on is some(day) { status = "dismissed {day}" }
+  if today < admitted { status = "applicant" }
+
+  Summary {
+    status,
+    is_on_probation: dues.any(((_, due)) => due < today),
+    parts: model.parts,
+    attempts: model.attempts,
+    open: [0, 1, 2]
+      .filter(of => model.may_sit(of, today))
+      .filter(of => not history.exams.any(exam => exam.day == today and exam.of == of))
+      .map(of => "m{of}"),
+    dues: dues.sorted(),
+    controlling: dues.map(((_, due)) => due).filter(due => due >= today).min(),
+  }
+}
+
+fn replayed(history: History, today: Int, seed: u64) -> Standing {
+  Department.read(history.handbook(), history.records(seed)).standings(date(today))[0]
+}
+
+fn summary(standing: Standing) -> Summary {
+  Summary {
+    status: match standing.status {
+      :not_admitted => "applicant"
+      :precandidate => "precandidate"
+      :candidate => "candidate"
+      :candidacy_lapsed => "lapsed"
+      :complete(day) => "complete {day}"
+      :dismissed(day, _) => "dismissed {day}"
+    },
+    is_on_probation: standing.is_on_probation(),
+    parts: standing.milestones.map(each => each.progress.parts.map(mark_of)),
+    attempts: standing.milestones.map(each => each.progress.attempts_used),
+    open: standing.open_milestones().map(each => each.name),
+    dues: standing.deadlines.map(each => (each.clock, each.rank())).sorted(),
+    controlling: standing.controlling_deadline().map(each => each.rank()),
+  }
+}
+
+fn mark_of(part: milestones.Part) -> Text {
+  match part {
+    :owed => "fail"
+    :conditional(_) => "conditional"
+    :passed(_) => "pass"
+  }
+}
+
+type Today = Int where 0 <= it <= 80
+
+test "agrees with the model on any history" (seed: u64, today: Today) {
+  history = random_history(seed)
+  expect summary(replayed(history, today, seed)) == modeled(history, today)
+}
+
+test "agrees with the model on histories that reach every status" {
+  set_time_limit(120s)
+  var seen = Set<Text>()
+  for number in 0..2000 {
+    history = random_history(u64(number))
+    expected = modeled(history, number % 80)
+    expect summary(replayed(history, number % 80, u64(number))) == expected
+    seen.add(expected.status.cut(' ').0)
+    if expected.is_on_probation { seen.add("probation") }
+  }
+
+  expect seen.size == 7
+}
+
+test "a sitting counts just when its milestone was said to be open" (seed: u64, today: Today) {
+  var history = random_history(seed)
+  history.exams.retain(exam => exam.day < today)
+  history.met.retain(((day, _, _)) => day < today)
+  before = summary(replayed(history, today, seed))
+
+  of = each(0..3)
+  history.exams.push(Exam {
+    day: today,
+    of,
+    marks: List.filled(part_counts[of], "pass"),
+    voided_on: none,
+  })
+
+  after = summary(replayed(history, today, seed))
+  expect after.attempts[of] == before.attempts[of] + Int(before.open.has("m{of}"))
+}
+
+test "a voided sitting is as if it had never been held" (seed: u64) {
+  history = random_history(seed)
+  unvoided = History { ..history, exams: history.exams.filter(exam => exam.voided_on is none) }
+  expect summary(replayed(history, 80, seed)) == summary(replayed(unvoided, 80, seed))
+}
