@@ -18,6 +18,18 @@ pub data Committee { adviser: Text?, members: List<Text> }
 pub data Changes { advisers: Map<Day, Text?> = Map(), members: Map<Day, List<Text>> = Map() }
 
 pub fn Changes.committee_on(self, day: Day) -> Committee {
+  // The committee is the one from the last change up to that day, so later changes don't affect it.
+  claim every changed, name in @advisers {
+    if is_last_change(@advisers.keys(), changed, day) { result.adviser == name }
+  }
+
+  claim every changed, names in @members {
+    if is_last_change(@members.keys(), changed, day) { result.members == names }
+  }
+
+  claim if @advisers.keys().all(changed => changed > day) { result.adviser is none }
+  claim if @members.keys().all(changed => changed > day) { result.members.is_empty() }
+
   Committee {
     adviser: if latest(@advisers.keys(), day) is some(changed) { @advisers[changed] } else { none },
     members: if latest(@members.keys(), day) is some(changed) { @members[changed] } else { [] },
@@ -67,6 +79,10 @@ fn qualifies(faculty: Faculty, name: Text, quality: Text?, day: Day) -> Bool {
   appointments.any(appointment => {
     appointment.during.has(day) and appointment.qualities.has(quality else return true)
   })
+}
+
+spec fn is_last_change(days: [Day], changed: Day, day: Day) -> Bool {
+  changed <= day and every other in days { other <= changed or day < other }
 }
 
 // What the claims mean by a committee that met the requirements on a date.

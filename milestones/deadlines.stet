@@ -39,6 +39,19 @@ pub fn Deadline.urgency(self) -> (Int, Int) {
 
 // Returns the next deadline to fall due. One that has been missed can't hide one that's to come.
 pub fn controlling(deadlines: [Deadline], today: Day) -> Deadline? {
+  claim if result is some(chosen) { deadlines.has(chosen) }
+  claim if result?.countdown.due is some(due) { due >= today }
+
+  // No deadline that's still to come is earlier, and none on the same day hides a dismissal.
+  claim every other in deadlines {
+    if other.countdown.due is some(other_due) and other_due >= today {
+      result is some(chosen)
+        and chosen.countdown.due is some(due)
+        and due <= other_due
+        and (due < other_due or other.stake is not :goal(:dismissal) or chosen.stake == other.stake)
+    }
+  }
+
   deadlines.filter(deadline => deadline.rank() >= today).min_by(deadline => deadline.urgency())
 }
 

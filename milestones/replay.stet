@@ -88,6 +88,20 @@ fn Replay.expire(edit self, deadline: Deadline, day: Day) {
 
 // Counts a sitting, or notes why it doesn't count. One that doesn't count uses no attempt.
 fn Replay.hear(edit self, id: MilestoneId, sitting: Sitting, day: Day) {
+  require Int(id) < @progress.items.size
+
+  spec before = old @progress[id]
+
+  // A voided sitting changes nothing, and nor does one whose committee fell short on that date.
+  claim if @is_voided(sitting) or not @had_committee(id, day) {
+    identical(self, Replay { ..old self, notes: @notes })
+  }
+
+  // A sitting that counts uses one attempt. No sitting takes away a part that was already earned.
+  claim @progress[id].attempts_used
+    == before.attempts_used + Int((old self).objection(id, sitting, day) is none)
+  claim every at, part in before.parts { part is :owed or @progress[id].parts[at] == part }
+
   milestone = @handbook.milestones[id]
   if @objection(id, sitting, day) is some(remark) {
     @notes.push(Note { day, subject: milestone.name, remark })
@@ -106,6 +120,13 @@ fn Replay.hear(edit self, id: MilestoneId, sitting: Sitting, day: Day) {
 
 // Returns why a sitting doesn't count, or none if it does.
 fn Replay.objection(self, id: MilestoneId, sitting: Sitting, day: Day) -> Remark? {
+  claim (result is none)
+    == (not @is_voided(sitting)
+      and @obstacle(id, day) is none
+      and any at, part in @progress[id].parts {
+        part is :owed and sitting.marks.get(at) is some(some(_))
+      })
+
   if sitting.voided_on is some(voided_on) and voided_on <= @today { return :voided(voided_on) }
   if @obstacle(id, day) is some(obstacle) { return :not_counted(obstacle) }
   for at, part in @progress[id].parts {
@@ -117,6 +138,16 @@ fn Replay.objection(self, id: MilestoneId, sitting: Sitting, day: Day) -> Remark
 
 // This one rule decides both what may be attempted now, and whether a past sitting counted.
 fn Replay.obstacle(self, id: MilestoneId, day: Day) -> Obstacle? {
+  claim (result is none)
+    == (@student.admitted <= day
+      and @dismissal is none
+      and @progress[id].parts.has(:owed)
+      and (every other in @handbook.milestones[id].prerequisites {
+        @progress.get(other) is some(each) and each.is_passed()
+      })
+      and (every leave in @student.leaves { day < leave.during.first or leave.during.last < day })
+      and @had_committee(id, day))
+
   milestone = @handbook.milestones[id]
   if day < @student.admitted { return :not_admitted }
   if @dismissal is not none { return :dismissed }
@@ -194,4 +225,13 @@ fn Replay.standing(self) -> Standing {
     deadlines: @deadlines().sorted_by(deadline => deadline.urgency()),
     notes: @notes,
   }
+}
+
+spec fn Replay.is_voided(self, sitting: Sitting) -> Bool {
+  sitting.voided_on is some(day) and day <= @today
+}
+
+spec fn Replay.had_committee(self, id: MilestoneId, day: Day) -> Bool {
+  requirements = @handbook.milestones[id].requirements
+  @student.changes.committee_on(day).meets_all(requirements, @handbook.faculty, day)
 }
