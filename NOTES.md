@@ -22,3 +22,36 @@ SPEC.md is silent on these. Each says what the program does today.
 5. A voided sitting uses no attempt, and I never get more attempts than the limit.
 6. My controlling deadline is the next one to fall due.
 7. If I'm told that I may attempt a milestone today, then a sitting today counts.
+
+## Other rules
+- A clock counts from the day after it starts. Its deadline is the last day that's in time, and the
+  consequence comes on the next day.
+- Months and years are turned into days from the clock's start, and stopped days are added to that.
+  A month after January 31 ends on the last day of February.
+- A leave or an extension that begins after a deadline doesn't move it.
+- A day that's in both a leave and an extension counts as leave, if the clock pauses for that leave,
+  so it doesn't use up the limit on extensions.
+- The limit on extensions is for each run of a clock, and the earliest days use it first.
+- A stop with no end leaves its clock with no date, and so does a deadline after 9999-12-31.
+- A report on a date leaves out later exams, conditions, voids and committee changes. Leaves and
+  extensions that are still to come do move its deadlines.
+- A missed probation deadline is listed as missed, and the controlling deadline is the next one.
+- Of deadlines on the same day, dismissal controls, then a stale result, a stale part, a condition
+  and probation.
+- A clock between two points runs once, from the first time that its start is reached until the
+  first time that its end is. A result that later goes stale doesn't start it again.
+- Prerequisites carry through: if the defense is after the proposal, and that's after the qualifier,
+  a stale qualifier blocks the defense and lapses candidacy. The proposal stays passed.
+- Once the degree is complete, no clock runs and nothing goes stale.
+- A voided sitting is as if it had never been held, so a voided pass also cancels the exams that
+  needed it.
+- A sitting that doesn't count, for any reason, uses no attempt.
+- A part that's left out of a sitting stays owed. A mark for a part that isn't owed is ignored.
+- A student who owes a part and has no attempts left is dismissed, even if the part became owed by
+  going stale or by a lapsed condition.
+- A condition can be met during a leave.
+- On one day, committee changes come first, and then each milestone in the handbook's order, with
+  its sitting before its conditions. A milestone can be sat only once in a day.
+- One person can meet several committee requirements. A former adviser stays on the committee only
+  if a committee line lists them.
+- The first mistake in either file stops the whole report.
