@@ -42,6 +42,7 @@ SPEC.md is silent on these. Each says what the program does today.
   first time that its end is. A result that later goes stale doesn't start it again.
 - Prerequisites carry through: if the defense is after the proposal, and that's after the qualifier,
   a stale qualifier blocks the defense and lapses candidacy. The proposal stays passed.
+- A passed milestone or part can't be sat again until it has gone stale.
 - Once the degree is complete, no clock runs and nothing goes stale.
 - A voided sitting is as if it had never been held, so a voided pass also cancels the exams that
   needed it.
@@ -54,4 +55,5 @@ SPEC.md is silent on these. Each says what the program does today.
   its sitting before its conditions. A milestone can be sat only once in a day.
 - One person can meet several committee requirements. A former adviser stays on the committee only
   if a committee line lists them.
+- A clock that could never run, such as one from the defense to the qualifier, is a mistake.
 - The first mistake in either file stops the whole report.

@@ -143,6 +143,10 @@ fn Handbook.add_clock(edit self, name: Str, length: Length, block: Block) {
 
   lines.refuse_repeats(block.body, ["pauses", "extends"])
   var clock = ClockTerms { name, length, purpose: @read_purpose(block.head) }
+  if @never_runs(clock.purpose) {
+    fail block.head.mistake("this clock would never run, since its end is reached by its start")
+  }
+
   for line in block.body {
     match line.words {
       ["pauses", "for", _, ..] => {
@@ -185,7 +189,37 @@ fn Handbook.read_purpose(self, line: Line) -> Purpose {
   }
 }
 
+// Two points that were swapped would otherwise lose a deadline, with no sign of it in the report.
+fn Handbook.never_runs(self, purpose: Purpose) -> Bool {
+  match purpose {
+    :reach(from, to, _) => @implies(from, to)
+    :result(id, until) => until is some(point) and @implies(:milestone(id), point)
+    :conditions(_) | :parts(_) => false
+  }
+}
+
+// Returns true if a student who has reached `point` has always reached `other` too.
+fn Handbook.implies(self, point: Point, other: Point) -> Bool {
+  passed = @milestones_behind(point) else return true
+  needed = @milestones_behind(other) else return false
+  needed.all(id => passed.has(id))
+}
+
+// Returns none for the degree, which also takes any milestones that are yet to be declared.
+fn Handbook.milestones_behind(self, point: Point) -> List<MilestoneId>? {
+  match point {
+    :admission => List<MilestoneId>()
+    :candidacy => @candidacy
+    :degree => none
+    :milestone(id) => @milestones[id].prerequisites + [id]
+  }
+}
+
 fn Handbook.point_named(self, line: Line, name: Str) -> Point {
+  if name == "candidacy" and @candidacy.is_empty() {
+    fail line.mistake("the candidacy line has to come before this one")
+  }
+
   fixed_point(name) else :milestone(@milestone_named(line, name))
 }
 

@@ -93,13 +93,13 @@ test "a clock has its own length, pauses and limit on extensions" {
 
 test "a clock can time a goal, a condition, a part or a result" {
   proposal = MilestoneId.at(Handbook.read(sample).milestones, 1)
-  expect clock_from("clock c 1 day from proposal to candidacy else probation").purpose
-    == :reach(:milestone(proposal), :candidacy, :probation)
+  expect clock_from("clock c 1 day from proposal to degree else probation").purpose
+    == :reach(:milestone(proposal), :degree, :probation)
   expect clock_from("clock c 1 day for conditions of proposal").purpose == :conditions(proposal)
   expect clock_from("clock c 1 day for parts of proposal").purpose == :parts(proposal)
   expect clock_from("clock c 1 day for result of proposal").purpose == :result(proposal, none)
-  expect clock_from("clock c 1 day for result of proposal until candidacy").purpose
-    == :result(proposal, :candidacy)
+  expect clock_from("clock c 1 day for result of proposal until degree").purpose
+    == :result(proposal, :degree)
 }
 
 test "a mistake in a clock is reported with its line" {
@@ -114,4 +114,20 @@ test "a mistake in a clock is reported with its line" {
   expect mistake_in("clock c 1 day from admission to degree else fine")
     == "1: expected probation or dismissal, but found fine"
   expect mistake_in("milestone degree") == "1: a milestone can't be called degree"
+}
+
+test "a clock that could never run is refused" {
+  purpose = each(
+    "from qualifier to admission else dismissal",
+    "from defense to qualifier else dismissal",
+    "from proposal to candidacy else dismissal",
+    "from candidacy to proposal else dismissal",
+    "from degree to degree else dismissal",
+    "for result of defense until candidacy",
+  )
+
+  expect mistake_in("clock c 1 year {purpose}").starts_with("1: this clock would never run")
+  expect Handbook.read(
+    "milestone x\nclock c 1 day from admission to candidacy else probation"
+  ) fails Mistake { line: 2, .. }
 }

@@ -9,7 +9,7 @@ import time
 // Only m0 has two parts. Candidacy takes m1, and m2 needs an adviser and two members.
 const admitted = 3
 const part_counts = [2, 1, 1]
-const points: List<Text> = ["admission", "m0", "m1", "m2", "candidacy", "degree"]
+const stages: List<List<Text>> = [["admission"], ["m0"], ["m1", "candidacy"], ["m2"], ["degree"]]
 const marks: List<Text> = ["pass", "pass", "pass", "conditional", "fail"]
 
 type Kind = probation | dismissal | conditions | parts | result
@@ -38,18 +38,23 @@ fn random_history(seed: u64) -> History {
     replaced: 1 + rng.below(70),
   }
 
-  for of in 0..rng.below(6) {
+  for clock in 0..rng.below(6) {
+    // A clock has to end at a later stage than it starts, or the handbook is refused.
+    kind = Kind.all[rng.below(5)]
+    of = rng.below(3)
+    start = if kind is :result { of + 1 } else { rng.below(4) }
+    ends = stages[start + 1..].flatten()
     history.timers.push(Timer {
-      kind: Kind.all[rng.below(5)],
+      kind,
       days: 1 + rng.below(30),
-      of: rng.below(3),
-      from: points[rng.below(5)],
-      to: points[1 + rng.below(5)],
+      of,
+      from: stages[start][rng.below(stages[start].size)],
+      to: ends[rng.below(ends.size)],
       pauses: [0, 1].filter(_ => rng.below(2) == 0),
       limit: 1 + rng.below(12),
     })
 
-    for _ in 0..rng.below(3) { history.extensions.push(random_stop(edit rng, of)) }
+    for _ in 0..rng.below(3) { history.extensions.push(random_stop(edit rng, clock)) }
   }
 
   for _ in 0..rng.below(3) { history.leaves.push(random_stop(edit rng, rng.below(2))) }
