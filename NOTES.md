@@ -3,8 +3,9 @@
 ## Open questions
 SPEC.md is silent on these. Each says what the program does today.
 
-1. **Does an exam that was sat during a leave count?** No, pass or fail, and it uses no attempt. So
-   a leave that's granted afterward cancels the exams inside it. The report names each one.
+1. **Does an exam that was sat during a leave count?** Yes, pass or fail, since otherwise a leave
+   that's granted afterward would cancel a pass and break rule 2. Nothing is offered during a leave,
+   and the report names each exam that was sat in one, so that it can be voided.
 2. **Does a conditional pass meet a deadline?** No. A milestone is passed on the day when its last
    condition is met, so that day has to come by the deadline too.
 3. **Does a stale result give its attempts back?** A whole milestone that goes stale starts again

@@ -84,8 +84,8 @@ fn print_probations(handbook: Str, records: Str, today: time.Date) {
 - A sitting that's voided, or whose committee didn't meet the requirements on its date, changes
   nothing but the notes, so it uses no attempt. That committee is the one from the last changes up
   to the date, and each person on it counts once, by an appointment that they held that day.
-- Any other sitting uses one attempt just if the student is admitted, not dismissed and not on
-  leave, has passed the prerequisites, and sat a part that's owed.
+- Any other sitting uses one attempt just if the student is admitted and not dismissed, has
+  passed the prerequisites, and sat a part that's owed.
 - A retake never changes a part that was already earned, and an owed part is earned only by its own
   mark. A milestone is passed just when all its parts are, with no condition left open.
 - Of the deadlines that are running, the controlling one is the next to fall due, and on a tie a

@@ -108,6 +108,10 @@ fn Replay.hear(edit self, id: MilestoneId, sitting: Sitting, day: Day) {
     return
   }
 
+  if @student.leave_on(day) is not none {
+    @notes.push(Note { day, subject: milestone.name, remark: :sat_on_leave })
+  }
+
   for at, part in @progress[id].parts {
     if part is not :owed and sitting.marks[at] is not none {
       @notes.push(Note { day, subject: milestone.part_title(at), remark: :mark_ignored })
@@ -136,7 +140,8 @@ fn Replay.objection(self, id: MilestoneId, sitting: Sitting, day: Day) -> Remark
   :nothing_owed_was_sat
 }
 
-// This one rule decides both what may be attempted now, and whether a past sitting counted.
+// This one rule decides both what may be attempted now, and whether a past sitting counted. It
+// mustn't look at leaves, or one that's granted afterward would cancel a pass.
 fn Replay.obstacle(self, id: MilestoneId, day: Day) -> Obstacle? {
   claim (result is none)
     == (@student.admitted <= day
@@ -145,7 +150,6 @@ fn Replay.obstacle(self, id: MilestoneId, day: Day) -> Obstacle? {
       and (every other in @handbook.milestones[id].prerequisites {
         @progress.get(other) is some(each) and each.is_passed()
       })
-      and (every leave in @student.leaves { day < leave.during.first or leave.during.last < day })
       and @had_committee(id, day))
 
   milestone = @handbook.milestones[id]
@@ -157,7 +161,6 @@ fn Replay.obstacle(self, id: MilestoneId, day: Day) -> Obstacle? {
     return :prerequisite(@handbook.milestones[other].name)
   }
 
-  if @student.leave_on(day) is not none { return :on_leave }
   committee = @student.changes.committee_on(day)
   unmet = committee.unmet(milestone.requirements, @handbook.faculty, day)
   if unmet.is_empty() { none } else { :committee(unmet) }
@@ -204,9 +207,11 @@ fn Replay.status(self) -> Status {
 }
 
 fn Replay.standing(self) -> Standing {
+  leave = @student.leave_on(@today)
   var milestones = List<MilestoneStanding>()
   for id: MilestoneId, milestone in @handbook.milestones {
     var obstacle = @obstacle(id, @today)
+    if leave is not none and obstacle is none | some(:committee(_)) { obstacle = :on_leave }
     if obstacle is none and @student.sittings.has((@today, id)) { obstacle = :already_sat_today }
     milestones.push(MilestoneStanding {
       name: milestone.name,
@@ -220,7 +225,7 @@ fn Replay.standing(self) -> Standing {
     student: @student.name,
     day: @today,
     status: @status(),
-    leave: @student.leave_on(@today),
+    leave,
     milestones,
     deadlines: @deadlines().sorted_by(deadline => deadline.urgency()),
     notes: @notes,

@@ -99,11 +99,19 @@ test "a conditional pass opens nothing until its condition is met" {
   expect ana(events, "2022-05-01").status == :candidate
 }
 
-test "nothing is attempted on leave, before admission or twice in a day" {
-  events = [qualified, "2021-04-01..2021-05-01 leave medical"]
-  expect ana(events, "2021-04-01").milestones[0].obstacle == :on_leave
-  expect ana(events, "2021-05-02").remarks() == [:not_counted(:on_leave)]
-  expect ana(events, "2021-05-02").open_names() == ["qualifier"]
+test "nothing is offered on leave, but a sitting that's held anyway counts until it's voided" {
+  leave = "2021-04-01..2021-05-01 leave medical"
+  expect ana([qualified, leave], "2021-04-01").milestones[0].obstacle == :on_leave
+  expect ana([qualified, leave], "2021-05-02").remarks() == [:sat_on_leave]
+  expect ana([qualified, leave], "2021-05-02").open_names() == ["proposal"]
+
+  failed = "2021-05-01 exam qualifier statics=fail"
+  expect ana([failed, leave], "2021-05-02").attempts() == [1, 0, 0]
+  expect ana([failed, leave, "2021-05-02 void qualifier 2021-05-01"], "2021-05-02").attempts()
+    == [0, 0, 0]
+}
+
+test "nothing is attempted before admission or twice in a day" {
   expect ana(["2020-08-31 exam qualifier statics=pass"], "2021-01-01").remarks()
     == [:not_counted(:not_admitted)]
   expect ana([partial], "2021-05-01").milestones[0].obstacle == :already_sat_today

@@ -32,7 +32,7 @@ pub data MilestoneStanding {
   obstacle: Obstacle?,  // This is none if the milestone may be attempted now.
 }
 
-// Why a milestone can't be attempted, which is also why a sitting of it wouldn't count.
+// Why a milestone can't be attempted. Except for a leave, it's also why a sitting wouldn't count.
 pub type Obstacle =
   | not_admitted
   | dismissed
@@ -43,12 +43,13 @@ pub type Obstacle =
   | committee(unmet: List<Requirement>)
   | already_sat_today
 
-// Something in the record that didn't count, or no longer does.
+// Something in the record that didn't count, no longer does, or is worth a second look.
 pub data Note { day: Day, subject: Text, remark: Remark }
 
 pub type Remark =
   | voided(on: Day)
   | not_counted(Obstacle)
+  | sat_on_leave
   | nothing_owed_was_sat
   | mark_ignored  // The part wasn't owed.
   | no_open_condition

@@ -62,3 +62,20 @@ test "damaged input is refused or replayed, and never crashes" (
   on = time.Date.parse(each("0000-01-01", "2027-01-07", "9999-12-31")) else panic("that's a date")
   for standing in department.standings(on) { expect milestones.text(standing).ends_with("\n") }
 }
+
+test "a leave that's granted over a passed exam brings no deadline closer" with scenarios {
+  with_tool(() => {
+    passed = """
+      student A admitted 2024-08-26
+        2026-05-11 exam qualifier mechanics=pass dynamics=pass design=pass
+      """
+
+    write_file("before", passed)
+    write_file("after", "{passed}\n  2026-05-10..2026-05-20 leave medical")
+    before = run_command("handbook before --on 2026-06-01").stdout
+    after = run_command("handbook after --on 2026-06-01").stdout
+    expect before.contains("Controlling deadline: 2027-08-26")
+    expect after.contains("Controlling deadline: 2027-09-06")
+    expect after.contains("2026-05-11  qualifier  sat during a leave, which doesn't cancel it")
+  })
+}

@@ -188,7 +188,6 @@ fn Model.may_sit(self, of: Int, day: Int) -> Bool {
     and not @has_ended()
     and @parts[of].has("fail")
     and [0, 1][..of].all(before => @has_passed(before))
-    and not is_within(@history.leaves, day, [0, 1])
     and (of != 2 or has_adviser)
 }
 
@@ -308,7 +307,7 @@ fn modeled(history: History, today: Int) -> Summary {
     parts: model.parts,
     attempts: model.attempts,
     open: [0, 1, 2]
-      .filter(of => model.may_sit(of, today))
+      .filter(of => model.may_sit(of, today) and not is_within(history.leaves, today, [0, 1]))
       .filter(of => not history.exams.any(exam => exam.day == today and exam.of == of))
       .map(of => "m{of}"),
     dues: dues.sorted(),
@@ -368,11 +367,14 @@ test "agrees with the model on histories that reach every status" {
   expect seen.size == 7
 }
 
-test "a sitting counts just when its milestone was said to be open" (seed: u64, today: Today) {
+test "a sitting counts just when its milestone was said to be open, or only a leave was in the way" (
+  seed: u64,
+  today: Today,
+) {
   var history = random_history(seed)
   history.exams.retain(exam => exam.day < today)
   history.met.retain(((day, _, _)) => day < today)
-  before = summary(replayed(history, today, seed))
+  before = replayed(history, today, seed)
 
   of = each(0..3)
   history.exams.push(Exam {
@@ -383,11 +385,56 @@ test "a sitting counts just when its milestone was said to be open" (seed: u64, 
   })
 
   after = summary(replayed(history, today, seed))
-  expect after.attempts[of] == before.attempts[of] + Int(before.open.has("m{of}"))
+  used = after.attempts[of] - before.milestones[of].progress.attempts_used
+  if before.milestones[of].obstacle == :on_leave {
+    lacks_adviser = of == 2 and history.retires < today < history.replaced
+    expect used == Int(not lacks_adviser)
+  } else {
+    expect used == Int(summary(before).open.has("m{of}"))
+  }
 }
 
 test "a voided sitting is as if it had never been held" (seed: u64) {
   history = random_history(seed)
   unvoided = History { ..history, exams: history.exams.filter(exam => exam.voided_on is none) }
   expect summary(replayed(history, 80, seed)) == summary(replayed(unvoided, 80, seed))
+}
+
+// Returns the history with one more leave, or one more extension.
+fn History.with_a_stop(self, seed: u64) -> History {
+  var more = copy self, rng = random.new(~seed)
+  if @timers.is_empty() or rng.below(2) == 0 {
+    more.leaves.push(random_stop(edit rng, rng.below(2)))
+  } else {
+    more.extensions.push(random_stop(edit rng, rng.below(@timers.size)))
+  }
+
+  more
+}
+
+test "if nothing has run out, one more stop changes no result and brings no deadline closer" {
+  set_time_limit(120s)
+  var moved = 0
+  for number in 0..2000 {
+    seed = u64(number)
+    history = random_history(seed)
+    before = replayed(history, number % 50, seed)
+    if before.notes.any(note => note.remark is :expired(_)) { continue }
+
+    after = replayed(history.with_a_stop(seed), number % 50, seed)
+    expect after.status == before.status
+    expect after.milestones.map(each => each.progress)
+      == before.milestones.map(each => each.progress)
+    expect after.deadlines.size == before.deadlines.size
+    for later in after.deadlines {
+      sooner = before.deadlines.first_where(each => {
+        each.clock == later.clock and each.stake == later.stake
+      })
+
+      expect sooner is some(each) and each.rank() <= later.rank()
+      if sooner != later { moved += 1 }
+    }
+  }
+
+  expect moved > 50
 }
