@@ -2,7 +2,7 @@
 import ./calendar { Day }
 import ./handbook { ClockId, Handbook, MilestoneId, Penalty, Point, Purpose }
 import ./progress { Progress }
-import ./records { Student }
+import ./records { TimeOff }
 import ./stops { Countdown, Stops }
 
 // One run of a clock. A clock for conditions or parts runs separately for each part.
@@ -58,14 +58,14 @@ pub fn controlling(deadlines: [Deadline], today: Day) -> Deadline? {
 // Deadlines follow from the student's progress, so there's no list of them to keep up to date.
 pub fn running(
   handbook: Handbook,
-  student: Student,
+  time_off: TimeOff,
   progress: SideTable<MilestoneId, Progress>,
   reached: Map<Point, Day>,
 ) -> List<Deadline> {
   var found = List<Deadline>()
   for id: ClockId, clock in handbook.clocks {
     for (subject, stake, started) in runs(clock.purpose, handbook, progress, reached) {
-      countdown = count_down(handbook, id, student, started)
+      countdown = count_down(handbook, id, time_off, started)
       found.push(Deadline { clock: clock.name, subject, stake, started, countdown })
     }
   }
@@ -106,12 +106,14 @@ fn runs(
   found
 }
 
-fn count_down(handbook: Handbook, id: ClockId, student: Student, started: Day) -> Countdown {
+fn count_down(handbook: Handbook, id: ClockId, time_off: TimeOff, started: Day) -> Countdown {
   clock = handbook.clocks[id]
   plain_due = clock.length.after(started) else return Countdown { due: none }
   stops = Stops {
-    leaves: student.leaves.filter(each => clock.pauses_for.has(each.kind)).map(each => each.during),
-    extensions: student.extensions.filter(each => each.clock == id).map(each => each.during),
+    leaves: time_off.leaves
+      .filter(each => clock.pauses_for.has(each.kind))
+      .map(each => each.during),
+    extensions: time_off.extensions.filter(each => each.clock == id).map(each => each.during),
     extension_limit: clock.extension_limit,
   }
 

@@ -11,11 +11,13 @@ pub data Student {
   name: Text,
   admitted: Day,
   changes: Changes = Changes {},
-  leaves: List<Leave> = [],
-  extensions: List<Extension> = [],
+  time_off: TimeOff = TimeOff {},
   sittings: Map<(Day, MilestoneId), Sitting> = Map(),
   conditions_met: List<ConditionMet> = [],
 }
+
+// Everything that can stop one of a student's clocks.
+pub data TimeOff { leaves: List<Leave> = [], extensions: List<Extension> = [] }
 
 pub data Leave { kind: Text, during: Span }
 pub data Extension { clock: ClockId, during: Span }
@@ -24,8 +26,13 @@ pub data ConditionMet { day: Day, milestone: MilestoneId, part: Size }
 // There's a mark for each of the milestone's parts, which is none if that part wasn't sat.
 pub data Sitting { marks: List<Mark?>, voided_on: Day? = none }
 
+// Returns the day when the sitting was voided, unless that's still to come.
+pub fn Sitting.voided_by(self, today: Day) -> Day? {
+  if @voided_on is some(day) and day <= today { day } else { none }
+}
+
 // Returns the leave that covers this day. Of several, it's the one that ends last.
-pub fn Student.leave_on(self, day: Day) -> Leave? {
+pub fn TimeOff.leave_on(self, day: Day) -> Leave? {
   @leaves
     .filter(leave => leave.during.has(day))
     .max_by(leave => (leave.during.last, leave.kind[..]))
@@ -78,10 +85,13 @@ fn Student.add(edit self, line: Line, handbook: Handbook) {
       @changes.members[day] = read_people(line, line.words[2..], handbook)
     }
     [dates, "leave", kind] => {
-      @leaves.push(Leave { during: line.span(dates), kind: handbook.leave_named(line, kind) })
+      @time_off.leaves.push(Leave {
+        during: line.span(dates),
+        kind: handbook.leave_named(line, kind),
+      })
     }
     [dates, "extension", _, ..] => for name in line.words[2..] {
-      @extensions.push(Extension {
+      @time_off.extensions.push(Extension {
         during: line.span(dates),
         clock: extended(line, name, handbook),
       })

@@ -35,8 +35,9 @@ test "advisers and committees come and go" {
 
 test "leaves and extensions are for spans of days" {
   student = ana(["2021-01-01..2021-03-31 leave medical", "2021-02-01.. extension limit"])
-  expect student.leaves == [Leave { kind: "medical", during: span("2021-01-01..2021-03-31") }]
-  expect student.extensions.map(each => (Int(each.clock), each.during))
+  expect student.time_off.leaves
+    == [Leave { kind: "medical", during: span("2021-01-01..2021-03-31") }]
+  expect student.time_off.extensions.map(each => (Int(each.clock), each.during))
     == [(1, span("2021-02-01.."))]
 }
 

@@ -1,4 +1,5 @@
 import ./helpers { day, plain_handbook }
+import ./standing { Remark }
 
 // Replays the events of a student who was admitted on 2020-09-01.
 fn ana(events: [Str], on: Str, clocks: Str = "") -> Standing {

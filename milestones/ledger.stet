@@ -1,0 +1,163 @@
+// What a student has earned so far, and the rules for each exam and each missed deadline. A ledger
+// never sees a leave or an extension, so those can only matter by moving a deadline.
+import ./calendar { Day }
+import ./committee { Changes }
+import ./deadlines { Deadline }
+import ./handbook { Handbook, MilestoneId, Point }
+import ./progress { Mark, Progress }
+import ./standing { Cause, Note, Obstacle, Remark, Status }
+
+pub type Ledger {
+  pub readonly handbook: read Handbook,
+  pub readonly admitted: Day,
+  pub readonly changes: read Changes,
+  pub readonly progress: SideTable<MilestoneId, Progress>,
+  pub readonly reached: Map<Point, Day> = Map(),  // The day when each point was first reached.
+  pub readonly dismissal: (Day, Cause)? = none,
+  pub readonly notes: List<Note> = [],
+}
+
+pub data Event { day: Day, milestone: MilestoneId, action: Action }
+pub type Action = sit(marks: List<Mark?>) | meet_condition(part: Size)
+
+pub fn Ledger.new(handbook: Handbook, admitted: Day, changes: Changes, today: Day) -> Ledger {
+  progress =
+    SideTable<MilestoneId, Progress>.filled_by(handbook.milestones, milestone => milestone.fresh())
+  var ledger = Ledger { handbook, admitted, changes, progress }
+  if admitted <= today { ledger.reached[:admission] = admitted }
+  ledger
+}
+
+pub fn Ledger.enter(edit self, event: Event) {
+  match event.action {
+    :sit(marks) => @hear(event.milestone, marks, event.day)
+    :meet_condition(part) => @meet_condition(event.milestone, part, event.day)
+  }
+}
+
+pub fn Ledger.expire(edit self, deadline: Deadline, day: Day) {
+  @notes.push(Note { day, subject: deadline.subject, remark: :expired(deadline) })
+  match deadline.stake {
+    :goal(_) => @dismiss(day, :out_of_time(deadline))
+    :condition(id, part) | :part(id, part) => {
+      @progress[id].lose(part)
+      @take_stock(id, day)
+    }
+    :result(id) => @progress[id] = @handbook.milestones[id].fresh()
+  }
+}
+
+// Counts a sitting, or notes why it doesn't count. One that doesn't count uses no attempt.
+fn Ledger.hear(edit self, id: MilestoneId, marks: [Mark?], day: Day) {
+  require Int(id) < @progress.items.size
+
+  spec before = old @progress[id]
+
+  // A sitting whose committee fell short on that date changes nothing.
+  claim if not @had_committee(id, day) { identical(self, Ledger { ..old self, notes: @notes }) }
+
+  // A sitting that counts uses one attempt. No sitting takes away a part that was already earned.
+  claim @progress[id].attempts_used
+    == before.attempts_used + Int((old self).objection(id, marks, day) is none)
+  claim every at, part in before.parts { part is :owed or @progress[id].parts[at] == part }
+
+  milestone = @handbook.milestones[id]
+  if @objection(id, marks, day) is some(remark) {
+    @notes.push(Note { day, subject: milestone.name, remark })
+    return
+  }
+
+  for at, part in @progress[id].parts {
+    if part is not :owed and marks[at] is not none {
+      @notes.push(Note { day, subject: milestone.part_title(at), remark: :mark_ignored })
+    }
+  }
+
+  @progress[id].sit(marks, day)
+  @take_stock(id, day)
+}
+
+// Returns why a sitting doesn't count, or none if it does.
+fn Ledger.objection(self, id: MilestoneId, marks: [Mark?], day: Day) -> Remark? {
+  claim (result is none)
+    == (@obstacle(id, day) is none
+      and any at, part in @progress[id].parts { part is :owed and marks.get(at) is some(some(_)) })
+
+  if @obstacle(id, day) is some(obstacle) { return :not_counted(obstacle) }
+  for at, part in @progress[id].parts {
+    if part is :owed and marks[at] is not none { return none }
+  }
+
+  :nothing_owed_was_sat
+}
+
+// This one rule decides both what may be attempted now, and whether a past sitting counted.
+pub fn Ledger.obstacle(self, id: MilestoneId, day: Day) -> Obstacle? {
+  claim (result is none)
+    == (@admitted <= day
+      and @dismissal is none
+      and @progress[id].parts.has(:owed)
+      and (every other in @handbook.milestones[id].prerequisites {
+        @progress.get(other) is some(each) and each.is_passed()
+      })
+      and @had_committee(id, day))
+
+  milestone = @handbook.milestones[id]
+  if day < @admitted { return :not_admitted }
+  if @dismissal is not none { return :dismissed }
+  if @progress[id].is_passed() { return :already_passed }
+  if not @progress[id].owes_a_part() { return :awaiting_conditions }
+  if milestone.prerequisites.first_where(other => not @progress[other].is_passed()) is some(other) {
+    return :prerequisite(@handbook.milestones[other].name)
+  }
+
+  unmet = @changes.committee_on(day).unmet(milestone.requirements, @handbook.faculty, day)
+  if unmet.is_empty() { none } else { :committee(unmet) }
+}
+
+fn Ledger.meet_condition(edit self, id: MilestoneId, part: Size, day: Day) {
+  subject = @handbook.milestones[id].part_title(part)
+  if @dismissal is not none {
+    @notes.push(Note { day, subject, remark: :not_counted(:dismissed) })
+  } else if @progress[id].meet_condition(part, day) {
+    @take_stock(id, day)
+  } else {
+    @notes.push(Note { day, subject, remark: :no_open_condition })
+  }
+}
+
+// Records what follows from a change to one milestone's progress.
+fn Ledger.take_stock(edit self, id: MilestoneId, day: Day) {
+  if @progress[id].owes_a_part() and not @progress[id].has_attempts_left() {
+    @dismiss(day, :out_of_attempts(@handbook.milestones[id].name))
+  }
+
+  if @progress[id].is_passed() { @reach(:milestone(id), day) }
+  if @is_candidate() { @reach(:candidacy, day) }
+  if @progress.items.all(each => each.is_passed()) { @reach(:degree, day) }
+}
+
+fn Ledger.reach(edit self, point: Point, day: Day) {
+  if not @reached.has(point) { @reached[point] = day }
+}
+
+fn Ledger.dismiss(edit self, day: Day, take cause: Cause) {
+  if @dismissal is none { @dismissal = (day, cause) }
+}
+
+fn Ledger.is_candidate(self) -> Bool { @handbook.candidacy.all(id => @progress[id].is_passed()) }
+
+pub fn Ledger.has_ended(self) -> Bool { @dismissal is not none or @reached.has(:degree) }
+
+pub fn Ledger.status(self, today: Day) -> Status {
+  if today < @admitted { return :not_admitted }
+  if @dismissal is some((day, cause)) { return :dismissed(day, cause) }
+  if @reached.get(:degree) is some(day) { return :complete(day) }
+  if @is_candidate() { return :candidate }
+  if @reached.has(:candidacy) { :candidacy_lapsed } else { :precandidate }
+}
+
+pub spec fn Ledger.had_committee(self, id: MilestoneId, day: Day) -> Bool {
+  requirements = @handbook.milestones[id].requirements
+  @changes.committee_on(day).meets_all(requirements, @handbook.faculty, day)
+}
