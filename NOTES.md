@@ -43,7 +43,10 @@ SPEC.md is silent on these. Each says what the program does today.
   first time that its end is. A result that later goes stale doesn't start it again.
 - Prerequisites carry through: if the defense is after the proposal, and that's after the qualifier,
   a stale qualifier blocks the defense and lapses candidacy. The proposal stays passed.
-- A passed milestone or part can't be sat again until it has gone stale.
+- A passed milestone or part can't be sat again until it has gone stale, or would have but for a
+  leave or an extension. In that second case it isn't offered, but a sitting that does at least as
+  well renews it, and uses an attempt as if it had gone stale. A passed milestone takes a pass in
+  all its parts. There's no renewal if it would take more attempts than the limit, or end the studies.
 - Once the degree is complete, no clock runs and nothing goes stale.
 - A voided sitting is as if it had never been held, so a voided pass also cancels the exams that
   needed it.

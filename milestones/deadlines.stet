@@ -1,6 +1,6 @@
 // Which clocks are running for a student, and which of their deadlines controls.
 import ./calendar { Day }
-import ./handbook { ClockId, Handbook, MilestoneId, Penalty, Point, Purpose }
+import ./handbook { ClockId, ClockTerms, Handbook, MilestoneId, Penalty, Point, Purpose }
 import ./progress { Progress }
 import ./records { TimeOff }
 import ./stops { Countdown, Stops }
@@ -55,50 +55,51 @@ pub fn controlling(deadlines: [Deadline], today: Day) -> Deadline? {
   deadlines.filter(deadline => deadline.rank() >= today).min_by(deadline => deadline.urgency())
 }
 
-// Deadlines follow from the student's progress, so there's no list of them to keep up to date.
-pub fn running(
+// A clock that's running. When it's due depends on the student's leaves and extensions.
+pub data Run { clock: ClockId, subject: Text, stake: Stake, started: Day }
+
+// Runs follow from the student's progress, so there's no list of them to keep up to date.
+pub fn runs(
   handbook: Handbook,
-  time_off: TimeOff,
   progress: SideTable<MilestoneId, Progress>,
   reached: Map<Point, Day>,
-) -> List<Deadline> {
-  var found = List<Deadline>()
-  for id: ClockId, clock in handbook.clocks {
-    for (subject, stake, started) in runs(clock.purpose, handbook, progress, reached) {
-      countdown = count_down(handbook, id, time_off, started)
-      found.push(Deadline { clock: clock.name, subject, stake, started, countdown })
-    }
+) -> List<Run> {
+  var found = List<Run>()
+  for clock: ClockId, _ in handbook.clocks {
+    found.append(runs_of(clock, handbook, progress, reached))
   }
 
   found
 }
 
-// Returns the subject, the stake and the starting day of each run of one clock.
-fn runs(
-  purpose: Purpose,
+fn runs_of(
+  clock: ClockId,
   handbook: Handbook,
   progress: SideTable<MilestoneId, Progress>,
   reached: Map<Point, Day>,
-) -> List<(Text, Stake, Day)> {
-  var found = List<(Text, Stake, Day)>()
-  match purpose {
+) -> List<Run> {
+  var found = List<Run>()
+  match handbook.clocks[clock].purpose {
     :reach(from, to, penalty) => if reached.get(from) is some(started) and not reached.has(to) {
-      found.push((handbook.point_name(to), :goal(penalty), started))
+      found.push(Run { clock, subject: handbook.point_name(to), stake: :goal(penalty), started })
     }
     :conditions(id) => for at, part in progress[id].parts {
-      :conditional(sat_on) = part else continue
-      found.push((handbook.milestones[id].part_title(at), :condition(id, at), sat_on))
+      :conditional(started) = part else continue
+      subject = handbook.milestones[id].part_title(at)
+      found.push(Run { clock, subject, stake: :condition(id, at), started })
     }
     :parts(id) => if not progress[id].is_passed() {
       for at, part in progress[id].parts {
-        :conditional(sat_on) | :passed(sat_on) = part else continue
-        found.push((handbook.milestones[id].part_title(at), :part(id, at), sat_on))
+        :conditional(started) | :passed(started) = part else continue
+        subject = handbook.milestones[id].part_title(at)
+        found.push(Run { clock, subject, stake: :part(id, at), started })
       }
     }
     :result(id, until) => {
       is_safe = until is some(point) and reached.has(point)
-      if progress[id].passed_on is some(passed_on) and not is_safe {
-        found.push((handbook.milestones[id].name, :result(id), passed_on))
+      if progress[id].passed_on is some(started) and not is_safe {
+        subject = handbook.milestones[id].name
+        found.push(Run { clock, subject, stake: :result(id), started })
       }
     }
   }
@@ -106,16 +107,28 @@ fn runs(
   found
 }
 
-fn count_down(handbook: Handbook, id: ClockId, time_off: TimeOff, started: Day) -> Countdown {
-  clock = handbook.clocks[id]
-  plain_due = clock.length.after(started) else return Countdown { due: none }
-  stops = Stops {
-    leaves: time_off.leaves
-      .filter(each => clock.pauses_for.has(each.kind))
-      .map(each => each.during),
-    extensions: time_off.extensions.filter(each => each.clock == id).map(each => each.during),
-    extension_limit: clock.extension_limit,
+// Returns the day when the clock would run out if nothing ever stopped it.
+pub fn Run.plain_due(self, handbook: Handbook) -> Day? {
+  handbook.clocks[@clock].length.after(@started)
+}
+
+pub fn Run.deadline(self, handbook: Handbook, time_off: TimeOff) -> Deadline {
+  terms = handbook.clocks[@clock]
+  countdown = if @plain_due(handbook) is some(plain_due) {
+    stops_of(@clock, terms, time_off).count_down(@started, plain_due)
+  } else {
+    Countdown { due: none }
   }
 
-  stops.count_down(started, plain_due)
+  Deadline { clock: terms.name, subject: @subject, stake: @stake, started: @started, countdown }
+}
+
+fn stops_of(clock: ClockId, terms: ClockTerms, time_off: TimeOff) -> Stops {
+  Stops {
+    leaves: time_off.leaves
+      .filter(each => terms.pauses_for.has(each.kind))
+      .map(each => each.during),
+    extensions: time_off.extensions.filter(each => each.clock == clock).map(each => each.during),
+    extension_limit: terms.extension_limit,
+  }
 }

@@ -2,7 +2,7 @@
 // never sees a leave or an extension, so those can only matter by moving a deadline.
 import ./calendar { Day }
 import ./committee { Changes }
-import ./deadlines { Deadline }
+import ./deadlines { Deadline, Run }
 import ./handbook { Handbook, MilestoneId, Point }
 import ./progress { Mark, Progress }
 import ./standing { Cause, Note, Obstacle, Remark, Status }
@@ -30,7 +30,9 @@ pub fn Ledger.new(handbook: Handbook, admitted: Day, changes: Changes, today: Da
 
 pub fn Ledger.enter(edit self, event: Event) {
   match event.action {
-    :sit(marks) => @hear(event.milestone, marks, event.day)
+    :sit(marks) => {
+      if not @renew(event.milestone, marks, event.day) { @hear(event.milestone, marks, event.day) }
+    }
     :meet_condition(part) => @meet_condition(event.milestone, part, event.day)
   }
 }
@@ -45,6 +47,46 @@ pub fn Ledger.expire(edit self, deadline: Deadline, day: Day) {
     }
     :result(id) => @progress[id] = @handbook.milestones[id].fresh()
   }
+}
+
+// Counts a sitting that earns again what only a leave or an extension has kept good, and returns
+// false for any other. Without that stop the sitting would have counted and started the clocks
+// afresh, so ignoring it would let the stop bring a deadline closer.
+fn Ledger.renew(edit self, id: MilestoneId, marks: [Mark?], day: Day) -> Bool {
+  reopened = @reopened(id, marks, day) else return false
+  if not reopened.has_attempts_left() { return false }
+
+  var trial = copy self
+  trial.progress[id] = reopened
+  if trial.objection(id, marks, day) is not none { return false }
+  trial.notes.push(Note { day, subject: @handbook.milestones[id].name, remark: :renewed })
+  trial.hear(id, marks, day)
+  if trial.dismissal is not none { return false }
+  self = trial
+  true
+}
+
+// Returns the milestone's progress without whatever is past its unstopped deadline and is earned
+// again by these marks, or none if there's no such thing.
+fn Ledger.reopened(self, id: MilestoneId, marks: [Mark?], day: Day) -> Progress? {
+  // Most sittings mark only what's owed, and needn't pay for a look at the clocks.
+  if not @progress[id].is_repeated_by(marks) { return none }
+
+  var progress = copy @progress[id]
+  for run in @runs() {
+    if not (run.plain_due(@handbook) is some(due) and due < day) { continue }
+    match run.stake {
+      :result(of) => if of == id and marks.all(mark => mark == :passed) {
+        return @handbook.milestones[id].fresh()
+      }
+      :condition(of, at) | :part(of, at) => {
+        if of == id and progress.parts[at].is_matched_by(marks[at]) { progress.lose(at) }
+      }
+      :goal(_) => {}
+    }
+  }
+
+  if progress == @progress[id] { none } else { progress }
 }
 
 // Counts a sitting, or notes why it doesn't count. One that doesn't count uses no attempt.
@@ -147,7 +189,10 @@ fn Ledger.dismiss(edit self, day: Day, take cause: Cause) {
 
 fn Ledger.is_candidate(self) -> Bool { @handbook.candidacy.all(id => @progress[id].is_passed()) }
 
-pub fn Ledger.has_ended(self) -> Bool { @dismissal is not none or @reached.has(:degree) }
+pub fn Ledger.runs(self) -> List<Run> {
+  if @dismissal is not none or @reached.has(:degree) { return [] }
+  deadlines.runs(@handbook, @progress, @reached)
+}
 
 pub fn Ledger.status(self, today: Day) -> Status {
   if today < @admitted { return :not_admitted }

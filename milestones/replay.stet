@@ -65,8 +65,7 @@ fn pass_time(edit ledger: Ledger, time_off: TimeOff, day: Day) {
 }
 
 fn running(ledger: Ledger, time_off: TimeOff) -> List<Deadline> {
-  if ledger.has_ended() { return [] }
-  deadlines.running(ledger.handbook, time_off, ledger.progress, ledger.reached)
+  ledger.runs().map(run => run.deadline(ledger.handbook, time_off))
 }
 
 fn milestone_standings(ledger: Ledger, student: Student, today: Day) -> List<MilestoneStanding> {

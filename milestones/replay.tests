@@ -229,3 +229,105 @@ test "a stale result lapses candidacy, and is sat again with all its attempts" {
   expect again.status == :candidate and again.dues() == "shelf qualifier 2027-09-01"
   expect ana([qualified, proposed], "2030-01-01", "{clock} until candidacy").status == :candidate
 }
+
+test "an extension that keeps a result good doesn't waste the pass that replaced it" {
+  clock = "clock shelf 1 year for result of qualifier\n  extends freely"
+  passes = [
+    "2024-06-01 exam qualifier statics=pass dynamics=pass",
+    "2025-06-20 exam qualifier statics=pass dynamics=pass",
+  ]
+
+  expect ana(passes, "2025-06-25", clock).dues() == "shelf qualifier 2026-06-20"
+
+  after = ana(passes + ["2025-01-01..2025-01-30 extension shelf"], "2025-06-25", clock)
+  expect after.dues() == "shelf qualifier 2026-06-20"
+  expect after.attempts() == [1, 0, 0] and after.remarks() == [:renewed]
+}
+
+test "a result is renewed only after its unstopped deadline, by a full pass that would count" {
+  clock = """
+    clock shelf 1 year for result of qualifier
+      extends freely
+    """
+
+  events = [qualified, "2022-01-01..2022-01-30 extension shelf"]
+  expect ana(events + ["2022-05-02 exam qualifier statics=pass dynamics=pass"], "2022-05-20", clock)
+      .dues()
+    == "shelf qualifier 2023-05-02"
+
+  resit = each(
+    "2022-05-01 exam qualifier statics=pass dynamics=pass",
+    "2022-05-02 exam qualifier statics=pass dynamics=fail",
+    "2022-05-02 exam qualifier statics=pass dynamics=conditional",
+    "2022-05-02 exam qualifier statics=pass",
+  )
+
+  after = ana(events + [resit], "2022-05-20", clock)
+  expect after.dues() == "shelf qualifier 2022-05-31"
+  expect after.remarks() == [:not_counted(:already_passed)]
+}
+
+test "a renewal needs its committee too" {
+  clocks = """
+    milestone deposit
+      after defense
+    clock shelf 1 year for result of defense
+      extends freely
+    """
+
+  events = [
+    qualified,
+    proposed,
+    "2022-06-01 adviser rao",
+    "2022-06-01 committee kim",
+    "2022-06-20 exam defense pass",
+    "2023-01-01..2023-01-30 extension shelf",
+  ]
+
+  expect ana(events + ["2023-06-30 exam defense pass"], "2023-07-05", clocks).dues()
+    == "shelf defense 2024-06-30"
+  expect ana(events + ["2023-07-01 exam defense pass"], "2023-07-05", clocks).dues()
+    == "shelf defense 2023-07-20"
+}
+
+test "a part or a condition that only a stop kept good is renewed too, for an attempt" {
+  clocks = """
+    milestone lab
+      parts steel soil
+      attempts 3
+    clock fresh 30 days for parts of lab
+      pauses for medical
+    clock fixes 20 days for conditions of lab
+      pauses for medical
+    """
+
+  (mark, dues) = each(
+    ("pass", "fresh lab steel 2021-07-05"),
+    ("conditional", "fixes lab steel 2021-06-25, fresh lab steel 2021-07-05"),
+  )
+
+  first = "2021-05-01 exam lab steel={mark} soil=fail"
+  second = "2021-06-05 exam lab steel={mark} soil=fail"
+  expect ana([first, second], "2021-06-06", clocks).dues() == dues
+
+  after = ana([first, second, "2021-05-02..2021-05-21 leave medical"], "2021-06-06", clocks)
+  expect after.dues() == dues and after.attempts() == [0, 0, 0, 2]
+}
+
+test "a renewal never costs a part, goes over the limit on attempts or ends the studies" {
+  clock = "clock fresh 30 days for parts of qualifier\n  pauses for medical"
+  leave = "2021-05-02..2021-05-21 leave medical"
+  mark = each("pass", "conditional", "fail")
+  after = ana([partial, leave, "2021-06-05 exam qualifier statics={mark}"], "2021-06-06", clock)
+  expect after.milestones[0].progress.parts == [:passed(day("2021-05-01")), :owed]
+  expect after.status == :precandidate and after.attempts() == [1, 0, 0]
+
+  spent = [
+    partial,
+    leave,
+    "2021-05-25 exam qualifier dynamics=conditional",
+    "2021-06-05 exam qualifier statics=pass",
+  ]
+
+  expect ana(spent, "2021-06-06", clock).remarks() == [:not_counted(:awaiting_conditions)]
+}
