@@ -16,6 +16,14 @@ pub type Ledger {
   pub readonly dismissal: (Day, Cause)? = none,
   pub readonly notes: List<Note> = [],
 }
+  claim @progress.items.size == @handbook.milestones.size
+  claim every at, each in @progress.items {
+    each.attempt_limit == @handbook.milestones[at].attempt_limit
+  }
+
+  // A student who owes a part has an attempt for it, or has been dismissed.
+  claim @dismissal is not none
+    or every each in @progress.items { not each.owes_a_part() or each.has_attempts_left() }
 
 pub data Event { day: Day, milestone: MilestoneId, action: Action }
 pub type Action = sit(marks: List<Mark?>) | meet_condition(part: Size)
@@ -29,6 +37,8 @@ pub fn Ledger.new(handbook: Handbook, admitted: Day, changes: Changes, today: Da
 }
 
 pub fn Ledger.enter(edit self, event: Event) {
+  claim identical(@handbook, old @handbook)
+
   match event.action {
     :sit(marks) => {
       if not @renew(event.milestone, marks, event.day) { @hear(event.milestone, marks, event.day) }
@@ -38,12 +48,21 @@ pub fn Ledger.enter(edit self, event: Event) {
 }
 
 pub fn Ledger.expire(edit self, deadline: Deadline, day: Day) {
+  claim identical(@handbook, old @handbook)
+
+  // Only a result that goes stale gives attempts back, and only its own.
+  claim every at, before in old @progress.items {
+    @progress.items[at].attempts_used == before.attempts_used
+      or (deadline.stake is :result(id) and Int(id) == at)
+  }
+
   @notes.push(Note { day, subject: deadline.subject, remark: :expired(deadline) })
   match deadline.stake {
     :goal(_) => @dismiss(day, :out_of_time(deadline))
     :condition(id, part) | :part(id, part) => {
-      @progress[id].lose(part)
-      @take_stock(id, day)
+      var progress = copy @progress[id]
+      progress.lose(part)
+      @update(id, progress, day)
     }
     :result(id) => @progress[id] = @handbook.milestones[id].fresh()
   }
@@ -69,6 +88,9 @@ fn Ledger.renew(edit self, id: MilestoneId, marks: [Mark?], day: Day) -> Bool {
 // Returns the milestone's progress without whatever is past its unstopped deadline and is earned
 // again by these marks, or none if there's no such thing.
 fn Ledger.reopened(self, id: MilestoneId, marks: [Mark?], day: Day) -> Progress? {
+  require Int(id) < @progress.items.size
+  claim if result is some(found) { found.attempt_limit == @progress[id].attempt_limit }
+
   // Most sittings mark only what's owed, and needn't pay for a look at the clocks.
   if not @progress[id].is_repeated_by(marks) { return none }
 
@@ -115,8 +137,9 @@ fn Ledger.hear(edit self, id: MilestoneId, marks: [Mark?], day: Day) {
     }
   }
 
-  @progress[id].sit(marks, day)
-  @take_stock(id, day)
+  var progress = copy @progress[id]
+  progress.sit(marks, day)
+  @update(id, progress, day)
 }
 
 // Returns why a sitting doesn't count, or none if it does.
@@ -159,21 +182,26 @@ pub fn Ledger.obstacle(self, id: MilestoneId, day: Day) -> Obstacle? {
 
 fn Ledger.meet_condition(edit self, id: MilestoneId, part: Size, day: Day) {
   subject = @handbook.milestones[id].part_title(part)
+  var progress = copy @progress[id]
   if @dismissal is not none {
     @notes.push(Note { day, subject, remark: :not_counted(:dismissed) })
-  } else if @progress[id].meet_condition(part, day) {
-    @take_stock(id, day)
+  } else if progress.meet_condition(part, day) {
+    @update(id, progress, day)
   } else {
     @notes.push(Note { day, subject, remark: :no_open_condition })
   }
 }
 
-// Records what follows from a change to one milestone's progress.
-fn Ledger.take_stock(edit self, id: MilestoneId, day: Day) {
-  if @progress[id].owes_a_part() and not @progress[id].has_attempts_left() {
+// Records a change to one milestone's progress, and what follows from it.
+fn Ledger.update(edit self, id: MilestoneId, take progress: Progress, day: Day) {
+  require Int(id) < @progress.items.size
+  proved require progress.attempt_limit == @progress[id].attempt_limit
+
+  if progress.owes_a_part() and not progress.has_attempts_left() {
     @dismiss(day, :out_of_attempts(@handbook.milestones[id].name))
   }
 
+  @progress[id] = progress
   if @progress[id].is_passed() { @reach(:milestone(id), day) }
   if @is_candidate() { @reach(:candidacy, day) }
   if @progress.items.all(each => each.is_passed()) { @reach(:degree, day) }

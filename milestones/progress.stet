@@ -47,7 +47,8 @@ internal fn Progress.is_repeated_by(self, marks: [Mark?]) -> Bool {
 
 // Records a sitting that counts. It has a mark for each part, or none for a part that wasn't sat.
 internal fn Progress.sit(edit self, marks: [Mark?], day: Day) {
-  require marks.size == @parts.size, @owes_a_part(), @has_attempts_left()
+  require marks.size == @parts.size
+  proved require @owes_a_part() and @has_attempts_left()
 
   claim @attempts_used == old @attempts_used + 1 and @attempt_limit == old @attempt_limit
   claim @parts.size == old @parts.size

@@ -8,6 +8,16 @@ import ./standing { MilestoneStanding, Note, Standing }
 
 // Returns the student's standing once that day's events have happened.
 pub fn standing_on(handbook: Handbook, student: Student, today: Day) -> Standing {
+  claim result.milestones.size == handbook.milestones.size
+
+  // Nobody has used more attempts than the handbook allows, or is offered one that's over its
+  // limit.
+  claim every at, each in result.milestones {
+    if handbook.milestones[at].attempt_limit is some(limit) {
+      each.progress.attempts_used + Int(each.obstacle is none) <= limit
+    }
+  }
+
   start = Ledger.new(handbook, student.admitted, student.changes, today)
   end = replay(start, events_through(student, today), student.time_off, today)
   Standing {
@@ -40,8 +50,12 @@ fn events_through(student: Student, today: Day) -> List<Event> {
 }
 
 fn replay(take start: Ledger, events: [Event], time_off: TimeOff, today: Day) -> Ledger {
+  claim identical(result.handbook, start.handbook)
+
   var ledger = start
   for event in events {
+    invariant identical(ledger.handbook, (old start).handbook)
+
     pass_time(edit ledger, time_off, event.day)
     ledger.enter(event)
   }
@@ -52,6 +66,8 @@ fn replay(take start: Ledger, events: [Event], time_off: TimeOff, today: Day) ->
 
 // Applies each deadline that fell before this day, in order, since one expiry can end other clocks.
 fn pass_time(edit ledger: Ledger, time_off: TimeOff, day: Day) {
+  claim identical(ledger.handbook, old ledger.handbook)
+
   loop {
     // Probation changes nothing here. It's shown by a deadline that stays in the list, overdue.
     missed = running(ledger, time_off)
@@ -69,6 +85,12 @@ fn running(ledger: Ledger, time_off: TimeOff) -> List<Deadline> {
 }
 
 fn milestone_standings(ledger: Ledger, student: Student, today: Day) -> List<MilestoneStanding> {
+  claim result.size == ledger.progress.items.size
+  claim every at, each in result {
+    each.progress == ledger.progress.items[at]
+      and (each.obstacle is not none or each.progress.has_attempts_left())
+  }
+
   is_on_leave = student.time_off.leave_on(today) is not none
   var milestones = List<MilestoneStanding>()
   for id: MilestoneId, milestone in ledger.handbook.milestones {
