@@ -41,6 +41,18 @@ pub data Length { count: Count, unit: Unit }
 // Returns the day that's this long after `start`, or none if that's past the calendar's end. A
 // month after January 31 is the last day of February.
 pub fn Length.after(self, start: Day) -> Day? {
+  claim if result is some(end) { end > start }
+  claim if @unit is :day {
+    if result is some(end) { end == start + @count } else { start + @count > last_day }
+  }
+
+  claim if @unit is not :day and result is some(end) {
+    (from, to) = (date(start), date(end))
+    (to.year - from.year) * 12 + to.month - from.month
+        == @count * if @unit is :year { 12 } else { 1 }
+      and to.day == min(from.day, time.month_length(to.year, to.month))
+  }
+
   end = match @unit {
     :day => date(start).plus_days(@count)
     :month => date(start).plus_months(@count)

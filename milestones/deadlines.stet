@@ -3,7 +3,7 @@ import ./calendar { Day }
 import ./handbook { ClockId, ClockTerms, Handbook, MilestoneId, Penalty, Point, Purpose }
 import ./progress { Progress }
 import ./records { TimeOff }
-import ./stops { Countdown, Stops }
+import ./stops { Countdown, Stops, is_in }
 
 // One run of a clock. A clock for conditions or parts runs separately for each part.
 pub data Deadline {
@@ -64,8 +64,15 @@ pub fn runs(
   progress: SideTable<MilestoneId, Progress>,
   reached: Map<Point, Day>,
 ) -> List<Run> {
+  claim lists_every_run(result, handbook, progress, reached)
+
   var found = List<Run>()
   for clock: ClockId, _ in handbook.clocks {
+    invariant every run in found { is_running(run, handbook, progress, reached) }
+    invariant every at in 0..Int(clock) {
+      lists_runs_of(found, at, handbook.clocks[at].purpose, progress, reached)
+    }
+
     found.append(runs_of(clock, handbook, progress, reached))
   }
 
@@ -78,18 +85,34 @@ fn runs_of(
   progress: SideTable<MilestoneId, Progress>,
   reached: Map<Point, Day>,
 ) -> List<Run> {
+  require Int(clock) < handbook.clocks.size
+  claim every run in result { is_running(run, handbook, progress, reached) }
+  claim lists_runs_of(result, Int(clock), handbook.clocks[clock].purpose, progress, reached)
+
   var found = List<Run>()
   match handbook.clocks[clock].purpose {
     :reach(from, to, penalty) => if reached.get(from) is some(started) and not reached.has(to) {
       found.push(Run { clock, subject: handbook.point_name(to), stake: :goal(penalty), started })
     }
     :conditions(id) => for at, part in progress[id].parts {
+      invariant every earlier in 0..at {
+        if progress[id].parts[earlier] is :conditional(day) {
+          has_run(found, Int(clock), :condition(id, earlier), day)
+        }
+      }
+
       :conditional(started) = part else continue
       subject = handbook.milestones[id].part_title(at)
       found.push(Run { clock, subject, stake: :condition(id, at), started })
     }
     :parts(id) => if not progress[id].is_passed() {
       for at, part in progress[id].parts {
+        invariant every earlier in 0..at {
+          if progress[id].parts[earlier] is :conditional(day) | :passed(day) {
+            has_run(found, Int(clock), :part(id, earlier), day)
+          }
+        }
+
         :conditional(started) | :passed(started) = part else continue
         subject = handbook.milestones[id].part_title(at)
         found.push(Run { clock, subject, stake: :part(id, at), started })
@@ -113,6 +136,18 @@ pub fn Run.plain_due(self, handbook: Handbook) -> Day? {
 }
 
 pub fn Run.deadline(self, handbook: Handbook, time_off: TimeOff) -> Deadline {
+  require Int(@clock) < handbook.clocks.size
+  claim result.clock == handbook.clocks[@clock].name
+  claim result.stake == @stake and result.started == @started
+
+  // It's counted from the clock's own length, through the stops that apply to that clock.
+  claim if handbook.clocks[@clock].length.after(@started) is some(plain_due) {
+    result.countdown
+      == stops_of(@clock, handbook.clocks[@clock], time_off).count_down(@started, plain_due)
+  } else {
+    result.countdown.due is none
+  }
+
   terms = handbook.clocks[@clock]
   countdown = if @plain_due(handbook) is some(plain_due) {
     stops_of(@clock, terms, time_off).count_down(@started, plain_due)
@@ -124,11 +159,100 @@ pub fn Run.deadline(self, handbook: Handbook, time_off: TimeOff) -> Deadline {
 }
 
 fn stops_of(clock: ClockId, terms: ClockTerms, time_off: TimeOff) -> Stops {
+  claim are_stops_of(result, clock, terms, time_off)
+
   Stops {
     leaves: time_off.leaves
       .filter(each => terms.pauses_for.has(each.kind))
       .map(each => each.during),
     extensions: time_off.extensions.filter(each => each.clock == clock).map(each => each.during),
     extension_limit: terms.extension_limit,
+  }
+}
+
+// A clock is stopped on just the days of a leave that it pauses for, or of its own extension.
+pub spec fn are_stops_of(
+  stops: Stops,
+  clock: ClockId,
+  terms: ClockTerms,
+  time_off: TimeOff,
+) -> Bool {
+  stops.extension_limit == terms.extension_limit and every day: Int {
+    is_in(stops.leaves, day) == (any leave in time_off.leaves {
+      terms.pauses_for.has(leave.kind) and leave.during.first <= day <= leave.during.last
+    })
+      and is_in(stops.extensions, day) == (any each in time_off.extensions {
+        each.clock == clock and each.during.first <= day <= each.during.last
+      })
+  }
+}
+
+// The list has every clock that's running, and no other.
+pub spec fn lists_every_run(
+  found: [Run],
+  handbook: Handbook,
+  progress: SideTable<MilestoneId, Progress>,
+  reached: Map<Point, Day>,
+) -> Bool {
+  (every run in found { is_running(run, handbook, progress, reached) })
+    and every at, terms in handbook.clocks {
+      lists_runs_of(found, at, terms.purpose, progress, reached)
+    }
+}
+
+pub spec fn is_running(
+  run: Run,
+  handbook: Handbook,
+  progress: SideTable<MilestoneId, Progress>,
+  reached: Map<Point, Day>,
+) -> Bool {
+  handbook.clocks.get(Int(run.clock)) is some(terms)
+    and running_since(terms.purpose, run.stake, progress, reached) == run.started
+}
+
+pub spec fn lists_runs_of(
+  found: [Run],
+  clock: Int,
+  purpose: Purpose,
+  progress: SideTable<MilestoneId, Progress>,
+  reached: Map<Point, Day>,
+) -> Bool {
+  every stake: Stake {
+    if running_since(purpose, stake, progress, reached) is some(day) {
+      has_run(found, clock, stake, day)
+    }
+  }
+}
+
+spec fn has_run(found: [Run], clock: Int, stake: Stake, day: Day) -> Bool {
+  any run in found {
+    Int(run.clock) == clock and run.stake == stake and run.started == day
+  }
+}
+
+// What the claims mean by a clock that's running: the day since which it has put this at stake, or
+// none if it hasn't. It follows README.md's table of purposes.
+pub spec fn running_since(
+  purpose: Purpose,
+  stake: Stake,
+  progress: SideTable<MilestoneId, Progress>,
+  reached: Map<Point, Day>,
+) -> Day? {
+  match (purpose, stake) {
+    (:reach(from, to, penalty), :goal(cost)) if cost == penalty and not reached.has(to) =>
+      reached.get(from)
+    (:conditions(id), :condition(of, at)) if of == id => {
+      if (try progress.get(id)).parts.get(at) is some(:conditional(day)) { day } else { none }
+    }
+    (:parts(id), :part(of, at)) if of == id => {
+      each = try progress.get(id)
+      if each.passed_on is not none { return none }
+      if each.parts.get(at) is some(:conditional(day) | :passed(day)) { day } else { none }
+    }
+    (:result(id, until), :result(of)) if of == id => {
+      if until is some(point) and reached.has(point) { return none }
+      (try progress.get(id)).passed_on
+    }
+    else => none
   }
 }

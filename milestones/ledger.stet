@@ -218,6 +218,12 @@ fn Ledger.dismiss(edit self, day: Day, take cause: Cause) {
 fn Ledger.is_candidate(self) -> Bool { @handbook.candidacy.all(id => @progress[id].is_passed()) }
 
 pub fn Ledger.runs(self) -> List<Run> {
+  claim if @dismissal is none and not @reached.has(:degree) {
+    deadlines.lists_every_run(result, @handbook, @progress, @reached)
+  } else {
+    result.is_empty()
+  }
+
   if @dismissal is not none or @reached.has(:degree) { return [] }
   deadlines.runs(@handbook, @progress, @reached)
 }

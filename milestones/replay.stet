@@ -18,16 +18,36 @@ pub fn standing_on(handbook: Handbook, student: Student, today: Day) -> Standing
     }
   }
 
+  // Any deadline that has gone by has had its effect, or is shown as probation.
+  claim every each in result.deadlines {
+    if each.countdown.due is some(due) { due >= today or each.stake is :goal(:probation) }
+  }
+
   start = Ledger.new(handbook, student.admitted, student.changes, today)
-  end = replay(start, events_through(student, today), student.time_off, today)
+  events = events_through(student, today)
+  standing_of(replay(start, events, student.time_off, today), student, today)
+}
+
+fn standing_of(ledger: Ledger, student: Student, today: Day) -> Standing {
+  claim is_permutation(result.deadlines, running(ledger, student.time_off))
+
+  // No clock that's running falls due between today and the controlling deadline.
+  claim every run in ledger.runs() {
+    if run.deadline(ledger.handbook, student.time_off).countdown.due is some(due) and due >= today {
+      result.controlling_deadline()?.countdown.due is some(next) and today <= next <= due
+    }
+  }
+
   Standing {
     student: student.name,
     day: today,
-    status: end.status(today),
+    status: ledger.status(today),
     leave: student.time_off.leave_on(today),
-    milestones: milestone_standings(end, student, today),
-    deadlines: running(end, student.time_off).sorted_by(deadline => deadline.urgency()),
-    notes: (end.notes + sitting_notes(handbook, student, today)).sorted_by(note => note.day),
+    milestones: milestone_standings(ledger, student, today),
+    deadlines: running(ledger, student.time_off).sorted_by(deadline => deadline.urgency()),
+    notes: (ledger.notes + sitting_notes(ledger.handbook, student, today)).sorted_by(
+      note => note.day
+    ),
   }
 }
 
@@ -51,6 +71,7 @@ fn events_through(student: Student, today: Day) -> List<Event> {
 
 fn replay(take start: Ledger, events: [Event], time_off: TimeOff, today: Day) -> Ledger {
   claim identical(result.handbook, start.handbook)
+  claim every each in running(result, time_off) { not is_missed(each, today) }
 
   var ledger = start
   for event in events {
@@ -67,12 +88,10 @@ fn replay(take start: Ledger, events: [Event], time_off: TimeOff, today: Day) ->
 // Applies each deadline that fell before this day, in order, since one expiry can end other clocks.
 fn pass_time(edit ledger: Ledger, time_off: TimeOff, day: Day) {
   claim identical(ledger.handbook, old ledger.handbook)
+  claim every each in running(ledger, time_off) { not is_missed(each, day) }
 
   loop {
-    // Probation changes nothing here. It's shown by a deadline that stays in the list, overdue.
-    missed = running(ledger, time_off)
-      .filter(each => { each.rank() < day and each.stake is not :goal(:probation) })
-
+    missed = running(ledger, time_off).filter(each => is_missed(each, day))
     earliest = missed.map(each => each.rank()).min() else return
     for deadline in missed {
       if deadline.rank() == earliest { ledger.expire(deadline, earliest + 1) }
@@ -80,7 +99,15 @@ fn pass_time(edit ledger: Ledger, time_off: TimeOff, day: Day) {
   }
 }
 
+// Probation changes nothing in a ledger. It's shown by a deadline that stays in the list, overdue.
+fn is_missed(deadline: Deadline, day: Day) -> Bool {
+  deadline.rank() < day and deadline.stake is not :goal(:probation)
+}
+
 fn running(ledger: Ledger, time_off: TimeOff) -> List<Deadline> {
+  claim result.size == ledger.runs().size
+  claim every at, run in ledger.runs() { result[at] == run.deadline(ledger.handbook, time_off) }
+
   ledger.runs().map(run => run.deadline(ledger.handbook, time_off))
 }
 

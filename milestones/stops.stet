@@ -130,7 +130,7 @@ spec fn Stops.within_limit(self, days: Int) -> Int {
   if @extension_limit is some(limit) { min(days, limit) } else { days }
 }
 
-spec fn is_in(spans: [Span], day: Int) -> Bool {
+pub spec fn is_in(spans: [Span], day: Int) -> Bool {
   any span in spans { span.first <= day <= span.last }
 }
 
