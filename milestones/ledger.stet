@@ -4,7 +4,7 @@ import ./calendar { Day }
 import ./committee { Changes }
 import ./deadlines { Deadline, Run }
 import ./handbook { Handbook, MilestoneId, Point }
-import ./progress { Mark, Progress }
+import ./progress { Mark, Progress, earned }
 import ./standing { Cause, Note, Obstacle, Remark, Status }
 
 pub type Ledger {
@@ -19,6 +19,7 @@ pub type Ledger {
   claim @progress.items.size == @handbook.milestones.size
   claim every at, each in @progress.items {
     each.attempt_limit == @handbook.milestones[at].attempt_limit
+      and each.parts.size == @handbook.milestones[at].parts.size
   }
 
   // A student who owes a part has an attempt for it, or has been dismissed.
@@ -40,9 +41,7 @@ pub fn Ledger.enter(edit self, event: Event) {
   claim identical(@handbook, old @handbook)
 
   match event.action {
-    :sit(marks) => {
-      if not @renew(event.milestone, marks, event.day) { @hear(event.milestone, marks, event.day) }
-    }
+    :sit(marks) => @sit(event.milestone, marks, event.day)
     :meet_condition(part) => @meet_condition(event.milestone, part, event.day)
   }
 }
@@ -68,10 +67,55 @@ pub fn Ledger.expire(edit self, deadline: Deadline, day: Day) {
   }
 }
 
+// Enters a sitting, whether it turns out to be an attempt, a renewal or neither.
+fn Ledger.sit(edit self, id: MilestoneId, marks: [Mark?], day: Day) {
+  require Int(id) < @progress.items.size
+
+  spec before = old @progress[id]
+
+  claim @differs_only_at(old self, id)
+
+  // A sitting whose committee fell short on that date changes nothing.
+  claim if not (old self).had_committee(id, day) {
+    identical(self, Ledger { ..old self, notes: @notes })
+  }
+
+  // If nothing was in the way, a sitting of an owed part counts.
+  claim if (old self).would_count(id, marks, day) {
+    @progress[id].attempts_used == before.attempts_used + 1
+  }
+
+  // No sitting is free. Only the renewal of a passed milestone starts the count again.
+  claim @progress[id] == before
+    or @progress[id].attempts_used == before.attempts_used + 1
+    or (before.is_passed() and @progress[id].attempts_used == 1)
+
+  // No sitting takes away what was earned, and none touches it before an unstopped deadline.
+  claim keeps_what_was_earned(before, @progress[id])
+  claim (old self).is_overdue(id, day)
+    or every at, part in before.parts { part is :owed or @progress[id].parts[at] == part }
+
+  if not @renew(id, marks, day) { @hear(id, marks, day) }
+}
+
 // Counts a sitting that earns again what only a leave or an extension has kept good, and returns
 // false for any other. Without that stop the sitting would have counted and started the clocks
 // afresh, so ignoring it would let the stop bring a deadline closer.
 fn Ledger.renew(edit self, id: MilestoneId, marks: [Mark?], day: Day) -> Bool {
+  require Int(id) < @progress.items.size
+
+  spec before = old @progress[id]
+
+  claim result or identical(self, old self)
+  claim @differs_only_at(old self, id)
+  claim if result {
+    (old self).had_committee(id, day)
+      and (old self).is_overdue(id, day)
+      and keeps_what_was_earned(before, @progress[id])
+      and (@progress[id].attempts_used == before.attempts_used + 1
+        or (before.is_passed() and @progress[id].attempts_used == 1))
+  }
+
   reopened = @reopened(id, marks, day) else return false
   if not reopened.has_attempts_left() { return false }
 
@@ -89,13 +133,29 @@ fn Ledger.renew(edit self, id: MilestoneId, marks: [Mark?], day: Day) -> Bool {
 // again by these marks, or none if there's no such thing.
 fn Ledger.reopened(self, id: MilestoneId, marks: [Mark?], day: Day) -> Progress? {
   require Int(id) < @progress.items.size
-  claim if result is some(found) { found.attempt_limit == @progress[id].attempt_limit }
+
+  spec before = @progress[id]
+
+  claim if result is some(found) {
+    @is_overdue(id, day)
+      and found.attempt_limit == before.attempt_limit
+      and found.parts.size == before.parts.size
+      and (is_reopened_by(marks, before, found)
+        or (before.is_passed()
+          and found.attempts_used == 0
+          and found.parts.all(part => part is :owed)
+          and marks.all(mark => mark == :passed)))
+  }
 
   // Most sittings mark only what's owed, and needn't pay for a look at the clocks.
   if not @progress[id].is_repeated_by(marks) { return none }
 
   var progress = copy @progress[id]
   for run in @runs() {
+    invariant progress.attempt_limit == before.attempt_limit
+      and is_reopened_by(marks, before, progress)
+    invariant progress == before or @is_overdue(id, day)
+
     if not (run.plain_due(@handbook) is some(due) and due < day) { continue }
     match run.stake {
       :result(of) => if of == id and marks.all(mark => mark == :passed) {
@@ -117,13 +177,16 @@ fn Ledger.hear(edit self, id: MilestoneId, marks: [Mark?], day: Day) {
 
   spec before = old @progress[id]
 
-  // A sitting whose committee fell short on that date changes nothing.
-  claim if not @had_committee(id, day) { identical(self, Ledger { ..old self, notes: @notes }) }
+  claim @differs_only_at(old self, id)
 
-  // A sitting that counts uses one attempt. No sitting takes away a part that was already earned.
-  claim @progress[id].attempts_used
-    == before.attempts_used + Int((old self).objection(id, marks, day) is none)
-  claim every at, part in before.parts { part is :owed or @progress[id].parts[at] == part }
+  // A sitting that counts uses one attempt, and earns each owed part by its own mark.
+  claim if (old self).would_count(id, marks, day) {
+    @progress[id].attempts_used == before.attempts_used + 1 and every at, part in before.parts {
+      @progress[id].parts[at] == if part is :owed { earned(marks[at], day) } else { part }
+    }
+  } else {
+    identical(self, Ledger { ..old self, notes: @notes })
+  }
 
   milestone = @handbook.milestones[id]
   if @objection(id, marks, day) is some(remark) {
@@ -144,9 +207,7 @@ fn Ledger.hear(edit self, id: MilestoneId, marks: [Mark?], day: Day) {
 
 // Returns why a sitting doesn't count, or none if it does.
 fn Ledger.objection(self, id: MilestoneId, marks: [Mark?], day: Day) -> Remark? {
-  claim (result is none)
-    == (@obstacle(id, day) is none
-      and any at, part in @progress[id].parts { part is :owed and marks.get(at) is some(some(_)) })
+  claim (result is none) == @would_count(id, marks, day)
 
   if @obstacle(id, day) is some(obstacle) { return :not_counted(obstacle) }
   for at, part in @progress[id].parts {
@@ -158,14 +219,7 @@ fn Ledger.objection(self, id: MilestoneId, marks: [Mark?], day: Day) -> Remark? 
 
 // This one rule decides both what may be attempted now, and whether a past sitting counted.
 pub fn Ledger.obstacle(self, id: MilestoneId, day: Day) -> Obstacle? {
-  claim (result is none)
-    == (@admitted <= day
-      and @dismissal is none
-      and @progress[id].parts.has(:owed)
-      and (every other in @handbook.milestones[id].prerequisites {
-        @progress.get(other) is some(each) and each.is_passed()
-      })
-      and @had_committee(id, day))
+  claim (result is none) == @is_open(id, day)
 
   milestone = @handbook.milestones[id]
   if day < @admitted { return :not_admitted }
@@ -196,6 +250,8 @@ fn Ledger.meet_condition(edit self, id: MilestoneId, part: Size, day: Day) {
 fn Ledger.update(edit self, id: MilestoneId, take progress: Progress, day: Day) {
   require Int(id) < @progress.items.size
   proved require progress.attempt_limit == @progress[id].attempt_limit
+  proved require progress.parts.size == @progress[id].parts.size
+  claim @differs_only_at(old self, id) and @progress[id] == progress
 
   if progress.owes_a_part() and not progress.has_attempts_left() {
     @dismiss(day, :out_of_attempts(@handbook.milestones[id].name))
@@ -234,6 +290,61 @@ pub fn Ledger.status(self, today: Day) -> Status {
   if @reached.get(:degree) is some(day) { return :complete(day) }
   if @is_candidate() { return :candidate }
   if @reached.has(:candidacy) { :candidacy_lapsed } else { :precandidate }
+}
+
+// One of this milestone's clocks would have run out before the day, if nothing had stopped it.
+spec fn Ledger.is_overdue(self, id: MilestoneId, day: Day) -> Bool {
+  any run: Run {
+    deadlines.is_running(run, @handbook, @progress, @reached)
+      and run.stake is :result(of) | :part(of, _) | :condition(of, _)
+      and of == id
+      and run.plain_due(@handbook) is some(due)
+      and due < day
+  }
+}
+
+spec fn keeps_what_was_earned(before: Progress, after: Progress) -> Bool {
+  after.parts.size == before.parts.size and every at, part in before.parts {
+    match part {
+      :owed => true
+      :conditional(_) => after.parts[at] is not :owed
+      :passed(_) => after.parts[at] is :passed(_)
+    }
+  }
+}
+
+// All that has changed is that some parts which these marks earn again are owed.
+spec fn is_reopened_by(marks: [Mark?], before: Progress, after: Progress) -> Bool {
+  after.attempts_used == before.attempts_used
+    and after.parts.size == before.parts.size
+    and every at, part in before.parts {
+      after.parts[at] == part
+        or (after.parts[at] is :owed and marks.get(at) is some(mark) and part.is_matched_by(mark))
+    }
+}
+
+// It's the same student's ledger, and no milestone but this one has changed.
+spec fn Ledger.differs_only_at(self, earlier: Ledger, id: MilestoneId) -> Bool {
+  identical(@handbook, earlier.handbook)
+    and identical(@changes, earlier.changes)
+    and @admitted == earlier.admitted
+    and every at, each in earlier.progress.items { at == Int(id) or @progress.items[at] == each }
+}
+
+// What the claims mean by a sitting that counts as an attempt.
+spec fn Ledger.would_count(self, id: MilestoneId, marks: [Mark?], day: Day) -> Bool {
+  @is_open(id, day)
+    and any at, part in @progress[id].parts { part is :owed and marks.get(at) is some(some(_)) }
+}
+
+pub spec fn Ledger.is_open(self, id: MilestoneId, day: Day) -> Bool {
+  @admitted <= day
+    and @dismissal is none
+    and @progress[id].parts.has(:owed)
+    and (every other in @handbook.milestones[id].prerequisites {
+      @progress.get(other) is some(each) and each.is_passed()
+    })
+    and @had_committee(id, day)
 }
 
 pub spec fn Ledger.had_committee(self, id: MilestoneId, day: Day) -> Bool {

@@ -74,7 +74,7 @@ internal fn Progress.sit(edit self, marks: [Mark?], day: Day) {
   @passed_on = passing_day(@parts, day)
 }
 
-fn earned(mark: Mark?, day: Day) -> Part {
+internal fn earned(mark: Mark?, day: Day) -> Part {
   match mark {
     some(:passed) => :passed(day)
     some(:conditional) => :conditional(day)

@@ -118,6 +118,18 @@ fn milestone_standings(ledger: Ledger, student: Student, today: Day) -> List<Mil
       and (each.obstacle is not none or each.progress.has_attempts_left())
   }
 
+  // A milestone is offered just when a sitting would count, except on leave or twice in a day.
+  claim every id: MilestoneId {
+    if result.get(Int(id)) is some(each) {
+      (each.obstacle is none)
+        == (ledger.is_open(id, today)
+          and not student.sittings.has((today, id))
+          and every leave in student.time_off.leaves {
+            today < leave.during.first or leave.during.last < today
+          })
+    }
+  }
+
   is_on_leave = student.time_off.leave_on(today) is not none
   var milestones = List<MilestoneStanding>()
   for id: MilestoneId, milestone in ledger.handbook.milestones {
