@@ -1,4 +1,6 @@
 // Replays one student's record, in date order, into their standing on a day.
+part laws/voids
+
 import ./calendar { Day }
 import ./deadlines { Deadline }
 import ./handbook { Handbook, MilestoneId }
@@ -29,7 +31,10 @@ pub fn standing_on(handbook: Handbook, student: Student, today: Day) -> Standing
 }
 
 fn standing_of(ledger: Ledger, student: Student, today: Day) -> Standing {
-  claim is_permutation(result.deadlines, running(ledger, student.time_off))
+  claim result.student == student.name and result.day == today
+  claim result.status == ledger.status(today) and result.leave == student.time_off.leave_on(today)
+  claim result.milestones == milestone_standings(ledger, student, today)
+  claim result.deadlines == by_urgency(running(ledger, student.time_off))
 
   // No clock that's running falls due between today and the controlling deadline.
   claim every run in ledger.runs() {
@@ -44,7 +49,7 @@ fn standing_of(ledger: Ledger, student: Student, today: Day) -> Standing {
     status: ledger.status(today),
     leave: student.time_off.leave_on(today),
     milestones: milestone_standings(ledger, student, today),
-    deadlines: running(ledger, student.time_off).sorted_by(deadline => deadline.urgency()),
+    deadlines: by_urgency(running(ledger, student.time_off)),
     notes: (ledger.notes + sitting_notes(ledger.handbook, student, today)).sorted_by(
       note => note.day
     ),
@@ -111,6 +116,12 @@ fn running(ledger: Ledger, time_off: TimeOff) -> List<Deadline> {
   ledger.runs().map(run => run.deadline(ledger.handbook, time_off))
 }
 
+fn by_urgency(take list: List<Deadline>) -> List<Deadline> {
+  claim is_permutation(result, list)
+
+  list.sorted_by(deadline => deadline.urgency())
+}
+
 fn milestone_standings(ledger: Ledger, student: Student, today: Day) -> List<MilestoneStanding> {
   claim result.size == ledger.progress.items.size
   claim every at, each in result {
@@ -130,21 +141,43 @@ fn milestone_standings(ledger: Ledger, student: Student, today: Day) -> List<Mil
     }
   }
 
+  claim every id: MilestoneId {
+    if result.get(Int(id)) is some(each) {
+      on_leave = student.time_off.leave_on(today) is not none
+      sat = student.sittings.has((today, id))
+      milestone_standing(ledger, id, on_leave, sat, today) returns _
+        and each == milestone_standing(ledger, id, on_leave, sat, today)
+    }
+  }
+
   is_on_leave = student.time_off.leave_on(today) is not none
   var milestones = List<MilestoneStanding>()
-  for id: MilestoneId, milestone in ledger.handbook.milestones {
-    var obstacle = ledger.obstacle(id, today)
-    if is_on_leave and obstacle is none | some(:committee(_)) { obstacle = :on_leave }
-    if obstacle is none and student.sittings.has((today, id)) { obstacle = :already_sat_today }
-    milestones.push(MilestoneStanding {
-      name: milestone.name,
-      part_names: milestone.parts,
-      progress: ledger.progress[id],
-      obstacle,
-    })
+  for id: MilestoneId, _ in ledger.handbook.milestones {
+    was_sat = student.sittings.has((today, id))
+    milestones.push(milestone_standing(ledger, id, is_on_leave, was_sat, today))
   }
 
   milestones
+}
+
+fn milestone_standing(
+  ledger: Ledger,
+  id: MilestoneId,
+  is_on_leave: Bool,
+  was_sat: Bool,
+  today: Day,
+) -> MilestoneStanding {
+  var obstacle = ledger.obstacle(id, today)
+  if is_on_leave and obstacle is none | some(:committee(_)) { obstacle = :on_leave }
+  if obstacle is none and was_sat { obstacle = :already_sat_today }
+
+  milestone = ledger.handbook.milestones[id]
+  MilestoneStanding {
+    name: milestone.name,
+    part_names: milestone.parts,
+    progress: ledger.progress[id],
+    obstacle,
+  }
 }
 
 // Names the sittings that were voided or held during a leave, neither of which a ledger can see.

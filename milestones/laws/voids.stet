@@ -1,0 +1,77 @@
+// What a void does to a student's whole record.
+part of replay
+
+// Striking the voided sittings out of a record changes nothing in the standing but its notes. The
+// one exception is that a milestone can't be sat twice in a day, even if that sitting is voided.
+pub proof fn voided_sittings_change_nothing(
+  handbook: Handbook,
+  student: Student,
+  struck: Student,
+  today: Day,
+) {
+  require identical(struck, Student { ..student, sittings: struck.sittings })
+  require identical(
+    struck.sittings.entry_list(),
+    student.sittings.entry_list()
+      .filter(entry => not (entry.value.voided_on is some(day) and day <= today)),
+  )
+
+  claim if standing_on(handbook, student, today) returns one
+      and standing_on(handbook, struck, today) returns other {
+    identical(one, Standing { ..other, notes: one.notes, milestones: one.milestones })
+      and are_alike(one.milestones, other.milestones, student, today)
+  }
+
+  if standing_on(handbook, student, today) returns one
+      and standing_on(handbook, struck, today) returns other {
+    prove identical(events_through(student, today), events_through(struck, today)) by {
+      filter_all(struck.sittings.entry_list(), entry => entry.value.voided_by(today) is none)
+      filter_same(
+        student.sittings.entry_list(),
+        entry => entry.value.voided_by(today) is none,
+        entry => not (entry.value.voided_on is some(day) and day <= today),
+      )
+    }
+
+    start = Ledger.new(handbook, student.admitted, student.changes, today)
+    prove identical(start, Ledger.new(handbook, struck.admitted, struck.changes, today))
+    end = replay(start, events_through(student, today), student.time_off, today)
+    prove identical(end, replay(start, events_through(struck, today), struck.time_off, today))
+    prove identical(one, standing_of(end, student, today))
+    prove identical(other, standing_of(end, struck, today))
+    prove identical(one.deadlines, other.deadlines)
+    prove identical(one.status, other.status)
+    prove every key: (Day, MilestoneId) {
+      if struck.sittings.has(key) { student.sittings.has(key) }
+    }
+
+    sitting_today_only_closes(end, student, struck, today)
+  }
+}
+
+proof fn sitting_today_only_closes(ledger: Ledger, student: Student, struck: Student, today: Day) {
+  require identical(student.time_off, struck.time_off)
+  require every key: (Day, MilestoneId) {
+    if struck.sittings.has(key) { student.sittings.has(key) }
+  }
+
+  claim if milestone_standings(ledger, student, today) returns one
+      and milestone_standings(ledger, struck, today) returns other {
+    are_alike(one, other, student, today)
+  }
+}
+
+spec fn are_alike(
+  one: [MilestoneStanding],
+  other: [MilestoneStanding],
+  student: Student,
+  today: Day,
+) -> Bool {
+  one.size == other.size and every id: MilestoneId {
+    if one.get(Int(id)) is some(each) {
+      each == other[Int(id)]
+        or (each == MilestoneStanding { ..other[Int(id)], obstacle: :already_sat_today }
+          and student.sittings.has((today, id)))
+    }
+  }
+}
