@@ -3,14 +3,25 @@
 ## Open questions
 SPEC.md is silent on these. Each says what the program does today.
 
-1. **Does an exam that was sat during a leave count?** Yes, pass or fail, since otherwise a leave
+1. **What should a leave or an extension do to exams that were sat after the deadline that it
+   moves?** This is where rule 2 can still fail. If something had already gone stale or lapsed, a
+   stop that reaches back undoes that, and the later exams are judged again. A sitting that earned
+   it all again still counts, as a renewal (see Other rules), which bends rule 4 to keep rule 2. But:
+   - A retake that took several sittings, or earned less than the old mark, is set aside. The old
+     deadline then stands, and it may be the closer one.
+   - A condition or an exam that now counts, where it didn't, can start a clock sooner or use up an
+     attempt.
+   - A deadline that had been missed can come back, and be the next to fall due.
+
+   The report names each exam that's set aside. Compare it before and after backdating a stop.
+2. **Does an exam that was sat during a leave count?** Yes, pass or fail, since otherwise a leave
    that's granted afterward would cancel a pass and break rule 2. Nothing is offered during a leave,
    and the report names each exam that was sat in one, so that it can be voided.
-2. **Does a conditional pass meet a deadline?** No. A milestone is passed on the day when its last
+3. **Does a conditional pass meet a deadline?** No. A milestone is passed on the day when its last
    condition is met, so that day has to come by the deadline too.
-3. **Does a stale result give its attempts back?** A whole milestone that goes stale starts again
+4. **Does a stale result give its attempts back?** A whole milestone that goes stale starts again
    with all its attempts. A single part that goes stale or lapses gives none back.
-4. **Is dismissal automatic?** The program reports it as soon as the last attempt is failed or a
+5. **Is dismissal automatic?** The program reports it as soon as the last attempt is failed or a
    dismissal clock runs out, and counts no exam after that. An appeal is recorded as a void, or as
    an extension that starts by the deadline, and the replay then counts the later exams.
 

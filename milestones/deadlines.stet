@@ -158,7 +158,7 @@ pub fn Run.deadline(self, handbook: Handbook, time_off: TimeOff) -> Deadline {
   Deadline { clock: terms.name, subject: @subject, stake: @stake, started: @started, countdown }
 }
 
-fn stops_of(clock: ClockId, terms: ClockTerms, time_off: TimeOff) -> Stops {
+internal fn stops_of(clock: ClockId, terms: ClockTerms, time_off: TimeOff) -> Stops {
   claim are_stops_of(result, clock, terms, time_off)
 
   Stops {

@@ -5,7 +5,7 @@ import ./committee { Changes }
 import ./deadlines { Deadline, Run }
 import ./handbook { Handbook, MilestoneId, Point }
 import ./progress { Mark, Progress, earned }
-import ./standing { Cause, Note, Obstacle, Remark, Status }
+import ./standing { Cause, Note, Obstacle, Remark, Status, has_expiry }
 
 pub type Ledger {
   pub readonly handbook: read Handbook,
@@ -39,6 +39,7 @@ pub fn Ledger.new(handbook: Handbook, admitted: Day, changes: Changes, today: Da
 
 pub fn Ledger.enter(edit self, event: Event) {
   claim identical(@handbook, old @handbook)
+  claim if has_expiry(old @notes) { has_expiry(@notes) }
 
   match event.action {
     :sit(marks) => @sit(event.milestone, marks, event.day)
@@ -47,7 +48,7 @@ pub fn Ledger.enter(edit self, event: Event) {
 }
 
 pub fn Ledger.expire(edit self, deadline: Deadline, day: Day) {
-  claim identical(@handbook, old @handbook)
+  claim identical(@handbook, old @handbook) and has_expiry(@notes)
 
   // Only a result that goes stale gives attempts back, and only its own.
   claim every at, before in old @progress.items {
@@ -323,11 +324,12 @@ spec fn is_reopened_by(marks: [Mark?], before: Progress, after: Progress) -> Boo
     }
 }
 
-// It's the same student's ledger, and no milestone but this one has changed.
+// It's the same student's ledger, with no note lost, and no milestone but this one has changed.
 spec fn Ledger.differs_only_at(self, earlier: Ledger, id: MilestoneId) -> Bool {
   identical(@handbook, earlier.handbook)
     and identical(@changes, earlier.changes)
     and @admitted == earlier.admitted
+    and earlier.notes.is_prefix_of(@notes)
     and every at, each in earlier.progress.items { at == Int(id) or @progress.items[at] == each }
 }
 

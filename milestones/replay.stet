@@ -1,12 +1,13 @@
 // Replays one student's record, in date order, into their standing on a day.
-part laws/voids
+part laws/time_off, laws/voids
 
 import ./calendar { Day }
-import ./deadlines { Deadline }
+import ./deadlines { Deadline, Run }
 import ./handbook { Handbook, MilestoneId }
 import ./ledger { Event, Ledger }
 import ./records { Sitting, Student, TimeOff }
-import ./standing { MilestoneStanding, Note, Standing }
+import ./standing { MilestoneStanding, Note, Standing, has_expiry }
+import ./stops
 
 // Returns the student's standing once that day's events have happened.
 pub fn standing_on(handbook: Handbook, student: Student, today: Day) -> Standing {
@@ -31,6 +32,9 @@ pub fn standing_on(handbook: Handbook, student: Student, today: Day) -> Standing
 }
 
 fn standing_of(ledger: Ledger, student: Student, today: Day) -> Standing {
+  claim every note in ledger.notes { result.notes.has(note) }
+  claim ledger.status(today) returns _ and running(ledger, student.time_off) returns _
+  claim milestone_standings(ledger, student, today) returns _
   claim result.student == student.name and result.day == today
   claim result.status == ledger.status(today) and result.leave == student.time_off.leave_on(today)
   claim result.milestones == milestone_standings(ledger, student, today)
@@ -95,10 +99,25 @@ fn pass_time(edit ledger: Ledger, time_off: TimeOff, day: Day) {
   claim identical(ledger.handbook, old ledger.handbook)
   claim every each in running(ledger, time_off) { not is_missed(each, day) }
 
+  // Time changes a ledger only by a deadline that's missed, and that always leaves a note.
+  claim running(old ledger, time_off) returns _
+  claim if running(old ledger, time_off).any(each => is_missed(each, day)) {
+    has_expiry(ledger.notes)
+  } else {
+    identical(ledger, old ledger)
+  }
+
   loop {
+    invariant identical(ledger, old ledger)
+      or (running(old ledger, time_off) returns _
+        and running(old ledger, time_off).any(each => is_missed(each, day))
+        and has_expiry(ledger.notes))
+
     missed = running(ledger, time_off).filter(each => is_missed(each, day))
     earliest = missed.map(each => each.rank()).min() else return
-    for deadline in missed {
+    for at, deadline in missed {
+      invariant has_expiry(ledger.notes) or every each in missed[..at] { each.rank() != earliest }
+
       if deadline.rank() == earliest { ledger.expire(deadline, earliest + 1) }
     }
   }

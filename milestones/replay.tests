@@ -331,3 +331,39 @@ test "a renewal never costs a part, goes over the limit on attempts or ends the 
 
   expect ana(spent, "2021-06-06", clock).remarks() == [:not_counted(:awaiting_conditions)]
 }
+
+// These two show what's left of NOTES.md's first open question. They aren't what rule 2 asks for.
+test "a stop that reaches back can finish a milestone sooner, and so start its clocks sooner" {
+  clocks = """
+    clock fixes 30 days for conditions of qualifier
+      extends freely
+    clock shelf 1 year for result of qualifier
+    """
+
+  events = [
+    "2021-05-01 exam qualifier statics=pass dynamics=conditional",
+    "2021-06-10 met qualifier dynamics",
+    "2021-09-01 exam qualifier dynamics=pass",
+  ]
+
+  expect ana(events, "2021-10-01", clocks).dues() == "shelf qualifier 2022-09-01"
+
+  after = ana(events + ["2021-05-10..2021-05-29 extension fixes"], "2021-10-01", clocks)
+  expect after.dues() == "shelf qualifier 2022-06-10"
+  expect after.remarks() == [:not_counted(:already_passed)]
+}
+
+test "a stop that reaches back sets aside a result that was passed again in pieces" {
+  clock = "clock shelf 1 year for result of qualifier\n  extends freely"
+  events = [
+    qualified,
+    "2022-05-10 exam qualifier statics=pass dynamics=fail",
+    "2022-05-20 exam qualifier dynamics=pass",
+  ]
+
+  expect ana(events, "2022-05-25", clock).dues() == "shelf qualifier 2023-05-20"
+
+  after = ana(events + ["2022-01-01..2022-01-30 extension shelf"], "2022-05-25", clock)
+  expect after.dues() == "shelf qualifier 2022-05-31"
+  expect after.remarks() == [:not_counted(:already_passed), :not_counted(:already_passed)]
+}

@@ -67,3 +67,8 @@ pub fn Standing.is_on_probation(self) -> Bool {
 pub fn Standing.open_milestones(self) -> List<MilestoneStanding> {
   @milestones.filter(milestone => milestone.obstacle is none)
 }
+
+// A part, a result or a condition has gone stale or lapsed, or a dismissal clock has run out.
+pub spec fn has_expiry(notes: [Note]) -> Bool {
+  any note in notes { note.remark is :expired(_) }
+}

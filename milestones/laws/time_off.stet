@@ -1,0 +1,172 @@
+// What more leave, or another extension, does to a student's whole record.
+part of replay
+
+// Until something has run out, more time off changes no result and brings no deadline closer.
+pub proof fn more_time_off_never_hurts(
+  handbook: Handbook,
+  student: Student,
+  more: Student,
+  today: Day,
+) {
+  require identical(more, Student { ..student, time_off: more.time_off })
+  require adds_to(student.time_off, more.time_off)
+
+  claim if standing_on(handbook, student, today) returns before
+      and standing_on(handbook, more, today) returns after {
+    has_expiry(before.notes) or is_no_worse(before, after)
+  }
+
+  if standing_on(handbook, student, today) returns before
+      and standing_on(handbook, more, today) returns after {
+    if not has_expiry(before.notes) {
+      start = Ledger.new(handbook, student.admitted, student.changes, today)
+      events = events_through(student, today)
+      prove identical(events, events_through(more, today))
+      end = replay(start, events, student.time_off, today)
+      prove identical(before, standing_of(end, student, today))
+      prove not has_expiry(end.notes)
+      replays_agree(start, events, student.time_off, more.time_off, today)
+      prove identical(end, replay(start, events, more.time_off, today))
+      prove identical(after, standing_of(end, more, today))
+      standing_is_no_worse(end, student, more, today)
+    }
+  }
+}
+
+// Nor does it bring the controlling deadline closer. A probation deadline that was missed is left
+// out, since a stop can put it back in the future, where it may be the next to fall due.
+pub proof fn controlling_deadline_comes_no_closer(
+  handbook: Handbook,
+  student: Student,
+  more: Student,
+  today: Day,
+) {
+  require identical(more, Student { ..student, time_off: more.time_off })
+  require adds_to(student.time_off, more.time_off)
+
+  claim if standing_on(handbook, student, today) returns before
+      and standing_on(handbook, more, today) returns after {
+    if not has_expiry(before.notes)
+        and not before.is_on_probation()
+        and after.controlling_deadline()?.countdown.due is some(due) {
+      before.controlling_deadline()?.countdown.due is some(was) and was <= due
+    }
+  }
+
+  more_time_off_never_hurts(handbook, student, more, today)
+}
+
+spec fn adds_to(fewer: TimeOff, more: TimeOff) -> Bool {
+  (every leave in fewer.leaves { more.leaves.has(leave) })
+    and every extension in fewer.extensions { more.extensions.has(extension) }
+}
+
+spec fn is_no_worse(before: Standing, after: Standing) -> Bool {
+  after.status == before.status
+    and after.milestones.size == before.milestones.size
+    and (every at, each in after.milestones { each.progress == before.milestones[at].progress })
+    and after.deadlines.size == before.deadlines.size
+    and every later in after.deadlines {
+      any sooner in before.deadlines { is_postponed(sooner, later) }
+    }
+}
+
+// It's the same run of the same clock, and it's due no sooner.
+spec fn is_postponed(sooner: Deadline, later: Deadline) -> Bool {
+  later.clock == sooner.clock
+    and later.stake == sooner.stake
+    and later.started == sooner.started
+    and if later.countdown.due is some(due) {
+      sooner.countdown.due is some(was) and was <= due
+    } else {
+      true
+    }
+}
+
+proof fn standing_is_no_worse(ledger: Ledger, student: Student, more: Student, today: Day) {
+  require adds_to(student.time_off, more.time_off)
+  claim if standing_of(ledger, student, today) returns before
+      and standing_of(ledger, more, today) returns after {
+    is_no_worse(before, after)
+  }
+
+  every_run_is_postponed(ledger, student.time_off, more.time_off)
+}
+
+proof fn replays_agree(start: Ledger, events: [Event], fewer: TimeOff, more: TimeOff, today: Day) {
+  require adds_to(fewer, more)
+  claim if replay(start, events, fewer, today) returns one
+      and replay(start, events, more, today) returns other {
+    has_expiry(one.notes) or identical(one, other)
+  }
+
+  if replay(start, events, fewer, today) returns _
+      and replay(start, events, more, today) returns _ {
+    agree_so_far(start, events, fewer, more, today, events.size)
+    every_run_is_postponed(
+      replay.given(start, events, fewer, today).after(events.size).ledger,
+      fewer,
+      more,
+    )
+  }
+}
+
+proof fn agree_so_far(
+  start: Ledger,
+  events: [Event],
+  fewer: TimeOff,
+  more: TimeOff,
+  today: Day,
+  count: Int,
+) {
+  decreases count
+  require adds_to(fewer, more), 0 <= count <= events.size
+  require replay.given(start, events, fewer, today).reaches(count)
+  require replay.given(start, events, more, today).reaches(count)
+
+  claim has_expiry(replay.given(start, events, fewer, today).after(count).ledger.notes)
+    or identical(
+      replay.given(start, events, fewer, today).after(count).ledger,
+      replay.given(start, events, more, today).after(count).ledger,
+    )
+
+  if count > 0 {
+    agree_so_far(start, events, fewer, more, today, count - 1)
+    every_run_is_postponed(
+      replay.given(start, events, fewer, today).after(count - 1).ledger,
+      fewer,
+      more,
+    )
+  }
+}
+
+proof fn every_run_is_postponed(ledger: Ledger, fewer: TimeOff, more: TimeOff) {
+  require adds_to(fewer, more)
+  claim if running(ledger, fewer) returns sooner and running(ledger, more) returns later {
+    sooner.size == later.size and every at, each in later { is_postponed(sooner[at], each) }
+  }
+
+  if running(ledger, fewer) returns sooner and running(ledger, more) returns later {
+    prove every at, run in ledger.runs() { is_postponed(sooner[at], later[at]) } by {
+      run_is_postponed(run, ledger.handbook, fewer, more)
+    }
+  }
+}
+
+proof fn run_is_postponed(run: Run, handbook: Handbook, fewer: TimeOff, more: TimeOff) {
+  require adds_to(fewer, more), Int(run.clock) < handbook.clocks.size
+  claim if run.deadline(handbook, fewer) returns sooner
+      and run.deadline(handbook, more) returns later {
+    is_postponed(sooner, later)
+  }
+
+  terms = handbook.clocks[run.clock]
+  if terms.length.after(run.started) is some(plain_due) {
+    stops.more_stops_never_hurt(
+      deadlines.stops_of(run.clock, terms, fewer),
+      deadlines.stops_of(run.clock, terms, more),
+      run.started,
+      plain_due,
+    )
+  }
+}
