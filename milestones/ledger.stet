@@ -4,7 +4,7 @@ import ./calendar { Day }
 import ./committee { Changes }
 import ./deadlines { Deadline, Run }
 import ./handbook { Handbook, MilestoneId, Point }
-import ./progress { Mark, Progress, earned }
+import ./progress { Mark, Part, Progress, earned }
 import ./standing { Cause, Note, Obstacle, Remark, Status, has_expiry }
 
 pub type Ledger {
@@ -30,6 +30,9 @@ pub data Event { day: Day, milestone: MilestoneId, action: Action }
 pub type Action = sit(marks: List<Mark?>) | meet_condition(part: Size)
 
 pub fn Ledger.new(handbook: Handbook, admitted: Day, changes: Changes, today: Day) -> Ledger {
+  claim identical(result.handbook, handbook) and identical(result.changes, changes)
+  claim every each in result.progress.items { each.parts.all(part => part is :owed) }
+
   progress =
     SideTable<MilestoneId, Progress>.filled_by(handbook.milestones, milestone => milestone.fresh())
   var ledger = Ledger { handbook, admitted, changes, progress }
@@ -38,8 +41,14 @@ pub fn Ledger.new(handbook: Handbook, admitted: Day, changes: Changes, today: Da
 }
 
 pub fn Ledger.enter(edit self, event: Event) {
-  claim identical(@handbook, old @handbook)
-  claim if has_expiry(old @notes) { has_expiry(@notes) }
+  require Int(event.milestone) < @progress.items.size
+
+  claim @differs_only_at(old self, event.milestone)
+  claim every at, part in @progress[event.milestone].parts {
+    part.sat_on() == (old @progress[event.milestone]).parts[at].sat_on()
+      or (event.action is :sit(marks)
+        and (old self).is_earned_by(event.milestone, at, part, marks, event.day))
+  }
 
   match event.action {
     :sit(marks) => @sit(event.milestone, marks, event.day)
@@ -48,7 +57,14 @@ pub fn Ledger.enter(edit self, event: Event) {
 }
 
 pub fn Ledger.expire(edit self, deadline: Deadline, day: Day) {
-  claim identical(@handbook, old @handbook) and has_expiry(@notes)
+  claim identical(@handbook, old @handbook)
+    and identical(@changes, old @changes)
+    and has_expiry(@notes)
+
+  // Nothing is earned by waiting.
+  claim every id, each in @progress.items {
+    every at, part in each.parts { part is :owed or part == (old @progress).items[id].parts[at] }
+  }
 
   // Only a result that goes stale gives attempts back, and only its own.
   claim every at, before in old @progress.items {
@@ -96,6 +112,11 @@ fn Ledger.sit(edit self, id: MilestoneId, marks: [Mark?], day: Day) {
   claim (old self).is_overdue(id, day)
     or every at, part in before.parts { part is :owed or @progress[id].parts[at] == part }
 
+  // Whatever it earns has its own mark.
+  claim every at, part in @progress[id].parts {
+    part == before.parts[at] or (old self).is_earned_by(id, at, part, marks, day)
+  }
+
   if not @renew(id, marks, day) { @hear(id, marks, day) }
 }
 
@@ -115,6 +136,10 @@ fn Ledger.renew(edit self, id: MilestoneId, marks: [Mark?], day: Day) -> Bool {
       and keeps_what_was_earned(before, @progress[id])
       and (@progress[id].attempts_used == before.attempts_used + 1
         or (before.is_passed() and @progress[id].attempts_used == 1))
+  }
+
+  claim every at, part in @progress[id].parts {
+    part == before.parts[at] or (old self).is_earned_by(id, at, part, marks, day)
   }
 
   reopened = @reopened(id, marks, day) else return false
@@ -236,6 +261,12 @@ pub fn Ledger.obstacle(self, id: MilestoneId, day: Day) -> Obstacle? {
 }
 
 fn Ledger.meet_condition(edit self, id: MilestoneId, part: Size, day: Day) {
+  require Int(id) < @progress.items.size
+  claim @differs_only_at(old self, id)
+  claim every at, each in @progress[id].parts {
+    each.sat_on() == (old @progress[id]).parts[at].sat_on()
+  }
+
   subject = @handbook.milestones[id].part_title(part)
   var progress = copy @progress[id]
   if @dismissal is not none {
@@ -302,6 +333,19 @@ spec fn Ledger.is_overdue(self, id: MilestoneId, day: Day) -> Bool {
       and run.plain_due(@handbook) is some(due)
       and due < day
   }
+}
+
+pub spec fn Ledger.is_earned_by(
+  self,
+  id: MilestoneId,
+  at: Int,
+  part: Part,
+  marks: [Mark?],
+  day: Day,
+) -> Bool {
+  part.sat_on() == day
+    and marks.get(at) is some(some(:passed | :conditional))
+    and @had_committee(id, day)
 }
 
 spec fn keeps_what_was_earned(before: Progress, after: Progress) -> Bool {

@@ -7,6 +7,10 @@ pub type Mark = passed | conditional | failed
 // A part that isn't owed has the day of the sitting that earned it.
 pub type Part = owed | conditional(Day) | passed(Day)
 
+pub spec fn Part.sat_on(self) -> Day? {
+  if self is :conditional(day) | :passed(day) { day } else { none }
+}
+
 // Returns true if the part is earned, and the mark is at least as good.
 internal fn Part.is_matched_by(self, mark: Mark?) -> Bool {
   match self {

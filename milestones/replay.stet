@@ -21,6 +21,21 @@ pub fn standing_on(handbook: Handbook, student: Student, today: Day) -> Standing
     }
   }
 
+  // Each part that's shown as earned was passed at a real sitting, before a proper committee.
+  claim every id: MilestoneId {
+    if result.milestones.get(Int(id)) is some(each) {
+      every at, part in each.progress.parts {
+        if part.sat_on() is some(day) {
+          student.sittings.get((day, id)) is some(sitting)
+            and stands(sitting, day, today)
+            and sitting.marks.get(at) is some(some(:passed | :conditional))
+            and student.changes.committee_on(day)
+              .meets_all(handbook.milestones[id].requirements, handbook.faculty, day)
+        }
+      }
+    }
+  }
+
   // Any deadline that has gone by has had its effect, or is shown as probation.
   claim every each in result.deadlines {
     if each.countdown.due is some(due) { due >= today or each.stake is :goal(:probation) }
@@ -63,6 +78,23 @@ fn standing_of(ledger: Ledger, student: Student, today: Day) -> Standing {
 // Within a day, a milestone comes after its prerequisites, and a condition after its sitting. A
 // voided sitting isn't an event at all.
 fn events_through(student: Student, today: Day) -> List<Event> {
+  claim every event in result {
+    if event.action is :sit(marks) {
+      student.sittings.get((event.day, event.milestone)) is some(sitting)
+        and stands(sitting, event.day, today)
+        and sitting.marks == marks
+    }
+  }
+
+  claim every (day, id), sitting in student.sittings {
+    not stands(sitting, day, today)
+      or result.has(Event { day, milestone: id, action: :sit(sitting.marks) })
+  }
+
+  claim every at in 1..result.size {
+    (result[at - 1].day, result[at - 1].milestone) <= (result[at].day, result[at].milestone)
+  }
+
   sittings = student.sittings.entry_list()
     .filter(entry => entry.value.voided_by(today) is none)
     .map(entry => {
@@ -79,12 +111,15 @@ fn events_through(student: Student, today: Day) -> List<Event> {
 }
 
 fn replay(take start: Ledger, events: [Event], time_off: TimeOff, today: Day) -> Ledger {
-  claim identical(result.handbook, start.handbook)
+  claim identical(result.handbook, start.handbook) and identical(result.changes, start.changes)
+  claim if comes_from(start, events) { comes_from(result, events) }
   claim every each in running(result, time_off) { not is_missed(each, today) }
 
   var ledger = start
   for event in events {
     invariant identical(ledger.handbook, (old start).handbook)
+    invariant identical(ledger.changes, (old start).changes)
+    invariant if comes_from(old start, events) { comes_from(ledger, events) }
 
     pass_time(edit ledger, time_off, event.day)
     ledger.enter(event)
@@ -97,6 +132,13 @@ fn replay(take start: Ledger, events: [Event], time_off: TimeOff, today: Day) ->
 // Applies each deadline that fell before this day, in order, since one expiry can end other clocks.
 fn pass_time(edit ledger: Ledger, time_off: TimeOff, day: Day) {
   claim identical(ledger.handbook, old ledger.handbook)
+    and identical(ledger.changes, old ledger.changes)
+  claim every id, each in ledger.progress.items {
+    every at, part in each.parts {
+      part is :owed or part == (old ledger).progress.items[id].parts[at]
+    }
+  }
+
   claim every each in running(ledger, time_off) { not is_missed(each, day) }
 
   // Time changes a ledger only by a deadline that's missed, and that always leaves a note.
@@ -212,4 +254,22 @@ fn sitting_notes(handbook: Handbook, student: Student, today: Day) -> List<Note>
   }
 
   notes
+}
+
+// The sitting has been held by today, and hasn't been voided.
+spec fn stands(sitting: Sitting, day: Day, today: Day) -> Bool {
+  day <= today and not (sitting.voided_on is some(voided_on) and voided_on <= today)
+}
+
+// Each part that the ledger has as earned was earned at one of these events.
+spec fn comes_from(ledger: Ledger, events: [Event]) -> Bool {
+  every id, each in ledger.progress.items {
+    every at, part in each.parts {
+      part is :owed or any event in events {
+        Int(event.milestone) == id
+          and event.action is :sit(marks)
+          and ledger.is_earned_by(event.milestone, at, part, marks, event.day)
+      }
+    }
+  }
 }
