@@ -58,6 +58,85 @@ test "the report words a deadline that's today, or that has no date" {
   expect stopped.contains("Controlling deadline: no date yet (limit)")
 }
 
+const qualified = "2021-05-01 exam qualifier statics=pass dynamics=pass"
+const proposed = "2022-05-01 exam proposal pass"
+
+fn headline_on(on: Str, events: [Str]) -> Text { report_on(on, events).lines()[0] }
+
+test "the report's first line gives each status, and no leave once the studies have ended" {
+  events = [
+    qualified,
+    proposed,
+    "2022-06-01 adviser ito",
+    "2022-06-01 committee kim",
+    "2023-05-01 exam defense pass",
+    "2023-06-01.. leave medical",
+  ]
+
+  expect headline_on("2020-08-31", events) == "Ana: not yet admitted"
+  expect headline_on("2023-04-30", events) == "Ana: candidate"
+  expect headline_on("2023-06-01", events) == "Ana: completed on 2023-05-01"
+  expect headline_on("2024-05-02", events[..2]) == "Ana: candidacy lapsed"
+
+  failed = ["2021-05-01 exam qualifier statics=fail", "2021-06-01 exam qualifier statics=fail"]
+  expect headline_on("2021-06-01", failed)
+    == "Ana: dismissed on 2021-06-01, out of attempts at qualifier"
+}
+
+test "the report says what's in a milestone's way, and gives no limit where there's none" {
+  events = [qualified, proposed, "2022-06-01 adviser ito", "2022-06-01 committee kim"]
+  expect report_on("2022-05-31", events)
+    .contains("defense    committee needs 1 tenured adviser and 2 members\n")
+  expect report_on("2022-06-01", events).contains("May attempt now: defense (attempt 1)\n")
+  expect report_on("2022-06-01", events + ["2022-06-01 exam defense fail"])
+    .contains("defense    owed; 1 attempt used; already sat today\n")
+}
+
+test "a deadline isn't called missed on its last day" {
+  expect not report_on("2021-09-01", []).contains("MISSED")
+  expect report_on("2021-09-02", []).contains("MISSED")
+}
+
+test "the report words each kind of note" {
+  handbook = """
+    leaves medical
+    milestone q
+      parts a b
+    milestone thesis
+    candidacy q
+    clock fixes 10 days for conditions of q
+    clock shelf 1 month for result of q
+      pauses for medical
+    clock limit 1 year from admission to degree else dismissal
+    """
+
+  events = """
+    student Ana admitted 2021-01-01
+      2021-01-10 exam q a=pass b=conditional
+      2021-01-25 met q b
+      2021-01-26 exam q a=pass
+      2021-02-01 exam q a=fail b=pass
+      2021-02-02 exam q b=pass
+      2021-02-20..2021-03-10 leave medical
+      2021-03-05 exam q a=pass b=pass
+    """
+
+  on = time.Date.parse("2022-02-01") else panic("that's a date")
+  expect text(Department.read(handbook, events).standings(on)[0]).ends_with("""
+      Notes
+        2021-01-21  q b     condition not met in time (fixes, from 2021-01-10)
+        2021-01-25  q b     not counted: no condition was open
+        2021-01-26  q       not counted: none of its parts was owed
+        2021-02-01  q a     mark ignored: this part wasn't owed
+        2021-02-02  q       not counted: already passed
+        2021-03-05  q       counted: it renews what only a leave or an extension had kept good
+        2021-03-05  q       sat during a leave, which doesn't cancel it
+        2021-04-11  q       went stale (shelf, from 2021-03-05, plus 5 days of leave)
+        2022-01-02  degree  not reached in time (limit, from 2021-01-01)
+
+    """)
+}
+
 test "a mistake says which text it's in" {
   expect Department.read("\nnonsense", "") fails InputError { source: :handbook, line: 2, .. }
   expect Department.read(plain_handbook, "nonsense") fails InputError {

@@ -192,6 +192,67 @@ test "of two deadlines on the same day, the one that costs more controls" {
   expect ana([], "2021-01-01", clocks).controlling_deadline()?.clock == "hard"
 }
 
+test "deadlines on one day go from dismissal to probation, in whatever order they were declared" {
+  var clocks = [
+    "clock soft 30 days from qualifier to lab else probation",
+    "clock fixes 30 days for conditions of lab",
+    "clock fresh 30 days for parts of lab",
+    "clock shelf 30 days for result of qualifier",
+    "clock hard 30 days from qualifier to lab else dismissal",
+  ]
+
+  if each(false, true) { clocks.reverse() }
+  events = [qualified, "2021-05-01 exam lab conditional"]
+  after = ana(events, "2021-05-02", "milestone lab\n{clocks.join("\n")}")
+  expect after.deadlines.map(each => each.clock) == ["hard", "shelf", "fresh", "fixes", "soft"]
+  expect after.controlling_deadline()?.clock == "hard"
+}
+
+test "a dismissal keeps its first cause, and no condition is met after it" {
+  clocks = """
+    clock first 1 year from admission to qualifier else dismissal
+    clock second 12 months from admission to degree else dismissal
+    """
+
+  events = [
+    "2021-05-01 exam qualifier statics=pass dynamics=conditional",
+    "2021-09-02 met qualifier dynamics",
+  ]
+
+  after = ana(events, "2021-09-02", clocks)
+  expect after.status is :dismissed(_, :out_of_time(missed)) and missed.clock == "first"
+  expect after.remarks() is [:expired(_), :expired(_), :not_counted(:dismissed)]
+}
+
+test "notes come in date order, whatever the order of the lines, and none is about a later day" {
+  var events = [
+    "2021-01-05 exam qualifier statics=fail",
+    "2021-01-06 void qualifier 2021-01-05",
+    "2021-02-01 met qualifier statics",
+    "2021-02-01 met qualifier dynamics",
+    "2021-04-01..2021-05-31 leave medical",
+    partial,
+  ]
+
+  if each(false, true) { events.reverse() }
+  expect ana(events, "2021-04-30").notes.map(note => "{calendar.date(note.day)} {note.subject}")
+    == ["2021-01-05 qualifier", "2021-02-01 qualifier statics", "2021-02-01 qualifier dynamics"]
+}
+
+test "of two leaves the one that ends last is shown, and it comes before a committee's faults" {
+  leaves = ["2022-06-01..2022-08-31 leave medical", "2022-06-15..2022-07-31 leave personal"]
+  after = ana([qualified, proposed, leaves[0], leaves[1]], "2022-07-01")
+  expect after.leave?.kind == "medical" and after.milestones[2].obstacle == :on_leave
+}
+
+test "a milestone waits for each of several prerequisites" {
+  more = "milestone lab\nmilestone review\n  after lab qualifier"
+  lab = "2021-05-01 exam lab pass"
+  expect ana([qualified], "2021-06-01", more).milestones[4].obstacle == :prerequisite("lab")
+  expect ana([lab], "2021-06-01", more).milestones[4].obstacle == :prerequisite("qualifier")
+  expect ana([qualified, lab], "2021-06-01", more).open_names() == ["proposal", "review"]
+}
+
 test "a condition that isn't met in time makes its part owed again" {
   clock = "clock fixes 30 days for conditions of qualifier"
   sitting = "2021-05-01 exam qualifier statics=pass dynamics=conditional"

@@ -438,6 +438,26 @@ test "a sitting counts just when its milestone was said to be open, or only a le
   }
 }
 
+test "a sitting of an open milestone counts, whatever else happens on that day" {
+  set_time_limit(120s)
+  var tried = 0
+  for number in 0..1000 {
+    (seed, today) = (u64(number), number % 50)
+    history = random_history(seed)
+    before = replayed(history, today, seed)
+    for of, milestone in before.milestones {
+      if milestone.obstacle is not none { continue }
+      given = List.filled(part_counts[of], marks[number % 5])
+      exam = Exam { day: today, of, marks: given, voided_on: none }
+      after = replayed(History { ..history, exams: history.exams + [exam] }, today, seed)
+      expect after.milestones[of].progress.attempts_used == milestone.progress.attempts_used + 1
+      tried += 1
+    }
+  }
+
+  expect tried > 200
+}
+
 test "a voided sitting is as if it had never been held" (seed: u64) {
   history = random_history(seed)
   unvoided = History { ..history, exams: history.exams.filter(exam => exam.voided_on is none) }
