@@ -44,6 +44,15 @@ pub fn Ledger.enter(edit self, event: Event) {
   require Int(event.milestone) < @progress.items.size
 
   claim @differs_only_at(old self, event.milestone)
+  claim if event.action is :sit(marks)
+      and (old self).would_count(event.milestone, marks, event.day) {
+    @progress[event.milestone].attempts_used == old @progress[event.milestone].attempts_used + 1
+  }
+
+  claim if event.action is :meet_condition(_) {
+    @progress[event.milestone].attempts_used == old @progress[event.milestone].attempts_used
+  }
+
   claim every at, part in @progress[event.milestone].parts {
     part.sat_on() == (old @progress[event.milestone]).parts[at].sat_on()
       or (event.action is :sit(marks)
@@ -263,8 +272,15 @@ pub fn Ledger.obstacle(self, id: MilestoneId, day: Day) -> Obstacle? {
 fn Ledger.meet_condition(edit self, id: MilestoneId, part: Size, day: Day) {
   require Int(id) < @progress.items.size
   claim @differs_only_at(old self, id)
-  claim every at, each in @progress[id].parts {
-    each.sat_on() == (old @progress[id]).parts[at].sat_on()
+  claim @progress[id].attempts_used == old @progress[id].attempts_used
+
+  // It clears that part's condition, unless the student has been dismissed, and touches no other.
+  claim every at, before in old @progress[id].parts {
+    if at == part and before is :conditional(sat_on) and old @dismissal is none {
+      @progress[id].parts[at] == :passed(sat_on)
+    } else {
+      @progress[id].parts[at] == before
+    }
   }
 
   subject = @handbook.milestones[id].part_title(part)
