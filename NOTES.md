@@ -4,9 +4,10 @@
 SPEC.md is silent on these. Each says what the program does today.
 
 1. **What should a leave or an extension do to exams that were sat after the deadline that it
-   moves?** This is where rule 2 can still fail. If something had already gone stale or lapsed, a
-   stop that reaches back undoes that, and the later exams are judged again. A sitting that earned
-   it all again still counts, as a renewal (see Other rules), which bends rule 4 to keep rule 2. But:
+   moves?** This is where rule 2 can still fail. If a deadline had already been missed, a stop
+   that reaches back undoes that, and the later exams are judged again. A sitting that earned it all
+   again still counts, as a renewal (see Other rules). Rules 2 and 4 can't both hold there, and the
+   program takes the student's side by counting the part as owed for that one sitting. But:
    - A retake that took several sittings, or earned less than the old mark, is set aside. The old
      deadline then stands, and it may be the closer one.
    - A condition or an exam that now counts, where it didn't, can start a clock sooner or use up an
@@ -57,12 +58,13 @@ SPEC.md is silent on these. Each says what the program does today.
 - A passed milestone or part can't be sat again until it has gone stale, or would have but for a
   leave or an extension. In that second case it isn't offered, but a sitting that does at least as
   well renews it, and uses an attempt as if it had gone stale. A passed milestone takes a pass in
-  all its parts. There's no renewal if it would take more attempts than the limit, or end the studies.
+  all its parts. There's no renewal that would go over the limit on attempts, or end the studies.
 - Once the degree is complete, no clock runs and nothing goes stale.
 - A voided sitting is as if it had never been held, so a voided pass also cancels the exams that
-  needed it.
+  needed it. But that milestone can't be sat again on the same day.
 - A sitting that doesn't count, for any reason, uses no attempt.
-- A part that's left out of a sitting stays owed. A mark for a part that isn't owed is ignored.
+- A part that's left out of a sitting stays owed. A mark for a part that isn't owed is ignored,
+  unless it renews that part.
 - A student who owes a part and has no attempts left is dismissed, even if the part became owed by
   going stale or by a lapsed condition.
 - A condition can be met during a leave.

@@ -78,22 +78,49 @@ fn print_probations(handbook: Str, records: Str, today: time.Date) {
 ```
 
 ## What's proved
-- Given the leaves and extensions that apply to a clock, its deadline is the day that you'd reach by
-  counting one day at a time. A day stops the clock once however many of them cover it, and
-  extensions add no more than their limit. More leave or extensions never bring that deadline closer.
-- A sitting that's voided, or whose committee didn't meet the requirements on its date, changes
-  nothing but the notes, so it uses no attempt. That committee is the one from the last changes up
-  to the date, and each person on it counts once, by an appointment that they held that day.
-- Any other sitting uses one attempt just if the student is admitted and not dismissed, has
-  passed the prerequisites, and sat a part that's owed.
-- A retake never changes a part that was already earned, and an owed part is earned only by its own
-  mark. A milestone is passed just when all its parts are, with no condition left open.
-- Of the deadlines that are running, the controlling one is the next to fall due, and on a tie a
-  dismissal comes first.
+The proofs start from a handbook and a record that have been read, and end at the `Standing` that
+the library returns. They're about the calls that return, and don't show that every call does.
 
-That nobody gets more attempts than the limit is checked at run time, on each sitting that counts.
+**Of a student's whole record:**
+- If nothing has gone stale or lapsed, and no dismissal clock has run out, then adding leaves or
+  extensions changes no status, result or count of attempts, and brings no deadline closer. Nor does
+  the controlling deadline come closer, unless the student was on probation. **Once a deadline has
+  been missed, a stop that reaches back over it can still bring one closer.** NOTES.md's first
+  question says how.
+- Striking out the voided sittings changes nothing in the standing but its notes, except that a
+  milestone that was sat today isn't offered again today.
+- Each part that's shown as passed or conditional got one of those marks at a sitting that isn't
+  voided, and whose committee met the requirements on its date. That committee is the one from the
+  last changes up to the date, and each person on it counts once, by an appointment held that day.
+- The attempts used are within the handbook's limit, and no attempt over it is offered.
+- No deadline that's listed has gone by, except one for probation.
 
-The rest is only tested: which clocks run and which leaves apply to them, what happens when one runs
-out, candidacy and dismissal, the order of the replay, and that a milestone listed as open can be
-sat. Those are compared with a day-by-day model on thousands of random histories. Reading the files,
-lengths in months and years, and the report's wording are tested by examples.
+**Of the deadlines,** given what's passed and when each point was reached:
+- Until the studies end, every clock that the table of purposes says is running is listed, from the
+  right day, and no other is.
+- A clock is stopped by just the leaves that it pauses for and its own extensions. Its deadline is
+  the day that you'd reach by counting its length one day at a time. A day stops the clock once
+  however many stops cover it, and extensions add no more than their limit.
+- No running clock falls due between today and the controlling deadline, and on a tie a dismissal
+  comes first.
+
+**Of each step of the replay:**
+- A sitting uses one attempt if the student is admitted and not dismissed, has passed the
+  prerequisites, has a proper committee and sat a part that's owed. One whose committee fell short
+  changes nothing but the notes. One that changes a result always uses an attempt, and the count
+  starts again only when a passed milestone goes stale or is renewed.
+- A sitting never takes away a part, or turns a pass into a conditional one. It doesn't touch an
+  earned part at all until one of that milestone's clocks is past its unstopped deadline.
+- A milestone is passed just when all its parts are, with no condition left open.
+- A milestone is offered just when a sitting at the end of that day would count as an attempt at
+  what's owed, unless the student is on leave or has already sat it that day.
+
+## What's only tested
+These are compared with a day-by-day model on thousands of random histories: when each point is
+reached, what happens when a clock runs out, which sittings renew, the status, that the replay takes
+every event in its turn, and that an offered sitting counts among that day's other events. Reading
+the files, the other ties between deadlines, the notes and the report's wording are tested by
+examples.
+
+That a record's milestones, parts and clocks are in the handbook is checked as it's read, and again
+at run time in the replay.
