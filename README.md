@@ -104,7 +104,7 @@ the library returns. They're about the calls that return, and don't show that ev
 - No running clock falls due between today and the controlling deadline, and on a tie a dismissal
   comes first.
 
-**Of each step of the replay:**
+**Of each step of the replay,** which never sees a voided sitting:
 - A sitting uses one attempt if the student is admitted and not dismissed, has passed the
   prerequisites, has a proper committee and sat a part that's owed. One whose committee fell short
   changes nothing but the notes. One that changes a result always uses an attempt, and the count
