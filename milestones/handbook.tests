@@ -71,6 +71,11 @@ test "a mistake is reported with its line" {
   expect mistake_in("attempts 2").starts_with("1: expected leaves")
 }
 
+test "a stray space doesn't turn the end of an appointment into a quality" {
+  expect mistake_in("faculty kim 2001-08-15.. 2026-06-30 tenured")
+    == "1: expected a quality, but found 2026-06-30 (write one DATES, with no spaces in it)"
+}
+
 expect Handbook.read("milestone x") fails Mistake { line: none, .. }
 
 fn clock_from(text: Str) -> ClockTerms { Handbook.read("{sample}\n{text}").clocks[0] }
