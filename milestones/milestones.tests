@@ -145,3 +145,65 @@ test "a mistake says which text it's in" {
     ..,
   }
 }
+
+// One of each kind of line that has dates, with a word for each list that may end it.
+const dated_handbook = """
+  leaves medical
+  faculty ito 2000-01-01..2023-06-30 tenured
+  faculty kim 2000-01-01..
+  milestone q
+    needs 1 tenured member during 2000-01-01..2023-06-30
+  candidacy q
+  clock limit 5 years from admission to degree else dismissal
+    extends freely
+  """
+
+const dated_records = """
+  student Ana de la Peña admitted 2020-09-01
+    2020-09-01 adviser ito
+    2020-09-01 committee kim
+    2021-01-01..2021-01-31 leave medical
+    2021-02-01.. extension limit
+    2021-05-01 exam q conditional
+    2021-06-01 met q
+    2021-07-01 void q 2021-05-01
+  """
+
+// Returns each way to mistype a line's dates: with a space inside them, with more dates after them
+// or at the end, or with the line run into another like it.
+fn slips_in_dates(line: Str) -> List<Text> {
+  var slips = List<Text>()
+  for dates in line.words().filter(word => calendar.read_span(word) is not none) {
+    for at in 1..dates.size {
+      slips.push(line.replace(dates, "{dates[..at]} {dates[at..]}"))
+    }
+
+    for more in ["2024-01-01", "2024-01-01..", "to 2024-01-01", "- 2024", "6/30/2024"] {
+      slips.extend([line.replace(dates, "{dates} {more}"), "{line} {more}"])
+    }
+
+    slips.extend(["{line}{line}", "{line} {line}"])
+  }
+
+  slips
+}
+
+test "a slip in a line's dates is refused on that line, and never read as a name" {
+  _ = Department.read(dated_handbook, dated_records)
+  in_handbook = each(true, false)
+  good = if in_handbook { dated_handbook } else { dated_records }
+  for at, line in good.lines() {
+    for slip in slips_in_dates(line) {
+      bad = good.replace(line, slip)
+      _ = Department.read(
+        if in_handbook { bad } else { dated_handbook },
+        if in_handbook { dated_records } else { bad },
+      ) catch e {
+        expect e.line == at + 1
+        continue
+      }
+
+      panic("accepted: {slip}")
+    }
+  }
+}
