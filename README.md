@@ -28,7 +28,7 @@ is `2026-02-10..2026-05-31` (both days included), `2026-02-10..` (no end yet) or
 | Line | Meaning |
 |-|-|
 | `leaves KIND...` | The kinds of leave. |
-| `faculty NAME DATES [QUALITY...]` | An appointment, with qualities of your choosing, such as `tenured`. A person can have several. |
+| `faculty NAME DATES [QUALITY...]` | An appointment, with qualities of your choosing, such as `tenured`, but not dates or numbers. A person can have several of these lines. |
 | `milestone NAME` | A milestone. The degree takes all of them. These lines can be indented below it: |
 | · `parts NAME...` | Parts that are passed separately. |
 | · `after MILESTONE...` | Its prerequisites. |

@@ -74,7 +74,7 @@ fn Handbook.add(edit self, block: Block) {
     ["leaves", _, ..] => @leave_kinds = line.names(line.words[1..])
     ["faculty", name, dates, ..] => {
       if name == "none" { fail line.mistake("nobody can be called none") }
-      appointment = Appointment { during: line.span(dates), qualities: line.names(line.words[3..]) }
+      appointment = Appointment { during: line.span(dates), qualities: read_qualities(line) }
       @faculty.get_or_insert(name, []).push(appointment)
     }
     ["candidacy", _, ..] => @candidacy = @with_prerequisites(line, line.words[1..])
@@ -86,6 +86,20 @@ fn Handbook.add(edit self, block: Block) {
   if block.body.first() is some(indented) {
     fail indented.mistake("a {line.words[0]} line can't have indented lines below it")
   }
+}
+
+const date_characters = ascii_set("0123456789-./")
+
+// A piece of a date is refused, or an appointment would silently get the wrong end.
+fn read_qualities(line: Line) -> List<Text> {
+  words = line.words[3..]
+  if words.first_where(word => word.trim_chars(date_characters).is_empty()) is some(word) {
+    fail line.mistake(
+      "expected a quality, but found {word} (write one DATES, with no spaces in it)"
+    )
+  }
+
+  line.names(words)
 }
 
 fn Handbook.add_milestone(edit self, name: Str, block: Block) {

@@ -59,10 +59,11 @@ fn read_student(block: Block, handbook: Handbook) -> Student {
     fail block.head.mistake("expected student NAME admitted DATE, with the events indented below")
   }
 
-  var student = Student {
-    name: words[1..words.size - 2].join(" "),
-    admitted: block.head.day(words[words.size - 1]),
-  }
+  // Two such lines that ran together would otherwise be one student, with the second one's date.
+  name = words[1..words.size - 2]
+  if name.has("admitted") { fail block.head.mistake("this line says admitted twice") }
+
+  var student = Student { name: name.join(" "), admitted: block.head.day(words[words.size - 1]) }
 
   // Voids are read last, since each has to find its sitting.
   for line in block.body.sorted_by(each => each.words is [_, "void", ..]) {
