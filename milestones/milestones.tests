@@ -10,9 +10,9 @@ const clocks = """
   clock shelf 3 years for result of qualifier
   """
 
-fn report_on(on: Str, events: [Str]) -> Text {
+fn report_on(on: Str, events: [Str], more_clocks: Str = "") -> Text {
   records_text = "student Ana admitted 2020-09-01\n  {events.join("\n  ")}"
-  department = Department.read("{plain_handbook}\n{clocks}", records_text)
+  department = Department.read("{plain_handbook}\n{clocks}\n{more_clocks}", records_text)
   text(department.standings(time.Date.parse(on) else panic("a test's date is valid"))[0])
 }
 
@@ -90,6 +90,16 @@ test "the report says what's in a milestone's way, and gives no limit where ther
   expect report_on("2022-06-01", events).contains("May attempt now: defense (attempt 1)\n")
   expect report_on("2022-06-01", events + ["2022-06-01 exam defense fail"])
     .contains("defense    owed; 1 attempt used; already sat today\n")
+}
+
+test "a condition on the last attempt warns of dismissal, and a stale result doesn't hide it" {
+  events = [qualified, "2022-05-01 exam proposal fail", "2024-04-01 exam proposal conditional"]
+
+  clock = "clock revisions 30 days for conditions of proposal"
+  expect report_on("2024-05-02", events, clock).starts_with("Ana: dismissed on 2024-05-02")
+  expect report_on("2024-05-01", events, clock).lines()[1]
+    == "  Controlling deadline: 2024-05-01, today "
+      + "(revisions: condition on proposal due, or dismissal)"
 }
 
 test "a deadline isn't called missed on its last day" {
