@@ -502,3 +502,29 @@ test "if nothing has run out, one more stop changes no result and brings no dead
 
   expect moved > 50
 }
+
+test "the controlling deadline warns of dismissal just when missing it would bring one" {
+  set_time_limit(120s)
+  var causes = Set<Text>()
+  for number in 0..2000 {
+    (seed, today) = (u64(number), number % 50)
+    var history = random_history(seed)
+    history.exams.retain(exam => exam.day <= today and (exam.voided_on else today) <= today)
+    history.met.retain(((day, _, _)) => day <= today)
+    standing = replayed(history, today, seed)
+    deadline = standing.controlling_deadline() else continue
+
+    is_dismissed = modeled(history, deadline.rank() + 1).status.starts_with("dismissed")
+    expect milestones.text(standing).lines()[1].contains("dismissal") == is_dismissed
+    if is_dismissed {
+      causes.add(match deadline.stake {
+        :goal(_) => "goal"
+        :condition(_, _) => "condition"
+        :part(_, _) => "part"
+        :result(_) => "result"
+      })
+    }
+  }
+
+  expect causes == Set.of(["goal", "condition", "part"])
+}
