@@ -49,8 +49,10 @@ SPEC.md is silent on these. Each says what the program does today.
 - A report on a date leaves out later exams, conditions, voids and committee changes. Leaves and
   extensions that are still to come do move its deadlines.
 - A missed probation deadline is listed as missed, and the controlling deadline is the next one.
-- Of deadlines on the same day, dismissal controls, then a stale result, a stale part, a condition
-  and probation.
+- The report says which deadlines would dismiss the student. They include a condition or a part's
+  deadline once that milestone has no attempts left.
+- Of deadlines on the same day, one that would dismiss controls, then a stale result, a stale part, a
+  condition and probation.
 - A clock between two points runs once, from the first time that its start is reached until the
   first time that its end is. A result that later goes stale doesn't start it again.
 - Prerequisites carry through: if the defense is after the proposal, and that's after the qualifier,

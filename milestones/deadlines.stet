@@ -10,6 +10,7 @@ pub data Deadline {
   clock: Text,
   subject: Text,  // The name of the goal, the part or the milestone that's at stake.
   stake: Stake,
+  dismisses: Bool,  // Missing it ends the studies: by its terms, or since no attempt is left.
   started: Day,
   countdown: Countdown,
 }
@@ -25,7 +26,7 @@ pub type Stake =
 pub fn Deadline.rank(self) -> Int { @countdown.due else (calendar.last_day + 1) }
 
 // Of two deadlines on the same day, the one that costs more comes first.
-pub fn Deadline.urgency(self) -> (Int, Int) {
+pub fn Deadline.urgency(self) -> (Int, Bool, Int) {
   mildness = match @stake {
     :goal(:dismissal) => 0
     :result(_) => 1
@@ -34,7 +35,7 @@ pub fn Deadline.urgency(self) -> (Int, Int) {
     :goal(:probation) => 4
   }
 
-  (@rank(), mildness)
+  (@rank(), not @dismisses, mildness)
 }
 
 // Returns the next deadline to fall due. One that has been missed can't hide one that's to come.
@@ -48,7 +49,7 @@ pub fn controlling(deadlines: [Deadline], today: Day) -> Deadline? {
       result is some(chosen)
         and chosen.countdown.due is some(due)
         and due <= other_due
-        and (due < other_due or other.stake is not :goal(:dismissal) or chosen.stake == other.stake)
+        and (due < other_due or not other.dismisses or chosen.dismisses)
     }
   }
 
@@ -56,7 +57,7 @@ pub fn controlling(deadlines: [Deadline], today: Day) -> Deadline? {
 }
 
 // A clock that's running. When it's due depends on the student's leaves and extensions.
-pub data Run { clock: ClockId, subject: Text, stake: Stake, started: Day }
+pub data Run { clock: ClockId, subject: Text, stake: Stake, dismisses: Bool, started: Day }
 
 // Runs follow from the student's progress, so there's no list of them to keep up to date.
 pub fn runs(
@@ -92,7 +93,8 @@ fn runs_of(
   var found = List<Run>()
   match handbook.clocks[clock].purpose {
     :reach(from, to, penalty) => if reached.get(from) is some(started) and not reached.has(to) {
-      found.push(Run { clock, subject: handbook.point_name(to), stake: :goal(penalty), started })
+      (subject, dismisses) = (handbook.point_name(to), penalty is :dismissal)
+      found.push(Run { clock, subject, stake: :goal(penalty), dismisses, started })
     }
     :conditions(id) => for at, part in progress[id].parts {
       invariant every earlier in 0..at {
@@ -103,7 +105,8 @@ fn runs_of(
 
       :conditional(started) = part else continue
       subject = handbook.milestones[id].part_title(at)
-      found.push(Run { clock, subject, stake: :condition(id, at), started })
+      dismisses = not progress[id].has_attempts_left()
+      found.push(Run { clock, subject, stake: :condition(id, at), dismisses, started })
     }
     :parts(id) => if not progress[id].is_passed() {
       for at, part in progress[id].parts {
@@ -115,14 +118,15 @@ fn runs_of(
 
         :conditional(started) | :passed(started) = part else continue
         subject = handbook.milestones[id].part_title(at)
-        found.push(Run { clock, subject, stake: :part(id, at), started })
+        dismisses = not progress[id].has_attempts_left()
+        found.push(Run { clock, subject, stake: :part(id, at), dismisses, started })
       }
     }
     :result(id, until) => {
       is_safe = until is some(point) and reached.has(point)
       if progress[id].passed_on is some(started) and not is_safe {
         subject = handbook.milestones[id].name
-        found.push(Run { clock, subject, stake: :result(id), started })
+        found.push(Run { clock, subject, stake: :result(id), dismisses: false, started })
       }
     }
   }
@@ -138,7 +142,7 @@ pub fn Run.plain_due(self, handbook: Handbook) -> Day? {
 pub fn Run.deadline(self, handbook: Handbook, time_off: TimeOff) -> Deadline {
   require Int(@clock) < handbook.clocks.size
   claim result.clock == handbook.clocks[@clock].name
-  claim result.stake == @stake and result.started == @started
+  claim result.stake == @stake and result.dismisses == @dismisses and result.started == @started
 
   // It's counted from the clock's own length, through the stops that apply to that clock.
   claim if handbook.clocks[@clock].length.after(@started) is some(plain_due) {
@@ -155,7 +159,14 @@ pub fn Run.deadline(self, handbook: Handbook, time_off: TimeOff) -> Deadline {
     Countdown { due: none }
   }
 
-  Deadline { clock: terms.name, subject: @subject, stake: @stake, started: @started, countdown }
+  Deadline {
+    clock: terms.name,
+    subject: @subject,
+    stake: @stake,
+    dismisses: @dismisses,
+    started: @started,
+    countdown,
+  }
 }
 
 internal fn stops_of(clock: ClockId, terms: ClockTerms, time_off: TimeOff) -> Stops {
@@ -208,6 +219,17 @@ pub spec fn is_running(
 ) -> Bool {
   handbook.clocks.get(Int(run.clock)) is some(terms)
     and running_since(terms.purpose, run.stake, progress, reached) == run.started
+    and run.dismisses == ends_studies(run.stake, progress)
+}
+
+// What the claims mean by a deadline that dismisses. Ledger.expire is held to it too.
+pub spec fn ends_studies(stake: Stake, progress: SideTable<MilestoneId, Progress>) -> Bool {
+  match stake {
+    :goal(penalty) => penalty is :dismissal
+    :condition(id, _) | :part(id, _) =>
+      progress.get(id) is some(each) and each.attempt_limit == each.attempts_used
+    :result(_) => false
+  }
 }
 
 pub spec fn lists_runs_of(

@@ -81,6 +81,11 @@ pub fn Ledger.expire(edit self, deadline: Deadline, day: Day) {
       or (deadline.stake is :result(id) and Int(id) == at)
   }
 
+  // It ends the studies just when the list of deadlines said that it would.
+  claim if old @dismissal is none and deadline.stake is not :goal(:probation) {
+    (@dismissal is not none) == deadlines.ends_studies(deadline.stake, old @progress)
+  }
+
   @notes.push(Note { day, subject: deadline.subject, remark: :expired(deadline) })
   match deadline.stake {
     :goal(_) => @dismiss(day, :out_of_time(deadline))

@@ -102,6 +102,17 @@ test "a condition on the last attempt warns of dismissal, and a stale result doe
       + "(revisions: condition on proposal due, or dismissal)"
 }
 
+test "a part that would go stale with no attempts left warns of dismissal" {
+  events = [
+    "2021-05-01 exam qualifier statics=pass",
+    "2021-06-01 exam qualifier dynamics=conditional",
+  ]
+  clock = "clock fresh 45 days for parts of qualifier"
+  expect report_on("2021-05-31", events, clock).contains("(fresh: qualifier statics goes stale)")
+  expect report_on("2021-06-01", events, clock)
+    .contains("(fresh: qualifier statics goes stale, and dismissal follows)")
+}
+
 test "a deadline isn't called missed on its last day" {
   expect not report_on("2021-09-01", []).contains("MISSED")
   expect report_on("2021-09-02", []).contains("MISSED")

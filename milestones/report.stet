@@ -137,7 +137,9 @@ fn due_text(deadline: Deadline) -> Text {
 fn stake_text(deadline: Deadline) -> Text {
   match deadline.stake {
     :goal(penalty) => "{deadline.subject} due, or {penalty.name}"
+    :condition(_, _) if deadline.dismisses => "condition on {deadline.subject} due, or dismissal"
     :condition(_, _) => "condition on {deadline.subject} due"
+    :part(_, _) if deadline.dismisses => "{deadline.subject} goes stale, and dismissal follows"
     :part(_, _) | :result(_) => "{deadline.subject} goes stale"
   }
 }
