@@ -9,6 +9,11 @@ test "indented lines belong to the line above, and comments and blank lines are 
 
 test "a file from Windows reads the same" { expect outline("\u{feff}a b\r\n  c\r\n") == "a b/1" }
 
+test "a comment ends at a carriage return" {
+  expect outline("# students\ra b\r  c\r") == "a b/1"
+  expect outline("a b # note\r  c\n") == "a b/1"
+}
+
 expect blocks("# a\n  b") fails Mistake { line: 2, .. }
 expect blocks("a\nb\u{1b}[2J") fails Mistake { line: 2, .. }
 
