@@ -14,6 +14,16 @@ test "a comment ends at a carriage return" {
   expect outline("a b # note\r  c\n") == "a b/1"
 }
 
+// These are all the line breaks that Unicode has. An editor may show any of them as a new line.
+const usual_breaks = ["\n", "\r\n", "\r"]
+const other_breaks = ["\u{b}", "\u{c}", "\u{85}", "\u{2028}", "\u{2029}"]
+
+test "whatever ends a line, the next one is read or refused, and never lost" {
+  (first, second) = (each("a", "a # note", "# note", "a\n  b # note"), each("c", "c # note"))
+  expect blocks("{first}{each(usual_breaks)}{second}") == blocks("{first}\n{second}")
+  expect blocks("{first}{each(other_breaks)}{second}") fails Mistake { .. }
+}
+
 expect blocks("# a\n  b") fails Mistake { line: 2, .. }
 expect blocks("a\nb\u{1b}[2J") fails Mistake { line: 2, .. }
 
