@@ -75,4 +75,5 @@ SPEC.md is silent on these. Each says what the program does today.
 - One person can meet several committee requirements. A former adviser stays on the committee only
   if a committee line lists them.
 - A clock that could never run, such as one from the defense to the qualifier, is a mistake.
+- A line ends with LF, CR LF or CR. Any other line break inside one is a mistake, even in a comment.
 - The first mistake in either file stops the whole report.

@@ -10,9 +10,15 @@ pub data Mistake { line: Int?, message: Text }
 
 pub fn blocks(text: Str) -> List<Block> {
   var found = List<Block>()
-  for index, whole in text.lines() {
+  for index, whole in text.lines().flat_map(each => each.split('\r').list()) {
     (content, _) = whole.cut('#')
     line = Line { number: index + 1, words: content.words().list() }
+
+    // Editors disagree on whether these end a line, so what follows one might be lost in a comment.
+    if whole.trim().char_list().any(is_unusual_break) {
+      fail line.mistake("this line has an unusual line break in it")
+    }
+
     if line.words.is_empty() { continue }
 
     // Names are printed in the report, so they mustn't be able to control a terminal.
@@ -30,6 +36,8 @@ pub fn blocks(text: Str) -> List<Block> {
 
   found
 }
+
+fn is_unusual_break(c: Char) -> Bool { c is '\u{b}' | '\u{c}' | '\u{85}' | '\u{2028}' | '\u{2029}' }
 
 // Refuses a second line that begins with the same one of these words.
 pub fn refuse_repeats(lines: [Line], keywords: [Str]) {
