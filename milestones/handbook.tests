@@ -136,3 +136,9 @@ test "a clock that could never run is refused" {
     "milestone x\nclock c 1 day from admission to candidacy else probation"
   ) fails Mistake { line: 2, .. }
 }
+
+test "a clock from the last milestone to the degree is refused, unless another milestone follows" {
+  clock = "clock deposit 6 months from defense to degree else dismissal"
+  expect mistake_in(clock).starts_with("1: this clock would never run")
+  expect mistake_in("{clock}\nmilestone thesis\n after defense") == "accepted"
+}
