@@ -228,3 +228,47 @@ test "a slip in a line's dates is refused on that line, and never read as a name
     }
   }
 }
+
+// Returns true if a student who passes some of milestones a, b and c is past one point and short of
+// the other. A clock from admission shows whether a point has been reached, since it then stops.
+fn can_be_between(rules: Str, from: Str, to: Str) -> Bool {
+  if to == "admission" { return false }
+  var probed = "{rules}\nclock to 1 day from admission to {to} else probation"
+  if from != "admission" {
+    probed.add("\nclock from 1 day from admission to {from} else probation")
+  }
+
+  on = time.Date.parse("2021-01-01") else panic("that's a date")
+  ["", "a", "b", "c", "a b", "a c", "b c", "a b c"].any(passed => {
+    exams = passed.words().map(name => "\n  {on} exam {name} pass").join("")
+    standing = Department.read(probed, "student Ana admitted {on}{exams}").standings(on)[0]
+    standing.deadlines.map(deadline => deadline.clock) == ["to"]
+  })
+}
+
+fn accepts(rules: Str, purpose: Str) -> Bool {
+  _ = Department.read("{rules}\nclock x 1 day {purpose}", "") catch _ { return false }
+  true
+}
+
+test "a clock is accepted just when a student can be past its start and short of its end" {
+  rules = """
+    milestone a
+    milestone b
+      {each("", "after a")}
+    milestone c
+      {each("", "after a", "after b", "after a b")}
+    candidacy {each("a", "c", "a b c")}
+    """
+
+  points = ["admission", "a", "b", "c", "candidacy", "degree"]
+  for from in points {
+    for to in points {
+      can_run = can_be_between(rules, from, to)
+      expect accepts(rules, "from {from} to {to} else dismissal") == can_run
+      if from is not "a" | "b" | "c" { continue }
+      expect accepts(rules, "for result of {from} until {to}") == can_run
+      if to == "degree" { expect accepts(rules, "for result of {from}") == can_run }
+    }
+  }
+}
