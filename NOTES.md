@@ -74,6 +74,7 @@ SPEC.md is silent on these. Each says what the program does today.
   its sitting before its conditions. A milestone can be sat only once in a day.
 - One person can meet several committee requirements. A former adviser stays on the committee only
   if a committee line lists them.
-- A clock that could never run, such as one from the defense to the qualifier, is a mistake.
+- A clock that ends no later than it starts is a mistake, such as one from the defense to the
+  qualifier, or from the last milestone to the degree. To time a deposit, make it a milestone.
 - A line ends with LF, CR LF or CR. Any other line break inside one is a mistake, even in a comment.
 - The first mistake in either file stops the whole report.

@@ -61,6 +61,13 @@ pub fn Handbook.read(text: Str) -> Handbook {
     fail Mistake { line: none, message: "a candidacy line has to name the milestones it takes" }
   }
 
+  // What the degree takes isn't known until the last milestone has been read.
+  for at, block in blocks.filter(each => each.head.words[0] == "clock") {
+    if handbook.never_runs(handbook.clocks[at].purpose) {
+      fail block.head.mistake("this clock would never run, since its end is reached by its start")
+    }
+  }
+
   handbook
 }
 
@@ -157,10 +164,6 @@ fn Handbook.add_clock(edit self, name: Str, length: Length, block: Block) {
 
   lines.refuse_repeats(block.body, ["pauses", "extends"])
   var clock = ClockTerms { name, length, purpose: @read_purpose(block.head) }
-  if @never_runs(clock.purpose) {
-    fail block.head.mistake("this clock would never run, since its end is reached by its start")
-  }
-
   for line in block.body {
     match line.words {
       ["pauses", "for", _, ..] => {
@@ -203,28 +206,26 @@ fn Handbook.read_purpose(self, line: Line) -> Purpose {
   }
 }
 
-// Two points that were swapped would otherwise lose a deadline, with no sign of it in the report.
+// Such a clock would lose its deadline, with no sign of that in the report.
 fn Handbook.never_runs(self, purpose: Purpose) -> Bool {
   match purpose {
     :reach(from, to, _) => @implies(from, to)
-    :result(id, until) => until is some(point) and @implies(:milestone(id), point)
+    :result(id, until) => @implies(:milestone(id), until else :degree)
     :conditions(_) | :parts(_) => false
   }
 }
 
 // Returns true if a student who has reached `point` has always reached `other` too.
 fn Handbook.implies(self, point: Point, other: Point) -> Bool {
-  passed = @milestones_behind(point) else return true
-  needed = @milestones_behind(other) else return false
-  needed.all(id => passed.has(id))
+  passed = @milestones_behind(point)
+  @milestones_behind(other).all(id => passed.has(id))
 }
 
-// Returns none for the degree, which also takes any milestones that are yet to be declared.
-fn Handbook.milestones_behind(self, point: Point) -> List<MilestoneId>? {
+fn Handbook.milestones_behind(self, point: Point) -> List<MilestoneId> {
   match point {
     :admission => List<MilestoneId>()
     :candidacy => @candidacy
-    :degree => none
+    :degree => List.filled_by(@milestones.size, at => MilestoneId.at(@milestones, at))
     :milestone(id) => @milestones[id].prerequisites + [id]
   }
 }

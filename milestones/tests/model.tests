@@ -9,7 +9,7 @@ import time
 // Only m0 has two parts. Candidacy takes m1, and m2 needs an adviser and two members.
 const admitted = 3
 const part_counts = [2, 1, 1]
-const stages: List<List<Text>> = [["admission"], ["m0"], ["m1", "candidacy"], ["m2"], ["degree"]]
+const stages: List<List<Text>> = [["admission"], ["m0"], ["m1", "candidacy"], ["m2", "degree"]]
 const marks: List<Text> = ["pass", "pass", "pass", "conditional", "fail"]
 
 type Kind = probation | dismissal | conditions | parts | result
@@ -41,8 +41,8 @@ fn random_history(seed: u64) -> History {
   for clock in 0..rng.below(6) {
     // A clock has to end at a later stage than it starts, or the handbook is refused.
     kind = Kind.all[rng.below(5)]
-    of = rng.below(3)
-    start = if kind is :result { of + 1 } else { rng.below(4) }
+    of = rng.below(if kind is :result { 2 } else { 3 })
+    start = if kind is :result { of + 1 } else { rng.below(3) }
     ends = stages[start + 1..].flatten()
     history.timers.push(Timer {
       kind,
