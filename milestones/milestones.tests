@@ -43,6 +43,12 @@ test "the report shows what's open, how each deadline was counted and what didn'
     """
 }
 
+test "an extension that runs on past the deadline isn't said to be just a few days over its limit" {
+  // Of these 365 days, 30 are granted and 335 aren't.
+  expect report_on("2021-09-01", ["2021-08-27..2022-08-26 extension qualifying"])
+    .contains("plus 30 days of extension (the rest refused, over the limit)")
+}
+
 test "the report says why studies ended" {
   expect report_on("2025-09-02", []).starts_with("""
     Ana: dismissed on 2025-09-02, out of time on limit
