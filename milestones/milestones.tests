@@ -49,6 +49,20 @@ test "an extension that runs on past the deadline isn't said to be just a few da
     .contains("plus 30 days of extension (the rest refused, over the limit)")
 }
 
+type DayOfYear = Int where 1 <= it <= 365
+
+test "the report accounts for the whole of an extension, wherever it falls" (
+  begins: DayOfYear,
+  length: DayOfYear,
+) {
+  first = helpers.day("2020-09-01") + begins
+  dates = "{calendar.date(first)}..{calendar.date(first + length - 1)}"
+  granted = min(length, 30).with_noun("day", "days")
+  rest = if length > 30 { " (the rest refused, over the limit)" } else { "" }
+  expect report_on("2020-09-01", ["{dates} extension qualifying"])
+    .contains("from 2020-09-01, plus {granted} of extension{rest}\n")
+}
+
 test "the report says why studies ended" {
   expect report_on("2025-09-02", []).starts_with("""
     Ana: dismissed on 2025-09-02, out of time on limit
