@@ -34,7 +34,7 @@ test "the report shows what's open, how each deadline was counted and what didn'
         proposal   needs qualifier first
         defense    needs qualifier first
       Deadlines
-        2021-10-11  qualifying  MISSED: qualifier due, or probation; from 2020-09-01, plus 10 days of leave, plus 30 days of extension (5 more refused, over the limit)
+        2021-10-11  qualifying  MISSED: qualifier due, or probation; from 2020-09-01, plus 10 days of leave, plus 30 days of extension (the rest refused, over the limit)
         2021-10-31  fixes       condition on qualifier statics due; from 2021-10-01
         2025-09-01  limit       degree due, or dismissal; from 2020-09-01
       Notes

@@ -156,10 +156,7 @@ fn countdown_text(deadline: Deadline) -> Text {
   if count.due is none { return "{out}, with no end in sight" }
   if count.leave_days > 0 { out.add(", plus {days(count.leave_days)} of leave") }
   if count.extension_days > 0 { out.add(", plus {days(count.extension_days)} of extension") }
-  if count.refused_days > 0 {
-    out.add(" ({count.refused_days} more refused, over the limit)")
-  }
-
+  if count.refused_days > 0 { out.add(" (the rest refused, over the limit)") }
   out
 }
 

@@ -13,7 +13,8 @@ pub data Countdown {
   due: Day?,  // The last day that's in time, or none if the clock outlasts the calendar.
   leave_days: Int = 0,
   extension_days: Int = 0,
-  refused_days: Int = 0,  // Days of an extension that were over the limit, so that the clock ran.
+  // Days up to the deadline that ran because an extension was over the limit.
+  refused_days: Int = 0,
 }
 
 // Counts down a clock that starts on `start`, and would run out on `plain_due` if it never stopped.
