@@ -53,6 +53,12 @@ pub fn Length.after(self, start: Day) -> Day? {
       and to.day == min(from.day, time.month_length(to.year, to.month))
   }
 
+  // No deadline in months or years is lost, unless it's after the year 9999.
+  claim if @unit is not :day {
+    months = @count * if @unit is :year { 12 } else { 1 }
+    (result is none) == (date(start).year * 12 + date(start).month + months > 9999 * 12 + 12)
+  }
+
   end = match @unit {
     :day => date(start).plus_days(@count)
     :month => date(start).plus_months(@count)

@@ -37,6 +37,7 @@ pub fn Stops.count_down(self, start: Day, plain_due: Day) -> Countdown {
     due >= plain_due and due == plain_due + result.leave_days + result.extension_days
   }
 
+  claim if result.due is some(due) { result.leave_days == @days_on_leave(start, due) }
   claim if @extension_limit is some(limit) { result.extension_days <= limit }
 
   var day: Int = start, days_left = plain_due - start
