@@ -1,28 +1,38 @@
 # Notes
 
 ## Open questions
-SPEC.md is silent on these. Each says what the program does today.
+SPEC.md doesn't settle these. Each says what the program does today.
 
 1. **What should a leave or an extension do to exams that were sat after the deadline that it
    moves?** This is where rule 2 can still fail. If a deadline had already been missed, a stop
    that reaches back undoes that, and the later exams are judged again. A sitting that earned it all
    again still counts, as a renewal (see Other rules). Rules 2 and 4 can't both hold there, and the
-   program takes the student's side by counting the part as owed for that one sitting. But:
+   program takes the student's side (see question 2). But:
    - A retake that took several sittings, or earned less than the old mark, is set aside. The old
      deadline then stands, and it may be the closer one.
    - A condition or an exam that now counts, where it didn't, can start a clock sooner or use up an
-     attempt.
+     attempt. **If that was the last attempt, a student who had gone on to pass, or even to finish
+     the degree, is now shown as dismissed.** Voiding that exam undoes it.
    - A deadline that had been missed can come back, and be the next to fall due.
 
    The report names each exam that's set aside. Compare it before and after backdating a stop.
-2. **Does an exam that was sat during a leave count?** Yes, pass or fail, since otherwise a leave
+2. **May a sitting renew a part that's still good?** SPEC.md says that a retake covers just the
+   failed parts (rule 4). But where only a leave or an extension has kept a part good, sitting it
+   again counts and uses an attempt, though the report offered only the other parts. The alternative
+   is to ignore that mark, and then a backdated stop would cancel more retakes.
+3. **Should an extension that begins the day after a deadline move it?** It doesn't, and the report
+   doesn't mention it. So if the deadline is August 25 and the coordinator enters an extension from
+   August 26 to February 25, the student is dismissed on August 26. The same goes for a leave. The
+   alternatives are to count such a stop, or to name it in the report.
+4. **Does an exam that was sat during a leave count?** Yes, pass or fail, since otherwise a leave
    that's granted afterward would cancel a pass and break rule 2. Nothing is offered during a leave,
    and the report names each exam that was sat in one, so that it can be voided.
-3. **Does a conditional pass meet a deadline?** No. A milestone is passed on the day when its last
-   condition is met, so that day has to come by the deadline too.
-4. **Does a stale result give its attempts back?** A whole milestone that goes stale starts again
+5. **Does a conditional pass meet a deadline?** No. A milestone is passed on the day when its last
+   condition is met, so that day has to come by the deadline too. If the qualifier goes stale during
+   the revisions to a defense, the defense is still passed, but the qualifier has to be sat again.
+6. **Does a stale result give its attempts back?** A whole milestone that goes stale starts again
    with all its attempts. A single part that goes stale or lapses gives none back.
-5. **Is dismissal automatic?** The program reports it as soon as the last attempt is failed or a
+7. **Is dismissal automatic?** The program reports it as soon as the last attempt is failed or a
    dismissal clock runs out, and counts no exam after that. An appeal is recorded as a void, or as
    an extension that starts by the deadline, and the replay then counts the later exams.
 
@@ -51,8 +61,8 @@ SPEC.md is silent on these. Each says what the program does today.
 - A missed probation deadline is listed as missed, and the controlling deadline is the next one.
 - The report says which deadlines would dismiss the student. They include a condition or a part's
   deadline once that milestone has no attempts left.
-- Of deadlines on the same day, one that would dismiss controls, then a stale result, a stale part, a
-  condition and probation.
+- Of deadlines on the same day, one that would dismiss controls, then a stale result, a stale part,
+  a condition and probation.
 - A clock between two points runs once, from the first time that its start is reached until the
   first time that its end is. A result that later goes stale doesn't start it again.
 - Prerequisites carry through: if the defense is after the proposal, and that's after the qualifier,

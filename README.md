@@ -58,7 +58,7 @@ it, in any order.
 | `DATE met MILESTONE [PART]` | The condition on a conditional pass was met. |
 | `DATE void MILESTONE SITTING-DATE` | That sitting was voided. |
 | `DATES leave KIND` | A leave. |
-| `DATES extension CLOCK...` | Stops those clocks for those days, as for a wait for the testing lab. |
+| `DATES extension CLOCK...` | Stops those clocks for those days, as for a wait for the testing lab. It has to begin on or before the deadline, or it does nothing. |
 
 NOTES.md has the finer rules.
 
@@ -85,8 +85,8 @@ the library returns. They're about the calls that return, and don't show that ev
 - If nothing has gone stale or lapsed, and no dismissal clock has run out, then adding leaves or
   extensions changes no status, result or count of attempts, and brings no deadline closer. Nor does
   the controlling deadline come closer, unless the student was on probation. **Once a deadline has
-  been missed, a stop that reaches back over it can still bring one closer.** NOTES.md's first
-  question says how.
+  been missed, a stop that reaches back over it can still bring one closer, or even dismiss the
+  student.** NOTES.md's first question says how.
 - Striking out the voided sittings changes nothing in the standing but its notes, except that a
   milestone that was sat today isn't offered again today.
 - Each part that's shown as passed or conditional got one of those marks at a sitting that isn't
@@ -101,8 +101,8 @@ the library returns. They're about the calls that return, and don't show that ev
 - A clock is stopped by just the leaves that it pauses for and its own extensions. Its deadline is
   the day that you'd reach by counting its length one day at a time. A day stops the clock once
   however many stops cover it, and extensions add no more than their limit.
-- No running clock falls due between today and the controlling deadline, and on a tie a dismissal
-  comes first.
+- No running clock falls due between today and the controlling deadline. A deadline is marked as
+  one that dismisses just when missing it would, and on a tie such a deadline comes first.
 
 **Of each step of the replay,** which never sees a voided sitting:
 - A sitting uses one attempt if the student is admitted and not dismissed, has passed the
@@ -117,8 +117,10 @@ the library returns. They're about the calls that return, and don't show that ev
 
 ## What's only tested
 These are compared with a day-by-day model on thousands of random histories: when each point is
-reached, what happens when a clock runs out, which sittings renew, the status, that the replay takes
-every event in its turn, and that an offered sitting counts among that day's other events. Reading
+reached, what else happens when a clock runs out, which sittings renew, the status, that the replay
+takes every event in its turn, and that an offered sitting counts among that day's other events. So
+is the rest of what a sitting does in a whole record: that it needs its prerequisites, that a pass
+earns its part, and that a conditional pass stays conditional until its condition is met. Reading
 the files, the other ties between deadlines, the notes and the report's wording are tested by
 examples.
 

@@ -393,7 +393,7 @@ test "a renewal never costs a part, goes over the limit on attempts or ends the 
   expect ana(spent, "2021-06-06", clock).remarks() == [:not_counted(:awaiting_conditions)]
 }
 
-// These two show what's left of NOTES.md's first open question. They aren't what rule 2 asks for.
+// These three show what's left of NOTES.md's first open question. They aren't what rule 2 asks for.
 test "a stop that reaches back can finish a milestone sooner, and so start its clocks sooner" {
   clocks = """
     clock fixes 30 days for conditions of qualifier
@@ -427,4 +427,20 @@ test "a stop that reaches back sets aside a result that was passed again in piec
   after = ana(events + ["2022-01-01..2022-01-30 extension shelf"], "2022-05-25", clock)
   expect after.dues() == "shelf qualifier 2022-05-31"
   expect after.remarks() == [:not_counted(:already_passed), :not_counted(:already_passed)]
+}
+
+test "a stop that reaches back can make a failed exam count, and so dismiss a student who had passed" {
+  clock = "clock fixes 30 days for conditions of qualifier\n  pauses for medical"
+  events = [
+    "2021-05-01 exam qualifier statics=pass dynamics=conditional",
+    "2021-06-10 met qualifier dynamics",
+    "2021-07-01 exam proposal fail",
+    "2021-09-01 exam qualifier dynamics=pass",
+    "2022-01-10 exam proposal fail",
+    proposed,
+  ]
+
+  expect ana(events, "2022-06-01", clock).status == :candidate
+  expect ana(events + ["2021-05-10..2021-05-29 leave medical"], "2022-06-01", clock).status
+    == :dismissed(day("2022-01-10"), :out_of_attempts("proposal"))
 }
