@@ -79,3 +79,23 @@ test "a leave that's granted over a passed exam brings no deadline closer" with 
     expect after.contains("2026-05-11  qualifier  sat during a leave, which doesn't cancel it")
   })
 }
+
+test "a student who's commented out doesn't give their record to the one above" with scenarios {
+  with_tool(() => {
+    write_file("head", example_students.replace("student Dara", "# student Dara"))
+    expect run_command("handbook head --on 2027-01-07") == CommandResult {
+      exit_code: 1,
+      stderr: "milestones: head:17: this entry's student is commented out, on line 16\n",
+    }
+
+    lines = example_students.lines()
+    write_file("whole", "{lines[..15].join("\n")}\n# {lines[15..].join("\n# ")}")
+    expect run_command("handbook whole --on 2027-01-07")
+      == CommandResult { stdout: example_standing.cut_text("\nDara").0 }
+
+    void = "  2026-06-02 void"
+    write_file("remark", example_students.replace(void, "# student asked for more time\n{void}"))
+    expect run_command("handbook remark --on 2027-01-07")
+      == CommandResult { stdout: example_standing }
+  })
+}
