@@ -97,3 +97,60 @@ test "a student needs a name of their own, and a date of admission" {
   head = each("student", "student admitted 2020-09-01", "student A B C", "2021-01-01 adviser ito")
   expect read_text(head) fails lines.Mistake { line: 1, .. }
 }
+
+// The same entries under each student would also contradict each other, if they were run together.
+const three_students = [
+  "student A admitted 2020-09-01",
+  "  2021-01-01 leave medical",
+  "student B de la Peña admitted 2021-09-01  # transferred",
+  "  2022-01-01 leave personal",
+  "\t2022-02-01 adviser ito",
+  "student C admitted 2022-09-01",
+  "  2022-02-01 adviser ito",
+]
+
+test "whichever lines are commented out, an entry is its own student's or is refused" {
+  marker = each("#", "# ", "#\t", "## ", "# # ")
+  var text = "", records = List<Text>(), has_student = false, first_stray: Int? = none
+  for at, line in three_students {
+    is_kept = each(true, false)
+    text.add("{if is_kept { "" } else { marker }}{line}\n# a remark\n\n")
+    if line.starts_with("student") {
+      has_student = is_kept
+      if is_kept { records.push(line) }
+    } else if is_kept and has_student {
+      records[records.size - 1].add("\n{line}")
+    } else if is_kept and first_stray is none {
+      first_stray = 3 * at + 1
+    }
+  }
+
+  students = read_text(text) catch e {
+    expect first_stray is not none and e.line == first_stray
+    return
+  }
+
+  expect first_stray is none and students == records.flat_map(record => read_text(record))
+}
+
+test "a comment that's indented, or isn't a whole student line, changes nothing" {
+  comment = each(
+    "#",
+    "# student asked for more time",
+    "# student was admitted late",
+    "# student admitted 2021-09-01",
+    "# student B admitted 2021-02-30",
+    "# student B admitted 2021-09-01 too",
+    "# see student B admitted 2021-09-01",
+    "# see # student B admitted 2021-09-01",
+    "  # student B admitted 2021-09-01",
+  )
+
+  (head, entry) = ("student A admitted 2020-09-01", "  2021-01-01 leave medical")
+  expect read_text("{head} {comment}\n{comment}\n{entry}") == read_text("{head}\n{entry}")
+}
+
+test "in the handbook, a comment that reads as a student changes nothing" {
+  text = "milestone q\n# student B admitted 2021-09-01\n  attempts 2\ncandidacy q"
+  expect Handbook.read(text).milestones[0].attempt_limit == 2
+}
