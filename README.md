@@ -60,6 +60,10 @@ it, in any order.
 | `DATES leave KIND` | A leave. |
 | `DATES extension CLOCK...` | Stops those clocks for those days, as for a wait for the testing lab. It has to begin on or before the deadline, or it does nothing. |
 
+To leave a student out, comment out their entries too. If an unindented comment reads as a whole
+`student NAME admitted DATE` line, an entry between it and the next student is a mistake. **No other
+comment is checked:** if that one is indented or reworded, its entries go to the student above.
+
 NOTES.md has the finer rules.
 
 ## The library

@@ -3,7 +3,12 @@
 import ./calendar { Count, Day, Span }
 
 pub data Line { number: Int, words: List<Str> }
-pub data Block { head: Line, body: List<Line> = [] }
+
+pub data Block {
+  head: Line,
+  body: List<Line> = [],
+  comments: List<Line> = [],  // The unindented ones below the head, as they'd read without their #.
+}
 
 // What's wrong with a text. It has no line number if it's about something that's missing.
 pub data Mistake { line: Int?, message: Text }
@@ -11,12 +16,15 @@ pub data Mistake { line: Int?, message: Text }
 pub fn blocks(text: Str) -> List<Block> {
   var found = List<Block>()
   for index, whole in text.lines().flat_map(each => each.split('\r').list()) {
-    (content, _) = whole.cut('#')
-    line = Line { number: index + 1, words: content.words().list() }
+    line = read_line(index + 1, whole)
 
     // Editors disagree on whether these end a line, so what follows one might be lost in a comment.
     if whole.trim().char_list().any(is_unusual_break) {
       fail line.mistake("this line has an unusual line break in it")
+    }
+
+    if whole.starts_with("#") and edit found.last() is some(block) {
+      block.comments.push(read_line(line.number, whole.trim_chars(comment_marks)))
     }
 
     if line.words.is_empty() { continue }
@@ -26,7 +34,7 @@ pub fn blocks(text: Str) -> List<Block> {
       fail line.mistake("this line has a control character")
     }
 
-    if content[0].is_space() {
+    if whole[0].is_space() {
       edit block = found.last() else fail line.mistake("the first line can't be indented")
       block.body.push(line)
     } else {
@@ -35,6 +43,12 @@ pub fn blocks(text: Str) -> List<Block> {
   }
 
   found
+}
+
+const comment_marks = ascii_set("# \t")
+
+fn read_line(number: Int, text: Str) -> Line {
+  Line { number, words: text.cut('#').0.words().list() }
 }
 
 fn is_unusual_break(c: Char) -> Bool { c is '\u{b}' | '\u{c}' | '\u{85}' | '\u{2028}' | '\u{2029}' }

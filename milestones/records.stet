@@ -54,23 +54,41 @@ pub fn read_students(text: Str, handbook: Handbook) -> List<Student> {
 }
 
 fn read_student(block: Block, handbook: Handbook) -> Student {
-  words = block.head.words
+  var student = read_head(block.head)
+
+  // What's below a student line that's been commented out isn't this student's.
+  others = block.comments.filter(reads_as_head)
+  own = block.body.count(line => others.first() is not some(other) or line.number < other.number)
+
+  // Voids are read last, since each has to find its sitting.
+  for line in block.body[..own].sorted_by(each => each.words is [_, "void", ..]) {
+    student.add(line, handbook)
+  }
+
+  if block.body.get(own) is some(stray)
+      and others.last_where(other => other.number < stray.number) is some(owner) {
+    fail stray.mistake("this entry's student is commented out, on line {owner.number}")
+  }
+
+  student
+}
+
+fn read_head(line: Line) -> Student {
+  words = line.words
   if words is not ["student", _, _, _, ..] or words[words.size - 2] != "admitted" {
-    fail block.head.mistake("expected student NAME admitted DATE, with the events indented below")
+    fail line.mistake("expected student NAME admitted DATE, with the events indented below")
   }
 
   // Two such lines that ran together would otherwise be one student, with the second one's date.
   name = words[1..words.size - 2]
-  if name.has("admitted") { fail block.head.mistake("this line says admitted twice") }
+  if name.has("admitted") { fail line.mistake("this line says admitted twice") }
 
-  var student = Student { name: name.join(" "), admitted: block.head.day(words[words.size - 1]) }
+  Student { name: name.join(" "), admitted: line.day(words[words.size - 1]) }
+}
 
-  // Voids are read last, since each has to find its sitting.
-  for line in block.body.sorted_by(each => each.words is [_, "void", ..]) {
-    student.add(line, handbook)
-  }
-
-  student
+fn reads_as_head(line: Line) -> Bool {
+  _ = read_head(line) catch _ { return false }
+  true
 }
 
 fn Student.add(edit self, line: Line, handbook: Handbook) {
