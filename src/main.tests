@@ -99,3 +99,29 @@ test "a student who's commented out doesn't give their record to the one above" 
       == CommandResult { stdout: example_standing }
   })
 }
+
+// Reports on a student who was admitted on 2019-08-25.
+fn report_on(on: Str, entries: [Str], handbook: Str = example_handbook) -> Text {
+  department = Department.read(handbook, "student A admitted 2019-08-25\n  {entries.join("\n  ")}")
+  milestones.text(department.standings(time.Date.parse(on) else panic("that's a date"))[0])
+}
+
+// Two parts are passed, and then sat again a year and nine days later.
+fn report_on_second_sitting(leave: Str) -> Text {
+  entries = [
+    "2020-05-11 exam qualifier mechanics=pass dynamics=pass design=fail",
+    leave,
+    "2021-05-20 exam qualifier mechanics=pass dynamics=pass",
+  ]
+
+  handbook = example_handbook.replace("design\n  attempts 2", "design\n  attempts 3")
+  report_on("2021-06-01", entries, handbook)
+}
+
+test "sitting the parts that a leave has kept good uses no attempt" {
+  report = report_on_second_sitting("2021-01-01..2021-01-30 leave medical")
+  expect report.contains("May attempt now: qualifier (attempt 2 of 3, only design)")
+  expect report.contains("2021-05-20  qualifier  not counted: none of its parts was owed")
+  expect report.contains("2021-06-10  partial-pass  qualifier mechanics goes stale")
+  expect report.contains("2021-06-10  partial-pass  qualifier dynamics goes stale")
+}
