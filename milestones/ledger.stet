@@ -111,20 +111,15 @@ fn Ledger.sit(edit self, id: MilestoneId, marks: [Mark?], day: Day) {
     identical(self, Ledger { ..old self, notes: @notes })
   }
 
-  // If nothing was in the way, a sitting of an owed part counts.
+  // If nothing was in the way, a sitting of an owed part uses one attempt. Any other leaves a note.
   claim if (old self).would_count(id, marks, day) {
     @progress[id].attempts_used == before.attempts_used + 1
+  } else {
+    identical(self, Ledger { ..old self, notes: @notes })
   }
 
-  // No sitting is free. Only the renewal of a passed milestone starts the count again.
-  claim @progress[id] == before
-    or @progress[id].attempts_used == before.attempts_used + 1
-    or (before.is_passed() and @progress[id].attempts_used == 1)
-
-  // No sitting takes away what was earned, and none touches it before an unstopped deadline.
-  claim keeps_what_was_earned(before, @progress[id])
-  claim (old self).is_overdue(id, day)
-    or every at, part in before.parts { part is :owed or @progress[id].parts[at] == part }
+  // A sitting never touches an earned part.
+  claim every at, part in before.parts { part is :owed or @progress[id].parts[at] == part }
 
   // Whatever it earns has its own mark.
   claim every at, part in @progress[id].parts {
