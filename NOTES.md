@@ -1,12 +1,7 @@
 # Notes
 
 ## Open questions
-SPEC.md doesn't settle these. Each says what the program does today.
-
-1. **May a sitting renew a part that's still good?** SPEC.md says that a retake covers just the
-   failed parts (rule 4). But where only a leave or an extension has kept a part good, sitting it
-   again counts and uses an attempt, though the report offered only the other parts. The alternative
-   is to ignore that mark, and then a backdated stop would cancel more retakes.
+None.
 
 ## Rules that must always hold
 1. A day stops my clock only once, however many leaves and extensions cover it, and I get every day
@@ -15,7 +10,8 @@ SPEC.md doesn't settle these. Each says what the program does today.
    a stop with no date of grant that undoes a missed deadline. My later exams are then judged again,
    for better or worse, even as far as dismissal.
 3. An exam counts only if my committee met the requirements on that date.
-4. A retake covers just the parts that I still owe. It never takes away a part that I've passed.
+4. A retake covers just the parts that I owe, whatever leaves and extensions I have. A sitting never
+   touches a part that I've earned.
 5. A voided sitting uses no attempt, and I never get more attempts than the limit.
 6. My controlling deadline is the next one to fall due.
 7. If I'm told that I may attempt a milestone today, then a sitting today counts.
@@ -49,16 +45,13 @@ SPEC.md doesn't settle these. Each says what the program does today.
   first time that its end is. A result that later goes stale doesn't start it again.
 - Prerequisites carry through: if the defense is after the proposal, and that's after the qualifier,
   a stale qualifier blocks the defense and lapses candidacy. The proposal stays passed.
-- A passed milestone or part can't be sat again until it has gone stale, or would have but for a
-  leave or an extension. In that second case it isn't offered, but a sitting that does at least as
-  well renews it, and uses an attempt as if it had gone stale. A passed milestone takes a pass in
-  all its parts. There's no renewal that would go over the limit on attempts, or end the studies.
+- A passed milestone or part can't be sat again until it has gone stale.
 - Once the degree is complete, no clock runs and nothing goes stale.
 - A voided sitting is as if it had never been held, so a voided pass also cancels the exams that
   needed it. But that milestone can't be sat again on the same day.
 - A sitting that doesn't count, for any reason, uses no attempt.
-- A part that's left out of a sitting stays owed. A mark for a part that isn't owed is ignored,
-  unless it renews that part.
+- A part that's left out of a sitting stays owed. A mark for a part that isn't owed changes nothing,
+  and a sitting with no owed part doesn't count.
 - A student who owes a part and has no attempts left is dismissed, even if the part became owed by
   going stale or by a lapsed condition.
 - Dismissal is reported as soon as the last attempt is failed or a dismissal clock runs out, and no

@@ -110,18 +110,16 @@ the library returns. They're about the calls that return, and don't show that ev
 
 **Of each step of the replay,** which never sees a voided sitting:
 - A sitting uses one attempt if the student is admitted and not dismissed, has passed the
-  prerequisites, has a proper committee and sat a part that's owed. One whose committee fell short
-  changes nothing but the notes. One that changes a result always uses an attempt, and the count
-  starts again only when a passed milestone goes stale or is renewed.
-- A sitting never takes away a part, or turns a pass into a conditional one. It doesn't touch an
-  earned part at all until one of that milestone's clocks is past its unstopped deadline.
+  prerequisites, has a proper committee and sat a part that's owed. Any other changes nothing but
+  the notes. The count starts again only when a passed milestone goes stale.
+- A sitting never touches a part that's passed or conditional.
 - A milestone is passed just when all its parts are, with no condition left open.
 - A milestone is offered just when a sitting at the end of that day would count as an attempt at
   what's owed, unless the student is on leave or has already sat it that day.
 
 ## What's only tested
 These are compared with a day-by-day model on thousands of random histories: when each point is
-reached, what else happens when a clock runs out, which sittings renew, the status, that the replay
+reached, what else happens when a clock runs out, the status, that the replay
 takes every event in its turn, and that an offered sitting counts among that day's other events. So
 is the rest of what a sitting does in a whole record: that it needs its prerequisites, that a pass
 earns its part, and that a conditional pass stays conditional until its condition is met. Reading

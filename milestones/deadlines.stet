@@ -134,11 +134,6 @@ fn runs_of(
   found
 }
 
-// Returns the day when the clock would run out if nothing ever stopped it.
-pub fn Run.plain_due(self, handbook: Handbook) -> Day? {
-  handbook.clocks[@clock].length.after(@started)
-}
-
 pub fn Run.deadline(self, handbook: Handbook, time_off: TimeOff) -> Deadline {
   require Int(@clock) < handbook.clocks.size
   claim result.clock == handbook.clocks[@clock].name
@@ -153,7 +148,7 @@ pub fn Run.deadline(self, handbook: Handbook, time_off: TimeOff) -> Deadline {
   }
 
   terms = handbook.clocks[@clock]
-  countdown = if @plain_due(handbook) is some(plain_due) {
+  countdown = if terms.length.after(@started) is some(plain_due) {
     stops_of(@clock, terms, time_off).count_down(@started, plain_due)
   } else {
     Countdown { due: none }

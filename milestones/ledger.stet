@@ -98,7 +98,7 @@ pub fn Ledger.expire(edit self, deadline: Deadline, day: Day) {
   }
 }
 
-// Enters a sitting, whether it turns out to be an attempt, a renewal or neither.
+// Counts a sitting, or notes why it doesn't count.
 fn Ledger.sit(edit self, id: MilestoneId, marks: [Mark?], day: Day) {
   require Int(id) < @progress.items.size
 
@@ -111,9 +111,12 @@ fn Ledger.sit(edit self, id: MilestoneId, marks: [Mark?], day: Day) {
     identical(self, Ledger { ..old self, notes: @notes })
   }
 
-  // If nothing was in the way, a sitting of an owed part uses one attempt. Any other leaves a note.
+  // If nothing was in the way, a sitting of an owed part uses one attempt, and earns each owed part
+  // by its own mark. Any other sitting changes only the notes.
   claim if (old self).would_count(id, marks, day) {
-    @progress[id].attempts_used == before.attempts_used + 1
+    @progress[id].attempts_used == before.attempts_used + 1 and every at, part in before.parts {
+      @progress[id].parts[at] == if part is :owed { earned(marks[at], day) } else { part }
+    }
   } else {
     identical(self, Ledger { ..old self, notes: @notes })
   }
@@ -124,103 +127,6 @@ fn Ledger.sit(edit self, id: MilestoneId, marks: [Mark?], day: Day) {
   // Whatever it earns has its own mark.
   claim every at, part in @progress[id].parts {
     part == before.parts[at] or (old self).is_earned_by(id, at, part, marks, day)
-  }
-
-  if not @renew(id, marks, day) { @hear(id, marks, day) }
-}
-
-// Counts a sitting that earns again what only a leave or an extension has kept good, and returns
-// false for any other. Without that stop the sitting would have counted and started the clocks
-// afresh, so ignoring it would let the stop bring a deadline closer.
-fn Ledger.renew(edit self, id: MilestoneId, marks: [Mark?], day: Day) -> Bool {
-  require Int(id) < @progress.items.size
-
-  spec before = old @progress[id]
-
-  claim result or identical(self, old self)
-  claim @differs_only_at(old self, id)
-  claim if result {
-    (old self).had_committee(id, day)
-      and (old self).is_overdue(id, day)
-      and keeps_what_was_earned(before, @progress[id])
-      and (@progress[id].attempts_used == before.attempts_used + 1
-        or (before.is_passed() and @progress[id].attempts_used == 1))
-  }
-
-  claim every at, part in @progress[id].parts {
-    part == before.parts[at] or (old self).is_earned_by(id, at, part, marks, day)
-  }
-
-  reopened = @reopened(id, marks, day) else return false
-  if not reopened.has_attempts_left() { return false }
-
-  var trial = copy self
-  trial.progress[id] = reopened
-  if trial.objection(id, marks, day) is not none { return false }
-  trial.notes.push(Note { day, subject: @handbook.milestones[id].name, remark: :renewed })
-  trial.hear(id, marks, day)
-  if trial.dismissal is not none { return false }
-  self = trial
-  true
-}
-
-// Returns the milestone's progress without whatever is past its unstopped deadline and is earned
-// again by these marks, or none if there's no such thing.
-fn Ledger.reopened(self, id: MilestoneId, marks: [Mark?], day: Day) -> Progress? {
-  require Int(id) < @progress.items.size
-
-  spec before = @progress[id]
-
-  claim if result is some(found) {
-    @is_overdue(id, day)
-      and found.attempt_limit == before.attempt_limit
-      and found.parts.size == before.parts.size
-      and (is_reopened_by(marks, before, found)
-        or (before.is_passed()
-          and found.attempts_used == 0
-          and found.parts.all(part => part is :owed)
-          and marks.all(mark => mark == :passed)))
-  }
-
-  // Most sittings mark only what's owed, and needn't pay for a look at the clocks.
-  if not @progress[id].is_repeated_by(marks) { return none }
-
-  var progress = copy @progress[id]
-  for run in @runs() {
-    invariant progress.attempt_limit == before.attempt_limit
-      and is_reopened_by(marks, before, progress)
-    invariant progress == before or @is_overdue(id, day)
-
-    if not (run.plain_due(@handbook) is some(due) and due < day) { continue }
-    match run.stake {
-      :result(of) => if of == id and marks.all(mark => mark == :passed) {
-        return @handbook.milestones[id].fresh()
-      }
-      :condition(of, at) | :part(of, at) => {
-        if of == id and progress.parts[at].is_matched_by(marks[at]) { progress.lose(at) }
-      }
-      :goal(_) => {}
-    }
-  }
-
-  if progress == @progress[id] { none } else { progress }
-}
-
-// Counts a sitting, or notes why it doesn't count. One that doesn't count uses no attempt.
-fn Ledger.hear(edit self, id: MilestoneId, marks: [Mark?], day: Day) {
-  require Int(id) < @progress.items.size
-
-  spec before = old @progress[id]
-
-  claim @differs_only_at(old self, id)
-
-  // A sitting that counts uses one attempt, and earns each owed part by its own mark.
-  claim if (old self).would_count(id, marks, day) {
-    @progress[id].attempts_used == before.attempts_used + 1 and every at, part in before.parts {
-      @progress[id].parts[at] == if part is :owed { earned(marks[at], day) } else { part }
-    }
-  } else {
-    identical(self, Ledger { ..old self, notes: @notes })
   }
 
   milestone = @handbook.milestones[id]
@@ -340,17 +246,6 @@ pub fn Ledger.status(self, today: Day) -> Status {
   if @reached.has(:candidacy) { :candidacy_lapsed } else { :precandidate }
 }
 
-// One of this milestone's clocks would have run out before the day, if nothing had stopped it.
-spec fn Ledger.is_overdue(self, id: MilestoneId, day: Day) -> Bool {
-  any run: Run {
-    deadlines.is_running(run, @handbook, @progress, @reached)
-      and run.stake is :result(of) | :part(of, _) | :condition(of, _)
-      and of == id
-      and run.plain_due(@handbook) is some(due)
-      and due < day
-  }
-}
-
 pub spec fn Ledger.is_earned_by(
   self,
   id: MilestoneId,
@@ -362,26 +257,6 @@ pub spec fn Ledger.is_earned_by(
   part.sat_on() == day
     and marks.get(at) is some(some(:passed | :conditional))
     and @had_committee(id, day)
-}
-
-spec fn keeps_what_was_earned(before: Progress, after: Progress) -> Bool {
-  after.parts.size == before.parts.size and every at, part in before.parts {
-    match part {
-      :owed => true
-      :conditional(_) => after.parts[at] is not :owed
-      :passed(_) => after.parts[at] is :passed(_)
-    }
-  }
-}
-
-// All that has changed is that some parts which these marks earn again are owed.
-spec fn is_reopened_by(marks: [Mark?], before: Progress, after: Progress) -> Bool {
-  after.attempts_used == before.attempts_used
-    and after.parts.size == before.parts.size
-    and every at, part in before.parts {
-      after.parts[at] == part
-        or (after.parts[at] is :owed and marks.get(at) is some(mark) and part.is_matched_by(mark))
-    }
 }
 
 // It's the same student's ledger, with no note lost, and no milestone but this one has changed.

@@ -170,9 +170,9 @@ test "the report words each kind of note" {
         2021-01-26  q       not counted: none of its parts was owed
         2021-02-01  q a     mark ignored: this part wasn't owed
         2021-02-02  q       not counted: already passed
-        2021-03-05  q       counted: it renews what only a leave or an extension had kept good
+        2021-03-05  q       not counted: already passed
         2021-03-05  q       sat during a leave, which doesn't cancel it
-        2021-04-11  q       went stale (shelf, from 2021-03-05, plus 5 days of leave)
+        2021-03-21  q       went stale (shelf, from 2021-02-01, plus 19 days of leave)
         2022-01-02  degree  not reached in time (limit, from 2021-01-01)
 
     """)

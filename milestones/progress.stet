@@ -11,15 +11,6 @@ pub spec fn Part.sat_on(self) -> Day? {
   if self is :conditional(day) | :passed(day) { day } else { none }
 }
 
-// Returns true if the part is earned, and the mark is at least as good.
-internal fn Part.is_matched_by(self, mark: Mark?) -> Bool {
-  match self {
-    :owed => false
-    :conditional(_) => mark == :conditional or mark == :passed
-    :passed(_) => mark == :passed
-  }
-}
-
 pub type Progress {
   pub readonly parts: List<Part>,
   pub readonly attempt_limit: Count?,
@@ -40,14 +31,6 @@ internal fn Progress.new(part_count: Count, attempt_limit: Count?) -> Progress {
 pub fn Progress.is_passed(self) -> Bool { @passed_on is not none }
 pub fn Progress.owes_a_part(self) -> Bool { @parts.has(:owed) }
 pub fn Progress.has_attempts_left(self) -> Bool { @attempt_limit != @attempts_used }
-
-internal fn Progress.is_repeated_by(self, marks: [Mark?]) -> Bool {
-  for at, part in @parts {
-    if part.is_matched_by(marks[at]) { return true }
-  }
-
-  false
-}
 
 // Records a sitting that counts. It has a mark for each part, or none for a part that wasn't sat.
 internal fn Progress.sit(edit self, marks: [Mark?], day: Day) {

@@ -291,7 +291,7 @@ test "a stale result lapses candidacy, and is sat again with all its attempts" {
   expect ana([qualified, proposed], "2030-01-01", "{clock} until candidacy").status == :candidate
 }
 
-test "an extension that keeps a result good doesn't waste the pass that replaced it" {
+test "an extension that keeps a result good sets aside the pass that replaced it" {
   clock = "clock shelf 1 year for result of qualifier\n  extends freely"
   passes = [
     "2024-06-01 exam qualifier statics=pass dynamics=pass",
@@ -301,23 +301,20 @@ test "an extension that keeps a result good doesn't waste the pass that replaced
   expect ana(passes, "2025-06-25", clock).dues() == "shelf qualifier 2026-06-20"
 
   after = ana(passes + ["2025-01-01..2025-01-30 extension shelf"], "2025-06-25", clock)
-  expect after.dues() == "shelf qualifier 2026-06-20"
-  expect after.attempts() == [1, 0, 0] and after.remarks() == [:renewed]
+  expect after.dues() == "shelf qualifier 2025-07-01"
+  expect after.attempts() == [1, 0, 0] and after.remarks() == [:not_counted(:already_passed)]
 }
 
-test "a result is renewed only after its unstopped deadline, by a full pass that would count" {
+test "a result that an extension has kept good can't be sat again, whatever the marks" {
   clock = """
     clock shelf 1 year for result of qualifier
       extends freely
     """
 
   events = [qualified, "2022-01-01..2022-01-30 extension shelf"]
-  expect ana(events + ["2022-05-02 exam qualifier statics=pass dynamics=pass"], "2022-05-20", clock)
-      .dues()
-    == "shelf qualifier 2023-05-02"
-
   resit = each(
     "2022-05-01 exam qualifier statics=pass dynamics=pass",
+    "2022-05-02 exam qualifier statics=pass dynamics=pass",
     "2022-05-02 exam qualifier statics=pass dynamics=fail",
     "2022-05-02 exam qualifier statics=pass dynamics=conditional",
     "2022-05-02 exam qualifier statics=pass",
@@ -328,30 +325,7 @@ test "a result is renewed only after its unstopped deadline, by a full pass that
   expect after.remarks() == [:not_counted(:already_passed)]
 }
 
-test "a renewal needs its committee too" {
-  clocks = """
-    milestone deposit
-      after defense
-    clock shelf 1 year for result of defense
-      extends freely
-    """
-
-  events = [
-    qualified,
-    proposed,
-    "2022-06-01 adviser rao",
-    "2022-06-01 committee kim",
-    "2022-06-20 exam defense pass",
-    "2023-01-01..2023-01-30 extension shelf",
-  ]
-
-  expect ana(events + ["2023-06-30 exam defense pass"], "2023-07-05", clocks).dues()
-    == "shelf defense 2024-06-30"
-  expect ana(events + ["2023-07-01 exam defense pass"], "2023-07-05", clocks).dues()
-    == "shelf defense 2023-07-20"
-}
-
-test "a part or a condition that only a stop kept good is renewed too, for an attempt" {
+test "a retake leaves alone a part or a condition that a stop has kept good" {
   clocks = """
     milestone lab
       parts steel soil
@@ -362,9 +336,13 @@ test "a part or a condition that only a stop kept good is renewed too, for an at
       pauses for medical
     """
 
-  (mark, dues) = each(
-    ("pass", "fresh lab steel 2021-07-05"),
-    ("conditional", "fixes lab steel 2021-06-25, fresh lab steel 2021-07-05"),
+  (mark, dues, kept_dues) = each(
+    ("pass", "fresh lab steel 2021-07-05", "fresh lab steel 2021-06-20"),
+    (
+      "conditional",
+      "fixes lab steel 2021-06-25, fresh lab steel 2021-07-05",
+      "fixes lab steel 2021-06-10, fresh lab steel 2021-06-20",
+    ),
   )
 
   first = "2021-05-01 exam lab steel={mark} soil=fail"
@@ -372,10 +350,10 @@ test "a part or a condition that only a stop kept good is renewed too, for an at
   expect ana([first, second], "2021-06-06", clocks).dues() == dues
 
   after = ana([first, second, "2021-05-02..2021-05-21 leave medical"], "2021-06-06", clocks)
-  expect after.dues() == dues and after.attempts() == [0, 0, 0, 2]
+  expect after.dues() == kept_dues and after.attempts() == [0, 0, 0, 2]
 }
 
-test "a renewal never costs a part, goes over the limit on attempts or ends the studies" {
+test "sitting just a part that a leave has kept good costs no part and no attempt" {
   clock = "clock fresh 30 days for parts of qualifier\n  pauses for medical"
   leave = "2021-05-02..2021-05-21 leave medical"
   mark = each("pass", "conditional", "fail")
@@ -393,7 +371,7 @@ test "a renewal never costs a part, goes over the limit on attempts or ends the 
   expect ana(spent, "2021-06-06", clock).remarks() == [:not_counted(:awaiting_conditions)]
 }
 
-// These three show what's left of NOTES.md's first open question. They aren't what rule 2 asks for.
+// These three show the exception to rule 2 in NOTES.md.
 test "a stop that reaches back can finish a milestone sooner, and so start its clocks sooner" {
   clocks = """
     clock fixes 30 days for conditions of qualifier

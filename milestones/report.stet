@@ -165,7 +165,6 @@ fn remark_text(remark: Remark) -> Text {
     :voided(day) => "voided on {date(day)}, so no attempt was used"
     :not_counted(obstacle) => "not counted: {obstacle_text(obstacle)}"
     :sat_on_leave => "sat during a leave, which doesn't cancel it"
-    :renewed => "counted: it renews what only a leave or an extension had kept good"
     :nothing_owed_was_sat => "not counted: none of its parts was owed"
     :mark_ignored => "mark ignored: this part wasn't owed"
     :no_open_condition => "not counted: no condition was open"

@@ -50,7 +50,6 @@ pub type Remark =
   | voided(on: Day)
   | not_counted(Obstacle)
   | sat_on_leave
-  | renewed  // It earned again what only a leave or an extension had kept good.
   | nothing_owed_was_sat
   | mark_ignored  // The part wasn't owed.
   | no_open_condition

@@ -151,14 +151,7 @@ fn History.records(self, seed: u64) -> Text {
   "student A admitted {date(admitted)}\n {lines.join("\n ")}"
 }
 
-data Run {
-  timer: Int,
-  part: Int,
-  days_left: Int,
-  age: Int = 0,
-  extended: Int = 0,
-  ran_out_on: Int? = none,
-}
+data Run { timer: Int, part: Int, days_left: Int, extended: Int = 0, ran_out_on: Int? = none }
 
 data Model {
   history: History,
@@ -176,7 +169,6 @@ fn is_within(stops: [Stop], day: Int, of: [Int]) -> Bool {
 
 fn Run.tick(edit self, history: History, day: Int) {
   timer = history.timers[@timer]
-  @age += 1
   if @days_left == 0 or is_within(history.leaves, day, timer.pauses) { return }
   if is_within(history.extensions, day, [@timer]) and @extended < timer.limit {
     @extended += 1
@@ -251,11 +243,7 @@ fn Model.live(edit self, day: Int, today: Int) {
   for of in 0..3 {
     for exam in @history.exams.filter(each => each.day == day and each.of == of) {
       if exam.voided_on is some(voided_on) and voided_on <= today { continue }
-      if @with_renewal(exam) is some(renewed) {
-        self = renewed
-      } else if @may_sit(of, day) {
-        @sit(exam)
-      }
+      if @may_sit(of, day) { @sit(exam) }
     }
 
     @settle(day)
@@ -281,33 +269,6 @@ fn Model.sit(edit self, exam: Exam) {
   }
 
   if has_counted { @attempts[exam.of] += 1 }
-}
-
-// Sits the exam as if the clocks that only a stop has kept going had run out, where its marks are
-// as good as what they'd take. Returns none if there's no such clock, or if that would do harm.
-fn Model.with_renewal(self, exam: Exam) -> Model? {
-  var other = copy self
-  for run in @runs {
-    timer = @history.timers[run.timer]
-    if timer.of != exam.of or run.age <= timer.days { continue }
-    mark = exam.marks[run.part]
-    if timer.kind is :result and exam.marks.all(each => each == "pass") {
-      other.parts[exam.of].fill("fail")
-      other.attempts[exam.of] = 0
-    }
-
-    if timer.kind is :conditions | :parts
-        and (mark == "pass" or mark == @parts[exam.of][run.part]) {
-      other.parts[exam.of][run.part] = "fail"
-    }
-  }
-
-  if other.parts == @parts { return none }
-  other.settle(exam.day)
-  if not other.may_sit(exam.of, exam.day) { return none }
-  other.sit(exam)
-  other.settle(exam.day)
-  if other.dismissed_on is none { other } else { none }
 }
 
 data Summary {
@@ -400,12 +361,11 @@ test "agrees with the model on histories that reach every status" {
     expected = modeled(history, number % 80)
     standing = replayed(history, number % 80, u64(number))
     expect summary(standing) == expected
-    if standing.notes.any(note => note.remark is :renewed) { seen.add("renewal") }
     seen.add(expected.status.cut(' ').0)
     if expected.is_on_probation { seen.add("probation") }
   }
 
-  expect seen.size == 8
+  expect seen.size == 7
 }
 
 test "a sitting counts just when its milestone was said to be open, or only a leave was in the way" (
@@ -427,10 +387,7 @@ test "a sitting counts just when its milestone was said to be open, or only a le
 
   after = replayed(history, today, seed)
   used = after.milestones[of].progress.attempts_used - before.milestones[of].progress.attempts_used
-  if after.notes.any(note => note.day == today and note.remark is :renewed) {
-    expect summary(after) == modeled(history, today)
-    expect used == 1 or before.milestones[of].obstacle == :already_passed
-  } else if before.milestones[of].obstacle == :on_leave {
+  if before.milestones[of].obstacle == :on_leave {
     lacks_adviser = of == 2 and history.retires < today < history.replaced
     expect used == Int(not lacks_adviser)
   } else {
