@@ -58,7 +58,9 @@ it, in any order.
 | `DATE met MILESTONE [PART]` | The condition on a conditional pass was met. |
 | `DATE void MILESTONE SITTING-DATE` | That sitting was voided. |
 | `DATES leave KIND` | A leave. |
-| `DATES extension CLOCK...` | Stops those clocks for those days, as for a wait for the testing lab. It has to begin on or before the deadline, or it does nothing. |
+| `DATES extension CLOCK...` | Stops those clocks for those days, as for a wait for the testing lab. |
+
+A *stop* is a leave or an extension. To move a deadline, it has to begin by the day after it.
 
 To leave a student out, comment out their entries too. If an unindented comment reads as a whole
 `student NAME admitted DATE` line, an entry between it and the next student is a mistake. **No other

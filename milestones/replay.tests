@@ -178,7 +178,8 @@ test "an exam on the last day is in time, and a later one needs an extension" {
   late = ready[..] + ["2025-09-02 exam defense pass"]
   expect ana(late, "2030-01-01", goals).status is :dismissed(on, :out_of_time(_))
     and on == day("2025-09-02")
-  expect ana(late + ["2025-09-02.. extension limit"], "2030-01-01", goals).status
+  expect ana(late + ["2025-09-02.. extension limit"], "2030-01-01", goals).status is :complete(_)
+  expect ana(late + ["2025-09-03.. extension limit"], "2030-01-01", goals).status
     is :dismissed(_, _)
   expect ana(late + ["2025-09-01 extension limit"], "2030-01-01", goals).status is :complete(_)
 }

@@ -13,7 +13,7 @@ pub data Countdown {
   due: Day?,  // The last day that's in time, or none if the clock outlasts the calendar.
   leave_days: Int = 0,
   extension_days: Int = 0,
-  // Days up to the deadline that ran because an extension was over the limit.
+  // Days of extension that were over the limit, through the day after the deadline.
   refused_days: Int = 0,
 }
 
@@ -21,15 +21,22 @@ pub data Countdown {
 // The first day that it counts is the one after `start`.
 //
 // A day that's in both a leave and an extension is a day of leave, so it doesn't use up the limit
-// on extensions. A stop that begins after the deadline comes too late to move it.
+// on extensions. The deadline moves through the stopped days that follow it without a gap.
 pub fn Stops.count_down(self, start: Day, plain_due: Day) -> Countdown {
   require start < plain_due
 
-  // The deadline is the day on which the clock has run for all the days that it allows.
+  // The deadline is the last day on which the clock hasn't run for more days than it allows.
   claim if result.due is some(due) {
-    @days_run(start, due) == plain_due - start and @days_run(start, due - 1) < plain_due - start
+    @days_run(start, due) == plain_due - start and @days_run(start, due + 1) > plain_due - start
   } else {
-    @days_run(start, last_day) < plain_due - start
+    @days_run(start, last_day + 1) <= plain_due - start
+  }
+
+  // It never runs out on a day when it's stopped.
+  claim if result.due is some(due) {
+    not is_in(@leaves, due + 1)
+      and (not is_in(@extensions, due + 1)
+        or (@extension_limit == result.extension_days and result.refused_days > 0))
   }
 
   // Stops never bring it closer, and each day that they add is accounted for once.
@@ -42,13 +49,12 @@ pub fn Stops.count_down(self, start: Day, plain_due: Day) -> Countdown {
 
   var day: Int = start, days_left = plain_due - start
   var leave_days = 0, extension_days = 0, refused_days = 0
-  while days_left > 0 and day < last_day {
+  while day < last_day and (days_left > 0 or @is_stopped(day + 1, extension_days)) {
     decreases last_day - day
     invariant start <= day <= last_day and days_left >= 0
     invariant leave_days == @days_on_leave(start, day)
     invariant extension_days == @within_limit(@days_extended(start, day))
     invariant days_left == plain_due - start - @days_run(start, day)
-    invariant if days_left == 0 { @days_run(start, day - 1) < plain_due - start }
 
     // These days are all alike, so they're counted together.
     next = day + 1
@@ -75,15 +81,18 @@ pub fn Stops.count_down(self, start: Day, plain_due: Day) -> Countdown {
     }
 
     proof count_alike_days(self, start, from, day)
-    proof count_alike_days(self, start, from, day - 1)
   }
 
-  Countdown {
-    due: if days_left == 0 { day } else { none },
-    leave_days,
-    extension_days,
-    refused_days,
-  }
+  // A span that reaches the calendar's last day has no end, so the day after is like that one.
+  day_after = min(day + 1, last_day)
+  runs_out = days_left == 0 and not @is_stopped(day_after, extension_days)
+  if runs_out and covers(@extensions, day_after) { refused_days += 1 }
+
+  Countdown { due: if runs_out { day } else { none }, leave_days, extension_days, refused_days }
+}
+
+fn Stops.is_stopped(self, day: Int, extension_days: Int) -> Bool {
+  covers(@leaves, day) or (covers(@extensions, day) and @extension_limit != extension_days)
 }
 
 fn covers(spans: [Span], day: Int) -> Bool { spans.any(span => span.has(day)) }
@@ -108,7 +117,7 @@ fn last_alike(spans: [Span], day: Day) -> Day {
 }
 
 // What the claims mean by the days that a clock has run, from the day after `start` through `day`.
-// It looks at each day once, however many spans cover it.
+// It looks at each day once, however many spans cover it. A day past the calendar is like its last.
 spec fn Stops.days_run(self, start: Int, day: Int) -> Int {
   day - start - @days_on_leave(start, day) - @within_limit(@days_extended(start, day))
 }
@@ -117,7 +126,8 @@ spec fn Stops.days_on_leave(self, start: Int, day: Int) -> Int {
   decreases day - start
   claim result >= 0
 
-  if day <= start { 0 } else { @days_on_leave(start, day - 1) + Int(is_in(@leaves, day)) }
+  if day <= start { return 0 }
+  @days_on_leave(start, day - 1) + Int(is_in(@leaves, min(day, last_day)))
 }
 
 spec fn Stops.days_extended(self, start: Int, day: Int) -> Int {
@@ -125,7 +135,8 @@ spec fn Stops.days_extended(self, start: Int, day: Int) -> Int {
   claim result >= 0
 
   if day <= start { return 0 }
-  @days_extended(start, day - 1) + Int(is_in(@extensions, day) and not is_in(@leaves, day))
+  like = min(day, last_day)
+  @days_extended(start, day - 1) + Int(is_in(@extensions, like) and not is_in(@leaves, like))
 }
 
 spec fn Stops.within_limit(self, days: Int) -> Int {
@@ -143,7 +154,7 @@ proof fn count_alike_days(stops: Stops, start: Int, from: Int, to: Int) {
   spec is_leave = is_in(stops.leaves, from + 1)
   spec is_extension = is_in(stops.extensions, from + 1)
 
-  require start <= from <= to
+  require start <= from <= to <= last_day
   require every day in from + 1..=to {
     is_in(stops.leaves, day) == is_leave and is_in(stops.extensions, day) == is_extension
   }

@@ -125,3 +125,28 @@ test "sitting the parts that a leave has kept good uses no attempt" {
   expect report.contains("2021-06-10  partial-pass  qualifier mechanics goes stale")
   expect report.contains("2021-06-10  partial-pass  qualifier dynamics goes stale")
 }
+
+// With this and no stop, time-limit is due on 2026-08-25.
+const qualified = "2021-05-10 exam qualifier mechanics=pass dynamics=pass design=pass"
+
+test "an extension that begins the day after a deadline moves it, as far as its limit" {
+  entries = [qualified, "2026-08-26..2027-02-25 extension time-limit"]
+  once = report_on("2026-10-01", entries)
+  expect once.starts_with("A: precandidate")
+  expect once.contains("Controlling deadline: 2027-02-25, in 147 days (time-limit")
+  expect once.contains("plus 184 days of extension\n")
+
+  twice = report_on("2026-10-01", entries + ["2027-02-26..2027-12-31 extension time-limit"])
+  expect twice.contains("Controlling deadline: 2027-08-25")
+  expect twice.contains("plus 365 days of extension (the rest refused, over the limit)")
+}
+
+test "a leave that begins the day after a deadline moves it to the leave's last day" {
+  leave = "2021-08-26..2021-12-15 leave medical"
+  during = report_on("2021-09-01", [leave])
+  expect during.starts_with("A: precandidate, on medical leave\n")
+  expect during.contains(
+    "2021-12-15  qualifying  qualifier due, or dismissal; from 2019-08-25, plus 112 days of leave"
+  )
+  expect report_on("2021-12-16", [leave]).starts_with("A: dismissed on 2021-12-16")
+}

@@ -151,7 +151,7 @@ fn History.records(self, seed: u64) -> Text {
   "student A admitted {date(admitted)}\n {lines.join("\n ")}"
 }
 
-data Run { timer: Int, part: Int, days_left: Int, extended: Int = 0, ran_out_on: Int? = none }
+data Run { timer: Int, part: Int, days_left: Int, extended: Int = 0, missed: Int? = none }
 
 data Model {
   history: History,
@@ -169,14 +169,13 @@ fn is_within(stops: [Stop], day: Int, of: [Int]) -> Bool {
 
 fn Run.tick(edit self, history: History, day: Int) {
   timer = history.timers[@timer]
-  if @days_left == 0 or is_within(history.leaves, day, timer.pauses) { return }
+  if @missed is not none or is_within(history.leaves, day, timer.pauses) { return }
   if is_within(history.extensions, day, [@timer]) and @extended < timer.limit {
     @extended += 1
     return
   }
 
-  @days_left -= 1
-  if @days_left == 0 { @ran_out_on = day }
+  if @days_left == 0 { @missed = day - 1 } else { @days_left -= 1 }
 }
 
 fn Model.has_passed(self, of: Int) -> Bool { @parts[of].all(mark => mark == "pass") }
@@ -225,7 +224,8 @@ fn Model.settle(edit self, day: Int) {
 }
 
 fn Model.live(edit self, day: Int, today: Int) {
-  for run in @runs.filter(each => each.days_left == 0) {
+  for edit run in @runs { run.tick(@history, day) }
+  for run in @runs.filter(each => each.missed is not none) {
     timer = @history.timers[run.timer]
     match timer.kind {
       :probation => {}
@@ -238,7 +238,6 @@ fn Model.live(edit self, day: Int, today: Int) {
     }
   }
 
-  for edit run in @runs { run.tick(@history, day) }
   @settle(day)
   for of in 0..3 {
     for exam in @history.exams.filter(each => each.day == day and each.of == of) {
@@ -287,12 +286,12 @@ fn modeled(history: History, today: Int) -> Summary {
 
   dues = model.runs.map(run => {
     var ahead = copy run, day = today
-    while ahead.days_left > 0 {
+    while ahead.missed is none {
       day += 1
       ahead.tick(history, day)
     }
 
-    ("c{run.timer}", ahead.ran_out_on else panic("it has run out"))
+    ("c{run.timer}", ahead.missed else panic("it has run out"))
   })
 
   var status = if model.reached.has("candidacy") { "lapsed" } else { "precandidate" }
