@@ -57,10 +57,16 @@ it, in any order.
 | `DATE exam MILESTONE PART=MARK...` | A sitting. A MARK is `pass`, `conditional` or `fail`. If there are no parts, write just the mark. |
 | `DATE met MILESTONE [PART]` | The condition on a conditional pass was met. |
 | `DATE void MILESTONE SITTING-DATE` | That sitting was voided. |
-| `DATES leave KIND` | A leave. |
-| `DATES extension CLOCK...` | Stops those clocks for those days, as for a wait for the testing lab. |
+| `DATES leave KIND [granted DATE]` | A leave. |
+| `DATES extension CLOCK... [granted DATE]` | Stops those clocks for those days, as for a wait for the testing lab. |
 
 A *stop* is a leave or an extension. To move a deadline, it has to begin by the day after it.
+- **Write `granted DATE` for ordinary paperwork,** however late it is. Reports before that date leave
+  the stop out. All its days count for each deadline that hadn't gone by on that date, but it undoes
+  none that had, so no old exam is reopened.
+- **Leave it off for an appeal.** The stop is then treated as always on file. If it undoes a missed
+  deadline, the later exams are judged again, for better or worse: a retake may be set aside, or a
+  failed exam may now count and dismiss the student. Compare the report before and after.
 
 To leave a student out, comment out their entries too. If an unindented comment reads as a whole
 `student NAME admitted DATE` line, an entry between it and the next student is a mistake. **No other

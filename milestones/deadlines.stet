@@ -1,5 +1,5 @@
 // Which clocks are running for a student, and which of their deadlines controls.
-import ./calendar { Day }
+import ./calendar { Day, last_day }
 import ./handbook { ClockId, ClockTerms, Handbook, MilestoneId, Penalty, Point, Purpose }
 import ./progress { Progress }
 import ./records { TimeOff }
@@ -23,7 +23,7 @@ pub type Stake =
   | result(MilestoneId)
 
 // The day that a deadline falls on, for comparing. One with no date comes after every day.
-pub fn Deadline.rank(self) -> Int { @countdown.due else (calendar.last_day + 1) }
+pub fn Deadline.rank(self) -> Int { @countdown.due else (last_day + 1) }
 
 // Of two deadlines on the same day, the one that costs more comes first.
 pub fn Deadline.urgency(self) -> (Int, Bool, Int) {
@@ -141,15 +141,14 @@ pub fn Run.deadline(self, handbook: Handbook, time_off: TimeOff) -> Deadline {
 
   // It's counted from the clock's own length, through the stops that apply to that clock.
   claim if handbook.clocks[@clock].length.after(@started) is some(plain_due) {
-    result.countdown
-      == stops_of(@clock, handbook.clocks[@clock], time_off).count_down(@started, plain_due)
+    result.countdown == @count_down(handbook.clocks[@clock], time_off, plain_due)
   } else {
     result.countdown.due is none
   }
 
   terms = handbook.clocks[@clock]
   countdown = if terms.length.after(@started) is some(plain_due) {
-    stops_of(@clock, terms, time_off).count_down(@started, plain_due)
+    @count_down(terms, time_off, plain_due)
   } else {
     Countdown { due: none }
   }
@@ -161,6 +160,38 @@ pub fn Run.deadline(self, handbook: Handbook, time_off: TimeOff) -> Deadline {
     dismisses: @dismisses,
     started: @started,
     countdown,
+  }
+}
+
+// Counts through the stops that were granted in time. Each may move the deadline far enough for
+// another to be in time, so it counts again until there are no more.
+internal fn Run.count_down(
+  self,
+  terms: ClockTerms,
+  time_off: TimeOff,
+  plain_due: Day,
+) -> Countdown {
+  require @started < plain_due
+
+  // Just the stops that were on file by the deadline count, with all their days.
+  claim result == stops_of(@clock, terms, time_off.on_file(result.due else last_day))
+    .count_down(@started, plain_due)
+
+  // No grant revives a run: on each earlier day, what was on file already put the deadline later.
+  claim every day: Day {
+    if plain_due <= day < (result.due else last_day)
+        and stops_of(@clock, terms, time_off.on_file(day)).count_down(@started, plain_due).due
+          is some(due) {
+      day < due
+    }
+  }
+
+  var in_time = plain_due
+  loop {
+    countdown = stops_of(@clock, terms, time_off.on_file(in_time)).count_down(@started, plain_due)
+    due = countdown.due else last_day
+    if not time_off.has_grant(after: in_time, through: due) { return countdown }
+    in_time = due
   }
 }
 

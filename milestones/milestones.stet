@@ -61,8 +61,9 @@ pub fn Department.read(handbook_text: Str, records_text: Str) -> Department fail
   Department { handbook: rules, students }
 }
 
-// Returns each student's standing on a date, in the order of the records. Later exams, voids and
-// committee changes are left out, but a leave or an extension that's still to come moves deadlines.
+// Returns each student's standing on a date, in the order of the records. Later exams, voids,
+// committee changes and grants are left out, but a stop that's on file and still to come moves
+// deadlines.
 pub fn Department.standings(self, on: time.Date) -> List<Standing> {
   @students.map(student => replay.standing_on(@handbook, student, on.day_number()))
 }

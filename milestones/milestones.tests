@@ -205,6 +205,8 @@ const dated_records = """
     2020-09-01 committee kim
     2021-01-01..2021-01-31 leave medical
     2021-02-01.. extension limit
+    2021-03-01..2021-03-31 leave medical granted 2021-04-01
+    2021-04-02.. extension limit granted 2021-04-03
     2021-05-01 exam q conditional
     2021-06-01 met q
     2021-07-01 void q 2021-05-01

@@ -19,8 +19,10 @@ pub data Student {
 // Everything that can stop one of a student's clocks.
 pub data TimeOff { leaves: List<Leave> = [], extensions: List<Extension> = [] }
 
-pub data Leave { kind: Text, during: Span }
-pub data Extension { clock: ClockId, during: Span }
+// A leave or an extension with no date of grant has always been on file.
+pub data Leave { kind: Text, during: Span, granted: Day? = none }
+pub data Extension { clock: ClockId, during: Span, granted: Day? = none }
+
 pub data ConditionMet { day: Day, milestone: MilestoneId, part: Size }
 
 // There's a mark for each of the milestone's parts, which is none if that part wasn't sat.
@@ -29,6 +31,23 @@ pub data Sitting { marks: List<Mark?>, voided_on: Day? = none }
 // Returns the day when the sitting was voided, unless that's still to come.
 pub fn Sitting.voided_by(self, today: Day) -> Day? {
   if @voided_on is some(day) and day <= today { day } else { none }
+}
+
+// Leaves out the stops that were granted after this day.
+pub fn Student.on_file(self, day: Day) -> Student {
+  Student { ..self, time_off: @time_off.on_file(day) }
+}
+
+pub fn TimeOff.on_file(self, day: Day) -> TimeOff {
+  TimeOff {
+    leaves: @leaves.filter(each => (each.granted else day) <= day),
+    extensions: @extensions.filter(each => (each.granted else day) <= day),
+  }
+}
+
+pub fn TimeOff.has_grant(self, after: Day, through: Day) -> Bool {
+  @leaves.any(each => each.granted is some(day) and after < day <= through)
+    or @extensions.any(each => each.granted is some(day) and after < day <= through)
 }
 
 // Returns the leave that covers this day. Of several, it's the one that ends last.
@@ -92,7 +111,8 @@ fn reads_as_head(line: Line) -> Bool {
 }
 
 fn Student.add(edit self, line: Line, handbook: Handbook) {
-  match line.words {
+  (words, granted) = cut_grant(line, handbook)
+  match words {
     [date, "adviser", name] => {
       day = line.day(date)
       if @changes.advisers.has(day) { fail line.mistake("the adviser already changes that day") }
@@ -107,12 +127,14 @@ fn Student.add(edit self, line: Line, handbook: Handbook) {
       @time_off.leaves.push(Leave {
         during: line.span(dates),
         kind: handbook.leave_named(line, kind),
+        granted,
       })
     }
-    [dates, "extension", _, ..] => for name in line.words[2..] {
+    [dates, "extension", _, ..] => for name in words[2..] {
       @time_off.extensions.push(Extension {
         during: line.span(dates),
         clock: extended(line, name, handbook),
+        granted,
       })
     }
     [date, "exam", name, _, ..] => {
@@ -139,10 +161,22 @@ fn Student.add(edit self, line: Line, handbook: Handbook) {
       @conditions_met.push(ConditionMet { day, milestone: id, part })
     }
     else => fail line.mistake(
-      "expected a date, and then adviser NAME, committee NAME..., leave KIND, extension CLOCK..., "
-        + "exam MILESTONE MARK..., void MILESTONE DATE or met MILESTONE [PART]"
+      "expected a date, and then adviser NAME, committee NAME..., leave KIND [granted DATE], "
+        + "extension CLOCK... [granted DATE], exam MILESTONE MARK..., void MILESTONE DATE "
+        + "or met MILESTONE [PART]"
     )
   }
+}
+
+// Takes `granted DATE` off the end of a leave or an extension, unless those words name clocks.
+fn cut_grant(line: Line, handbook: Handbook) -> ([Str], Day?) {
+  if line.words is [_, "leave" | "extension", ..]
+      and line.words.last_items(2) is ["granted", date]
+      and not handbook.clocks.any(clock => clock.name == date) {
+    return (line.words[..line.words.size - 2], line.day(date))
+  }
+
+  (line.words, none)
 }
 
 fn read_people(line: Line, names: [Str], handbook: Handbook) -> List<Text> {

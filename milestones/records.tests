@@ -41,6 +41,42 @@ test "leaves and extensions are for spans of days" {
     == [(1, span("2021-02-01.."))]
 }
 
+test "a stop may end with a date of grant, before, during or after its days" {
+  date = each("2020-01-01", "2021-01-15", "2022-01-01")
+  time_off = ana([
+    "2021-01-01..2021-01-30 leave medical granted {date}",
+    "2021-01-01..2021-01-30 extension limit granted {date}",
+  ]).time_off
+  expect time_off.leaves.map(each => each.granted) == [day(date)]
+  expect time_off.extensions.map(each => each.granted) == [day(date)]
+}
+
+test "a grant takes one date, at the end of a stop" {
+  line = each(
+    "2021-01-01..2021-01-30 leave medical granted",
+    "2021-01-01..2021-01-30 leave medical granted 2021-02-30",
+    "2021-01-01..2021-01-30 leave medical granted 2021-02-01..2021-02-05",
+    "2021-01-01 leave granted 2021-02-01",
+    "2021-01-01 extension limit granted",
+    "2021-01-01 extension granted 2021-02-01",
+    "2021-01-01 extension granted 2021-02-01 limit",
+    "2021-01-01 extension limit granted 2021-02-01 granted 2021-02-01",
+    "2021-01-01 adviser ito granted 2021-02-01",
+  )
+
+  expect mistake_in([line]).starts_with("2: ")
+}
+
+test "a clock can be called granted" {
+  clock = "clock granted 1 year from admission to degree else probation\n  extends freely"
+  handbook = Handbook.read("{plain_handbook}\n{clocks}\n{clock}")
+  (ending, granted) = each(("", none), ("granted 2021-02-01", some(day("2021-02-01"))))
+  names = each("granted limit", "limit granted")
+  text = "student A admitted 2020-09-01\n  2021-01-01 extension {names} {ending}"
+  expect read_students(text, handbook)[0].time_off.extensions.map(each => each.granted)
+    == [granted, granted]
+}
+
 test "a sitting has a mark for each part that was sat, and its void may come first" {
   student = ana([
     "2021-07-01 void qualifier 2021-05-01",

@@ -43,7 +43,8 @@ pub fn standing_on(handbook: Handbook, student: Student, today: Day) -> Standing
 
   start = Ledger.new(handbook, student.admitted, student.changes, today)
   events = events_through(student, today)
-  standing_of(replay(start, events, student.time_off, today), student, today)
+  on_file = student.on_file(today)
+  standing_of(replay(start, events, on_file.time_off, today), on_file, today)
 }
 
 fn standing_of(ledger: Ledger, student: Student, today: Day) -> Standing {

@@ -150,3 +150,40 @@ test "a leave that begins the day after a deadline moves it to the leave's last 
   )
   expect report_on("2021-12-16", [leave]).starts_with("A: dismissed on 2021-12-16")
 }
+
+test "a stop that's granted by the deadline counts from that day, and makes time for another" {
+  entries = [qualified, "2026-08-26..2027-02-25 extension time-limit granted 2026-08-25"]
+  expect report_on("2026-08-24", entries).contains("2026-08-25  time-limit")
+  expect report_on(each("2026-08-25", "2026-10-01"), entries).contains("2027-02-25  time-limit")
+
+  leave = "2026-03-01..2026-03-10 leave medical granted 2026-09-15"
+  expect report_on("2026-10-01", entries + [leave]).contains("2027-03-07  time-limit")
+}
+
+test "stops that are granted the day after the deadline are too late, and can't help each other" {
+  late = "2026-08-26..2027-02-25 extension time-limit granted 2026-08-26"
+  other = each("", "2026-03-01..2026-03-10 leave medical granted 2026-08-26")
+  report = report_on("2026-10-01", [qualified, late, other])
+  expect report.starts_with("A: dismissed on 2026-08-26")
+}
+
+test "a leave that's granted after parts went stale moves just the clocks that were still running" {
+  report = report_on_second_sitting("2021-01-01..2021-01-30 leave medical granted 2021-05-25")
+  expect report.contains("2021-05-12  qualifier mechanics  went stale")
+  expect report.contains("2021-05-12  qualifier dynamics   went stale")
+  expect report.contains("May attempt now: qualifier (attempt 3 of 3, only design)")
+  expect report.contains("2022-05-20  partial-pass  qualifier mechanics goes stale")
+  expect report.contains("2022-05-20  partial-pass  qualifier dynamics goes stale")
+  expect report.contains("Controlling deadline: 2021-09-24, in 115 days (qualifying")
+  expect report.contains("qualifier due, or dismissal; from 2019-08-25, plus 30 days of leave")
+}
+
+test "a leave isn't shown until it's granted, and a late grant doesn't end probation" {
+  leave = "2022-08-01..2022-12-31 leave medical"
+  late = [qualified, "{leave} granted 2022-09-01"]
+  expect report_on("2022-08-31", late).starts_with("A: precandidate, on probation\n")
+  expect report_on("2022-09-01", late)
+    .starts_with("A: precandidate, on probation, on medical leave")
+  expect report_on("2022-09-01", [qualified, leave])
+    .starts_with("A: precandidate, on medical leave")
+}

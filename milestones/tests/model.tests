@@ -16,7 +16,7 @@ type Kind = probation | dismissal | conditions | parts | result
 
 // A clock can pause for leave of kind 0, 1 or both. `to` is a goal's end, or a result's.
 data Timer { kind: Kind, days: Int, of: Int, from: Text, to: Text, pauses: List<Int>, limit: Int }
-data Stop { first: Int, last: Int, of: Int }
+data Stop { first: Int, last: Int, of: Int, granted: Int? = none }
 data Exam { day: Int, of: Int, marks: List<Text>, voided_on: Int? }
 
 data History {
@@ -72,7 +72,13 @@ fn random_history(seed: u64) -> History {
     }
   }
 
+  for edit stop in history.leaves { stop.granted = random_grant(edit rng, stop) }
+  for edit stop in history.extensions { stop.granted = random_grant(edit rng, stop) }
   history
+}
+
+fn random_grant(edit rng: random.Rng, stop: Stop) -> Int? {
+  if rng.below(2) == 0 { none } else { stop.first - 10 + rng.below(40) }
 }
 
 fn random_stop(edit rng: random.Rng, of: Int) -> Stop {
@@ -120,6 +126,10 @@ fn History.handbook(self) -> Text {
   text
 }
 
+fn Stop.grant(self) -> Text {
+  if @granted is some(day) { " granted {date(day)}" } else { "" }
+}
+
 // The lines are shuffled, since their order shouldn't matter.
 fn History.records(self, seed: u64) -> Text {
   var lines: List<Text> = [
@@ -128,11 +138,11 @@ fn History.records(self, seed: u64) -> Text {
     "{date(@replaced)} adviser rao",
   ]
   for stop in @leaves {
-    lines.push("{date(stop.first)}..{date(stop.last)} leave k{stop.of}")
+    lines.push("{date(stop.first)}..{date(stop.last)} leave k{stop.of}{stop.grant()}")
   }
 
   for stop in @extensions {
-    lines.push("{date(stop.first)}..{date(stop.last)} extension c{stop.of}")
+    lines.push("{date(stop.first)}..{date(stop.last)} extension c{stop.of}{stop.grant()}")
   }
 
   for (day, of, part) in @met { lines.push("{date(day)} met m{of} p{part}") }
@@ -151,10 +161,19 @@ fn History.records(self, seed: u64) -> Text {
   "student A admitted {date(admitted)}\n {lines.join("\n ")}"
 }
 
-data Run { timer: Int, part: Int, days_left: Int, extended: Int = 0, missed: Int? = none }
+data Run {
+  timer: Int,
+  part: Int,
+  days_left: Int,
+  leaves: List<Stop>,  // These are the stops that apply to this run.
+  extensions: List<Stop>,
+  extended: Int = 0,
+  missed: Int? = none,
+}
 
 data Model {
   history: History,
+  today: Int,  // The date of the report.
   parts: List<List<Text>> = [["fail", "fail"], ["fail"], ["fail"]],
   attempts: List<Int> = [0, 0, 0],
   reached: List<Text> = [],
@@ -169,13 +188,42 @@ fn is_within(stops: [Stop], day: Int, of: [Int]) -> Bool {
 
 fn Run.tick(edit self, history: History, day: Int) {
   timer = history.timers[@timer]
-  if @missed is not none or is_within(history.leaves, day, timer.pauses) { return }
-  if is_within(history.extensions, day, [@timer]) and @extended < timer.limit {
+  if @missed is not none or is_within(@leaves, day, timer.pauses) { return }
+  if is_within(@extensions, day, [@timer]) and @extended < timer.limit {
     @extended += 1
     return
   }
 
   if @days_left == 0 { @missed = day - 1 } else { @days_left -= 1 }
+}
+
+// Returns the deadline of a run that has been ticked through `today`.
+fn Run.due(self, history: History, today: Int) -> Int {
+  var ahead = copy self, day = today
+  loop {
+    if ahead.missed is some(due) { return due }
+    day += 1
+    ahead.tick(history, day)
+  }
+}
+
+// Starts a run, and takes in each day's grants up to `today` unless its deadline had gone by.
+fn History.start_run(self, timer: Int, part: Int, start: Int, today: Int) -> Run {
+  var run = Run {
+    timer,
+    part,
+    days_left: @timers[timer].days,
+    leaves: @leaves.filter(stop => stop.granted is none),
+    extensions: @extensions.filter(stop => stop.granted is none),
+  }
+
+  for day in Set.of((@leaves + @extensions).filter_map(stop => stop.granted)).keys().sorted() {
+    if day > today or day > run.due(self, start) { continue }
+    run.leaves.append(@leaves.filter(stop => stop.granted == day))
+    run.extensions.append(@extensions.filter(stop => stop.granted == day))
+  }
+
+  run
 }
 
 fn Model.has_passed(self, of: Int) -> Bool { @parts[of].all(mark => mark == "pass") }
@@ -216,14 +264,14 @@ fn Model.settle(edit self, day: Int) {
 
       if not is_running or @has_ended() { continue }
       going = @runs.first_where(run => run.timer == at and run.part == part)
-      runs.push(going else Run { timer: at, part, days_left: timer.days })
+      runs.push(going else @history.start_run(at, part, day, @today))
     }
   }
 
   @runs = runs
 }
 
-fn Model.live(edit self, day: Int, today: Int) {
+fn Model.live(edit self, day: Int) {
   for edit run in @runs { run.tick(@history, day) }
   for run in @runs.filter(each => each.missed is not none) {
     timer = @history.timers[run.timer]
@@ -241,7 +289,7 @@ fn Model.live(edit self, day: Int, today: Int) {
   @settle(day)
   for of in 0..3 {
     for exam in @history.exams.filter(each => each.day == day and each.of == of) {
-      if exam.voided_on is some(voided_on) and voided_on <= today { continue }
+      if exam.voided_on is some(voided_on) and voided_on <= @today { continue }
       if @may_sit(of, day) { @sit(exam) }
     }
 
@@ -281,18 +329,10 @@ data Summary {
 }
 
 fn modeled(history: History, today: Int) -> Summary {
-  var model = Model { history }
-  for day in 0..=today { model.live(day, today) }
+  var model = Model { history, today }
+  for day in 0..=today { model.live(day) }
 
-  dues = model.runs.map(run => {
-    var ahead = copy run, day = today
-    while ahead.missed is none {
-      day += 1
-      ahead.tick(history, day)
-    }
-
-    ("c{run.timer}", ahead.missed else panic("it has run out"))
-  })
+  dues = model.runs.map(run => ("c{run.timer}", run.due(history, today)))
 
   var status = if model.reached.has("candidacy") { "lapsed" } else { "precandidate" }
   if model.has_passed(0) and model.has_passed(1) { status = "candidate" }
@@ -300,13 +340,14 @@ fn modeled(history: History, today: Int) -> Summary {
   if model.dismissed_on is some(day) { status = "dismissed {day}" }
   if today < admitted { status = "applicant" }
 
+  leaves = history.leaves.filter(stop => (stop.granted else today) <= today)
   Summary {
     status,
     is_on_probation: dues.any(((_, due)) => due < today),
     parts: model.parts,
     attempts: model.attempts,
     open: [0, 1, 2]
-      .filter(of => model.may_sit(of, today) and not is_within(history.leaves, today, [0, 1]))
+      .filter(of => model.may_sit(of, today) and not is_within(leaves, today, [0, 1]))
       .filter(of => not history.exams.any(exam => exam.day == today and exam.of == of))
       .map(of => "m{of}"),
     dues: dues.sorted(),
@@ -421,15 +462,43 @@ test "a voided sitting is as if it had never been held" (seed: u64) {
 }
 
 // Returns the history with one more leave, or one more extension.
-fn History.with_a_stop(self, seed: u64) -> History {
+fn History.with_a_stop(self, seed: u64, granted: Int? = none) -> History {
   var more = copy self, rng = random.new(~seed)
   if @timers.is_empty() or rng.below(2) == 0 {
-    more.leaves.push(random_stop(edit rng, rng.below(2)))
+    more.leaves.push(Stop { ..random_stop(edit rng, rng.below(2)), granted })
   } else {
-    more.extensions.push(random_stop(edit rng, rng.below(@timers.size)))
+    more.extensions.push(Stop { ..random_stop(edit rng, rng.below(@timers.size)), granted })
   }
 
   more
+}
+
+// A leave's note on a sitting only points it out, so that's no part of what happened.
+fn happened_by(standing: Standing, day: Int) -> List<milestones.Note> {
+  standing.notes.filter(note => note.day <= day and note.remark is not :sat_on_leave)
+}
+
+test "a grant changes nothing that happened before it, and on its day brings no deadline closer" {
+  set_time_limit(120s)
+  var moved = 0
+  for number in 0..1000 {
+    (seed, granted) = (u64(number), number % 50)
+    history = random_history(seed)
+    more = history.with_a_stop(seed, granted)
+    expect replayed(more, granted - 1, seed) == replayed(history, granted - 1, seed)
+    expect happened_by(replayed(more, 80, seed), granted)
+      == happened_by(replayed(history, 80, seed), granted)
+
+    (before, after) = (replayed(history, granted, seed), replayed(more, granted, seed))
+    (was, now) = (summary(before), summary(after))
+    expect now == Summary { ..was, open: now.open, dues: now.dues, controlling: now.controlling }
+    expect (now.controlling else granted) >= (was.controlling else granted)
+    expect now.dues.size == was.dues.size
+    for at, (clock, due) in was.dues { expect now.dues[at].0 == clock and now.dues[at].1 >= due }
+    if now.dues != was.dues { moved += 1 }
+  }
+
+  expect moved > 25
 }
 
 test "if nothing has run out, one more stop changes no result and brings no deadline closer" {
@@ -467,6 +536,8 @@ test "the controlling deadline warns of dismissal just when missing it would bri
     var history = random_history(seed)
     history.exams.retain(exam => exam.day <= today and (exam.voided_on else today) <= today)
     history.met.retain(((day, _, _)) => day <= today)
+    history.leaves.retain(stop => (stop.granted else today) <= today)
+    history.extensions.retain(stop => (stop.granted else today) <= today)
     standing = replayed(history, today, seed)
     deadline = standing.controlling_deadline() else continue
 
