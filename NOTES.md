@@ -29,7 +29,9 @@ None.
   on or after that date, as counted with the stops that were granted earlier or have no such date.
   It does nothing to a run that had already run out, even one for probation.
 - Once a clock has run out, the notes name each extension of it that began or was granted too late
-  for that deadline ("began" if both), unless it covers a day of a run that it applies to.
+  for that deadline ("began" if both), unless it covers a day of a run that it applies to. A run's
+  days end at its deadline, even for probation. There's a note for each such deadline, dated the day
+  when the clock ran out. An extension that was in time but over the limit is called refused instead.
 - A day that's in both a leave and an extension counts as leave, if the clock pauses for that leave,
   so it doesn't use up the limit on extensions.
 - The limit on extensions is for each run of a clock, and the earliest days use it first.

@@ -68,6 +68,9 @@ A *stop* is a leave or an extension. To move a deadline, it has to begin by the 
   deadline, the later exams are judged again, for better or worse: a retake may be set aside, or a
   failed exam may now count and dismiss the student. Compare the report before and after.
 
+Once a clock has run out, the notes name each extension that began or was granted too late for it,
+unless that extension covers a day of another run of the clock.
+
 To leave a student out, comment out their entries too. If an unindented comment reads as a whole
 `student NAME admitted DATE` line, an entry between it and the next student is a mistake. **No other
 comment is checked:** if that one is indented or reworded, its entries go to the student above.

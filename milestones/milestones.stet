@@ -40,6 +40,7 @@ pub type Penalty = handbook.Penalty
 pub type Countdown = stops.Countdown
 pub type Note = standing.Note
 pub type Remark = standing.Remark
+pub type Lateness = standing.Lateness
 
 // The records refer to the handbook that they were read with, so the two are kept together.
 pub type Department { handbook: Handbook, students: List<Student> }

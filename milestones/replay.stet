@@ -4,6 +4,7 @@ part laws/time_off, laws/voids
 import ./calendar { Day }
 import ./deadlines { Deadline, Run }
 import ./handbook { Handbook, MilestoneId }
+import ./late { Stretch }
 import ./ledger { Event, Ledger }
 import ./records { Sitting, Student, TimeOff }
 import ./standing { MilestoneStanding, Note, Standing, has_expiry }
@@ -44,10 +45,11 @@ pub fn standing_on(handbook: Handbook, student: Student, today: Day) -> Standing
   start = Ledger.new(handbook, student.admitted, student.changes, today)
   events = events_through(student, today)
   on_file = student.on_file(today)
-  standing_of(replay(start, events, on_file.time_off, today), on_file, today)
+  end = replay(start, events, on_file.time_off, today)
+  standing_of(end.ledger, end.past, on_file, today)
 }
 
-fn standing_of(ledger: Ledger, student: Student, today: Day) -> Standing {
+fn standing_of(ledger: Ledger, past: [Stretch], student: Student, today: Day) -> Standing {
   claim every note in ledger.notes { result.notes.has(note) }
   claim ledger.status(today) returns _ and running(ledger, student.time_off) returns _
   claim milestone_standings(ledger, student, today) returns _
@@ -63,16 +65,18 @@ fn standing_of(ledger: Ledger, student: Student, today: Day) -> Standing {
     }
   }
 
+  current = running(ledger, student.time_off)
+  other_notes = late.notes(ledger.handbook, student.time_off.extensions, past, current)
+    + sitting_notes(ledger.handbook, student, today)
+
   Standing {
     student: student.name,
     day: today,
     status: ledger.status(today),
     leave: student.time_off.leave_on(today),
     milestones: milestone_standings(ledger, student, today),
-    deadlines: by_urgency(running(ledger, student.time_off)),
-    notes: (ledger.notes + sitting_notes(ledger.handbook, student, today)).sorted_by(
-      note => note.day
-    ),
+    deadlines: by_urgency(current),
+    notes: (ledger.notes + other_notes).sorted_by(note => note.day),
   }
 }
 
@@ -111,27 +115,30 @@ fn events_through(student: Student, today: Day) -> List<Event> {
     .sorted_by(event => (event.day, event.milestone))
 }
 
-fn replay(take start: Ledger, events: [Event], time_off: TimeOff, today: Day) -> Ledger {
-  claim identical(result.handbook, start.handbook) and identical(result.changes, start.changes)
-  claim if comes_from(start, events) { comes_from(result, events) }
-  claim every each in running(result, time_off) { not is_missed(each, today) }
+data Replayed { ledger: Ledger, past: List<Stretch> }
 
-  var ledger = start
+fn replay(take start: Ledger, events: [Event], time_off: TimeOff, today: Day) -> Replayed {
+  claim identical(result.ledger.handbook, start.handbook)
+    and identical(result.ledger.changes, start.changes)
+  claim if comes_from(start, events) { comes_from(result.ledger, events) }
+  claim every each in running(result.ledger, time_off) { not is_missed(each, today) }
+
+  var ledger = start, past = List<Stretch>()
   for event in events {
     invariant identical(ledger.handbook, (old start).handbook)
     invariant identical(ledger.changes, (old start).changes)
     invariant if comes_from(old start, events) { comes_from(ledger, events) }
 
-    pass_time(edit ledger, time_off, event.day)
+    pass_time(edit ledger, edit past, time_off, event.day)
     ledger.enter(event)
   }
 
-  pass_time(edit ledger, time_off, today)
-  ledger
+  pass_time(edit ledger, edit past, time_off, today)
+  Replayed { ledger, past }
 }
 
 // Applies each deadline that fell before this day, in order, since one expiry can end other clocks.
-fn pass_time(edit ledger: Ledger, time_off: TimeOff, day: Day) {
+fn pass_time(edit ledger: Ledger, edit past: List<Stretch>, time_off: TimeOff, day: Day) {
   claim identical(ledger.handbook, old ledger.handbook)
     and identical(ledger.changes, old ledger.changes)
   claim every id, each in ledger.progress.items {
@@ -156,8 +163,14 @@ fn pass_time(edit ledger: Ledger, time_off: TimeOff, day: Day) {
         and running(old ledger, time_off).any(each => is_missed(each, day))
         and has_expiry(ledger.notes))
 
-    missed = running(ledger, time_off).filter(each => is_missed(each, day))
-    earliest = missed.map(each => each.rank()).min() else return
+    current = running(ledger, time_off)
+    missed = current.filter(each => is_missed(each, day))
+    earliest = missed.map(each => each.rank()).min() else {
+      past.push(Stretch { deadlines: current, until: day })
+      return
+    }
+
+    past.push(Stretch { deadlines: current, until: earliest + 1 })
     for at, deadline in missed {
       invariant has_expiry(ledger.notes) or every each in missed[..at] { each.rank() != earliest }
 

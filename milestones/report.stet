@@ -3,7 +3,7 @@ import unicode
 import ./calendar { Day, date }
 import ./committee { Requirement }
 import ./deadlines { Deadline }
-import ./standing { MilestoneStanding, Obstacle, Remark, Standing, Status }
+import ./standing { MilestoneStanding, Note, Obstacle, Standing, Status }
 
 pub fn text(standing: Standing) -> Text {
   milestones = standing.milestones.map(each => [each.name, progress_text(each)].list())
@@ -11,9 +11,8 @@ pub fn text(standing: Standing) -> Text {
     [due_text(each), each.clock, deadline_text(each, standing.day)].list()
   })
 
-  notes = standing.notes.map(each => {
-    ["{date(each.day)}", each.subject, remark_text(each.remark)].list()
-  })
+  notes =
+    standing.notes.map(each => { ["{date(each.day)}", each.subject, remark_text(each)].list() })
 
   "{standing.student}: {headline(standing)}\n"
     + "  Controlling deadline: {controlling_text(standing)}\n"
@@ -160,8 +159,8 @@ fn countdown_text(deadline: Deadline) -> Text {
   out
 }
 
-fn remark_text(remark: Remark) -> Text {
-  match remark {
+fn remark_text(note: Note) -> Text {
+  match note.remark {
     :voided(day) => "voided on {date(day)}, so no attempt was used"
     :not_counted(obstacle) => "not counted: {obstacle_text(obstacle)}"
     :sat_on_leave => "sat during a leave, which doesn't cancel it"
@@ -176,6 +175,14 @@ fn remark_text(remark: Remark) -> Text {
       }
 
       "{outcome} ({deadline.clock}, {countdown_text(deadline)})"
+    }
+    :late_extension(first, missed, lateness) => {
+      what = match lateness {
+        :began => "began"
+        :granted => "was granted"
+      }
+
+      "extension from {date(first)} {what} too late for {note.subject}'s deadline of {date(missed)}"
     }
   }
 }

@@ -54,6 +54,9 @@ pub type Remark =
   | mark_ignored  // The part wasn't owed.
   | no_open_condition
   | expired(Deadline)
+  | late_extension(first: Day, missed: Day, Lateness)  // The note's subject is the clock.
+
+pub type Lateness = began | granted
 
 pub fn Standing.controlling_deadline(self) -> Deadline? { deadlines.controlling(@deadlines, @day) }
 

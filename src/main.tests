@@ -165,6 +165,9 @@ test "stops that are granted the day after the deadline are too late, and can't 
   other = each("", "2026-03-01..2026-03-10 leave medical granted 2026-08-26")
   report = report_on("2026-10-01", [qualified, late, other])
   expect report.starts_with("A: dismissed on 2026-08-26")
+  expect report.contains(
+    "extension from 2026-08-26 was granted too late for time-limit's deadline of 2026-08-25"
+  )
 }
 
 test "a leave that's granted after parts went stale moves just the clocks that were still running" {
@@ -186,4 +189,36 @@ test "a leave isn't shown until it's granted, and a late grant doesn't end proba
     .starts_with("A: precandidate, on probation, on medical leave")
   expect report_on("2022-09-01", [qualified, leave])
     .starts_with("A: precandidate, on medical leave")
+}
+
+test "an extension that began too late is named, whenever it was granted" {
+  grant = each("", "granted 2026-08-01", "granted 2026-09-01")
+  report =
+    report_on("2026-10-01", [qualified, "2026-08-27..2027-02-25 extension time-limit {grant}"])
+  expect report.starts_with("A: dismissed on 2026-08-26")
+  expect report.ends_with(
+    "2026-08-26  time-limit  extension from 2026-08-27 began too late "
+      + "for time-limit's deadline of 2026-08-25\n"
+  )
+}
+
+test "an extension that's only over its limit is said to be refused, and not late" {
+  entries = [
+    qualified,
+    "2023-01-01..2023-12-31 extension time-limit",
+    "2027-08-26..2027-12-31 extension time-limit",
+  ]
+
+  report = report_on("2027-10-01", entries)
+  expect report.starts_with("A: dismissed on 2027-08-26")
+  expect report.contains("(the rest refused, over the limit)") and not report.contains("too late")
+}
+
+test "an extension of two clocks is named for just the one that has run out, even for probation" {
+  entries = [qualified, "2022-09-01..2022-09-30 extension advancing time-limit"]
+  expect not report_on("2022-08-25", entries).contains("too late")
+
+  report = report_on("2022-08-26", entries)
+  expect report.count("too late") == 1 and report.contains("advancing's deadline of 2022-08-25")
+  expect report.contains("2026-09-24  time-limit")
 }

@@ -22,13 +22,15 @@ pub proof fn more_time_off_never_hurts(
       start = Ledger.new(handbook, student.admitted, student.changes, today)
       events = events_through(student, today)
       prove identical(events, events_through(more, today))
-      end = replay(start, events, student.time_off, today)
-      prove identical(before, standing_of(end, student, today))
-      prove not has_expiry(end.notes)
-      replays_agree(start, events, student.time_off, more.time_off, today)
-      prove identical(end, replay(start, events, more.time_off, today))
-      prove identical(after, standing_of(end, more, today))
-      standing_is_no_worse(end, student, more, today)
+      (one, other) = (student.on_file(today), more.on_file(today))
+      end = replay(start, events, one.time_off, today)
+      other_end = replay(start, events, other.time_off, today)
+      prove identical(before, standing_of(end.ledger, end.past, one, today))
+      prove not has_expiry(end.ledger.notes)
+      replays_agree(start, events, one.time_off, other.time_off, today)
+      prove identical(end.ledger, other_end.ledger)
+      prove identical(after, standing_of(end.ledger, other_end.past, other, today))
+      standing_is_no_worse(end.ledger, end.past, other_end.past, one, other, today)
     }
   }
 }
@@ -83,10 +85,17 @@ spec fn is_postponed(sooner: Deadline, later: Deadline) -> Bool {
     }
 }
 
-proof fn standing_is_no_worse(ledger: Ledger, student: Student, more: Student, today: Day) {
+proof fn standing_is_no_worse(
+  ledger: Ledger,
+  past: [Stretch],
+  other_past: [Stretch],
+  student: Student,
+  more: Student,
+  today: Day,
+) {
   require adds_to(student.time_off, more.time_off)
-  claim if standing_of(ledger, student, today) returns before
-      and standing_of(ledger, more, today) returns after {
+  claim if standing_of(ledger, past, student, today) returns before
+      and standing_of(ledger, other_past, more, today) returns after {
     is_no_worse(before, after)
   }
 
@@ -97,7 +106,7 @@ proof fn replays_agree(start: Ledger, events: [Event], fewer: TimeOff, more: Tim
   require adds_to(fewer, more)
   claim if replay(start, events, fewer, today) returns one
       and replay(start, events, more, today) returns other {
-    has_expiry(one.notes) or identical(one, other)
+    has_expiry(one.ledger.notes) or identical(one.ledger, other.ledger)
   }
 
   if replay(start, events, fewer, today) returns _

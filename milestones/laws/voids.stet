@@ -35,17 +35,19 @@ pub proof fn voided_sittings_change_nothing(
 
     start = Ledger.new(handbook, student.admitted, student.changes, today)
     prove identical(start, Ledger.new(handbook, struck.admitted, struck.changes, today))
-    end = replay(start, events_through(student, today), student.time_off, today)
-    prove identical(end, replay(start, events_through(struck, today), struck.time_off, today))
-    prove identical(one, standing_of(end, student, today))
-    prove identical(other, standing_of(end, struck, today))
+    (with_voids, without) = (student.on_file(today), struck.on_file(today))
+    prove identical(with_voids.time_off, without.time_off)
+    end = replay(start, events_through(student, today), with_voids.time_off, today)
+    prove identical(end, replay(start, events_through(struck, today), without.time_off, today))
+    prove identical(one, standing_of(end.ledger, end.past, with_voids, today))
+    prove identical(other, standing_of(end.ledger, end.past, without, today))
     prove identical(one.deadlines, other.deadlines)
     prove identical(one.status, other.status)
     prove every key: (Day, MilestoneId) {
       if struck.sittings.has(key) { student.sittings.has(key) }
     }
 
-    sitting_today_only_closes(end, student, struck, today)
+    sitting_today_only_closes(end.ledger, with_voids, without, today)
   }
 }
 

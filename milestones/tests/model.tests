@@ -178,6 +178,8 @@ data Model {
   attempts: List<Int> = [0, 0, 0],
   reached: List<Text> = [],
   runs: List<Run> = [],
+  missed: List<(Int, Int)> = [],  // Each timer that has run out, and its deadline.
+  used: List<Stop> = [],  // The extensions that have covered a day of a run that they apply to.
   dismissed_on: Int? = none,
   completed_on: Int? = none,
 }
@@ -195,6 +197,10 @@ fn Run.tick(edit self, history: History, day: Int) {
   }
 
   if @days_left == 0 { @missed = day - 1 } else { @days_left -= 1 }
+}
+
+fn Run.extensions_on(self, day: Int) -> List<Stop> {
+  @extensions.filter(stop => is_within([stop], day, [@timer]))
 }
 
 // Returns the deadline of a run that has been ticked through `today`.
@@ -273,7 +279,13 @@ fn Model.settle(edit self, day: Int) {
 
 fn Model.live(edit self, day: Int) {
   for edit run in @runs { run.tick(@history, day) }
-  for run in @runs.filter(each => each.missed is not none) {
+  for run in @runs {
+    due = run.missed else {
+      @used.append(run.extensions_on(day))
+      continue
+    }
+
+    @missed.push_unique((run.timer, due))
     timer = @history.timers[run.timer]
     match timer.kind {
       :probation => {}
@@ -326,6 +338,28 @@ data Summary {
   open: List<Text>,
   dues: List<(Text, Int)>,
   controlling: Int?,
+  // An extension's clock, first day, missed deadline and fault.
+  late: List<(Text, Int, Int, Text)>,
+}
+
+fn Model.late_extensions(self) -> List<(Text, Int, Int, Text)> {
+  var used = copy @used, late = List<(Text, Int, Int, Text)>()
+  for run in @runs {
+    for day in @today + 1..=run.due(@history, @today) { used.append(run.extensions_on(day)) }
+  }
+
+  for (timer, due) in @missed {
+    for stop in @history.extensions {
+      if stop.of != timer or used.has(stop) or (stop.granted else @today) > @today { continue }
+      if stop.first >= due + 2 {
+        late.push(("c{timer}", stop.first, due, "began"))
+      } else if (stop.granted else due) > due {
+        late.push(("c{timer}", stop.first, due, "granted"))
+      }
+    }
+  }
+
+  late.sorted()
 }
 
 fn modeled(history: History, today: Int) -> Summary {
@@ -352,6 +386,7 @@ fn modeled(history: History, today: Int) -> Summary {
       .map(of => "m{of}"),
     dues: dues.sorted(),
     controlling: dues.map(((_, due)) => due).filter(due => due >= today).min(),
+    late: model.late_extensions(),
   }
 }
 
@@ -375,7 +410,13 @@ fn summary(standing: Standing) -> Summary {
     open: standing.open_milestones().map(each => each.name),
     dues: standing.deadlines.map(each => (each.clock, each.rank())).sorted(),
     controlling: standing.controlling_deadline().map(each => each.rank()),
+    late: standing.notes.filter_map(late_extension_in).sorted(),
   }
+}
+
+fn late_extension_in(note: milestones.Note) -> (Text, Int, Int, Text)? {
+  :late_extension(first, due, how) = note.remark else return none
+  (note.subject, first, due, how.name)
 }
 
 fn mark_of(part: milestones.Part) -> Text {
@@ -403,9 +444,10 @@ test "agrees with the model on histories that reach every status" {
     expect summary(standing) == expected
     seen.add(expected.status.cut(' ').0)
     if expected.is_on_probation { seen.add("probation") }
+    seen.extend(expected.late.map(each => each.3))
   }
 
-  expect seen.size == 7
+  expect seen.size == 9
 }
 
 test "a sitting counts just when its milestone was said to be open, or only a leave was in the way" (
@@ -473,9 +515,11 @@ fn History.with_a_stop(self, seed: u64, granted: Int? = none) -> History {
   more
 }
 
-// A leave's note on a sitting only points it out, so that's no part of what happened.
+// The notes that only point out a stop are no part of what happened.
 fn happened_by(standing: Standing, day: Int) -> List<milestones.Note> {
-  standing.notes.filter(note => note.day <= day and note.remark is not :sat_on_leave)
+  standing.notes.filter(
+    note => note.day <= day and note.remark is not :sat_on_leave | :late_extension(_, _, _)
+  )
 }
 
 test "a grant changes nothing that happened before it, and on its day brings no deadline closer" {
@@ -491,7 +535,14 @@ test "a grant changes nothing that happened before it, and on its day brings no 
 
     (before, after) = (replayed(history, granted, seed), replayed(more, granted, seed))
     (was, now) = (summary(before), summary(after))
-    expect now == Summary { ..was, open: now.open, dues: now.dues, controlling: now.controlling }
+    expect now == Summary {
+      ..was,
+      open: now.open,
+      dues: now.dues,
+      controlling: now.controlling,
+      late: now.late,
+    }
+
     expect (now.controlling else granted) >= (was.controlling else granted)
     expect now.dues.size == was.dues.size
     for at, (clock, due) in was.dues { expect now.dues[at].0 == clock and now.dues[at].1 >= due }
