@@ -2,7 +2,7 @@
 import ./calendar { Day, last_day }
 import ./handbook { ClockId, ClockTerms, Handbook, MilestoneId, Penalty, Point, Purpose }
 import ./progress { Progress }
-import ./records { TimeOff }
+import ./records { TimeOff, adds_to }
 import ./stops { Countdown, Stops, is_in }
 
 // One run of a clock. A clock for conditions or parts runs separately for each part.
@@ -174,28 +174,88 @@ internal fn Run.count_down(
   require @started < plain_due
 
   // Just the stops that were on file by the deadline count, with all their days.
-  claim result == stops_of(@clock, terms, time_off.on_file(result.due else last_day))
-    .count_down(@started, plain_due)
+  claim result == @count_as_of(result.due else last_day, terms, time_off, plain_due)
 
   // No grant revives a run: on each earlier day, what was on file already put the deadline later.
   claim every day: Day {
-    if plain_due <= day < (result.due else last_day)
-        and stops_of(@clock, terms, time_off.on_file(day)).count_down(@started, plain_due).due
-          is some(due) {
+    if day < (result.due else last_day)
+        and @count_as_of(day, terms, time_off, plain_due).due is some(due) {
       day < due
     }
   }
 
-  var in_time = plain_due
+  var as_of = plain_due
   loop {
-    countdown = stops_of(@clock, terms, time_off.on_file(in_time)).count_down(@started, plain_due)
+    decreases last_day - as_of
+    invariant every day: Day {
+      if @count_as_of(day, terms, time_off, plain_due).due is some(due) {
+        min(day + 1, as_of) <= due
+      }
+    }
+
+    countdown = @count_as_of(as_of, terms, time_off, plain_due)
     due = countdown.due else last_day
-    if not time_off.has_grant(after: in_time, through: due) { return countdown }
-    in_time = due
+    prove every day: Day {
+      if as_of <= day {
+        due <= (@count_as_of(day, terms, time_off, plain_due).due else last_day)
+      }
+    } by {
+      more_on_file_never_hurts(
+        self,
+        terms,
+        time_off.on_file(as_of),
+        time_off.on_file(day),
+        plain_due,
+      )
+    }
+
+    if not time_off.has_grant(after: as_of, through: due) {
+      proof records.file_changes_only_by_grants(time_off, as_of, due)
+      return countdown
+    }
+
+    as_of = due
   }
 }
 
-internal fn stops_of(clock: ClockId, terms: ClockTerms, time_off: TimeOff) -> Stops {
+// Counts through all the stops that are on file on that day.
+internal fn Run.count_as_of(
+  self,
+  day: Day,
+  terms: ClockTerms,
+  time_off: TimeOff,
+  plain_due: Day,
+) -> Countdown {
+  require @started < plain_due
+
+  stops_of(@clock, terms, time_off.on_file(day)).count_down(@started, plain_due)
+}
+
+internal proof fn more_on_file_never_hurts(
+  run: Run,
+  terms: ClockTerms,
+  fewer: TimeOff,
+  more: TimeOff,
+  plain_due: Day,
+) {
+  require run.started < plain_due
+  claim if adds_to(fewer, more)
+      and stops_of(run.clock, terms, more).count_down(run.started, plain_due).due is some(later) {
+    stops_of(run.clock, terms, fewer).count_down(run.started, plain_due).due is some(sooner)
+      and sooner <= later
+  }
+
+  if adds_to(fewer, more) {
+    stops.more_stops_never_hurt(
+      stops_of(run.clock, terms, fewer),
+      stops_of(run.clock, terms, more),
+      run.started,
+      plain_due,
+    )
+  }
+}
+
+fn stops_of(clock: ClockId, terms: ClockTerms, time_off: TimeOff) -> Stops {
   claim are_stops_of(result, clock, terms, time_off)
 
   Stops {

@@ -39,6 +39,16 @@ pub fn Student.on_file(self, day: Day) -> Student {
 }
 
 pub fn TimeOff.on_file(self, day: Day) -> TimeOff {
+  claim every leave: Leave {
+    result.leaves.has(leave)
+      == (@leaves.has(leave) and not (leave.granted is some(on) and on > day))
+  }
+
+  claim every extension: Extension {
+    result.extensions.has(extension)
+      == (@extensions.has(extension) and not (extension.granted is some(on) and on > day))
+  }
+
   TimeOff {
     leaves: @leaves.filter(each => (each.granted else day) <= day),
     extensions: @extensions.filter(each => (each.granted else day) <= day),
@@ -225,4 +235,25 @@ fn part_named(line: Line, name: Str?, milestone: Milestone) -> Size {
   }
 
   0
+}
+
+pub spec fn adds_to(fewer: TimeOff, more: TimeOff) -> Bool {
+  (every leave in fewer.leaves { more.leaves.has(leave) })
+    and every extension in fewer.extensions { more.extensions.has(extension) }
+}
+
+internal proof fn file_changes_only_by_grants(time_off: TimeOff, from: Day, to: Day) {
+  require from <= to, not time_off.has_grant(from, to)
+  claim identical(time_off.on_file(from), time_off.on_file(to))
+
+  filter_same(
+    time_off.leaves,
+    each => (each.granted else from) <= from,
+    each => (each.granted else to) <= to,
+  )
+  filter_same(
+    time_off.extensions,
+    each => (each.granted else from) <= from,
+    each => (each.granted else to) <= to,
+  )
 }

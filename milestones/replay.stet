@@ -6,9 +6,8 @@ import ./deadlines { Deadline, Run }
 import ./handbook { Handbook, MilestoneId }
 import ./late { Stretch }
 import ./ledger { Event, Ledger }
-import ./records { Sitting, Student, TimeOff }
+import ./records { Sitting, Student, TimeOff, adds_to }
 import ./standing { MilestoneStanding, Note, Standing, has_expiry }
-import ./stops
 
 // Returns the student's standing once that day's events have happened.
 pub fn standing_on(handbook: Handbook, student: Student, today: Day) -> Standing {

@@ -175,10 +175,10 @@ pub proof fn more_stops_never_hurt(fewer: Stops, more: Stops, start: Day, plain_
   }
 
   if more.count_down(start, plain_due).due is some(later) {
-    runs_no_faster(fewer, more, start, later)
-    never_runs_backward(fewer, start, later, last_day)
+    runs_no_faster(fewer, more, start, later + 1)
+    never_runs_backward(fewer, start, later + 1, last_day + 1)
     if fewer.count_down(start, plain_due).due is some(sooner) and sooner > later {
-      never_runs_backward(fewer, start, later, sooner - 1)
+      never_runs_backward(fewer, start, later + 1, sooner)
     }
   }
 }

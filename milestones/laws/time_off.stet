@@ -58,11 +58,6 @@ pub proof fn controlling_deadline_comes_no_closer(
   more_time_off_never_hurts(handbook, student, more, today)
 }
 
-spec fn adds_to(fewer: TimeOff, more: TimeOff) -> Bool {
-  (every leave in fewer.leaves { more.leaves.has(leave) })
-    and every extension in fewer.extensions { more.extensions.has(extension) }
-}
-
 spec fn is_no_worse(before: Standing, after: Standing) -> Bool {
   after.status == before.status
     and after.milestones.size == before.milestones.size
@@ -171,11 +166,7 @@ proof fn run_is_postponed(run: Run, handbook: Handbook, fewer: TimeOff, more: Ti
 
   terms = handbook.clocks[run.clock]
   if terms.length.after(run.started) is some(plain_due) {
-    stops.more_stops_never_hurt(
-      deadlines.stops_of(run.clock, terms, fewer),
-      deadlines.stops_of(run.clock, terms, more),
-      run.started,
-      plain_due,
-    )
+    due = run.count_down(terms, more, plain_due).due else calendar.last_day
+    deadlines.more_on_file_never_hurts(run, terms, fewer.on_file(due), more.on_file(due), plain_due)
   }
 }
