@@ -1,5 +1,5 @@
 // Replays one student's record, in date order, into their standing on a day.
-part laws/time_off, laws/voids
+part laws/grants, laws/time_off, laws/voids
 
 import ./calendar { Day }
 import ./deadlines { Deadline, Run }
@@ -163,19 +163,27 @@ fn pass_time(edit ledger: Ledger, edit past: List<Stretch>, time_off: TimeOff, d
         and has_expiry(ledger.notes))
 
     current = running(ledger, time_off)
-    missed = current.filter(each => is_missed(each, day))
+    missed = missed_by(current, day)
     earliest = missed.map(each => each.rank()).min() else {
       past.push(Stretch { deadlines: current, until: day })
       return
     }
 
     past.push(Stretch { deadlines: current, until: earliest + 1 })
-    for at, deadline in missed {
-      invariant has_expiry(ledger.notes) or every each in missed[..at] { each.rank() != earliest }
-
-      if deadline.rank() == earliest { ledger.expire(deadline, earliest + 1) }
-    }
+    expire_all(edit ledger, missed, earliest)
   }
+}
+
+fn expire_all(edit ledger: Ledger, missed: [Deadline], due: Int) {
+  for at, deadline in missed {
+    invariant has_expiry(ledger.notes) or every each in missed[..at] { each.rank() != due }
+
+    if deadline.rank() == due { ledger.expire(deadline, due + 1) }
+  }
+}
+
+fn missed_by(list: [Deadline], day: Day) -> List<Deadline> {
+  list.filter(each => is_missed(each, day))
 }
 
 // Probation changes nothing in a ledger. It's shown by a deadline that stays in the list, overdue.

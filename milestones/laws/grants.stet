@@ -1,0 +1,296 @@
+// What a stop with a date of grant does to a student's whole record.
+part of replay
+
+// A report leaves out the stops that were granted after its date.
+pub proof fn a_later_grant_changes_nothing(
+  handbook: Handbook,
+  student: Student,
+  more: Student,
+  today: Day,
+  granted: Day,
+) {
+  require identical(more, Student { ..student, time_off: more.time_off })
+  require adds_grants(student.time_off, more.time_off, from: granted), today < granted
+
+  claim if standing_on(handbook, student, today) returns before
+      and standing_on(handbook, more, today) returns after {
+    identical(before, after)
+  }
+
+  prove identical(student.on_file(today), more.on_file(today))
+}
+
+// Stops that are granted today change no result and bring no deadline closer, whatever has run out.
+pub proof fn a_grant_never_hurts_on_its_day(
+  handbook: Handbook,
+  student: Student,
+  more: Student,
+  today: Day,
+) {
+  require identical(more, Student { ..student, time_off: more.time_off })
+  require adds_grants(student.time_off, more.time_off, from: today)
+
+  claim if standing_on(handbook, student, today) returns before
+      and standing_on(handbook, more, today) returns after {
+    is_no_worse(before, after) and revives_nothing(before, after)
+  }
+
+  if standing_on(handbook, student, today) returns before
+      and standing_on(handbook, more, today) returns after {
+    (one, other) = (student.on_file(today), more.on_file(today))
+    files_differ_by_grants(student.time_off, more.time_off, today)
+    start = Ledger.new(handbook, student.admitted, student.changes, today)
+    events = events_through(student, today)
+    prove identical(events, events_through(more, today))
+    end = replay(start, events, one.time_off, today)
+    other_end = replay(start, events, other.time_off, today)
+    prove identical(before, standing_of(end.ledger, end.past, one, today))
+    pasts_agree(start, events, one.time_off, other.time_off, today)
+    prove identical(end.ledger, other_end.ledger)
+    prove identical(after, standing_of(end.ledger, other_end.past, other, today))
+    standing_is_no_worse(end.ledger, end.past, other_end.past, one, other, today)
+    standing_revives_nothing(end.ledger, end.past, other_end.past, one, other, today)
+  }
+}
+
+// A missed probation deadline stays missed, so it can't come back as the controlling one.
+spec fn revives_nothing(before: Standing, after: Standing) -> Bool {
+  after.is_on_probation() == before.is_on_probation()
+    and if after.controlling_deadline()?.countdown.due is some(due) {
+      before.controlling_deadline()?.countdown.due is some(was) and was <= due
+    } else {
+      true
+    }
+}
+
+proof fn standing_revives_nothing(
+  ledger: Ledger,
+  past: [Stretch],
+  other_past: [Stretch],
+  student: Student,
+  more: Student,
+  today: Day,
+) {
+  require adds_grants(student.time_off, more.time_off, today)
+  claim if standing_of(ledger, past, student, today) returns before
+      and standing_of(ledger, other_past, more, today) returns after {
+    revives_nothing(before, after)
+  }
+
+  same_runs_are_missed(ledger, student.time_off, more.time_off, today)
+}
+
+// All that `more` adds was granted on or after this day.
+spec fn adds_grants(fewer: TimeOff, more: TimeOff, from: Day) -> Bool {
+  adds_to(fewer, more) and every day: Day {
+    if day < from { identical(fewer.on_file(day), more.on_file(day)) }
+  }
+}
+
+proof fn files_differ_by_grants(fewer: TimeOff, more: TimeOff, today: Day) {
+  require adds_grants(fewer, more, today)
+  claim adds_grants(fewer.on_file(today), more.on_file(today), today)
+
+  prove every day: Day {
+    if day < today {
+      identical(fewer.on_file(today).on_file(day), more.on_file(today).on_file(day))
+    }
+  } by {
+    if day < today {
+      file_keeps_its_past(fewer, day, today)
+      file_keeps_its_past(more, day, today)
+    }
+  }
+}
+
+proof fn file_keeps_its_past(time_off: TimeOff, day: Day, later: Day) {
+  require day <= later
+  claim identical(time_off.on_file(later).on_file(day), time_off.on_file(day))
+
+  narrower_filter_wins(
+    time_off.leaves,
+    each => (each.granted else later) <= later,
+    each => (each.granted else day) <= day,
+  )
+  narrower_filter_wins(
+    time_off.extensions,
+    each => (each.granted else later) <= later,
+    each => (each.granted else day) <= day,
+  )
+}
+
+proof fn pasts_agree(start: Ledger, events: [Event], fewer: TimeOff, more: TimeOff, today: Day) {
+  require adds_grants(fewer, more, today), every event in events { event.day <= today }
+  claim if replay(start, events, fewer, today) returns one
+      and replay(start, events, more, today) returns other {
+    identical(one.ledger, other.ledger)
+  }
+
+  if replay(start, events, fewer, today) returns _
+      and replay(start, events, more, today) returns _ {
+    events_agree(start, events, fewer, more, today, events.size)
+    waits_agree(
+      replay.given(start, events, fewer, today).after(events.size).ledger,
+      replay.given(start, events, fewer, today).after(events.size).past,
+      replay.given(start, events, more, today).after(events.size).past,
+      fewer,
+      more,
+      today,
+    )
+  }
+}
+
+proof fn events_agree(
+  start: Ledger,
+  events: [Event],
+  fewer: TimeOff,
+  more: TimeOff,
+  today: Day,
+  count: Int,
+) {
+  decreases count
+  require adds_grants(fewer, more, today), every event in events { event.day <= today }
+  require 0 <= count <= events.size
+  require replay.given(start, events, fewer, today).reaches(count)
+  require replay.given(start, events, more, today).reaches(count)
+
+  claim identical(
+    replay.given(start, events, fewer, today).after(count).ledger,
+    replay.given(start, events, more, today).after(count).ledger,
+  )
+
+  if count > 0 {
+    events_agree(start, events, fewer, more, today, count - 1)
+    waits_agree(
+      replay.given(start, events, fewer, today).after(count - 1).ledger,
+      replay.given(start, events, fewer, today).after(count - 1).past,
+      replay.given(start, events, more, today).after(count - 1).past,
+      fewer,
+      more,
+      events[count - 1].day,
+    )
+  }
+}
+
+// A claim can't call pass_time, which edits its arguments.
+fn after_waiting(
+  take start: Ledger,
+  take before: List<Stretch>,
+  time_off: TimeOff,
+  day: Day,
+) -> Ledger {
+  var ledger = start, past = before
+  pass_time(edit ledger, edit past, time_off, day)
+  ledger
+}
+
+proof fn waits_agree(
+  ledger: Ledger,
+  past: List<Stretch>,
+  other_past: List<Stretch>,
+  fewer: TimeOff,
+  more: TimeOff,
+  day: Day,
+) {
+  require adds_grants(fewer, more, day)
+  claim if after_waiting(ledger, past, fewer, day) returns one
+      and after_waiting(ledger, other_past, more, day) returns other {
+    identical(one, other)
+  }
+
+  if after_waiting(ledger, past, fewer, day) returns _
+      and after_waiting(ledger, other_past, more, day) returns _ {
+    count = min(
+      pass_time.given(ledger, past, fewer, day).passes(),
+      pass_time.given(ledger, other_past, more, day).passes(),
+    )
+    expiries_agree(ledger, past, other_past, fewer, more, day, count)
+    same_runs_are_missed(
+      pass_time.given(ledger, past, fewer, day).after(count).ledger,
+      fewer,
+      more,
+      day,
+    )
+  }
+}
+
+proof fn expiries_agree(
+  ledger: Ledger,
+  past: List<Stretch>,
+  other_past: List<Stretch>,
+  fewer: TimeOff,
+  more: TimeOff,
+  day: Day,
+  count: Int,
+) {
+  decreases count
+  require adds_grants(fewer, more, day), count >= 0
+  require pass_time.given(ledger, past, fewer, day).reaches(count)
+  require pass_time.given(ledger, other_past, more, day).reaches(count)
+
+  claim identical(
+    pass_time.given(ledger, past, fewer, day).after(count).ledger,
+    pass_time.given(ledger, other_past, more, day).after(count).ledger,
+  )
+
+  if count > 0 {
+    expiries_agree(ledger, past, other_past, fewer, more, day, count - 1)
+    same_runs_are_missed(
+      pass_time.given(ledger, past, fewer, day).after(count - 1).ledger,
+      fewer,
+      more,
+      day,
+    )
+  }
+}
+
+proof fn same_runs_are_missed(ledger: Ledger, fewer: TimeOff, more: TimeOff, day: Day) {
+  require adds_grants(fewer, more, day)
+  claim if running(ledger, fewer) returns one and running(ledger, more) returns other {
+    identical(missed_by(one, day), missed_by(other, day))
+      and every at, each in one { each == other[at] or day <= each.rank() <= other[at].rank() }
+  }
+
+  if running(ledger, fewer) returns one and running(ledger, more) returns other {
+    prove every at, run in ledger.runs() {
+      one[at] == other[at] or day <= one[at].rank() <= other[at].rank()
+    } by {
+      missed_run_stays_missed(run, ledger.handbook, fewer, more, day)
+    }
+
+    filters_agree(one, other, each => is_missed(each, day))
+  }
+}
+
+proof fn missed_run_stays_missed(
+  run: Run,
+  handbook: Handbook,
+  fewer: TimeOff,
+  more: TimeOff,
+  day: Day,
+) {
+  require adds_grants(fewer, more, day), Int(run.clock) < handbook.clocks.size
+  claim if run.deadline(handbook, fewer) returns one
+      and run.deadline(handbook, more) returns other {
+    one == other or day <= one.rank() <= other.rank()
+  }
+
+  run_is_postponed(run, handbook, fewer, more)
+}
+
+proof fn narrower_filter_wins<T: Exact>(xs: [T], wide: fn(T) -> Bool, narrow: fn(T) -> Bool) {
+  decreases xs.size
+  require every x in xs { wide(x) or not narrow(x) }
+  claim identical(xs.filter(wide).filter(narrow), xs.filter(narrow))
+
+  if xs.size > 0 { narrower_filter_wins(xs[..xs.size - 1], wide, narrow) }
+}
+
+proof fn filters_agree<T: Exact>(xs: [T], ys: [T], passes: fn(T) -> Bool) {
+  decreases xs.size
+  require xs.size == ys.size
+  require every at, x in xs { identical(x, ys[at]) or not (passes(x) or passes(ys[at])) }
+  claim identical(xs.filter(passes), ys.filter(passes))
+
+  if xs.size > 0 { filters_agree(xs[..xs.size - 1], ys[..ys.size - 1], passes) }
+}
