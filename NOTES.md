@@ -1,7 +1,11 @@
 # Notes
 
 ## Open questions
-None.
+1. **For a stop with a date of grant, is rule 2 judged on that date?** The program takes it so, as
+   rule 8 says. Later on, a student can have an earlier deadline than if the stop had never been
+   granted, since rule 4 ignores a new mark for a part that the stop has kept good. Say that a part
+   would go stale on May 12, a leave granted in January keeps it good through June 10, and it's sat
+   again on May 20. It's still good only through June 10. Without the leave it would last a year.
 
 ## Rules that must always hold
 1. A day stops my clock only once, however many leaves and extensions cover it, and I get every day
@@ -31,7 +35,8 @@ None.
 - Once a clock has run out, the notes name each extension of it that began or was granted too late
   for that deadline ("began" if both), unless it covers a day of a run that it applies to. A run's
   days end at its deadline, even for probation. There's a note for each such deadline, dated the day
-  when the clock ran out. An extension that was in time but over the limit is called refused instead.
+  when the clock ran out. An extension that was in time but over the limit is called refused
+  instead.
 - A day that's in both a leave and an extension counts as leave, if the clock pauses for that leave,
   so it doesn't use up the limit on extensions.
 - The limit on extensions is for each run of a clock, and the earliest days use it first.
@@ -58,9 +63,11 @@ None.
   going stale or by a lapsed condition.
 - Dismissal is reported as soon as the last attempt is failed or a dismissal clock runs out, and no
   exam counts after that. An appeal is entered as a void, or as a stop with no date of grant.
-- A milestone that goes stale gets all its attempts back. A part that goes stale or lapses gets none.
+- A milestone that goes stale gets all its attempts back. A part that goes stale or lapses gets
+  none.
 - A conditional pass meets a deadline only once its condition is met. If the qualifier goes stale
-  during the revisions to a defense, the defense can still be passed, but the qualifier is sat again.
+  during the revisions to a defense, the defense can still be passed, but the qualifier is sat
+  again.
 - An exam during a leave counts, pass or fail, and the report names it. Nothing is offered during a
   leave, but a condition can be met in one.
 - On one day, committee changes come first, and then each milestone in the handbook's order, with

@@ -61,9 +61,9 @@ it, in any order.
 | `DATES extension CLOCK... [granted DATE]` | Stops those clocks for those days, as for a wait for the testing lab. |
 
 A *stop* is a leave or an extension. To move a deadline, it has to begin by the day after it.
-- **Write `granted DATE` for ordinary paperwork,** however late it is. Reports before that date leave
-  the stop out. All its days count for each deadline that hadn't gone by on that date, but it undoes
-  none that had, so no old exam is reopened.
+- **Write `granted DATE` for ordinary paperwork,** whether it comes before, during or after the
+  stop. Reports before that date leave the stop out. All its days count for each deadline that
+  hadn't gone by on that date, but it undoes none that had, so no old exam is reopened.
 - **Leave it off for an appeal.** The stop is then treated as always on file. If it undoes a missed
   deadline, the later exams are judged again, for better or worse: a retake may be set aside, or a
   failed exam may now count and dismiss the student. Compare the report before and after.
@@ -99,9 +99,11 @@ the library returns. They're about the calls that return, and don't show that ev
 **Of a student's whole record:**
 - If nothing has gone stale or lapsed, and no dismissal clock has run out, then adding leaves or
   extensions changes no status, result or count of attempts, and brings no deadline closer. Nor does
-  the controlling deadline come closer, unless the student was on probation. **Once a deadline has
-  been missed, a stop that reaches back over it can still bring one closer, or even dismiss the
-  student.** NOTES.md's first question says how.
+  the controlling deadline come closer, unless the student was on probation. **A stop with no date
+  of grant that undoes a missed deadline can bring another closer, or even dismiss the student.**
+- A stop with a date of grant changes no report from before that date. In a report on that date, it
+  changes no status, result, count of attempts or probation, and brings no deadline closer, not even
+  the controlling one. That holds whatever has already run out.
 - Striking out the voided sittings changes nothing in the standing but its notes, except that a
   milestone that was sat today isn't offered again today.
 - Each part that's shown as passed or conditional got one of those marks at a sitting that isn't
@@ -113,9 +115,12 @@ the library returns. They're about the calls that return, and don't show that ev
 **Of the deadlines,** given what's passed and when each point was reached:
 - Until the studies end, every clock that the table of purposes says is running is listed, from the
   right day, and no other is.
-- A clock is stopped by just the leaves that it pauses for and its own extensions. Its deadline is
-  the day that you'd reach by counting its length one day at a time. A day stops the clock once
-  however many stops cover it, and extensions add no more than their limit.
+- Of the stops on file, a clock is stopped by just the leaves that it pauses for and its own
+  extensions, if they have no date of grant or were granted by its deadline. No grant revives a run
+  that had run out.
+- A deadline is the day that you'd reach by counting the clock's length one day at a time, and going
+  on through the stopped days that follow. So no clock runs out on a day when it's stopped. A day
+  stops it once however many stops cover it, and extensions add no more than their limit.
 - No running clock falls due between today and the controlling deadline. A deadline is marked as
   one that dismisses just when missing it would, and on a tie such a deadline comes first.
 
@@ -130,12 +135,13 @@ the library returns. They're about the calls that return, and don't show that ev
 
 ## What's only tested
 These are compared with a day-by-day model on thousands of random histories: when each point is
-reached, what else happens when a clock runs out, the status, that the replay
-takes every event in its turn, and that an offered sitting counts among that day's other events. So
-is the rest of what a sitting does in a whole record: that it needs its prerequisites, that a pass
-earns its part, and that a conditional pass stays conditional until its condition is met. Reading
-the files, the other ties between deadlines, the notes and the report's wording are tested by
-examples.
+reached, what else happens when a clock runs out, the status, which extensions are named as late,
+that the replay takes every event in its turn and every stop that's on file, and that an offered
+sitting counts among that day's other events. So is the rest of what a sitting does in a whole
+record: that it needs its prerequisites, that a pass earns its part, and that a conditional pass
+stays conditional until its condition is met. Random histories also test that a report after a grant
+has the same expiries and uncounted exams up to that grant. Reading the files, the other ties
+between deadlines, the other notes and the report's wording are tested by examples.
 
 That a record's milestones, parts and clocks are in the handbook is checked as it's read, and again
 at run time in the replay.

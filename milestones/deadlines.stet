@@ -174,7 +174,8 @@ internal fn Run.count_down(
   require @started < plain_due
 
   // Just the stops that were on file by the deadline count, with all their days.
-  claim result == @count_as_of(result.due else last_day, terms, time_off, plain_due)
+  claim result == stops_of(@clock, terms, time_off.on_file(result.due else last_day))
+    .count_down(@started, plain_due)
 
   // No grant revives a run: on each earlier day, what was on file already put the deadline later.
   claim every day: Day {

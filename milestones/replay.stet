@@ -170,11 +170,11 @@ fn pass_time(edit ledger: Ledger, edit past: List<Stretch>, time_off: TimeOff, d
     }
 
     past.push(Stretch { deadlines: current, until: earliest + 1 })
-    expire_all(edit ledger, missed, earliest)
+    expire_those_due(edit ledger, missed, earliest)
   }
 }
 
-fn expire_all(edit ledger: Ledger, missed: [Deadline], due: Int) {
+fn expire_those_due(edit ledger: Ledger, missed: [Deadline], due: Int) {
   for at, deadline in missed {
     invariant has_expiry(ledger.notes) or every each in missed[..at] { each.rank() != due }
 

@@ -119,7 +119,8 @@ fn report_on_second_sitting(leave: Str) -> Text {
 }
 
 test "sitting the parts that a leave has kept good uses no attempt" {
-  report = report_on_second_sitting("2021-01-01..2021-01-30 leave medical")
+  grant = each("", "granted 2021-01-01", "granted 2021-05-11")
+  report = report_on_second_sitting("2021-01-01..2021-01-30 leave medical {grant}")
   expect report.contains("May attempt now: qualifier (attempt 2 of 3, only design)")
   expect report.contains("2021-05-20  qualifier  not counted: none of its parts was owed")
   expect report.contains("2021-06-10  partial-pass  qualifier mechanics goes stale")

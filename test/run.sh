@@ -33,3 +33,15 @@ awk 'BEGIN {
 "$PROGRAM" handbook many --on 2027-01-07 > out
 [ "$(grep -c 'Controlling deadline: 2027-10-30' out)" = 50000 ]
 [ "$(grep -c 'May attempt now: qualifier (attempt 2 of 2)' out)" = 50000 ]
+
+# Each of 500 extensions is granted on the deadline that the one before it gave, and one is late.
+awk 'BEGIN {
+  print "student Slow admitted 2024-12-31"
+  for (year = 2027; year < 2527; year++) {
+    print "  " year "-01-01.." year "-12-31 extension limit granted " (year - 1) "-12-31"
+  }
+  print "  2527-01-01.. extension limit granted 2527-01-01"
+}' > chain
+"$PROGRAM" handbook chain --on 2600-01-01 > out
+grep -q 'Slow: dismissed on 2527-01-01' out
+[ "$(grep -c 'was granted too late' out)" = 1 ]
