@@ -1,26 +1,32 @@
 # Notes
 
 ## Open questions
-1. **For a stop with a date of grant, is rule 2 judged on that date?** The program takes it so, as
-   rule 8 says. Later on, a student can have an earlier deadline than if the stop had never been
-   granted, since rule 4 ignores a new mark for a part that the stop has kept good. Say that a part
-   would go stale on May 12, a leave granted in January keeps it good through June 10, and it's sat
-   again on May 20. It's still good only through June 10. Without the leave it would last a year.
+1. **Can a stop be granted for a run's old count after that count has run out, while a deferral
+   holds?** The program says no: each count takes just the stops that were granted by its own
+   deadline. Say that a clock is due on August 26, and on August 1 it's deferred to September 30. A
+   90-day leave from the spring, granted on September 15, then moves nothing. Granted by August 26,
+   it would have moved the deadline to November 24.
 
 ## Rules that must always hold
 1. A day stops my clock only once, however many leaves and extensions cover it, and I get every day
    that I'm owed. No clock of mine runs out on a day when it's stopped.
 2. A stop, which is a leave or an extension, never brings my deadline closer. The one exception is
    a stop with no date of grant that undoes a missed deadline. My later exams are then judged again,
-   for better or worse, even as far as dismissal.
+   for better or worse, even as far as dismissal. A stop with a date of grant is judged on that
+   date, as rule 8 says.
 3. An exam counts only if my committee met the requirements on that date.
 4. A retake covers just the parts that I owe, whatever leaves and extensions I have. A sitting never
    touches a part that I've earned.
-5. A voided sitting uses no attempt, and I never get more attempts than the limit.
+5. A voided sitting uses no attempt, and I never get more attempts than the handbook's limit plus
+   those allowed to me.
 6. My controlling deadline is the next one to fall due.
 7. If I'm told that I may attempt a milestone today, then a sitting today counts.
 8. A stop with a date of grant changes nothing that happened before that date, and on that date
    brings no deadline closer.
+9. A petition changes no report from before its date, and never changes whether an earlier exam
+   counted.
+10. Every part that I've earned comes from a proper exam or a waiver.
+11. A deferral never makes its run due sooner.
 
 ## Other rules
 - A clock counts from the day after it starts. Its deadline is the last day that's in time, and the
@@ -41,8 +47,8 @@
   so it doesn't use up the limit on extensions.
 - The limit on extensions is for each run of a clock, and the earliest days use it first.
 - A stop with no end leaves its clock with no date, and so does a deadline after 9999-12-31.
-- A report on a date leaves out later exams, conditions, voids and committee changes, and stops that
-  were granted later. Any other stop that's still to come does move its deadlines.
+- A report on a date leaves out later exams, conditions, voids, petitions and committee changes, and
+  stops that were granted later. Any other stop that's still to come does move its deadlines.
 - A missed probation deadline is listed as missed, and the controlling deadline is the next one.
 - The report says which deadlines would dismiss the student. They include a condition or a part's
   deadline once that milestone has no attempts left.
@@ -62,16 +68,37 @@
 - A student who owes a part and has no attempts left is dismissed, even if the part became owed by
   going stale or by a lapsed condition.
 - Dismissal is reported as soon as the last attempt is failed or a dismissal clock runs out, and no
-  exam counts after that. An appeal is entered as a void, or as a stop with no date of grant.
-- A milestone that goes stale gets all its attempts back. A part that goes stale or lapses gets
-  none.
+  exam, condition or waiver counts until it's lifted. An appeal that undoes it is entered as a void,
+  or as a stop with no date of grant.
+- A milestone that goes stale gets all its attempts back, under the handbook's limit, and its waived
+  parts are owed too. A part that goes stale or lapses gets none.
 - A conditional pass meets a deadline only once its condition is met. If the qualifier goes stale
   during the revisions to a defense, the defense can still be passed, but the qualifier is sat
   again.
 - An exam during a leave counts, pass or fail, and the report names it. Nothing is offered during a
   leave, but a condition can be met in one.
-- On one day, committee changes come first, and then each milestone in the handbook's order, with
-  its sitting before its conditions. A milestone can be sat only once in a day.
+- On one day, committee changes and expiries come first, then all extra attempts and deferrals, and
+  then any lifting. Then comes each milestone in the handbook's order: its waiver, its sitting and
+  its conditions. A milestone can be sat only once in a day.
+- No petition counts before admission, and a leave is no obstacle to one. Each gets one note, and
+  one that doesn't count changes nothing else.
+- A waiver passes each part that it names and that's owed or conditional, and leaves the others
+  alone. It needs such a part and the prerequisites, but no committee or attempt. No clock for parts
+  runs on a waived part.
+- An extra attempt counts for any milestone that isn't passed, even before its prerequisites are.
+- A deferral applies to each run of its clock that's going or overdue on its date, and ends with
+  that run. So it misses a run that an exam or a waiver starts on that same day.
+- A deferral is counted as a run of its own, from its date, and only extensions that begin after
+  that date move it, with a fresh limit. The old count and earlier deferrals go on. The latest
+  deadline holds, and on a tie the older count. A deferral that doesn't hold still counts.
+- For the notes on late extensions, a deferred run's days are those of the count that holds. So an
+  extension that was too late for the old deadline is still named, unless it moves the deferral.
+- Nothing expires during a dismissal, and extra attempts and deferrals apply to the results and runs
+  as it left them. It's lifted once no part is owed without an attempt, and the clock that
+  dismissed, if any, isn't overdue. Each deadline that has gone by then takes effect with its own
+  date, even as another dismissal. The days of dismissal stop no clock.
+- If two dismissal clocks run out together, the first in the handbook is the one that dismissed.
+  Deferring just that one lifts the dismissal, and the other then dismisses with the same date.
 - One person can meet several committee requirements. A former adviser stays on the committee only
   if a committee line lists them.
 - A clock that ends no later than it starts is a mistake, such as one from the defense to the
