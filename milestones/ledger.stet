@@ -26,8 +26,15 @@ pub type Ledger {
   claim @dismissal is not none
     or every each in @progress.items { not each.owes_a_part() or each.has_attempts_left() }
 
-pub data Event { day: Day, milestone: MilestoneId, action: Action }
-pub type Action = sit(marks: List<Mark?>) | meet_condition(part: Size)
+pub data Event { day: Day, action: Action }
+pub type Action = sit(MilestoneId, marks: List<Mark?>) | meet_condition(MilestoneId, part: Size)
+
+// Events are taken in this order. Within a day, a milestone comes after its prerequisites.
+pub fn Event.turn(self) -> (Day, Int) {
+  match @action {
+    :sit(id, _) | :meet_condition(id, _) => (@day, Int(id))
+  }
+}
 
 pub fn Ledger.new(handbook: Handbook, admitted: Day, changes: Changes, today: Day) -> Ledger {
   claim identical(result.handbook, handbook) and identical(result.changes, changes)
@@ -41,27 +48,25 @@ pub fn Ledger.new(handbook: Handbook, admitted: Day, changes: Changes, today: Da
 }
 
 pub fn Ledger.enter(edit self, event: Event) {
-  require Int(event.milestone) < @progress.items.size
-
-  claim @differs_only_at(old self, event.milestone)
-  claim if event.action is :sit(marks)
-      and (old self).would_count(event.milestone, marks, event.day) {
-    @progress[event.milestone].attempts_used == old @progress[event.milestone].attempts_used + 1
+  claim if event.action is :sit(id, _) | :meet_condition(id, _) { @differs_only_at(old self, id) }
+  claim if event.action is :sit(id, marks) and (old self).would_count(id, marks, event.day) {
+    @progress[id].attempts_used == old @progress[id].attempts_used + 1
   }
 
-  claim if event.action is :meet_condition(_) {
-    @progress[event.milestone].attempts_used == old @progress[event.milestone].attempts_used
+  claim if event.action is :meet_condition(id, _) {
+    @progress[id].attempts_used == old @progress[id].attempts_used
   }
 
-  claim every at, part in @progress[event.milestone].parts {
-    part.sat_on() == (old @progress[event.milestone]).parts[at].sat_on()
-      or (event.action is :sit(marks)
-        and (old self).is_earned_by(event.milestone, at, part, marks, event.day))
+  claim every id, each in @progress.items {
+    every at, part in each.parts {
+      part.sat_on() == (old @progress).items[id].parts[at].sat_on()
+        or (old self).is_earned_at(event, id, at, part)
+    }
   }
 
   match event.action {
-    :sit(marks) => @sit(event.milestone, marks, event.day)
-    :meet_condition(part) => @meet_condition(event.milestone, part, event.day)
+    :sit(id, marks) => @sit(id, marks, event.day)
+    :meet_condition(id, part) => @meet_condition(id, part, event.day)
   }
 }
 
@@ -246,7 +251,13 @@ pub fn Ledger.status(self, today: Day) -> Status {
   if @reached.has(:candidacy) { :candidacy_lapsed } else { :precandidate }
 }
 
-pub spec fn Ledger.is_earned_by(
+pub spec fn Ledger.is_earned_at(self, event: Event, milestone: Int, at: Int, part: Part) -> Bool {
+  event.action is :sit(id, marks)
+    and Int(id) == milestone
+    and @is_earned_by(id, at, part, marks, event.day)
+}
+
+spec fn Ledger.is_earned_by(
   self,
   id: MilestoneId,
   at: Int,

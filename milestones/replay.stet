@@ -79,39 +79,32 @@ fn standing_of(ledger: Ledger, past: [Stretch], student: Student, today: Day) ->
   }
 }
 
-// Within a day, a milestone comes after its prerequisites, and a condition after its sitting. A
-// voided sitting isn't an event at all.
+// Within a milestone's turn, a condition comes after its sitting. A voided sitting isn't an event
+// at all.
 fn events_through(student: Student, today: Day) -> List<Event> {
   claim every event in result {
-    if event.action is :sit(marks) {
-      student.sittings.get((event.day, event.milestone)) is some(sitting)
+    if event.action is :sit(id, marks) {
+      student.sittings.get((event.day, id)) is some(sitting)
         and stands(sitting, event.day, today)
         and sitting.marks == marks
     }
   }
 
   claim every (day, id), sitting in student.sittings {
-    not stands(sitting, day, today)
-      or result.has(Event { day, milestone: id, action: :sit(sitting.marks) })
+    not stands(sitting, day, today) or result.has(Event { day, action: :sit(id, sitting.marks) })
   }
 
-  claim every at in 1..result.size {
-    (result[at - 1].day, result[at - 1].milestone) <= (result[at].day, result[at].milestone)
-  }
+  claim every at in 1..result.size { result[at - 1].turn() <= result[at].turn() }
 
   sittings = student.sittings.entry_list()
     .filter(entry => entry.value.voided_by(today) is none)
-    .map(entry => {
-      Event { day: entry.key.0, milestone: entry.key.1, action: :sit(entry.value.marks) }
-    })
+    .map(entry => Event { day: entry.key.0, action: :sit(entry.key.1, entry.value.marks) })
 
-  conditions = student.conditions_met.sorted_by(met => met.part).map(met => {
-    Event { day: met.day, milestone: met.milestone, action: :meet_condition(met.part) }
-  })
+  conditions = student.conditions_met
+    .sorted_by(met => met.part)
+    .map(met => Event { day: met.day, action: :meet_condition(met.milestone, met.part) })
 
-  (sittings + conditions)
-    .filter(event => event.day <= today)
-    .sorted_by(event => (event.day, event.milestone))
+  (sittings + conditions).filter(event => event.day <= today).sorted_by(event => event.turn())
 }
 
 data Replayed { ledger: Ledger, past: List<Stretch> }
@@ -286,11 +279,7 @@ spec fn stands(sitting: Sitting, day: Day, today: Day) -> Bool {
 spec fn comes_from(ledger: Ledger, events: [Event]) -> Bool {
   every id, each in ledger.progress.items {
     every at, part in each.parts {
-      part is :owed or any event in events {
-        Int(event.milestone) == id
-          and event.action is :sit(marks)
-          and ledger.is_earned_by(event.milestone, at, part, marks, event.day)
-      }
+      part is :owed or any event in events { ledger.is_earned_at(event, id, at, part) }
     }
   }
 }
