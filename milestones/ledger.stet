@@ -1,11 +1,12 @@
-// What a student has earned so far, and the rules for each exam and each missed deadline. A ledger
-// never sees a leave or an extension, so those can only matter by moving a deadline.
+// What a student has earned so far, and the rules for each exam, petition and missed deadline. A
+// ledger never sees a leave or an extension, so those can only matter by moving a deadline.
 import ./calendar { Day }
 import ./committee { Changes }
 import ./deadlines { Deadline, Run }
 import ./handbook { Handbook, MilestoneId, Point }
 import ./progress { Mark, Part, Progress, earned }
-import ./standing { Cause, Note, Obstacle, Remark, Status, has_expiry }
+import ./records { Request }
+import ./standing { Cause, Note, Obstacle, Outcome, Remark, Status, has_expiry }
 
 pub type Ledger {
   pub readonly handbook: read Handbook,
@@ -27,12 +28,16 @@ pub type Ledger {
     or every each in @progress.items { not each.owes_a_part() or each.has_attempts_left() }
 
 pub data Event { day: Day, action: Action }
-pub type Action = sit(MilestoneId, marks: List<Mark?>) | meet_condition(MilestoneId, part: Size)
+
+pub type Action =
+  | sit(MilestoneId, marks: List<Mark?>)
+  | meet_condition(MilestoneId, part: Size)
+  | petition(Request)
 
 // Events are taken in this order. Within a day, a milestone comes after its prerequisites.
 pub fn Event.turn(self) -> (Day, Int) {
   match @action {
-    :sit(id, _) | :meet_condition(id, _) => (@day, Int(id))
+    :petition(:waive(id, _)) | :sit(id, _) | :meet_condition(id, _) => (@day, Int(id))
   }
 }
 
@@ -59,7 +64,7 @@ pub fn Ledger.enter(edit self, event: Event) {
 
   claim every id, each in @progress.items {
     every at, part in each.parts {
-      part.sat_on() == (old @progress).items[id].parts[at].sat_on()
+      is_same_credit(part, (old @progress).items[id].parts[at])
         or (old self).is_earned_at(event, id, at, part)
     }
   }
@@ -67,6 +72,7 @@ pub fn Ledger.enter(edit self, event: Event) {
   match event.action {
     :sit(id, marks) => @sit(id, marks, event.day)
     :meet_condition(id, part) => @meet_condition(id, part, event.day)
+    :petition(request) => @hear(request, event.day)
   }
 }
 
@@ -172,12 +178,16 @@ pub fn Ledger.obstacle(self, id: MilestoneId, day: Day) -> Obstacle? {
   if @dismissal is not none { return :dismissed }
   if @progress[id].is_passed() { return :already_passed }
   if not @progress[id].owes_a_part() { return :awaiting_conditions }
-  if milestone.prerequisites.first_where(other => not @progress[other].is_passed()) is some(other) {
-    return :prerequisite(@handbook.milestones[other].name)
-  }
+  if @missing_prerequisite(id) is some(name) { return :prerequisite(name) }
 
   unmet = @changes.committee_on(day).unmet(milestone.requirements, @handbook.faculty, day)
   if unmet.is_empty() { none } else { :committee(unmet) }
+}
+
+fn Ledger.missing_prerequisite(self, id: MilestoneId) -> Text? {
+  @handbook.milestones[id].prerequisites
+    .first_where(other => not @progress[other].is_passed())
+    .map(other => @handbook.milestones[other].name)
 }
 
 fn Ledger.meet_condition(edit self, id: MilestoneId, part: Size, day: Day) {
@@ -203,6 +213,33 @@ fn Ledger.meet_condition(edit self, id: MilestoneId, part: Size, day: Day) {
   } else {
     @notes.push(Note { day, subject, remark: :no_open_condition })
   }
+}
+
+// Applies a petition if it counts, and notes what came of it.
+fn Ledger.hear(edit self, request: Request, day: Day) {
+  (outcome, subject) = match request {
+    :waive(id, parts) => (@waive(id, parts, day), @handbook.milestones[id].name)
+  }
+
+  @notes.push(Note { day, subject, remark: :petition(request, outcome) })
+}
+
+fn Ledger.waive(edit self, id: MilestoneId, named: [Text], day: Day) -> Outcome {
+  require Int(id) < @progress.items.size
+
+  if day < @admitted { return :not_counted(:not_admitted) }
+  if @dismissal is not none { return :not_counted(:dismissed) }
+  if @progress[id].is_passed() { return :not_counted(:already_passed) }
+  if @missing_prerequisite(id) is some(name) { return :not_counted(:prerequisite(name)) }
+
+  var progress = copy @progress[id], waived = List<Text>()
+  for at, name in @handbook.milestones[id].parts {
+    if (named.is_empty() or named.has(name)) and progress.waive(at, day) { waived.push(name) }
+  }
+
+  if waived.is_empty() { return :nothing_to_waive }
+  @update(id, progress, day)
+  :waived(waived)
 }
 
 // Records a change to one milestone's progress, and what follows from it.
@@ -252,9 +289,25 @@ pub fn Ledger.status(self, today: Day) -> Status {
 }
 
 pub spec fn Ledger.is_earned_at(self, event: Event, milestone: Int, at: Int, part: Part) -> Bool {
-  event.action is :sit(id, marks)
+  match event.action {
+    :sit(id, marks) => Int(id) == milestone and @is_earned_by(id, at, part, marks, event.day)
+    :petition(request) => part == :waived(event.day) and waives(request, @handbook, milestone, at)
+    else => false
+  }
+}
+
+// It's a waiver for this milestone, and names this part or none.
+pub spec fn waives(request: Request, handbook: Handbook, milestone: Int, at: Int) -> Bool {
+  request is :waive(id, named)
     and Int(id) == milestone
-    and @is_earned_by(id, at, part, marks, event.day)
+    and handbook.milestones.get(milestone) is some(each)
+    and each.parts.get(at) is some(name)
+    and (named.is_empty() or named.has(name))
+}
+
+// A part is the same, unless it has had its condition met.
+spec fn is_same_credit(part: Part, before: Part) -> Bool {
+  part == before or (before is :conditional(day) and part == :passed(day))
 }
 
 spec fn Ledger.is_earned_by(

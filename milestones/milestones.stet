@@ -41,6 +41,8 @@ pub type Countdown = stops.Countdown
 pub type Note = standing.Note
 pub type Remark = standing.Remark
 pub type Lateness = standing.Lateness
+pub type Request = records.Request
+pub type Outcome = standing.Outcome
 
 // The records refer to the handbook that they were read with, so the two are kept together.
 pub type Department { handbook: Handbook, students: List<Student> }
@@ -63,8 +65,8 @@ pub fn Department.read(handbook_text: Str, records_text: Str) -> Department fail
 }
 
 // Returns each student's standing on a date, in the order of the records. Later exams, voids,
-// committee changes and grants are left out, but a stop that's on file and still to come moves
-// deadlines.
+// petitions, committee changes and grants are left out, but a stop that's on file and still to come
+// moves deadlines.
 pub fn Department.standings(self, on: time.Date) -> List<Standing> {
   @students.map(student => replay.standing_on(@handbook, student, on.day_number()))
 }

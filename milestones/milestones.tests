@@ -294,3 +294,33 @@ test "a clock is accepted just when a student can be past its start and short of
     }
   }
 }
+
+fn notes_on(on: Str, events: [Str], more_clocks: Str = "") -> List<Text> {
+  notes = report_on(on, events, more_clocks).cut_text("  Notes\n").1 else return []
+  notes.lines().map(line => line.words().list().join(" "))
+}
+
+test "the notes say what each waiver did, or why it didn't count" {
+  events = [
+    "2020-08-31 waive qualifier",
+    "2020-09-01 waive defense",
+    "2021-01-01..2021-01-31 leave medical",
+    "2021-01-02 waive qualifier statics",
+    "2021-01-03 waive qualifier statics",
+    "2021-01-04 waive qualifier statics dynamics",
+    "2021-01-05 waive qualifier",
+    "2021-05-01 exam proposal fail",
+    "2021-06-01 exam proposal fail",
+    "2021-06-02 waive proposal",
+  ]
+
+  expect notes_on("2021-07-01", events) == [
+    "2020-08-31 qualifier waiver not counted: not yet admitted",
+    "2020-09-01 defense waiver not counted: needs qualifier first",
+    "2021-01-02 qualifier waiver of statics gave credit for statics",
+    "2021-01-03 qualifier waiver of statics not counted: no such part was owed or conditional",
+    "2021-01-04 qualifier waiver of statics and dynamics gave credit for dynamics",
+    "2021-01-05 qualifier waiver not counted: already passed",
+    "2021-06-02 proposal waiver not counted: studies ended",
+  ]
+}

@@ -4,8 +4,10 @@ import ./calendar { Count, Day }
 // What the examiners decided about one part.
 pub type Mark = passed | conditional | failed
 
-// A part that isn't owed has the day of the sitting that earned it.
-pub type Part = owed | conditional(Day) | passed(Day)
+// A part that isn't owed has the day of the sitting or the waiver that earned it.
+pub type Part = owed | conditional(Day) | passed(Day) | waived(Day)
+
+pub fn Part.is_done(self) -> Bool { self is :passed(_) | :waived(_) }
 
 pub spec fn Part.sat_on(self) -> Day? {
   if self is :conditional(day) | :passed(day) { day } else { none }
@@ -18,8 +20,8 @@ pub type Progress {
   pub readonly passed_on: Day? = none,
 }
   claim if @attempt_limit is some(limit) { @attempts_used <= limit }
-  // A milestone is passed just when all its parts are, with no condition left open.
-  claim (@passed_on is not none) == @parts.all(part => part is :passed(_))
+  // A milestone is passed just when all its parts are passed or waived, with no open condition.
+  claim (@passed_on is not none) == @parts.all(part => part is :passed(_) | :waived(_))
 
 internal fn Progress.new(part_count: Count, attempt_limit: Count?) -> Progress {
   claim result.attempts_used == 0 and result.attempt_limit == attempt_limit
@@ -70,7 +72,26 @@ internal fn earned(mark: Mark?, day: Day) -> Part {
 }
 
 fn passing_day(parts: [Part], day: Day) -> Day? {
-  if parts.all(part => part is :passed(_)) { day } else { none }
+  if parts.all(part => part.is_done()) { day } else { none }
+}
+
+// Gives credit for a part without a sitting. Returns false if it's already passed or waived.
+internal fn Progress.waive(edit self, at: Size, day: Day) -> Bool {
+  require at < @parts.size
+
+  claim result == (old @parts[at] is :owed | :conditional(_))
+  claim if result {
+    @parts == (old @parts).with_item_at(at, :waived(day))
+  } else {
+    self == old self
+  }
+
+  claim @attempts_used == old @attempts_used
+
+  if @parts[at].is_done() { return false }
+  @parts[at] = :waived(day)
+  @passed_on = passing_day(@parts, day)
+  true
 }
 
 // Clears a part's condition. Returns false if it has none that's open.

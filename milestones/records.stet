@@ -14,6 +14,7 @@ pub data Student {
   time_off: TimeOff = TimeOff {},
   sittings: Map<(Day, MilestoneId), Sitting> = Map(),
   conditions_met: List<ConditionMet> = [],
+  petitions: List<Petition> = [],
 }
 
 // Everything that can stop one of a student's clocks.
@@ -25,6 +26,19 @@ pub data Extension { clock: ClockId, during: Span, granted: Day? = none }
 
 pub data ConditionMet { day: Day, milestone: MilestoneId, part: Size }
 
+// A petition's day is the one when it was granted.
+pub data Petition { day: Day, request: Request }
+
+pub type Request =
+  | waive(MilestoneId, parts: List<Text>)  // It names no parts if it's for all of them.
+
+// A student can't have two such petitions on one day.
+fn Request.repeats(self, other: Request) -> Bool {
+  match self {
+    :waive(id, _) => other is :waive(same, _) and same == id
+  }
+}
+
 // There's a mark for each of the milestone's parts, which is none if that part wasn't sat.
 pub data Sitting { marks: List<Mark?>, voided_on: Day? = none }
 
@@ -33,9 +47,13 @@ pub fn Sitting.voided_by(self, today: Day) -> Day? {
   if @voided_on is some(day) and day <= today { day } else { none }
 }
 
-// Leaves out the stops that were granted after this day.
+// Leaves out the stops and the petitions that were granted after this day.
 pub fn Student.on_file(self, day: Day) -> Student {
-  Student { ..self, time_off: @time_off.on_file(day) }
+  Student { ..self, time_off: @time_off.on_file(day), petitions: @petitions_through(day) }
+}
+
+pub fn Student.petitions_through(self, day: Day) -> List<Petition> {
+  @petitions.filter(petition => petition.day <= day)
 }
 
 pub fn TimeOff.on_file(self, day: Day) -> TimeOff {
@@ -170,12 +188,29 @@ fn Student.add(edit self, line: Line, handbook: Handbook) {
       part = part_named(line, line.words.get(3), handbook.milestones[id])
       @conditions_met.push(ConditionMet { day, milestone: id, part })
     }
+    [date, "waive", name, ..] => {
+      day = line.day(date)
+      id = handbook.milestone_named(line, name)
+      milestone = handbook.milestones[id]
+      parts = words[3..].map(part => milestone.parts[part_named(line, part, milestone)])
+      @add_petition(line, Petition { day, request: :waive(id, parts) })
+    }
     else => fail line.mistake(
       "expected a date, and then adviser NAME, committee NAME..., leave KIND [granted DATE], "
-        + "extension CLOCK... [granted DATE], exam MILESTONE MARK..., void MILESTONE DATE "
-        + "or met MILESTONE [PART]"
+        + "extension CLOCK... [granted DATE], exam MILESTONE MARK..., void MILESTONE DATE, "
+        + "met MILESTONE [PART] or waive MILESTONE [PART...]"
     )
   }
+}
+
+fn Student.add_petition(edit self, line: Line, take petition: Petition) {
+  if @petitions.any(
+    other => other.day == petition.day and petition.request.repeats(other.request)
+  ) {
+    fail line.mistake("there's already a line to {line.words[1]} {line.words[2]} that day")
+  }
+
+  @petitions.push(petition)
 }
 
 // Takes `granted DATE` off the end of a leave or an extension, unless those words name clocks.

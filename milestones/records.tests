@@ -190,3 +190,20 @@ test "in the handbook, a comment that reads as a student changes nothing" {
   text = "milestone q\n# student B admitted 2021-09-01\n  attempts 2\ncandidacy q"
   expect Handbook.read(text).milestones[0].attempt_limit == 2
 }
+
+test "a petition is refused for an unknown name, or if that day has one like it" {
+  expect mistake_in(["2021-01-01 waive x"]) == "2: no milestone called x has been declared"
+  expect mistake_in(["2021-01-01 waive qualifier statics x"]) == "2: qualifier has no part called x"
+  expect mistake_in(["2021-01-01 waive qualifier statics", "2021-01-01 waive qualifier dynamics"])
+    == "3: there's already a line to waive qualifier that day"
+}
+
+test "petitions of different kinds, subjects or days don't clash" {
+  petitions = [
+    "2021-01-01 waive qualifier",
+    "2021-01-02 waive qualifier",
+    "2021-01-01 waive proposal",
+  ]
+
+  expect ana(petitions).petitions.size == petitions.size
+}

@@ -79,8 +79,8 @@ fn standing_of(ledger: Ledger, past: [Stretch], student: Student, today: Day) ->
   }
 }
 
-// Within a milestone's turn, a condition comes after its sitting. A voided sitting isn't an event
-// at all.
+// A milestone's turn has its waiver, then its sitting and then its conditions. A voided sitting
+// isn't an event at all.
 fn events_through(student: Student, today: Day) -> List<Event> {
   claim every event in result {
     if event.action is :sit(id, marks) {
@@ -96,6 +96,9 @@ fn events_through(student: Student, today: Day) -> List<Event> {
 
   claim every at in 1..result.size { result[at - 1].turn() <= result[at].turn() }
 
+  petitions = student.petitions_through(today)
+    .map(petition => Event { day: petition.day, action: :petition(petition.request) })
+
   sittings = student.sittings.entry_list()
     .filter(entry => entry.value.voided_by(today) is none)
     .map(entry => Event { day: entry.key.0, action: :sit(entry.key.1, entry.value.marks) })
@@ -104,7 +107,9 @@ fn events_through(student: Student, today: Day) -> List<Event> {
     .sorted_by(met => met.part)
     .map(met => Event { day: met.day, action: :meet_condition(met.milestone, met.part) })
 
-  (sittings + conditions).filter(event => event.day <= today).sorted_by(event => event.turn())
+  (petitions + sittings + conditions)
+    .filter(event => event.day <= today)
+    .sorted_by(event => event.turn())
 }
 
 data Replayed { ledger: Ledger, past: List<Stretch> }

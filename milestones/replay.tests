@@ -423,3 +423,32 @@ test "a stop that reaches back can make a failed exam count, and so dismiss a st
   expect ana(events + ["2021-05-10..2021-05-29 leave medical"], "2022-06-01", clock).status
     == :dismissed(day("2022-01-10"), :out_of_attempts("proposal"))
 }
+
+test "a waiver ends a condition and its clocks, and leaves a passed part to age" {
+  clocks = """
+    milestone lab
+      parts steel soil wood
+    clock fixes 30 days for conditions of lab
+    clock fresh 60 days for parts of lab
+    """
+
+  events = ["2021-05-01 exam lab steel=pass soil=conditional", "2021-05-10 waive lab steel soil"]
+  after = ana(events, "2021-06-15", clocks)
+  expect after.milestones[3].progress.parts
+    == [:passed(day("2021-05-01")), :waived(day("2021-05-10")), :owed]
+  expect after.dues() == "fresh lab steel 2021-06-30" and after.attempts() == [0, 0, 0, 1]
+}
+
+test "a waiver comes after its prerequisites on that day, and just before its own sitting" {
+  after =
+    ana(["2021-05-01 exam proposal fail", "2021-05-01 waive proposal", qualified], "2021-05-01")
+  expect after.status == :candidate and after.attempts() == [1, 0, 0]
+  expect after.remarks() is [:petition(_, :waived(_)), :not_counted(:already_passed)]
+}
+
+test "a waived part is owed again when its milestone's result goes stale" {
+  clock = "clock shelf 1 year for result of qualifier"
+  events = [partial, "2021-06-01 waive qualifier dynamics"]
+  expect ana(events, "2022-06-01", clock).dues() == "shelf qualifier 2022-06-01"
+  expect ana(events, "2022-06-02", clock).milestones[0].progress.parts == [:owed, :owed]
+}

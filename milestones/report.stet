@@ -3,7 +3,8 @@ import unicode
 import ./calendar { Day, date }
 import ./committee { Requirement }
 import ./deadlines { Deadline }
-import ./standing { MilestoneStanding, Note, Obstacle, Standing, Status }
+import ./records { Request }
+import ./standing { MilestoneStanding, Note, Obstacle, Outcome, Standing, Status }
 
 pub fn text(standing: Standing) -> Text {
   milestones = standing.milestones.map(each => [each.name, progress_text(each)].list())
@@ -83,8 +84,11 @@ fn progress_text(milestone: MilestoneStanding) -> Text {
   if progress.passed_on is some(day) { return "passed on {date(day)}" }
 
   var phrases = List<Text>()
-  if progress.attempts_used > 0 {
+  if progress.attempts_used > 0 or progress.parts.any(part => part is :waived(_)) {
     phrases.push(parts_text(milestone))
+  }
+
+  if progress.attempts_used > 0 {
     phrases.push("{progress.attempts_used.with_noun("attempt", "attempts")} used")
   }
 
@@ -99,6 +103,7 @@ fn parts_text(milestone: MilestoneStanding) -> Text {
       :owed => "owed"
       :conditional(_) => "conditional"
       :passed(_) => "passed"
+      :waived(_) => "waived"
     }
 
     if milestone.part_names.size == 1 { return state }
@@ -184,6 +189,22 @@ fn remark_text(note: Note) -> Text {
 
       "extension from {date(first)} {what} too late for {note.subject}'s deadline of {date(missed)}"
     }
+    :petition(request, outcome) => "{request_text(request)} {outcome_text(outcome)}"
+  }
+}
+
+fn request_text(request: Request) -> Text {
+  match request {
+    :waive(_, []) => "waiver"
+    :waive(_, parts) => "waiver of {parts.join(" and ")}"
+  }
+}
+
+fn outcome_text(outcome: Outcome) -> Text {
+  match outcome {
+    :waived(parts) => "gave credit for {parts.join(" and ")}"
+    :not_counted(obstacle) => "not counted: {obstacle_text(obstacle)}"
+    :nothing_to_waive => "not counted: no such part was owed or conditional"
   }
 }
 

@@ -3,7 +3,7 @@ import ./calendar { Day }
 import ./committee { Requirement }
 import ./deadlines { Deadline }
 import ./progress { Progress }
-import ./records { Leave }
+import ./records { Leave, Request }
 
 pub data Standing {
   student: Text,
@@ -43,7 +43,8 @@ pub type Obstacle =
   | committee(unmet: List<Requirement>)
   | already_sat_today
 
-// Something in the record that didn't count, no longer does, or is worth a second look.
+// A petition, or something in the record that didn't count, no longer does, or is worth a second
+// look.
 pub data Note { day: Day, subject: Text, remark: Remark }
 
 pub type Remark =
@@ -55,8 +56,15 @@ pub type Remark =
   | no_open_condition
   | expired(Deadline)
   | late_extension(first: Day, missed: Day, Lateness)  // The note's subject is the clock.
+  | petition(Request, Outcome)                         // The note's subject is the milestone.
 
 pub type Lateness = began | granted
+
+// What a petition did, or why it didn't count.
+pub type Outcome =
+  | waived(parts: List<Text>)  // just those that were owed or conditional
+  | not_counted(Obstacle)
+  | nothing_to_waive
 
 pub fn Standing.controlling_deadline(self) -> Deadline? { deadlines.controlling(@deadlines, @day) }
 

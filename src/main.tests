@@ -102,8 +102,7 @@ test "a student who's commented out doesn't give their record to the one above" 
 
 // Reports on a student who was admitted on 2019-08-25.
 fn report_on(on: Str, entries: [Str], handbook: Str = example_handbook) -> Text {
-  department = Department.read(handbook, "student A admitted 2019-08-25\n  {entries.join("\n  ")}")
-  milestones.text(department.standings(time.Date.parse(on) else panic("that's a date"))[0])
+  report_from("2019-08-25", on, entries, handbook)
 }
 
 // Two parts are passed, and then sat again a year and nine days later.
@@ -222,4 +221,69 @@ test "an extension of two clocks is named for just the one that has run out, eve
   report = report_on("2022-08-26", entries)
   expect report.count("too late") == 1 and report.contains("advancing's deadline of 2022-08-25")
   expect report.contains("2026-09-24  time-limit")
+}
+
+fn report_from(admitted: Str, on: Str, entries: [Str], handbook: Str = example_handbook) -> Text {
+  department = Department.read(handbook, "student A admitted {admitted}\n  {entries.join("\n  ")}")
+  milestones.text(department.standings(time.Date.parse(on) else panic("that's a date"))[0])
+}
+
+// Reports on a student who was admitted on 2024-08-26.
+fn petitioner_on(on: Str, entries: [Str]) -> Text { report_from("2024-08-26", on, entries) }
+
+// Reports on a student who was admitted on 2020-08-24, and whose qualifier is good through
+// 2026-05-10.
+fn candidate_on(on: Str, entries: [Str]) -> Text {
+  earlier = [
+    "2020-09-01 adviser okafor",
+    "2020-09-01 committee brandt mehta tanaka",
+    qualified,
+    "2023-04-12 exam proposal pass",
+  ]
+
+  report_from("2020-08-24", on, earlier[..] + entries)
+}
+
+const defended = "2026-12-10 exam defense pass"
+
+test "a waived part isn't offered and doesn't age, but its milestone's result does" {
+  waiver = "2024-08-26 waive qualifier mechanics"
+  waived = petitioner_on("2026-01-07", [waiver])
+  expect waived.contains("qualifier  mechanics waived, dynamics owed, design owed; open\n")
+  expect waived.contains("May attempt now: qualifier (attempt 1 of 2, only dynamics and design)")
+  expect waived.contains("Controlling deadline: 2026-08-26, in 231 days (qualifying")
+  expect not waived.contains("partial-pass")
+
+  passed =
+    petitioner_on("2026-06-01", [waiver, "2026-05-11 exam qualifier dynamics=pass design=pass"])
+  expect passed.contains("qualifier  passed on 2026-05-11")
+  expect passed.contains("2031-05-11  shelf-life")
+}
+
+test "a waiver needs the prerequisites, but no committee" {
+  proposal = "2024-08-26 waive proposal"
+  expect petitioner_on("2024-09-01", [proposal])
+    .ends_with("2024-08-26  proposal  waiver not counted: needs qualifier first\n")
+
+  both = petitioner_on("2024-09-01", [proposal, "2024-08-26 waive qualifier"])
+  expect both.starts_with("A: candidate\n")
+  expect both.contains("Controlling deadline: 2029-08-26, in 1,820 days (shelf-life")
+}
+
+test "waiving a stale result doesn't make an earlier exam count" {
+  report = candidate_on("2027-01-07", [defended, "2026-12-15 waive qualifier"])
+  expect report.starts_with("A: candidate\n")
+  expect report.contains("2031-12-15  shelf-life")
+  expect report.contains("2026-12-10  defense    not counted: needs qualifier first")
+  expect report.contains("May attempt now: defense (attempt 1 of 2)")
+}
+
+// Returns the line of the first mistake in a student's entries, which begin on line 2.
+fn mistaken_line(entries: [Str], handbook: Str = example_handbook) -> Int? {
+  _ = report_from("2024-08-26", "2027-01-07", entries, handbook) catch e { return e.line }
+  none
+}
+
+test "a petition that makes no sense is a mistake on its line" {
+  expect mistaken_line(["2026-02-02 waive qualifier statics"]) == 2
 }

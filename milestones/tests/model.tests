@@ -19,6 +19,9 @@ data Timer { kind: Kind, days: Int, of: Int, from: Text, to: Text, pauses: List<
 data Stop { first: Int, last: Int, of: Int, granted: Int? = none }
 data Exam { day: Int, of: Int, marks: List<Text>, voided_on: Int? }
 
+// A petition that's granted on `day`. A waiver with no parts is for all of them.
+data Waiver { day: Int, of: Int, parts: List<Int> }
+
 data History {
   attempts: Int,
   retires: Int,   // The last day on which the adviser `ito` is appointed.
@@ -28,6 +31,7 @@ data History {
   extensions: List<Stop> = [],
   exams: List<Exam> = [],
   met: List<(Int, Int, Int)> = [],  // The day, the milestone and the part.
+  waivers: List<Waiver> = [],
 }
 
 fn random_history(seed: u64) -> History {
@@ -74,7 +78,25 @@ fn random_history(seed: u64) -> History {
 
   for edit stop in history.leaves { stop.granted = random_grant(edit rng, stop) }
   for edit stop in history.extensions { stop.granted = random_grant(edit rng, stop) }
+  for _ in 0..[0, 4, 12][rng.below(3)] {
+    day = rng.below(70)
+    history.add_petition(edit rng, day)
+  }
+
   history
+}
+
+// Adds a random petition, unless that day already has one like it.
+fn History.add_petition(edit self, edit rng: random.Rng, day: Int) {
+  of = rng.below(3)
+  if not @waivers.any(other => other.day == day and other.of == of) {
+    parts = [0, 1][..part_counts[of]].filter(_ => rng.below(2) == 0)
+    @waivers.push(Waiver { day, of, parts })
+  }
+}
+
+fn History.drop_petitions_after(edit self, day: Int) {
+  @waivers.retain(waiver => waiver.day <= day)
 }
 
 fn random_grant(edit rng: random.Rng, stop: Stop) -> Int? {
@@ -146,6 +168,11 @@ fn History.records(self, seed: u64) -> Text {
   }
 
   for (day, of, part) in @met { lines.push("{date(day)} met m{of} p{part}") }
+  for waiver in @waivers {
+    parts = waiver.parts.map(part => " p{part}").join("")
+    lines.push("{date(waiver.day)} waive m{waiver.of}{parts}")
+  }
+
   for exam in @exams {
     var line = "{date(exam.day)} exam m{exam.of}"
     for part, mark in exam.marks {
@@ -182,6 +209,7 @@ data Model {
   used: List<Stop> = [],  // The extensions that have covered a day of a run that they apply to.
   dismissed_on: Int? = none,
   completed_on: Int? = none,
+  petitions: List<(Int, Text, Text)> = [],  // The day and subject of each, and what it did.
 }
 
 fn is_within(stops: [Stop], day: Int, of: [Int]) -> Bool {
@@ -232,7 +260,7 @@ fn History.start_run(self, timer: Int, part: Int, start: Int, today: Int) -> Run
   run
 }
 
-fn Model.has_passed(self, of: Int) -> Bool { @parts[of].all(mark => mark == "pass") }
+fn Model.has_passed(self, of: Int) -> Bool { @parts[of].all(mark => mark is "pass" | "waived") }
 fn Model.has_ended(self) -> Bool { @dismissed_on is not none or @completed_on is not none }
 
 fn Model.may_sit(self, of: Int, day: Int) -> Bool {
@@ -264,7 +292,7 @@ fn Model.settle(edit self, day: Int) {
         :probation | :dismissal =>
           part == 0 and @reached.has(timer.from) and not @reached.has(timer.to)
         :conditions => mark == "conditional"
-        :parts => mark != "fail" and not @has_passed(timer.of)
+        :parts => mark is "pass" | "conditional" and not @has_passed(timer.of)
         :result => part == 0 and @has_passed(timer.of) and not @reached.has(timer.to)
       }
 
@@ -300,6 +328,11 @@ fn Model.live(edit self, day: Int) {
 
   @settle(day)
   for of in 0..3 {
+    for waiver in @history.waivers.filter(each => each.day == day and each.of == of) {
+      @waive(waiver)
+      @settle(day)
+    }
+
     for exam in @history.exams.filter(each => each.day == day and each.of == of) {
       if exam.voided_on is some(voided_on) and voided_on <= @today { continue }
       if @may_sit(of, day) { @sit(exam) }
@@ -330,6 +363,23 @@ fn Model.sit(edit self, exam: Exam) {
   if has_counted { @attempts[exam.of] += 1 }
 }
 
+fn Model.waive(edit self, waiver: Waiver) {
+  may_waive = waiver.day >= admitted
+    and @dismissed_on is none
+    and [0, 1][..waiver.of].all(before => @has_passed(before))
+
+  var did = ""
+  for part in 0..part_counts[waiver.of] {
+    is_named = waiver.parts.is_empty() or waiver.parts.has(part)
+    if may_waive and is_named and @parts[waiver.of][part] is "fail" | "conditional" {
+      @parts[waiver.of][part] = "waived"
+      did.add(" p{part}")
+    }
+  }
+
+  @petitions.push((waiver.day, "m{waiver.of}", "waive{did}"))
+}
+
 data Summary {
   status: Text,
   is_on_probation: Bool,
@@ -340,6 +390,7 @@ data Summary {
   controlling: Int?,
   // An extension's clock, first day, missed deadline and fault.
   late: List<(Text, Int, Int, Text)>,
+  petitions: List<(Int, Text, Text)>,
 }
 
 fn Model.late_extensions(self) -> List<(Text, Int, Int, Text)> {
@@ -387,6 +438,7 @@ fn modeled(history: History, today: Int) -> Summary {
     dues: dues.sorted(),
     controlling: dues.map(((_, due)) => due).filter(due => due >= today).min(),
     late: model.late_extensions(),
+    petitions: model.petitions,
   }
 }
 
@@ -411,7 +463,23 @@ fn summary(standing: Standing) -> Summary {
     dues: standing.deadlines.map(each => (each.clock, each.rank())).sorted(),
     controlling: standing.controlling_deadline().map(each => each.rank()),
     late: standing.notes.filter_map(late_extension_in).sorted(),
+    petitions: standing.notes.filter_map(petition_in),
   }
+}
+
+// A petition that didn't count is just the word for its kind.
+fn petition_in(note: milestones.Note) -> (Int, Text, Text)? {
+  :petition(request, outcome) = note.remark else return none
+  kind = match request {
+    :waive(_, _) => "waive"
+  }
+
+  did = match outcome {
+    :waived(parts) => " {parts.join(" ")}"
+    :not_counted(_) | :nothing_to_waive => ""
+  }
+
+  (note.day, note.subject, "{kind}{did}")
 }
 
 fn late_extension_in(note: milestones.Note) -> (Text, Int, Int, Text)? {
@@ -424,6 +492,7 @@ fn mark_of(part: milestones.Part) -> Text {
     :owed => "fail"
     :conditional(_) => "conditional"
     :passed(_) => "pass"
+    :waived(_) => "waived"
   }
 }
 
@@ -587,6 +656,7 @@ test "the controlling deadline warns of dismissal just when missing it would bri
     var history = random_history(seed)
     history.exams.retain(exam => exam.day <= today and (exam.voided_on else today) <= today)
     history.met.retain(((day, _, _)) => day <= today)
+    history.drop_petitions_after(today)
     history.leaves.retain(stop => (stop.granted else today) <= today)
     history.extensions.retain(stop => (stop.granted else today) <= today)
     standing = replayed(history, today, seed)
