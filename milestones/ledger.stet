@@ -19,7 +19,7 @@ pub type Ledger {
 }
   claim @progress.items.size == @handbook.milestones.size
   claim every at, each in @progress.items {
-    each.attempt_limit == @handbook.milestones[at].attempt_limit
+    (each.attempt_limit is none) == (@handbook.milestones[at].attempt_limit is none)
       and each.parts.size == @handbook.milestones[at].parts.size
   }
 
@@ -35,9 +35,10 @@ pub type Action =
   | petition(Request)
 
 // Events are taken in this order. Within a day, a milestone comes after its prerequisites.
-pub fn Event.turn(self) -> (Day, Int) {
+pub fn Event.turn(self) -> (Day, Int, Int) {
   match @action {
-    :petition(:waive(id, _)) | :sit(id, _) | :meet_condition(id, _) => (@day, Int(id))
+    :petition(:allow(id)) => (@day, 0, Int(id))
+    :petition(:waive(id, _)) | :sit(id, _) | :meet_condition(id, _) => (@day, 1, Int(id))
   }
 }
 
@@ -219,6 +220,7 @@ fn Ledger.meet_condition(edit self, id: MilestoneId, part: Size, day: Day) {
 fn Ledger.hear(edit self, request: Request, day: Day) {
   (outcome, subject) = match request {
     :waive(id, parts) => (@waive(id, parts, day), @handbook.milestones[id].name)
+    :allow(id) => (@allow(id, day), @handbook.milestones[id].name)
   }
 
   @notes.push(Note { day, subject, remark: :petition(request, outcome) })
@@ -240,6 +242,14 @@ fn Ledger.waive(edit self, id: MilestoneId, named: [Text], day: Day) -> Outcome 
   if waived.is_empty() { return :nothing_to_waive }
   @update(id, progress, day)
   :waived(waived)
+}
+
+fn Ledger.allow(edit self, id: MilestoneId, day: Day) -> Outcome {
+  require Int(id) < @progress.items.size
+
+  if day < @admitted { return :not_counted(:not_admitted) }
+  if @progress[id].is_passed() { return :not_counted(:already_passed) }
+  :allowed(@progress[id].allow_attempt())
 }
 
 // Records a change to one milestone's progress, and what follows from it.

@@ -324,3 +324,47 @@ test "the notes say what each waiver did, or why it didn't count" {
     "2021-06-02 proposal waiver not counted: studies ended",
   ]
 }
+
+test "the notes say what each extra attempt did, or why it didn't count" {
+  events = [
+    "2020-08-31 allow qualifier",
+    "2020-09-01 allow proposal",
+    "2021-05-01 allow qualifier",
+    qualified,
+    "2021-05-02 allow qualifier",
+    "2021-05-02 allow proposal",
+  ]
+
+  expect report_on("2021-07-01", events).contains("May attempt now: proposal (attempt 1 of 4)")
+  expect notes_on("2021-07-01", events) == [
+    "2020-08-31 qualifier extra attempt not counted: not yet admitted",
+    "2020-09-01 proposal extra attempt raised the limit to 3",
+    "2021-05-01 qualifier extra attempt raised the limit to 3",
+    "2021-05-02 qualifier extra attempt not counted: already passed",
+    "2021-05-02 proposal extra attempt raised the limit to 4",
+  ]
+
+  // The qualifier has gone stale.
+  expect report_on("2024-05-02", events).contains("May attempt now: qualifier (attempt 1 of 2)")
+}
+
+test "an extra attempt takes away the warning of dismissal, and the dismissal" {
+  events = [
+    "2021-04-01 exam qualifier statics=fail dynamics=pass",
+    "2021-05-01 exam qualifier statics=conditional",
+    "2021-05-10 allow qualifier",
+  ]
+
+  expect report_on("2021-05-09", events)
+    .contains("condition on qualifier statics due, or dismissal)")
+  expect report_on("2021-05-10", events).contains("condition on qualifier statics due)")
+  expect report_on("2021-06-01", events).contains("qualifier (attempt 3 of 3, only statics)")
+}
+
+test "a limit can be raised as far as the largest number, and is refused after that" {
+  handbook = "milestone q\n  attempts {Int.max_value() - 1}\ncandidacy q"
+  once = "student A admitted 2020-09-01\n  2021-01-01 allow q"
+  standing = Department.read(handbook, once).standings(calendar.date(helpers.day("2021-01-01")))[0]
+  expect text(standing).contains("attempt 1 of {Int.max_value()}")
+  expect Department.read(handbook, "{once}\n  2021-01-02 allow q") fails InputError { line: 3, .. }
+}

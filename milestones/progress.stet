@@ -15,7 +15,7 @@ pub spec fn Part.sat_on(self) -> Day? {
 
 pub type Progress {
   pub readonly parts: List<Part>,
-  pub readonly attempt_limit: Count?,
+  pub readonly attempt_limit: Count?,  // This includes any extra attempts that were allowed.
   pub readonly attempts_used: Size = 0,
   pub readonly passed_on: Day? = none,
 }
@@ -92,6 +92,16 @@ internal fn Progress.waive(edit self, at: Size, day: Day) -> Bool {
   @parts[at] = :waived(day)
   @passed_on = passing_day(@parts, day)
   true
+}
+
+// Raises the limit by one attempt, and returns the new limit.
+internal fn Progress.allow_attempt(edit self) -> Count {
+  claim old @attempt_limit is some(limit) and result == limit + 1 and @attempt_limit == result
+  claim identical(self, Progress { ..old self, attempt_limit: @attempt_limit })
+
+  raised = 1 + (@attempt_limit else panic("only a milestone with a limit is allowed an attempt"))
+  @attempt_limit = raised
+  raised
 }
 
 // Clears a part's condition. Returns false if it has none that's open.

@@ -31,11 +31,13 @@ pub data Petition { day: Day, request: Request }
 
 pub type Request =
   | waive(MilestoneId, parts: List<Text>)  // It names no parts if it's for all of them.
+  | allow(MilestoneId)
 
 // A student can't have two such petitions on one day.
 fn Request.repeats(self, other: Request) -> Bool {
   match self {
     :waive(id, _) => other is :waive(same, _) and same == id
+    :allow(_) => other == self
   }
 }
 
@@ -195,10 +197,21 @@ fn Student.add(edit self, line: Line, handbook: Handbook) {
       parts = words[3..].map(part => milestone.parts[part_named(line, part, milestone)])
       @add_petition(line, Petition { day, request: :waive(id, parts) })
     }
+    [date, "allow", name] => {
+      day = line.day(date)
+      id = handbook.milestone_named(line, name)
+      limit = handbook.milestones[id].attempt_limit
+        else fail line.mistake("{name} has no limit on attempts")
+      if @petitions.count(each => each.request == :allow(id)) >= Int.max_value() - limit {
+        fail line.mistake("that's too many attempts to count, so give {name} no limit")
+      }
+
+      @add_petition(line, Petition { day, request: :allow(id) })
+    }
     else => fail line.mistake(
       "expected a date, and then adviser NAME, committee NAME..., leave KIND [granted DATE], "
         + "extension CLOCK... [granted DATE], exam MILESTONE MARK..., void MILESTONE DATE, "
-        + "met MILESTONE [PART] or waive MILESTONE [PART...]"
+        + "met MILESTONE [PART], waive MILESTONE [PART...] or allow MILESTONE"
     )
   }
 }

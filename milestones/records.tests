@@ -196,6 +196,10 @@ test "a petition is refused for an unknown name, or if that day has one like it"
   expect mistake_in(["2021-01-01 waive qualifier statics x"]) == "2: qualifier has no part called x"
   expect mistake_in(["2021-01-01 waive qualifier statics", "2021-01-01 waive qualifier dynamics"])
     == "3: there's already a line to waive qualifier that day"
+  expect mistake_in(["2021-01-01 allow x"]) == "2: no milestone called x has been declared"
+  expect mistake_in(["2021-01-01 allow defense"]) == "2: defense has no limit on attempts"
+  expect mistake_in(["2021-01-01 allow proposal", "2021-01-01 allow proposal"])
+    == "3: there's already a line to allow proposal that day"
 }
 
 test "petitions of different kinds, subjects or days don't clash" {
@@ -203,6 +207,9 @@ test "petitions of different kinds, subjects or days don't clash" {
     "2021-01-01 waive qualifier",
     "2021-01-02 waive qualifier",
     "2021-01-01 waive proposal",
+    "2021-01-01 allow proposal",
+    "2021-01-02 allow proposal",
+    "2021-01-01 allow qualifier",
   ]
 
   expect ana(petitions).petitions.size == petitions.size

@@ -13,11 +13,14 @@ import ./standing { MilestoneStanding, Note, Standing, has_expiry }
 pub fn standing_on(handbook: Handbook, student: Student, today: Day) -> Standing {
   claim result.milestones.size == handbook.milestones.size
 
-  // Nobody has used more attempts than the handbook allows, or is offered one that's over its
-  // limit.
+  // Nobody has used more attempts than the handbook's limit plus those allowed to them by today, or
+  // is offered one that's over that.
   claim every at, each in result.milestones {
     if handbook.milestones[at].attempt_limit is some(limit) {
-      each.progress.attempts_used + Int(each.obstacle is none) <= limit
+      each.progress.attempts_used + Int(each.obstacle is none)
+        <= limit + student.petitions.count(petition => {
+          petition.day <= today and petition.request is :allow(id) and Int(id) == at
+        })
     }
   }
 

@@ -197,12 +197,14 @@ fn request_text(request: Request) -> Text {
   match request {
     :waive(_, []) => "waiver"
     :waive(_, parts) => "waiver of {parts.join(" and ")}"
+    :allow(_) => "extra attempt"
   }
 }
 
 fn outcome_text(outcome: Outcome) -> Text {
   match outcome {
     :waived(parts) => "gave credit for {parts.join(" and ")}"
+    :allowed(limit) => "raised the limit to {limit}"
     :not_counted(obstacle) => "not counted: {obstacle_text(obstacle)}"
     :nothing_to_waive => "not counted: no such part was owed or conditional"
   }

@@ -1,5 +1,5 @@
 // Where a student stands on one day. This is what a replay returns.
-import ./calendar { Day }
+import ./calendar { Count, Day }
 import ./committee { Requirement }
 import ./deadlines { Deadline }
 import ./progress { Progress }
@@ -63,6 +63,7 @@ pub type Lateness = began | granted
 // What a petition did, or why it didn't count.
 pub type Outcome =
   | waived(parts: List<Text>)  // just those that were owed or conditional
+  | allowed(attempt_limit: Count)
   | not_counted(Obstacle)
   | nothing_to_waive
 

@@ -286,4 +286,8 @@ fn mistaken_line(entries: [Str], handbook: Str = example_handbook) -> Int? {
 
 test "a petition that makes no sense is a mistake on its line" {
   expect mistaken_line(["2026-02-02 waive qualifier statics"]) == 2
+
+  allow = "2026-02-02 allow qualifier"
+  expect mistaken_line([allow]) is none and mistaken_line([allow, allow]) == 3
+  expect mistaken_line([allow], example_handbook.replace("design\n  attempts 2", "design")) == 2
 }

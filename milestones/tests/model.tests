@@ -32,6 +32,7 @@ data History {
   exams: List<Exam> = [],
   met: List<(Int, Int, Int)> = [],  // The day, the milestone and the part.
   waivers: List<Waiver> = [],
+  allowances: List<(Int, Int)> = [],  // The day and the milestone of each extra attempt.
 }
 
 fn random_history(seed: u64) -> History {
@@ -89,14 +90,18 @@ fn random_history(seed: u64) -> History {
 // Adds a random petition, unless that day already has one like it.
 fn History.add_petition(edit self, edit rng: random.Rng, day: Int) {
   of = rng.below(3)
-  if not @waivers.any(other => other.day == day and other.of == of) {
-    parts = [0, 1][..part_counts[of]].filter(_ => rng.below(2) == 0)
-    @waivers.push(Waiver { day, of, parts })
+  match rng.below(3) {
+    0 => if not @waivers.any(other => other.day == day and other.of == of) {
+      parts = [0, 1][..part_counts[of]].filter(_ => rng.below(2) == 0)
+      @waivers.push(Waiver { day, of, parts })
+    }
+    else => @allowances.push_unique((day, of))
   }
 }
 
 fn History.drop_petitions_after(edit self, day: Int) {
   @waivers.retain(waiver => waiver.day <= day)
+  @allowances.retain(((granted, _)) => granted <= day)
 }
 
 fn random_grant(edit rng: random.Rng, stop: Stop) -> Int? {
@@ -168,6 +173,7 @@ fn History.records(self, seed: u64) -> Text {
   }
 
   for (day, of, part) in @met { lines.push("{date(day)} met m{of} p{part}") }
+  for (day, of) in @allowances { lines.push("{date(day)} allow m{of}") }
   for waiver in @waivers {
     parts = waiver.parts.map(part => " p{part}").join("")
     lines.push("{date(waiver.day)} waive m{waiver.of}{parts}")
@@ -203,6 +209,7 @@ data Model {
   today: Int,  // The date of the report.
   parts: List<List<Text>> = [["fail", "fail"], ["fail"], ["fail"]],
   attempts: List<Int> = [0, 0, 0],
+  extra: List<Int> = [0, 0, 0],
   reached: List<Text> = [],
   runs: List<Run> = [],
   missed: List<(Int, Int)> = [],  // Each timer that has run out, and its deadline.
@@ -272,13 +279,15 @@ fn Model.may_sit(self, of: Int, day: Int) -> Bool {
     and (of != 2 or has_adviser)
 }
 
+fn Model.is_out_of_attempts(self, of: Int) -> Bool {
+  @attempts[of] == @history.attempts + @extra[of] and @parts[of].has("fail")
+}
+
 // Starts and stops the clocks, and applies the limit on attempts.
 fn Model.settle(edit self, day: Int) {
   for of in 0..3 {
     if @has_passed(of) { @reached.push_unique("m{of}") }
-    if @attempts[of] == @history.attempts and @parts[of].has("fail") and not @has_ended() {
-      @dismissed_on = day
-    }
+    if @is_out_of_attempts(of) and not @has_ended() { @dismissed_on = day }
   }
 
   if day >= admitted { @reached.push_unique("admission") }
@@ -322,11 +331,16 @@ fn Model.live(edit self, day: Int) {
       :result => {
         @parts[timer.of].fill("fail")
         @attempts[timer.of] = 0
+        @extra[timer.of] = 0
       }
     }
   }
 
   @settle(day)
+  for of in 0..3 {
+    if @history.allowances.has((day, of)) { @allow(of, day) }
+  }
+
   for of in 0..3 {
     for waiver in @history.waivers.filter(each => each.day == day and each.of == of) {
       @waive(waiver)
@@ -380,11 +394,22 @@ fn Model.waive(edit self, waiver: Waiver) {
   @petitions.push((waiver.day, "m{waiver.of}", "waive{did}"))
 }
 
+fn Model.allow(edit self, of: Int, day: Int) {
+  var did = ""
+  if day >= admitted and not @has_passed(of) {
+    @extra[of] += 1
+    did = " {@history.attempts + @extra[of]}"
+  }
+
+  @petitions.push((day, "m{of}", "allow{did}"))
+}
+
 data Summary {
   status: Text,
   is_on_probation: Bool,
   parts: List<List<Text>>,
   attempts: List<Int>,
+  limits: List<Int?>,
   open: List<Text>,
   dues: List<(Text, Int)>,
   controlling: Int?,
@@ -431,6 +456,7 @@ fn modeled(history: History, today: Int) -> Summary {
     is_on_probation: dues.any(((_, due)) => due < today),
     parts: model.parts,
     attempts: model.attempts,
+    limits: model.extra.map(extra => some(history.attempts + extra)),
     open: [0, 1, 2]
       .filter(of => model.may_sit(of, today) and not is_within(leaves, today, [0, 1]))
       .filter(of => not history.exams.any(exam => exam.day == today and exam.of == of))
@@ -459,6 +485,7 @@ fn summary(standing: Standing) -> Summary {
     is_on_probation: standing.is_on_probation(),
     parts: standing.milestones.map(each => each.progress.parts.map(mark_of)),
     attempts: standing.milestones.map(each => each.progress.attempts_used),
+    limits: standing.milestones.map(each => each.progress.attempt_limit),
     open: standing.open_milestones().map(each => each.name),
     dues: standing.deadlines.map(each => (each.clock, each.rank())).sorted(),
     controlling: standing.controlling_deadline().map(each => each.rank()),
@@ -472,10 +499,12 @@ fn petition_in(note: milestones.Note) -> (Int, Text, Text)? {
   :petition(request, outcome) = note.remark else return none
   kind = match request {
     :waive(_, _) => "waive"
+    :allow(_) => "allow"
   }
 
   did = match outcome {
     :waived(parts) => " {parts.join(" ")}"
+    :allowed(limit) => " {limit}"
     :not_counted(_) | :nothing_to_waive => ""
   }
 
