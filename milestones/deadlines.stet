@@ -13,7 +13,11 @@ pub data Deadline {
   dismisses: Bool,  // Missing it ends the studies: by its terms, or since no attempt is left.
   started: Day,
   countdown: Countdown,
+  deferral: Deferral?,  // If one holds, the countdown is its own, and isn't from `started`.
 }
+
+// A new date for a run, and the day when it was granted.
+pub data Deferral { on: Day, due: Day } where on < due
 
 // What a missed deadline costs.
 pub type Stake =
@@ -23,7 +27,7 @@ pub type Stake =
   | result(MilestoneId)
 
 // The day that a deadline falls on, for comparing. One with no date comes after every day.
-pub fn Deadline.rank(self) -> Int { @countdown.due else (last_day + 1) }
+pub fn Deadline.rank(self) -> Int { @countdown.rank() }
 
 // Of two deadlines on the same day, the one that costs more comes first.
 pub fn Deadline.urgency(self) -> (Int, Bool, Int) {
@@ -56,8 +60,13 @@ pub fn controlling(deadlines: [Deadline], today: Day) -> Deadline? {
   deadlines.filter(deadline => deadline.rank() >= today).min_by(deadline => deadline.urgency())
 }
 
-// A clock that's running. When it's due depends on the student's leaves and extensions.
+// A clock that's running. When it's due depends on the student's stops and deferrals.
 pub data Run { clock: ClockId, subject: Text, stake: Stake, dismisses: Bool, started: Day }
+
+// A clock never starts twice in a day for the same stake, so this tells a run from any later one.
+pub data RunKey { clock: ClockId, stake: Stake, started: Day }
+
+pub fn Run.key(self) -> RunKey { RunKey { clock: @clock, stake: @stake, started: @started } }
 
 // Runs follow from the student's progress, so there's no list of them to keep up to date.
 pub fn runs(
@@ -134,23 +143,46 @@ fn runs_of(
   found
 }
 
-pub fn Run.deadline(self, handbook: Handbook, time_off: TimeOff) -> Deadline {
+// The deferrals are this run's, oldest first.
+pub fn Run.deadline(
+  self,
+  handbook: Handbook,
+  time_off: TimeOff,
+  deferrals: [Deferral],
+) -> Deadline {
   require Int(@clock) < handbook.clocks.size
-  claim result.clock == handbook.clocks[@clock].name
+
+  spec rules = handbook.clocks[@clock]
+
+  claim result.clock == rules.name and result.subject == @subject
   claim result.stake == @stake and result.dismisses == @dismisses and result.started == @started
 
-  // It's counted from the clock's own length, through the stops that apply to that clock.
-  claim if handbook.clocks[@clock].length.after(@started) is some(plain_due) {
-    result.countdown == @count_down(handbook.clocks[@clock], time_off, plain_due)
+  // The latest of its counts holds, and on a tie the oldest.
+  claim @own_count(rules, time_off).rank() <= result.rank()
+  claim every each in deferrals {
+    @deferred_count(each, rules, time_off).rank() <= result.rank()
+  }
+
+  claim if result.deferral is some(holding) {
+    result.countdown == @deferred_count(holding, rules, time_off)
+      and @own_count(rules, time_off).rank() < result.rank()
+      and any at, each in deferrals {
+        each == holding and every older in 0..at {
+          @deferred_count(deferrals[older], rules, time_off).rank() < result.rank()
+        }
+      }
   } else {
-    result.countdown.due is none
+    result.countdown == @own_count(rules, time_off)
   }
 
   terms = handbook.clocks[@clock]
-  countdown = if terms.length.after(@started) is some(plain_due) {
-    @count_down(terms, time_off, plain_due)
-  } else {
-    Countdown { due: none }
+  var countdown = @own_count(terms, time_off), deferral: Deferral? = none
+  for each in deferrals {
+    deferred = @deferred_count(each, terms, time_off)
+    if deferred.rank() > countdown.rank() {
+      countdown = deferred
+      deferral = each
+    }
   }
 
   Deadline {
@@ -160,7 +192,36 @@ pub fn Run.deadline(self, handbook: Handbook, time_off: TimeOff) -> Deadline {
     dismisses: @dismisses,
     started: @started,
     countdown,
+    deferral,
   }
+}
+
+internal fn Run.own_count(self, terms: ClockTerms, time_off: TimeOff) -> Countdown {
+  // It's counted from the clock's own length, through the stops that apply to that clock.
+  claim if terms.length.after(@started) is some(plain_due) {
+    result == @count_down(terms, time_off, plain_due)
+  } else {
+    result.due is none
+  }
+
+  plain_due = terms.length.after(@started) else return Countdown { due: none }
+  @count_down(terms, time_off, plain_due)
+}
+
+// A deferral is counted as a run of its own, so it has a fresh limit on extensions.
+internal fn Run.deferred_count(
+  self,
+  deferral: Deferral,
+  terms: ClockTerms,
+  time_off: TimeOff,
+) -> Countdown {
+  claim result.rank() >= deferral.due
+
+  Run { ..self, started: deferral.on }.count_down(
+    terms,
+    time_off.for_deferral(deferral.on),
+    deferral.due,
+  )
 }
 
 // Counts through the stops that were granted in time. Each may move the deadline far enough for

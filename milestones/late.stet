@@ -56,6 +56,7 @@ fn covers_a_day(extension: Extension, clock: Str, runs: [Deadline], until: Day) 
   runs.any(run => {
     first = max(extension.during.first, run.started + 1)
     run.clock == clock
+      and not (run.deferral is some(deferral) and extension.during.first <= deferral.on)
       and lateness(extension, run.countdown.due else last_day) is none
       and first <= min(extension.during.last, min(run.rank(), until))
   })

@@ -2,8 +2,8 @@
 // ledger never sees a leave or an extension, so those can only matter by moving a deadline.
 import ./calendar { Day }
 import ./committee { Changes }
-import ./deadlines { Deadline, Run }
-import ./handbook { Handbook, MilestoneId, Point }
+import ./deadlines { Deadline, Deferral, Run, RunKey }
+import ./handbook { ClockId, Handbook, MilestoneId, Point }
 import ./progress { Mark, Part, Progress, earned }
 import ./records { Request }
 import ./standing { Cause, Note, Obstacle, Outcome, Remark, Status, has_expiry }
@@ -14,6 +14,7 @@ pub type Ledger {
   pub readonly changes: read Changes,
   pub readonly progress: SideTable<MilestoneId, Progress>,
   pub readonly reached: Map<Point, Day> = Map(),  // The day when each point was first reached.
+  pub readonly deferrals: List<(RunKey, Deferral)> = [],
   pub readonly dismissal: (Day, Cause)? = none,
   pub readonly notes: List<Note> = [],
 }
@@ -38,7 +39,8 @@ pub type Action =
 pub fn Event.turn(self) -> (Day, Int, Int) {
   match @action {
     :petition(:allow(id)) => (@day, 0, Int(id))
-    :petition(:waive(id, _)) | :sit(id, _) | :meet_condition(id, _) => (@day, 1, Int(id))
+    :petition(:defer(clock, _)) => (@day, 1, Int(clock))
+    :petition(:waive(id, _)) | :sit(id, _) | :meet_condition(id, _) => (@day, 2, Int(id))
   }
 }
 
@@ -221,6 +223,7 @@ fn Ledger.hear(edit self, request: Request, day: Day) {
   (outcome, subject) = match request {
     :waive(id, parts) => (@waive(id, parts, day), @handbook.milestones[id].name)
     :allow(id) => (@allow(id, day), @handbook.milestones[id].name)
+    :defer(clock, due) => (@defer(clock, Deferral { on: day, due }), @handbook.clocks[clock].name)
   }
 
   @notes.push(Note { day, subject, remark: :petition(request, outcome) })
@@ -250,6 +253,14 @@ fn Ledger.allow(edit self, id: MilestoneId, day: Day) -> Outcome {
   if day < @admitted { return :not_counted(:not_admitted) }
   if @progress[id].is_passed() { return :not_counted(:already_passed) }
   :allowed(@progress[id].allow_attempt())
+}
+
+fn Ledger.defer(edit self, clock: ClockId, deferral: Deferral) -> Outcome {
+  if deferral.on < @admitted { return :not_counted(:not_admitted) }
+  runs = @unfinished_runs().filter(run => run.clock == clock)
+  if runs.is_empty() { return :clock_not_running }
+  @deferrals.append(runs.map(run => (run.key(), deferral)))
+  :deferred(runs.map(run => run.subject))
 }
 
 // Records a change to one milestone's progress, and what follows from it.
@@ -286,8 +297,17 @@ pub fn Ledger.runs(self) -> List<Run> {
     result.is_empty()
   }
 
-  if @dismissal is not none or @reached.has(:degree) { return [] }
-  deadlines.runs(@handbook, @progress, @reached)
+  if @dismissal is not none { [] } else { @unfinished_runs() }
+}
+
+// Returns the runs that are going or overdue. During a dismissal, they're as it left them.
+pub fn Ledger.unfinished_runs(self) -> List<Run> {
+  if @reached.has(:degree) { [] } else { deadlines.runs(@handbook, @progress, @reached) }
+}
+
+// Returns the deferrals that were granted for this run, oldest first.
+pub fn Ledger.deferrals_of(self, run: Run) -> List<Deferral> {
+  @deferrals.filter(each => each.0 == run.key()).map(each => each.1)
 }
 
 pub fn Ledger.status(self, today: Day) -> Status {

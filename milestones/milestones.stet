@@ -35,6 +35,8 @@ pub type Obstacle = standing.Obstacle
 pub type Requirement = committee.Requirement
 pub type Who = committee.Who
 pub type Deadline = deadlines.Deadline
+pub type Deferral = deadlines.Deferral
+pub type ClockId = handbook.ClockId
 pub type Stake = deadlines.Stake
 pub type Penalty = handbook.Penalty
 pub type Countdown = stops.Countdown

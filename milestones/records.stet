@@ -32,12 +32,14 @@ pub data Petition { day: Day, request: Request }
 pub type Request =
   | waive(MilestoneId, parts: List<Text>)  // It names no parts if it's for all of them.
   | allow(MilestoneId)
+  | defer(ClockId, due: Day)
 
 // A student can't have two such petitions on one day.
 fn Request.repeats(self, other: Request) -> Bool {
   match self {
     :waive(id, _) => other is :waive(same, _) and same == id
     :allow(_) => other == self
+    :defer(clock, _) => other is :defer(same, _) and same == clock
   }
 }
 
@@ -73,6 +75,17 @@ pub fn TimeOff.on_file(self, day: Day) -> TimeOff {
     leaves: @leaves.filter(each => (each.granted else day) <= day),
     extensions: @extensions.filter(each => (each.granted else day) <= day),
   }
+}
+
+// Returns what can stop the count of a deferral that's granted on this day.
+pub fn TimeOff.for_deferral(self, day: Day) -> TimeOff {
+  claim result.leaves == @leaves
+  claim every extension: Extension {
+    result.extensions.has(extension)
+      == (@extensions.has(extension) and extension.during.first > day)
+  }
+
+  TimeOff { leaves: @leaves, extensions: @extensions.filter(each => each.during.first > day) }
 }
 
 pub fn TimeOff.has_grant(self, after: Day, through: Day) -> Bool {
@@ -208,10 +221,19 @@ fn Student.add(edit self, line: Line, handbook: Handbook) {
 
       @add_petition(line, Petition { day, request: :allow(id) })
     }
+    [date, "defer", name, "to", new_date] => {
+      (day, clock, due) = (line.day(date), clock_named(line, name, handbook), line.day(new_date))
+      if due <= day {
+        fail line.mistake("a deferral's new date has to be after the day it's granted")
+      }
+
+      @add_petition(line, Petition { day, request: :defer(clock, due) })
+    }
     else => fail line.mistake(
       "expected a date, and then adviser NAME, committee NAME..., leave KIND [granted DATE], "
         + "extension CLOCK... [granted DATE], exam MILESTONE MARK..., void MILESTONE DATE, "
-        + "met MILESTONE [PART], waive MILESTONE [PART...] or allow MILESTONE"
+        + "met MILESTONE [PART], waive MILESTONE [PART...], allow MILESTONE "
+        + "or defer CLOCK to DATE"
     )
   }
 }
@@ -247,9 +269,14 @@ fn read_people(line: Line, names: [Str], handbook: Handbook) -> List<Text> {
 }
 
 fn extended(line: Line, name: Str, handbook: Handbook) -> ClockId {
+  clock = clock_named(line, name, handbook)
+  if handbook.clocks[clock].extension_limit == 0 { fail line.mistake("{name} can't be extended") }
+  clock
+}
+
+fn clock_named(line: Line, name: Str, handbook: Handbook) -> ClockId {
   at = handbook.clocks.find_where(clock => clock.name == name)
     else fail line.mistake("no clock called {name} has been declared")
-  if handbook.clocks[at].extension_limit == 0 { fail line.mistake("{name} can't be extended") }
   ClockId.at(handbook.clocks, at)
 }
 

@@ -200,6 +200,18 @@ test "a petition is refused for an unknown name, or if that day has one like it"
   expect mistake_in(["2021-01-01 allow defense"]) == "2: defense has no limit on attempts"
   expect mistake_in(["2021-01-01 allow proposal", "2021-01-01 allow proposal"])
     == "3: there's already a line to allow proposal that day"
+  expect mistake_in(["2021-01-01 defer x to 2022-01-01"])
+    == "2: no clock called x has been declared"
+  expect mistake_in([
+    "2021-01-01 defer fixed to 2022-01-01",
+    "2021-01-01 defer fixed to 2023-01-01",
+  ]) == "3: there's already a line to defer fixed that day"
+}
+
+test "a deferral's new date is after its own" {
+  expect mistake_in(["2021-01-02 defer fixed to {each("2021-01-01", "2021-01-02")}"])
+    == "2: a deferral's new date has to be after the day it's granted"
+  expect mistake_in(["2021-01-02 defer fixed to 2021-01-03"]) == "accepted"
 }
 
 test "petitions of different kinds, subjects or days don't clash" {
@@ -210,6 +222,9 @@ test "petitions of different kinds, subjects or days don't clash" {
     "2021-01-01 allow proposal",
     "2021-01-02 allow proposal",
     "2021-01-01 allow qualifier",
+    "2021-01-01 defer fixed to 2022-01-01",
+    "2021-01-02 defer fixed to 2022-01-01",
+    "2021-01-01 defer limit to 2022-01-01",
   ]
 
   expect ana(petitions).petitions.size == petitions.size

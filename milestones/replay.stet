@@ -2,7 +2,7 @@
 part laws/grants, laws/time_off, laws/voids
 
 import ./calendar { Day }
-import ./deadlines { Deadline, Run }
+import ./deadlines { Deadline, Deferral, Run }
 import ./handbook { Handbook, MilestoneId }
 import ./late { Stretch }
 import ./ledger { Event, Ledger }
@@ -62,7 +62,7 @@ fn standing_of(ledger: Ledger, past: [Stretch], student: Student, today: Day) ->
 
   // No clock that's running falls due between today and the controlling deadline.
   claim every run in ledger.runs() {
-    if run.deadline(ledger.handbook, student.time_off).countdown.due is some(due) and due >= today {
+    if deadline_of(run, ledger, student.time_off).countdown.due is some(due) and due >= today {
       result.controlling_deadline()?.countdown.due is some(next) and today <= next <= due
     }
   }
@@ -194,9 +194,13 @@ fn is_missed(deadline: Deadline, day: Day) -> Bool {
 
 fn running(ledger: Ledger, time_off: TimeOff) -> List<Deadline> {
   claim result.size == ledger.runs().size
-  claim every at, run in ledger.runs() { result[at] == run.deadline(ledger.handbook, time_off) }
+  claim every at, run in ledger.runs() { result[at] == deadline_of(run, ledger, time_off) }
 
-  ledger.runs().map(run => run.deadline(ledger.handbook, time_off))
+  ledger.runs().map(run => deadline_of(run, ledger, time_off))
+}
+
+fn deadline_of(run: Run, ledger: Ledger, time_off: TimeOff) -> Deadline {
+  run.deadline(ledger.handbook, time_off, ledger.deferrals_of(run))
 }
 
 fn by_urgency(take list: List<Deadline>) -> List<Deadline> {

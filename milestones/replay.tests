@@ -452,3 +452,19 @@ test "a waived part is owed again when its milestone's result goes stale" {
   expect ana(events, "2022-06-01", clock).dues() == "shelf qualifier 2022-06-01"
   expect ana(events, "2022-06-02", clock).milestones[0].progress.parts == [:owed, :owed]
 }
+
+test "a deferral ends with its run, and isn't passed on to the next" {
+  clocks = """
+    clock fixes 10 days for conditions of qualifier
+    clock fresh 30 days for parts of qualifier
+    """
+
+  events = [
+    "2021-05-01 exam qualifier statics=conditional",
+    "2021-05-02 defer fresh to 2022-01-01",
+    "2021-06-01 exam qualifier statics=pass dynamics=conditional",
+  ]
+
+  expect ana(events, "2021-05-02", clocks).dues().ends_with("fresh qualifier statics 2022-01-01")
+  expect ana(events, "2021-06-01", clocks).dues().contains("fresh qualifier statics 2021-07-01")
+}

@@ -156,7 +156,12 @@ fn deadline_text(deadline: Deadline, today: Day) -> Text {
 // Shows how the deadline was counted, so that the coordinator can check it.
 fn countdown_text(deadline: Deadline) -> Text {
   count = deadline.countdown
-  var out = "from {date(deadline.started)}"
+  var out = if deadline.deferral is some(deferral) {
+    "deferred on {date(deferral.on)} to {date(deferral.due)}"
+  } else {
+    "from {date(deadline.started)}"
+  }
+
   if count.due is none { return "{out}, with no end in sight" }
   if count.leave_days > 0 { out.add(", plus {days(count.leave_days)} of leave") }
   if count.extension_days > 0 { out.add(", plus {days(count.extension_days)} of extension") }
@@ -198,6 +203,7 @@ fn request_text(request: Request) -> Text {
     :waive(_, []) => "waiver"
     :waive(_, parts) => "waiver of {parts.join(" and ")}"
     :allow(_) => "extra attempt"
+    :defer(_, due) => "deferral to {date(due)}"
   }
 }
 
@@ -205,8 +211,10 @@ fn outcome_text(outcome: Outcome) -> Text {
   match outcome {
     :waived(parts) => "gave credit for {parts.join(" and ")}"
     :allowed(limit) => "raised the limit to {limit}"
+    :deferred(subjects) => "gave at least that long for {subjects.join(" and ")}"
     :not_counted(obstacle) => "not counted: {obstacle_text(obstacle)}"
     :nothing_to_waive => "not counted: no such part was owed or conditional"
+    :clock_not_running => "not counted: the clock wasn't running"
   }
 }
 

@@ -56,7 +56,7 @@ pub type Remark =
   | no_open_condition
   | expired(Deadline)
   | late_extension(first: Day, missed: Day, Lateness)  // The note's subject is the clock.
-  | petition(Request, Outcome)                         // The note's subject is the milestone.
+  | petition(Request, Outcome)  // The note's subject is the milestone or the clock.
 
 pub type Lateness = began | granted
 
@@ -64,8 +64,10 @@ pub type Lateness = began | granted
 pub type Outcome =
   | waived(parts: List<Text>)  // just those that were owed or conditional
   | allowed(attempt_limit: Count)
+  | deferred(subjects: List<Text>)  // What's at stake in each run that it applied to.
   | not_counted(Obstacle)
   | nothing_to_waive
+  | clock_not_running
 
 pub fn Standing.controlling_deadline(self) -> Deadline? { deadlines.controlling(@deadlines, @day) }
 

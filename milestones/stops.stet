@@ -17,6 +17,9 @@ pub data Countdown {
   refused_days: Int = 0,
 }
 
+// The day that a deadline falls on, for comparing. One with no date comes after every day.
+pub fn Countdown.rank(self) -> Int { @due else (last_day + 1) }
+
 // Counts down a clock that starts on `start`, and would run out on `plain_due` if it never stopped.
 // The first day that it counts is the one after `start`.
 //

@@ -286,8 +286,36 @@ fn mistaken_line(entries: [Str], handbook: Str = example_handbook) -> Int? {
 
 test "a petition that makes no sense is a mistake on its line" {
   expect mistaken_line(["2026-02-02 waive qualifier statics"]) == 2
+  expect mistaken_line(["2026-02-02 defer thesis to 2026-06-01"]) == 2
+  expect mistaken_line(["2026-02-02 defer qualifying to 2026-02-02"]) == 2
 
   allow = "2026-02-02 allow qualifier"
   expect mistaken_line([allow]) is none and mistaken_line([allow, allow]) == 3
   expect mistaken_line([allow], example_handbook.replace("design\n  attempts 2", "design")) == 2
+}
+
+test "a deferral to an earlier date leaves the deadline as it was" {
+  expect petitioner_on("2026-06-01", ["2026-05-01 defer qualifying to 2026-06-30"])
+    .contains("2026-08-26  qualifying  qualifier due, or dismissal; from 2024-08-26\n")
+}
+
+test "a deferral keeps a result good, but doesn't bring back one that went stale" {
+  expect candidate_on("2027-01-07", [defended, "2026-04-01 defer shelf-life to 2027-05-31"])
+    .starts_with("A: completed on 2026-12-10\n")
+
+  late = candidate_on("2027-01-07", [defended, "2026-05-11 defer shelf-life to 2027-05-31"])
+  expect late.starts_with("A: candidacy lapsed\n")
+  expect late.contains("2026-05-11  shelf-life  deferral to 2027-05-31 not counted")
+}
+
+test "only an extension that begins after a deferral moves it, with a fresh limit" {
+  entries = [
+    "2027-08-25..2028-08-23 extension time-limit",
+    "2028-06-01 defer time-limit to 2028-12-15",
+  ]
+
+  deferred = "time-limit  degree due, or dismissal; deferred on 2028-06-01 to 2028-12-15"
+  expect candidate_on("2028-07-01", entries).contains("2028-12-15  {deferred}\n")
+  expect candidate_on("2028-07-01", entries + ["2028-10-01..2028-10-20 extension time-limit"])
+    .contains("2029-01-04  {deferred}, plus 20 days of extension\n")
 }

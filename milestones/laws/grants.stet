@@ -255,7 +255,7 @@ proof fn same_runs_are_missed(ledger: Ledger, fewer: TimeOff, more: TimeOff, day
     prove every at, run in ledger.runs() {
       one[at] == other[at] or day <= one[at].rank() <= other[at].rank()
     } by {
-      missed_run_stays_missed(run, ledger.handbook, fewer, more, day)
+      missed_run_stays_missed(run, ledger.handbook, ledger.deferrals_of(run), fewer, more, day)
     }
 
     filters_agree(one, other, each => is_missed(each, day))
@@ -265,17 +265,18 @@ proof fn same_runs_are_missed(ledger: Ledger, fewer: TimeOff, more: TimeOff, day
 proof fn missed_run_stays_missed(
   run: Run,
   handbook: Handbook,
+  deferrals: [Deferral],
   fewer: TimeOff,
   more: TimeOff,
   day: Day,
 ) {
   require adds_grants(fewer, more, day), Int(run.clock) < handbook.clocks.size
-  claim if run.deadline(handbook, fewer) returns one
-      and run.deadline(handbook, more) returns other {
+  claim if run.deadline(handbook, fewer, deferrals) returns one
+      and run.deadline(handbook, more, deferrals) returns other {
     one == other or day <= one.rank() <= other.rank()
   }
 
-  run_is_postponed(run, handbook, fewer, more)
+  run_is_postponed(run, handbook, deferrals, fewer, more)
 }
 
 proof fn narrower_filter_wins<T: Exact>(xs: [T], wide: fn(T) -> Bool, narrow: fn(T) -> Bool) {

@@ -152,15 +152,21 @@ proof fn every_run_is_postponed(ledger: Ledger, fewer: TimeOff, more: TimeOff) {
 
   if running(ledger, fewer) returns sooner and running(ledger, more) returns later {
     prove every at, run in ledger.runs() { is_postponed(sooner[at], later[at]) } by {
-      run_is_postponed(run, ledger.handbook, fewer, more)
+      run_is_postponed(run, ledger.handbook, ledger.deferrals_of(run), fewer, more)
     }
   }
 }
 
-proof fn run_is_postponed(run: Run, handbook: Handbook, fewer: TimeOff, more: TimeOff) {
+proof fn run_is_postponed(
+  run: Run,
+  handbook: Handbook,
+  deferrals: [Deferral],
+  fewer: TimeOff,
+  more: TimeOff,
+) {
   require adds_to(fewer, more), Int(run.clock) < handbook.clocks.size
-  claim if run.deadline(handbook, fewer) returns sooner
-      and run.deadline(handbook, more) returns later {
+  claim if run.deadline(handbook, fewer, deferrals) returns sooner
+      and run.deadline(handbook, more, deferrals) returns later {
     is_postponed(sooner, later)
   }
 

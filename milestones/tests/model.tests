@@ -21,6 +21,7 @@ data Exam { day: Int, of: Int, marks: List<Text>, voided_on: Int? }
 
 // A petition that's granted on `day`. A waiver with no parts is for all of them.
 data Waiver { day: Int, of: Int, parts: List<Int> }
+data Deferral { day: Int, of: Int, due: Int }
 
 data History {
   attempts: Int,
@@ -33,6 +34,7 @@ data History {
   met: List<(Int, Int, Int)> = [],  // The day, the milestone and the part.
   waivers: List<Waiver> = [],
   allowances: List<(Int, Int)> = [],  // The day and the milestone of each extra attempt.
+  deferrals: List<Deferral> = [],
 }
 
 fn random_history(seed: u64) -> History {
@@ -90,18 +92,25 @@ fn random_history(seed: u64) -> History {
 // Adds a random petition, unless that day already has one like it.
 fn History.add_petition(edit self, edit rng: random.Rng, day: Int) {
   of = rng.below(3)
-  match rng.below(3) {
+  match rng.below(if @timers.is_empty() { 3 } else { 7 }) {
     0 => if not @waivers.any(other => other.day == day and other.of == of) {
       parts = [0, 1][..part_counts[of]].filter(_ => rng.below(2) == 0)
       @waivers.push(Waiver { day, of, parts })
     }
-    else => @allowances.push_unique((day, of))
+    1 | 2 => @allowances.push_unique((day, of))
+    else => {
+      timer = rng.below(@timers.size)
+      if not @deferrals.any(other => other.day == day and other.of == timer) {
+        @deferrals.push(Deferral { day, of: timer, due: day + 1 + rng.below(30) })
+      }
+    }
   }
 }
 
 fn History.drop_petitions_after(edit self, day: Int) {
   @waivers.retain(waiver => waiver.day <= day)
   @allowances.retain(((granted, _)) => granted <= day)
+  @deferrals.retain(deferral => deferral.day <= day)
 }
 
 fn random_grant(edit rng: random.Rng, stop: Stop) -> Int? {
@@ -174,6 +183,10 @@ fn History.records(self, seed: u64) -> Text {
 
   for (day, of, part) in @met { lines.push("{date(day)} met m{of} p{part}") }
   for (day, of) in @allowances { lines.push("{date(day)} allow m{of}") }
+  for each in @deferrals {
+    lines.push("{date(each.day)} defer c{each.of} to {date(each.due)}")
+  }
+
   for waiver in @waivers {
     parts = waiver.parts.map(part => " p{part}").join("")
     lines.push("{date(waiver.day)} waive m{waiver.of}{parts}")
@@ -194,9 +207,11 @@ fn History.records(self, seed: u64) -> Text {
   "student A admitted {date(admitted)}\n {lines.join("\n ")}"
 }
 
+// A deferral is a run of its own, which goes on beside the older ones of its timer and part.
 data Run {
   timer: Int,
   part: Int,
+  deferral: Deferral?,
   days_left: Int,
   leaves: List<Stop>,  // These are the stops that apply to this run.
   extensions: List<Stop>,
@@ -249,22 +264,45 @@ fn Run.due(self, history: History, today: Int) -> Int {
 }
 
 // Starts a run, and takes in each day's grants up to `today` unless its deadline had gone by.
-fn History.start_run(self, timer: Int, part: Int, start: Int, today: Int) -> Run {
+fn History.start_run(
+  self,
+  timer: Int,
+  part: Int,
+  start: Int,
+  today: Int,
+  deferral: Deferral? = none,
+) -> Run {
+  extensions = @extensions.filter(stop => deferral is none or stop.first > start)
   var run = Run {
     timer,
     part,
-    days_left: @timers[timer].days,
+    deferral,
+    days_left: if deferral is some(each) { each.due - start } else { @timers[timer].days },
     leaves: @leaves.filter(stop => stop.granted is none),
-    extensions: @extensions.filter(stop => stop.granted is none),
+    extensions: extensions.filter(stop => stop.granted is none),
   }
 
-  for day in Set.of((@leaves + @extensions).filter_map(stop => stop.granted)).keys().sorted() {
+  for day in Set.of((@leaves + extensions).filter_map(stop => stop.granted)).keys().sorted() {
     if day > today or day > run.due(self, start) { continue }
     run.leaves.append(@leaves.filter(stop => stop.granted == day))
-    run.extensions.append(@extensions.filter(stop => stop.granted == day))
+    run.extensions.append(extensions.filter(stop => stop.granted == day))
   }
 
   run
+}
+
+// Returns the run that holds for each timer and part, of runs that have been ticked through `day`.
+fn Model.holding(self, day: Int) -> List<Run> {
+  var found = List<Run>()
+  for run in @runs {
+    if found.find_where(other => other.timer == run.timer and other.part == run.part) is some(at) {
+      if run.due(@history, day) > found[at].due(@history, day) { found[at] = run }
+    } else {
+      found.push(run)
+    }
+  }
+
+  found
 }
 
 fn Model.has_passed(self, of: Int) -> Bool { @parts[of].all(mark => mark is "pass" | "waived") }
@@ -305,18 +343,19 @@ fn Model.settle(edit self, day: Int) {
         :result => part == 0 and @has_passed(timer.of) and not @reached.has(timer.to)
       }
 
-      if not is_running or @has_ended() { continue }
-      going = @runs.first_where(run => run.timer == at and run.part == part)
-      runs.push(going else @history.start_run(at, part, day, @today))
+      if not is_running or @completed_on is not none { continue }
+      going = @runs.filter(run => run.timer == at and run.part == part)
+      runs.append(
+        if going.is_empty() { [@history.start_run(at, part, day, @today)] } else { going }
+      )
     }
   }
 
   @runs = runs
 }
 
-fn Model.live(edit self, day: Int) {
-  for edit run in @runs { run.tick(@history, day) }
-  for run in @runs {
+fn Model.expire(edit self, day: Int) {
+  for run in @holding(day) {
     due = run.missed else {
       @used.append(run.extensions_on(day))
       continue
@@ -337,8 +376,20 @@ fn Model.live(edit self, day: Int) {
   }
 
   @settle(day)
+}
+
+fn Model.live(edit self, day: Int) {
+  if @dismissed_on is none {
+    for edit run in @runs { run.tick(@history, day) }
+    @expire(day)
+  }
+
   for of in 0..3 {
     if @history.allowances.has((day, of)) { @allow(of, day) }
+  }
+
+  for deferral in @history.deferrals.filter(each => each.day == day).sorted_by(each => each.of) {
+    @defer(deferral)
   }
 
   for of in 0..3 {
@@ -404,6 +455,21 @@ fn Model.allow(edit self, of: Int, day: Int) {
   @petitions.push((day, "m{of}", "allow{did}"))
 }
 
+fn Model.defer(edit self, deferral: Deferral) {
+  runs = @runs.filter(run => run.timer == deferral.of and run.deferral is none)
+  for run in runs {
+    @runs.push(@history.start_run(run.timer, run.part, deferral.day, @today, deferral))
+  }
+
+  did = if runs.is_empty() { "" } else { " {runs.size}" }
+  @petitions.push((deferral.day, "c{deferral.of}", "defer{did}"))
+}
+
+// Returns the runs that a report lists.
+fn Model.listed(self) -> List<Run> {
+  if @has_ended() { [] } else { @holding(@today) }
+}
+
 data Summary {
   status: Text,
   is_on_probation: Bool,
@@ -412,6 +478,7 @@ data Summary {
   limits: List<Int?>,
   open: List<Text>,
   dues: List<(Text, Int)>,
+  deferred: List<(Text, Int, Int)>,  // The clock and both dates of each deferral that holds.
   controlling: Int?,
   // An extension's clock, first day, missed deadline and fault.
   late: List<(Text, Int, Int, Text)>,
@@ -420,7 +487,7 @@ data Summary {
 
 fn Model.late_extensions(self) -> List<(Text, Int, Int, Text)> {
   var used = copy @used, late = List<(Text, Int, Int, Text)>()
-  for run in @runs {
+  for run in @listed() {
     for day in @today + 1..=run.due(@history, @today) { used.append(run.extensions_on(day)) }
   }
 
@@ -442,7 +509,7 @@ fn modeled(history: History, today: Int) -> Summary {
   var model = Model { history, today }
   for day in 0..=today { model.live(day) }
 
-  dues = model.runs.map(run => ("c{run.timer}", run.due(history, today)))
+  dues = model.listed().map(run => ("c{run.timer}", run.due(history, today)))
 
   var status = if model.reached.has("candidacy") { "lapsed" } else { "precandidate" }
   if model.has_passed(0) and model.has_passed(1) { status = "candidate" }
@@ -462,6 +529,9 @@ fn modeled(history: History, today: Int) -> Summary {
       .filter(of => not history.exams.any(exam => exam.day == today and exam.of == of))
       .map(of => "m{of}"),
     dues: dues.sorted(),
+    deferred: model.listed()
+      .filter_map(run => run.deferral.map(each => ("c{each.of}", each.day, each.due)))
+      .sorted(),
     controlling: dues.map(((_, due)) => due).filter(due => due >= today).min(),
     late: model.late_extensions(),
     petitions: model.petitions,
@@ -488,10 +558,16 @@ fn summary(standing: Standing) -> Summary {
     limits: standing.milestones.map(each => each.progress.attempt_limit),
     open: standing.open_milestones().map(each => each.name),
     dues: standing.deadlines.map(each => (each.clock, each.rank())).sorted(),
+    deferred: standing.deadlines.filter_map(deferral_in).sorted(),
     controlling: standing.controlling_deadline().map(each => each.rank()),
     late: standing.notes.filter_map(late_extension_in).sorted(),
     petitions: standing.notes.filter_map(petition_in),
   }
+}
+
+fn deferral_in(deadline: milestones.Deadline) -> (Text, Int, Int)? {
+  deferral = try deadline.deferral
+  (deadline.clock, deferral.on, deferral.due)
 }
 
 // A petition that didn't count is just the word for its kind.
@@ -500,12 +576,14 @@ fn petition_in(note: milestones.Note) -> (Int, Text, Text)? {
   kind = match request {
     :waive(_, _) => "waive"
     :allow(_) => "allow"
+    :defer(_, _) => "defer"
   }
 
   did = match outcome {
     :waived(parts) => " {parts.join(" ")}"
     :allowed(limit) => " {limit}"
-    :not_counted(_) | :nothing_to_waive => ""
+    :deferred(subjects) => " {subjects.size}"
+    :not_counted(_) | :nothing_to_waive | :clock_not_running => ""
   }
 
   (note.day, note.subject, "{kind}{did}")
@@ -637,6 +715,7 @@ test "a grant changes nothing that happened before it, and on its day brings no 
       ..was,
       open: now.open,
       dues: now.dues,
+      deferred: now.deferred,
       controlling: now.controlling,
       late: now.late,
     }
