@@ -34,13 +34,15 @@ pub type Action =
   | sit(MilestoneId, marks: List<Mark?>)
   | meet_condition(MilestoneId, part: Size)
   | petition(Request)
+  | review_dismissal
 
 // Events are taken in this order. Within a day, a milestone comes after its prerequisites.
 pub fn Event.turn(self) -> (Day, Int, Int) {
   match @action {
     :petition(:allow(id)) => (@day, 0, Int(id))
     :petition(:defer(clock, _)) => (@day, 1, Int(clock))
-    :petition(:waive(id, _)) | :sit(id, _) | :meet_condition(id, _) => (@day, 2, Int(id))
+    :review_dismissal => (@day, 2, 0)
+    :petition(:waive(id, _)) | :sit(id, _) | :meet_condition(id, _) => (@day, 3, Int(id))
   }
 }
 
@@ -55,6 +57,8 @@ pub fn Ledger.new(handbook: Handbook, admitted: Day, changes: Changes, today: Da
   ledger
 }
 
+// A dismissal mustn't be reviewed while the clock that brought it is overdue, which only the caller
+// can tell.
 pub fn Ledger.enter(edit self, event: Event) {
   claim if event.action is :sit(id, _) | :meet_condition(id, _) { @differs_only_at(old self, id) }
   claim if event.action is :sit(id, marks) and (old self).would_count(id, marks, event.day) {
@@ -76,6 +80,7 @@ pub fn Ledger.enter(edit self, event: Event) {
     :sit(id, marks) => @sit(id, marks, event.day)
     :meet_condition(id, part) => @meet_condition(id, part, event.day)
     :petition(request) => @hear(request, event.day)
+    :review_dismissal => @review_dismissal(event.day)
   }
 }
 
@@ -100,7 +105,10 @@ pub fn Ledger.expire(edit self, deadline: Deadline, day: Day) {
     (@dismissal is not none) == deadlines.ends_studies(deadline.stake, old @progress)
   }
 
-  @notes.push(Note { day, subject: deadline.subject, remark: :expired(deadline) })
+  // Of two clocks that dismissed together, one can still be overdue when that dismissal is lifted.
+  note = Note { day, subject: deadline.subject, remark: :expired(deadline) }
+  if deadline.stake is :goal(_) { @notes.push_unique(note) } else { @notes.push(note) }
+
   match deadline.stake {
     :goal(_) => @dismiss(day, :out_of_time(deadline))
     :condition(id, part) | :part(id, part) => {
@@ -261,6 +269,20 @@ fn Ledger.defer(edit self, clock: ClockId, deferral: Deferral) -> Outcome {
   if runs.is_empty() { return :clock_not_running }
   @deferrals.append(runs.map(run => (run.key(), deferral)))
   :deferred(runs.map(run => run.subject))
+}
+
+// Lifts a dismissal, unless a part is still owed without an attempt for it.
+fn Ledger.review_dismissal(edit self, day: Day) {
+  (dismissed_on, cause) = @dismissal else return
+  if @progress.items.any(each => each.owes_a_part() and not each.has_attempts_left()) { return }
+
+  subject = match cause {
+    :out_of_attempts(milestone) => milestone
+    :out_of_time(missed) => missed.clock
+  }
+
+  @notes.push(Note { day, subject, remark: :dismissal_lifted(dismissed_on, cause) })
+  @dismissal = none
 }
 
 // Records a change to one milestone's progress, and what follows from it.

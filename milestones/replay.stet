@@ -102,6 +102,8 @@ fn events_through(student: Student, today: Day) -> List<Event> {
   petitions = student.petitions_through(today)
     .map(petition => Event { day: petition.day, action: :petition(petition.request) })
 
+  reviews = petitions.map(petition => Event { day: petition.day, action: :review_dismissal })
+
   sittings = student.sittings.entry_list()
     .filter(entry => entry.value.voided_by(today) is none)
     .map(entry => Event { day: entry.key.0, action: :sit(entry.key.1, entry.value.marks) })
@@ -110,7 +112,7 @@ fn events_through(student: Student, today: Day) -> List<Event> {
     .sorted_by(met => met.part)
     .map(met => Event { day: met.day, action: :meet_condition(met.milestone, met.part) })
 
-  (petitions + sittings + conditions)
+  (petitions + reviews + sittings + conditions)
     .filter(event => event.day <= today)
     .sorted_by(event => event.turn())
 }
@@ -130,14 +132,25 @@ fn replay(take start: Ledger, events: [Event], time_off: TimeOff, today: Day) ->
     invariant if comes_from(old start, events) { comes_from(ledger, events) }
 
     pass_time(edit ledger, edit past, time_off, event.day)
-    ledger.enter(event)
+    if event.action is not :review_dismissal or not is_out_of_time(ledger, time_off, event.day) {
+      ledger.enter(event)
+    }
   }
 
   pass_time(edit ledger, edit past, time_off, today)
   Replayed { ledger, past }
 }
 
+// Returns true if a clock dismissed the student, and is still overdue on this day.
+fn is_out_of_time(ledger: Ledger, time_off: TimeOff, day: Day) -> Bool {
+  some((_, :out_of_time(missed))) = ledger.dismissal else return false
+  ledger.unfinished_runs()
+    .map(run => deadline_of(run, ledger, time_off))
+    .any(each => each.clock == missed.clock and each.rank() < day)
+}
+
 // Applies each deadline that fell before this day, in order, since one expiry can end other clocks.
+// Once a dismissal is lifted, those include the ones that went by during it.
 fn pass_time(edit ledger: Ledger, edit past: List<Stretch>, time_off: TimeOff, day: Day) {
   claim identical(ledger.handbook, old ledger.handbook)
     and identical(ledger.changes, old ledger.changes)

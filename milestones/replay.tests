@@ -468,3 +468,61 @@ test "a deferral ends with its run, and isn't passed on to the next" {
   expect ana(events, "2021-05-02", clocks).dues().ends_with("fresh qualifier statics 2022-01-01")
   expect ana(events, "2021-06-01", clocks).dues().contains("fresh qualifier statics 2021-07-01")
 }
+
+fn Standing.liftings(self) -> List<Day> {
+  @notes.filter(note => note.remark is :dismissal_lifted(_, _)).map(note => note.day)
+}
+
+test "a dismissal is lifted only when there's both time and an attempt" {
+  clocks = """
+    clock qualifying 12 months from admission to qualifier else dismissal
+    clock fixes 30 days for conditions of qualifier
+    """
+
+  // The condition on the last attempt lapses on the day when the clock runs out.
+  events = [
+    partial,
+    "2021-08-02 exam qualifier dynamics=conditional",
+    "2021-10-01 defer qualifying to 2021-10-31",
+    "2021-10-01 allow proposal",
+    "2021-11-01 allow qualifier",
+    "2021-12-01 defer qualifying to 2021-12-31",
+  ]
+
+  before = ana(events, "2021-11-30", clocks)
+  expect before.status is :dismissed(on, :out_of_time(_)) and on == day("2021-09-02")
+  expect before.liftings().is_empty()
+
+  after = ana(events, "2021-12-01", clocks)
+  expect after.open_names() == ["qualifier"] and after.liftings() == [day("2021-12-01")]
+}
+
+test "of two clocks that dismissed together, the one that isn't deferred dismisses again" {
+  clocks = """
+    clock first 1 year from admission to qualifier else dismissal
+    clock second 12 months from admission to degree else dismissal
+    """
+
+  events = ["2021-10-01 defer first to 2022-01-01", "2021-11-01 defer second to 2022-01-01"]
+  again = ana(events, "2021-10-01", clocks)
+  expect again.status is :dismissed(on, :out_of_time(missed))
+    and on == day("2021-09-02")
+    and missed.clock == "second"
+  expect again.remarks() is [:expired(_), :expired(_), :petition(_, _), :dismissal_lifted(_, _)]
+  expect ana(events, "2021-11-01", clocks).status == :precandidate
+}
+
+test "a sitting counts on the day when a dismissal is lifted, but a condition met in it doesn't" {
+  events = [
+    "2021-05-01 exam qualifier statics=conditional dynamics=fail",
+    "2021-06-01 exam qualifier dynamics=fail",
+    "2021-06-15 met qualifier statics",
+    "2021-07-01 exam qualifier dynamics=pass",
+    "2021-07-01 allow qualifier",
+  ]
+
+  after = ana(events, "2021-07-01")
+  expect after.milestones[0].progress.parts
+    == [:conditional(day("2021-05-01")), :passed(day("2021-07-01"))]
+  expect after.status == :precandidate and after.attempts() == [3, 0, 0]
+}

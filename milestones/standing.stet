@@ -57,6 +57,7 @@ pub type Remark =
   | expired(Deadline)
   | late_extension(first: Day, missed: Day, Lateness)  // The note's subject is the clock.
   | petition(Request, Outcome)  // The note's subject is the milestone or the clock.
+  | dismissal_lifted(dismissed_on: Day, Cause)
 
 pub type Lateness = began | granted
 

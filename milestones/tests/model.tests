@@ -230,6 +230,10 @@ data Model {
   missed: List<(Int, Int)> = [],  // Each timer that has run out, and its deadline.
   used: List<Stop> = [],  // The extensions that have covered a day of a run that they apply to.
   dismissed_on: Int? = none,
+  dismissed_by: Int? = none,      // The timer, if it wasn't for want of attempts.
+  lifted: List<(Int, Int)> = [],  // The day when each dismissal was lifted, and the date it had.
+  // The last day that the runs have lived through, which lags during a dismissal.
+  ticked: Int = -1,
   completed_on: Int? = none,
   petitions: List<(Int, Text, Text)> = [],  // The day and subject of each, and what it did.
 }
@@ -240,6 +244,7 @@ fn is_within(stops: [Stop], day: Int, of: [Int]) -> Bool {
 
 fn Run.tick(edit self, history: History, day: Int) {
   timer = history.timers[@timer]
+  if @deferral is some(deferral) and day <= deferral.day { return }
   if @missed is not none or is_within(@leaves, day, timer.pauses) { return }
   if is_within(@extensions, day, [@timer]) and @extended < timer.limit {
     @extended += 1
@@ -365,8 +370,14 @@ fn Model.expire(edit self, day: Int) {
     timer = @history.timers[run.timer]
     match timer.kind {
       :probation => {}
-      :dismissal => @dismissed_on = day
-      :conditions | :parts => @parts[timer.of][run.part] = "fail"
+      :dismissal => if @dismissed_on is none {
+        @dismissed_on = day
+        @dismissed_by = run.timer
+      }
+      :conditions | :parts => {
+        @parts[timer.of][run.part] = "fail"
+        if @is_out_of_attempts(timer.of) { @dismissed_on = day }
+      }
       :result => {
         @parts[timer.of].fill("fail")
         @attempts[timer.of] = 0
@@ -378,12 +389,30 @@ fn Model.expire(edit self, day: Int) {
   @settle(day)
 }
 
-fn Model.live(edit self, day: Int) {
-  if @dismissed_on is none {
-    for edit run in @runs { run.tick(@history, day) }
-    @expire(day)
+fn Model.tick_through(edit self, day: Int) {
+  while @dismissed_on is none and @ticked < day {
+    @ticked += 1
+    for edit run in @runs { run.tick(@history, @ticked) }
+    @expire(@ticked)
   }
+}
 
+// This is tried every day, and not just when there's a petition.
+fn Model.lift(edit self, day: Int) {
+  dismissed_on = @dismissed_on else return
+  is_overdue =
+    @holding(@ticked).any(run => @dismissed_by == run.timer and run.due(@history, @ticked) < day)
+  if is_overdue or [0, 1, 2].any(of => @is_out_of_attempts(of)) { return }
+
+  @lifted.push((day, dismissed_on))
+  @dismissed_on = none
+  @dismissed_by = none
+  @expire(@ticked)
+  @tick_through(day)
+}
+
+fn Model.live(edit self, day: Int) {
+  @tick_through(day)
   for of in 0..3 {
     if @history.allowances.has((day, of)) { @allow(of, day) }
   }
@@ -392,6 +421,7 @@ fn Model.live(edit self, day: Int) {
     @defer(deferral)
   }
 
+  @lift(day)
   for of in 0..3 {
     for waiver in @history.waivers.filter(each => each.day == day and each.of == of) {
       @waive(waiver)
@@ -483,6 +513,7 @@ data Summary {
   // An extension's clock, first day, missed deadline and fault.
   late: List<(Text, Int, Int, Text)>,
   petitions: List<(Int, Text, Text)>,
+  lifted: List<(Int, Int)>,
 }
 
 fn Model.late_extensions(self) -> List<(Text, Int, Int, Text)> {
@@ -535,6 +566,7 @@ fn modeled(history: History, today: Int) -> Summary {
     controlling: dues.map(((_, due)) => due).filter(due => due >= today).min(),
     late: model.late_extensions(),
     petitions: model.petitions,
+    lifted: model.lifted,
   }
 }
 
@@ -562,12 +594,18 @@ fn summary(standing: Standing) -> Summary {
     controlling: standing.controlling_deadline().map(each => each.rank()),
     late: standing.notes.filter_map(late_extension_in).sorted(),
     petitions: standing.notes.filter_map(petition_in),
+    lifted: standing.notes.filter_map(lifting_in),
   }
 }
 
 fn deferral_in(deadline: milestones.Deadline) -> (Text, Int, Int)? {
   deferral = try deadline.deferral
   (deadline.clock, deferral.on, deferral.due)
+}
+
+fn lifting_in(note: milestones.Note) -> (Int, Int)? {
+  :dismissal_lifted(dismissed_on, _) = note.remark else return none
+  (note.day, dismissed_on)
 }
 
 // A petition that didn't count is just the word for its kind.
@@ -783,4 +821,31 @@ test "the controlling deadline warns of dismissal just when missing it would bri
   }
 
   expect causes == Set.of(["goal", "condition", "part"])
+}
+
+// Random petitions seldom lift a dismissal, so these come in bunches, for dismissed students.
+test "agrees with the model on dismissals that are lifted, even more than once" {
+  set_time_limit(120s)
+  var lifted = 0, lifted_twice = 0, dismissed_at_once = 0
+  for number in 0..3000 {
+    seed = u64(number)
+    var history = random_history(seed), rng = random.new(~seed), day = 0
+    for _ in 0..3 {
+      :dismissed(dismissed_on, _) = replayed(history, 80, seed).status else break
+      day = max(day, dismissed_on) + rng.below(25)
+      for _ in 0..6 { history.add_petition(edit rng, day) }
+      for today in [day, day + rng.below(30)] {
+        standing = replayed(history, today, seed)
+        expected = modeled(history, today)
+        expect summary(standing) == expected
+        lifted += Int(expected.lifted.size >= 1)
+        lifted_twice += Int(expected.lifted.size >= 2)
+        if standing.status is :dismissed(on, _) and expected.lifted.any(each => each.0 > on) {
+          dismissed_at_once += 1
+        }
+      }
+    }
+  }
+
+  expect lifted > 500 and lifted_twice > 100 and dismissed_at_once > 100
 }
