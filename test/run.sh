@@ -45,3 +45,31 @@ awk 'BEGIN {
 "$PROGRAM" handbook chain --on 2600-01-01 > out
 grep -q 'Slow: dismissed on 2527-01-01' out
 [ "$(grep -c 'was granted too late' out)" = 1 ]
+
+# Each of 50,000 students is dismissed, and then given an attempt and more time.
+awk 'BEGIN {
+  for (n = 1; n <= 50000; n++) {
+    print "student Number " n " admitted 2024-09-01"
+    print "  2025-05-01 exam qualifier fail"
+    print "  2025-09-01 exam qualifier fail"
+    print "  2026-12-01 allow qualifier"
+    print "  2026-12-01 defer limit to 2027-06-30"
+  }
+}' > lifted
+"$PROGRAM" handbook lifted --on 2027-01-07 > out
+[ "$(grep -c 'Controlling deadline: 2027-06-30' out)" = 50000 ]
+[ "$(grep -c 'May attempt now: qualifier (attempt 3 of 3)' out)" = 50000 ]
+
+# One student is dismissed and reinstated in each of 500 years, and is then waived through.
+awk 'BEGIN {
+  print "student Stubborn admitted 2024-12-31"
+  for (year = 2027; year < 2527; year++) {
+    print "  " year "-02-01 defer limit to " year "-12-31"
+    print "  " year "-02-01 allow qualifier"
+    print "  " year "-03-01 exam qualifier fail"
+  }
+  print "  2526-12-31 waive qualifier"
+}' > stubborn
+"$PROGRAM" handbook stubborn --on 2600-01-01 > out
+grep -q 'Stubborn: completed on 2526-12-31' out
+[ "$(grep -c 'was lifted' out)" = 500 ]

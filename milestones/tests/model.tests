@@ -849,3 +849,85 @@ test "agrees with the model on dismissals that are lifted, even more than once" 
 
   expect lifted > 500 and lifted_twice > 100 and dismissed_at_once > 100
 }
+
+// Returns what was said of each exam or condition before that day that didn't count in full.
+fn uncounted_before(standing: Standing, day: Int) -> List<milestones.Note> {
+  standing.notes.filter(note => {
+    note.day < day
+      and note.remark is :not_counted(_)
+        | :nothing_owed_was_sat
+        | :mark_ignored
+        | :no_open_condition
+  })
+}
+
+test "a petition changes no earlier report, and never whether an earlier exam counted" {
+  set_time_limit(120s)
+  var changed = 0, lifted = 0
+  for number in 0..2000 {
+    (seed, granted) = (u64(number), number % 60)
+    history = random_history(seed)
+    var more = copy history, rng = random.new(~seed)
+    for _ in 0..3 { more.add_petition(edit rng, granted) }
+    expect replayed(more, granted - 1, seed) == replayed(history, granted - 1, seed)
+
+    today = granted + rng.below(30)
+    (before, after) = (replayed(history, today, seed), replayed(more, today, seed))
+    expect uncounted_before(after, granted) == uncounted_before(before, granted)
+    changed += Int(after.status != before.status)
+    lifted += Int(summary(after).lifted != summary(before).lifted)
+  }
+
+  expect changed > 100 and lifted > 100
+}
+
+test "a petition that doesn't count changes nothing but its own note" {
+  set_time_limit(120s)
+  var kinds = Set<Text>()
+  for number in 0..2000 {
+    (seed, granted) = (u64(number), number % 60)
+    history = random_history(seed)
+    var more = copy history, rng = random.new(~seed)
+    more.add_petition(edit rng, granted)
+
+    today = granted + rng.below(30)
+    (before, after) = (replayed(history, today, seed), replayed(more, today, seed))
+    [note] = after.notes.filter(
+      each => petition_in(each) is not none and not before.notes.has(each)
+    ) else continue
+    some((_, _, did)) = petition_in(note) else continue
+    if did.has(' ') { continue }
+
+    expect before == Standing { ..after, notes: after.notes.filter(each => each != note) }
+    kinds.add(did)
+  }
+
+  expect kinds.size == 3
+}
+
+test "on its day, a deferral brings no deadline closer" {
+  set_time_limit(120s)
+  var moved = 0
+  for number in 0..2000 {
+    (seed, today) = (u64(number), number % 40)
+    history = random_history(seed)
+    var rng = random.new(~seed)
+    deferral = Deferral { day: today, of: rng.below(5), due: today + 1 + rng.below(30) }
+    if deferral.of >= history.timers.size or history.deferrals.any(each => each.day == today) {
+      continue
+    }
+
+    before = replayed(history, today, seed)
+    after = replayed(History { ..history, deferrals: history.deferrals + [deferral] }, today, seed)
+    for sooner in before.deadlines {
+      later = after.deadlines.first_where(each => {
+        each.clock == sooner.clock and each.stake == sooner.stake
+      })
+
+      expect later is some(each) and each.rank() >= sooner.rank()
+      if later != sooner { moved += 1 }
+    }
+  }
+
+  expect moved > 50
+}
