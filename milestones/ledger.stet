@@ -28,6 +28,9 @@ pub type Ledger {
   claim @dismissal is not none
     or every each in @progress.items { not each.owes_a_part() or each.has_attempts_left() }
 
+  // Nobody is dismissed for time without a note of the clock that ran out.
+  claim if @dismissal is some((_, :out_of_time(_))) { has_expiry(@notes) }
+
 pub data Event { day: Day, action: Action }
 
 pub type Action =
@@ -76,6 +79,12 @@ pub fn Ledger.enter(edit self, event: Event) {
     }
   }
 
+  claim identical(@handbook, old @handbook) and identical(@changes, old @changes)
+  claim (old @notes).is_prefix_of(@notes)
+  claim every at in 0..@progress.items.size {
+    @extra_attempts(at) <= (old self).extra_attempts(at) + Int(event.allows(at))
+  }
+
   match event.action {
     :sit(id, marks) => @sit(id, marks, event.day)
     :meet_condition(id, part) => @meet_condition(id, part, event.day)
@@ -99,6 +108,8 @@ pub fn Ledger.expire(edit self, deadline: Deadline, day: Day) {
     @progress.items[at].attempts_used == before.attempts_used
       or (deadline.stake is :result(id) and Int(id) == at)
   }
+
+  claim every at in 0..@progress.items.size { @extra_attempts(at) <= (old self).extra_attempts(at) }
 
   // It ends the studies just when the list of deadlines said that it would.
   claim if old @dismissal is none and deadline.stake is not :goal(:probation) {
@@ -307,6 +318,8 @@ fn Ledger.reach(edit self, point: Point, day: Day) {
 }
 
 fn Ledger.dismiss(edit self, day: Day, take cause: Cause) {
+  proved require cause is :out_of_attempts(_) or has_expiry(@notes)
+
   if @dismissal is none { @dismissal = (day, cause) }
 }
 
@@ -357,6 +370,20 @@ pub spec fn waives(request: Request, handbook: Handbook, milestone: Int, at: Int
     and (named.is_empty() or named.has(name))
 }
 
+// How far this milestone's limit is above the handbook's.
+pub spec fn Ledger.extra_attempts(self, at: Int) -> Int {
+  if @progress.items.get(at)?.attempt_limit is some(limit)
+      and @handbook.milestones.get(at)?.attempt_limit is some(usual) {
+    max(limit - usual, 0)
+  } else {
+    0
+  }
+}
+
+pub spec fn Event.allows(self, at: Int) -> Bool {
+  @action is :petition(:allow(id)) and Int(id) == at
+}
+
 // A part is the same, unless it has had its condition met.
 spec fn is_same_credit(part: Part, before: Part) -> Bool {
   part == before or (before is :conditional(day) and part == :passed(day))
@@ -381,6 +408,8 @@ spec fn Ledger.differs_only_at(self, earlier: Ledger, id: MilestoneId) -> Bool {
     and identical(@changes, earlier.changes)
     and @admitted == earlier.admitted
     and earlier.notes.is_prefix_of(@notes)
+    and @deferrals == earlier.deferrals
+    and @progress[id].attempt_limit == earlier.progress[id].attempt_limit
     and every at, each in earlier.progress.items { at == Int(id) or @progress.items[at] == each }
 }
 

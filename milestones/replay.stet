@@ -1,13 +1,14 @@
 // Replays one student's record, in date order, into their standing on a day.
-part laws/grants, laws/time_off, laws/voids
+part laws/grants, laws/petitions, laws/time_off, laws/voids
 
 import ./calendar { Day }
 import ./deadlines { Deadline, Deferral, Run }
-import ./handbook { Handbook, MilestoneId }
+import ./handbook { ClockTerms, Handbook, MilestoneId }
 import ./late { Stretch }
-import ./ledger { Event, Ledger }
-import ./records { Sitting, Student, TimeOff, adds_to }
+import ./ledger { Event, Ledger, waives }
+import ./records { Petition, Sitting, Student, TimeOff, adds_to }
 import ./standing { MilestoneStanding, Note, Standing, has_expiry }
+import ./stops { Countdown }
 
 // Returns the student's standing once that day's events have happened.
 pub fn standing_on(handbook: Handbook, student: Student, today: Day) -> Standing {
@@ -18,24 +19,24 @@ pub fn standing_on(handbook: Handbook, student: Student, today: Day) -> Standing
   claim every at, each in result.milestones {
     if handbook.milestones[at].attempt_limit is some(limit) {
       each.progress.attempts_used + Int(each.obstacle is none)
-        <= limit + student.petitions.count(petition => {
-          petition.day <= today and petition.request is :allow(id) and Int(id) == at
-        })
+        <= limit + allowed_by(student, at, today)
     }
   }
 
-  // Each part that's shown as earned was passed at a real sitting, before a proper committee.
+  // Each part that's shown as passed or conditional was passed at a real sitting, before a proper
+  // committee.
   claim every id: MilestoneId {
     if result.milestones.get(Int(id)) is some(each) {
       every at, part in each.progress.parts {
-        if part.sat_on() is some(day) {
-          student.sittings.get((day, id)) is some(sitting)
-            and stands(sitting, day, today)
-            and sitting.marks.get(at) is some(some(:passed | :conditional))
-            and student.changes.committee_on(day)
-              .meets_all(handbook.milestones[id].requirements, handbook.faculty, day)
-        }
+        if part.sat_on() is some(day) { was_passed(handbook, student, id, at, day, today) }
       }
+    }
+  }
+
+  // Any other part that isn't owed was waived on that day, by a petition that covers it.
+  claim every id, each in result.milestones {
+    every at, part in each.progress.parts {
+      if part is :waived(day) { day <= today and was_waived(handbook, student, id, at, day) }
     }
   }
 
@@ -48,6 +49,7 @@ pub fn standing_on(handbook: Handbook, student: Student, today: Day) -> Standing
   events = events_through(student, today)
   on_file = student.on_file(today)
   end = replay(start, events, on_file.time_off, today)
+  proof parts_are_on_record(end.ledger, events, student, today)
   standing_of(end.ledger, end.past, on_file, today)
 }
 
@@ -85,25 +87,41 @@ fn standing_of(ledger: Ledger, past: [Stretch], student: Student, today: Day) ->
 // A milestone's turn has its waiver, then its sitting and then its conditions. A voided sitting
 // isn't an event at all.
 fn events_through(student: Student, today: Day) -> List<Event> {
-  claim every event in result {
-    if event.action is :sit(id, marks) {
-      student.sittings.get((event.day, id)) is some(sitting)
-        and stands(sitting, event.day, today)
-        and sitting.marks == marks
-    }
-  }
-
+  claim every event in result { is_on_record(event, student, today) }
   claim every (day, id), sitting in student.sittings {
     not stands(sitting, day, today) or result.has(Event { day, action: :sit(id, sitting.marks) })
   }
 
+  claim every at: Int {
+    result.count(event => event.allows(at)) == allowed_by(student, at, today)
+  }
+
   claim every at in 1..result.size { result[at - 1].turn() <= result[at].turn() }
 
+  claim identical(result, in_turn(petition_events(student, today), exam_events(student, today)))
+
+  exams = exam_events(student, today)
+  prove every event in exams { is_on_record(event, student, today) }
+  in_turn(petition_events(student, today), exams)
+}
+
+fn in_turn(petitions: [Event], exams: [Event]) -> List<Event> {
+  (petitions + exams).sorted_by(event => event.turn())
+}
+
+// Any petition may be the one that lifts a dismissal, so each brings a review.
+fn petition_events(student: Student, today: Day) -> List<Event> {
+  claim every event in result { is_on_record(event, student, today) }
+  claim every at: Int {
+    result.count(event => event.allows(at)) == allowed_by(student, at, today)
+  }
+
   petitions = student.petitions_through(today)
-    .map(petition => Event { day: petition.day, action: :petition(petition.request) })
+  petitions.map(each => Event { day: each.day, action: :petition(each.request) })
+    + petitions.map(each => Event { day: each.day, action: :review_dismissal })
+}
 
-  reviews = petitions.map(petition => Event { day: petition.day, action: :review_dismissal })
-
+fn exam_events(student: Student, today: Day) -> List<Event> {
   sittings = student.sittings.entry_list()
     .filter(entry => entry.value.voided_by(today) is none)
     .map(entry => Event { day: entry.key.0, action: :sit(entry.key.1, entry.value.marks) })
@@ -112,9 +130,7 @@ fn events_through(student: Student, today: Day) -> List<Event> {
     .sorted_by(met => met.part)
     .map(met => Event { day: met.day, action: :meet_condition(met.milestone, met.part) })
 
-  (petitions + reviews + sittings + conditions)
-    .filter(event => event.day <= today)
-    .sorted_by(event => event.turn())
+  (sittings + conditions).filter(event => event.day <= today)
 }
 
 data Replayed { ledger: Ledger, past: List<Stretch> }
@@ -124,12 +140,20 @@ fn replay(take start: Ledger, events: [Event], time_off: TimeOff, today: Day) ->
     and identical(result.ledger.changes, start.changes)
   claim if comes_from(start, events) { comes_from(result.ledger, events) }
   claim every each in running(result.ledger, time_off) { not is_missed(each, today) }
+  claim every at in 0..start.progress.items.size {
+    result.ledger.extra_attempts(at)
+      <= start.extra_attempts(at) + events.count(event => event.allows(at))
+  }
 
   var ledger = start, past = List<Stretch>()
-  for event in events {
+  for done, event in events {
     invariant identical(ledger.handbook, (old start).handbook)
     invariant identical(ledger.changes, (old start).changes)
     invariant if comes_from(old start, events) { comes_from(ledger, events) }
+    invariant every at in 0..ledger.progress.items.size {
+      ledger.extra_attempts(at)
+        <= (old start).extra_attempts(at) + events[..done].count(each => each.allows(at))
+    }
 
     pass_time(edit ledger, edit past, time_off, event.day)
     if event.action is not :review_dismissal or not is_out_of_time(ledger, time_off, event.day) {
@@ -158,6 +182,10 @@ fn pass_time(edit ledger: Ledger, edit past: List<Stretch>, time_off: TimeOff, d
     every at, part in each.parts {
       part is :owed or part == (old ledger).progress.items[id].parts[at]
     }
+  }
+
+  claim every at in 0..ledger.progress.items.size {
+    ledger.extra_attempts(at) <= (old ledger).extra_attempts(at)
   }
 
   claim every each in running(ledger, time_off) { not is_missed(each, day) }
@@ -293,6 +321,45 @@ fn sitting_notes(handbook: Handbook, student: Student, today: Day) -> List<Note>
   }
 
   notes
+}
+
+// The extra attempts that the student has been granted for this milestone, up to today.
+spec fn allowed_by(student: Student, at: Int, today: Day) -> Int {
+  student.petitions.count(each => {
+    each.day <= today and each.request is :allow(id) and Int(id) == at
+  })
+}
+
+spec fn was_passed(
+  handbook: Handbook,
+  student: Student,
+  id: MilestoneId,
+  at: Int,
+  day: Day,
+  today: Day,
+) -> Bool {
+  student.sittings.get((day, id)) is some(sitting)
+    and stands(sitting, day, today)
+    and sitting.marks.get(at) is some(some(:passed | :conditional))
+    and handbook.milestones.get(Int(id)) is some(milestone)
+    and student.changes.committee_on(day).meets_all(milestone.requirements, handbook.faculty, day)
+}
+
+spec fn was_waived(handbook: Handbook, student: Student, id: Int, at: Int, day: Day) -> Bool {
+  any petition in student.petitions {
+    petition.day == day and waives(petition.request, handbook, id, at)
+  }
+}
+
+// The event has happened by today, and a sitting or a petition is one that the record has.
+spec fn is_on_record(event: Event, student: Student, today: Day) -> Bool {
+  event.day <= today and match event.action {
+    :sit(id, marks) => student.sittings.get((event.day, id)) is some(sitting)
+      and stands(sitting, event.day, today)
+      and sitting.marks == marks
+    :petition(request) => student.petitions.has(Petition { day: event.day, request })
+    :meet_condition(_, _) | :review_dismissal => true
+  }
 }
 
 // The sitting has been held by today, and hasn't been voided.

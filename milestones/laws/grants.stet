@@ -169,6 +169,17 @@ proof fn events_agree(
       more,
       events[count - 1].day,
     )
+    reviews_agree(
+      after_waiting(
+        replay.given(start, events, fewer, today).after(count - 1).ledger,
+        replay.given(start, events, fewer, today).after(count - 1).past,
+        fewer,
+        events[count - 1].day,
+      ),
+      fewer,
+      more,
+      events[count - 1].day,
+    )
   }
 }
 
@@ -276,7 +287,101 @@ proof fn missed_run_stays_missed(
     one == other or day <= one.rank() <= other.rank()
   }
 
-  run_is_postponed(run, handbook, deferrals, fewer, more)
+  terms = handbook.clocks[run.clock]
+  if terms.length.after(run.started) is some(plain_due) {
+    missed_count_stays_missed(run, terms, fewer, more, plain_due, day)
+  }
+
+  prove every each in deferrals {
+    is_same_if_missed(
+      run.deferred_count(each, terms, fewer),
+      run.deferred_count(each, terms, more),
+      day,
+    )
+  } by {
+    deferrals_differ_by_grants(fewer, more, each.on, day)
+    missed_count_stays_missed(
+      Run { ..run, started: each.on },
+      terms,
+      fewer.for_deferral(each.on),
+      more.for_deferral(each.on),
+      each.due,
+      day,
+    )
+  }
+}
+
+spec fn is_same_if_missed(one: Countdown, other: Countdown, day: Day) -> Bool {
+  one == other or day <= one.rank() <= other.rank()
+}
+
+proof fn missed_count_stays_missed(
+  run: Run,
+  terms: ClockTerms,
+  fewer: TimeOff,
+  more: TimeOff,
+  plain_due: Day,
+  day: Day,
+) {
+  require adds_grants(fewer, more, day), run.started < plain_due
+  claim is_same_if_missed(
+    run.count_down(terms, fewer, plain_due),
+    run.count_down(terms, more, plain_due),
+    day,
+  )
+
+  count_is_postponed(run, terms, fewer, more, plain_due)
+}
+
+proof fn deferrals_differ_by_grants(fewer: TimeOff, more: TimeOff, on: Day, from: Day) {
+  require adds_grants(fewer, more, from)
+  claim adds_grants(fewer.for_deferral(on), more.for_deferral(on), from)
+
+  prove every day: Day {
+    if day < from {
+      identical(fewer.for_deferral(on).on_file(day), more.for_deferral(on).on_file(day))
+    }
+  } by {
+    deferral_keeps_the_file(fewer, on, day)
+    deferral_keeps_the_file(more, on, day)
+  }
+}
+
+proof fn deferral_keeps_the_file(time_off: TimeOff, on: Day, day: Day) {
+  claim identical(time_off.for_deferral(on).on_file(day), time_off.on_file(day).for_deferral(on))
+
+  filters_commute(
+    time_off.extensions,
+    each => each.during.first > on,
+    each => (each.granted else day) <= day,
+  )
+}
+
+// A grant can't make a dismissal clock any less overdue on a day before it, or on its own.
+proof fn reviews_agree(ledger: Ledger, fewer: TimeOff, more: TimeOff, day: Day) {
+  require adds_grants(fewer, more, day)
+  claim if is_out_of_time(ledger, fewer, day) returns one
+      and is_out_of_time(ledger, more, day) returns other {
+    one == other
+  }
+
+  if is_out_of_time(ledger, fewer, day) returns _
+      and is_out_of_time(ledger, more, day) returns _
+      and ledger.dismissal is some((_, :out_of_time(_))) {
+    prove every run in ledger.unfinished_runs() {
+      (deadline_of(run, ledger, fewer).rank() < day)
+        == (deadline_of(run, ledger, more).rank() < day)
+    } by {
+      missed_run_stays_missed(run, ledger.handbook, ledger.deferrals_of(run), fewer, more, day)
+    }
+  }
+}
+
+proof fn filters_commute<T: Exact>(xs: [T], one: fn(T) -> Bool, other: fn(T) -> Bool) {
+  decreases xs.size
+  claim identical(xs.filter(one).filter(other), xs.filter(other).filter(one))
+
+  if xs.size > 0 { filters_commute(xs[..xs.size - 1], one, other) }
 }
 
 proof fn narrower_filter_wins<T: Exact>(xs: [T], wide: fn(T) -> Bool, narrow: fn(T) -> Bool) {

@@ -172,7 +172,33 @@ proof fn run_is_postponed(
 
   terms = handbook.clocks[run.clock]
   if terms.length.after(run.started) is some(plain_due) {
-    due = run.count_down(terms, more, plain_due).due else calendar.last_day
-    deadlines.more_on_file_never_hurts(run, terms, fewer.on_file(due), more.on_file(due), plain_due)
+    count_is_postponed(run, terms, fewer, more, plain_due)
   }
+
+  prove every each in deferrals {
+    run.deferred_count(each, terms, fewer).rank() <= run.deferred_count(each, terms, more).rank()
+  } by {
+    count_is_postponed(
+      Run { ..run, started: each.on },
+      terms,
+      fewer.for_deferral(each.on),
+      more.for_deferral(each.on),
+      each.due,
+    )
+  }
+}
+
+proof fn count_is_postponed(
+  run: Run,
+  terms: ClockTerms,
+  fewer: TimeOff,
+  more: TimeOff,
+  plain_due: Day,
+) {
+  require adds_to(fewer, more), run.started < plain_due
+  claim run.count_down(terms, fewer, plain_due).rank()
+    <= run.count_down(terms, more, plain_due).rank()
+
+  due = run.count_down(terms, more, plain_due).due else calendar.last_day
+  deadlines.more_on_file_never_hurts(run, terms, fewer.on_file(due), more.on_file(due), plain_due)
 }

@@ -24,15 +24,7 @@ pub proof fn voided_sittings_change_nothing(
 
   if standing_on(handbook, student, today) returns one
       and standing_on(handbook, struck, today) returns other {
-    prove identical(events_through(student, today), events_through(struck, today)) by {
-      filter_all(struck.sittings.entry_list(), entry => entry.value.voided_by(today) is none)
-      filter_same(
-        student.sittings.entry_list(),
-        entry => entry.value.voided_by(today) is none,
-        entry => not (entry.value.voided_on is some(day) and day <= today),
-      )
-    }
-
+    events_are_the_same(student, struck, today)
     start = Ledger.new(handbook, student.admitted, student.changes, today)
     prove identical(start, Ledger.new(handbook, struck.admitted, struck.changes, today))
     (with_voids, without) = (student.on_file(today), struck.on_file(today))
@@ -48,6 +40,32 @@ pub proof fn voided_sittings_change_nothing(
     }
 
     sitting_today_only_closes(end.ledger, with_voids, without, today)
+  }
+}
+
+proof fn events_are_the_same(student: Student, struck: Student, today: Day) {
+  require identical(struck, Student { ..student, sittings: struck.sittings })
+  require identical(
+    struck.sittings.entry_list(),
+    student.sittings.entry_list()
+      .filter(entry => not (entry.value.voided_on is some(day) and day <= today)),
+  )
+
+  claim if events_through(student, today) returns one
+      and events_through(struck, today) returns other {
+    identical(one, other)
+  }
+
+  filter_all(struck.sittings.entry_list(), entry => entry.value.voided_by(today) is none)
+  filter_same(
+    student.sittings.entry_list(),
+    entry => entry.value.voided_by(today) is none,
+    entry => not (entry.value.voided_on is some(day) and day <= today),
+  )
+
+  if events_through(student, today) returns _ and events_through(struck, today) returns _ {
+    prove identical(petition_events(student, today), petition_events(struck, today))
+    prove identical(exam_events(student, today), exam_events(struck, today))
   }
 }
 
