@@ -80,7 +80,7 @@ pub fn Ledger.enter(edit self, event: Event) {
   }
 
   claim identical(@handbook, old @handbook) and identical(@changes, old @changes)
-  claim (old @notes).is_prefix_of(@notes)
+  claim (old @notes).is_prefix_of(@notes) and (old @deferrals).is_prefix_of(@deferrals)
   claim every at in 0..@progress.items.size {
     @extra_attempts(at) <= (old self).extra_attempts(at) + Int(event.allows(at))
   }
@@ -96,6 +96,7 @@ pub fn Ledger.enter(edit self, event: Event) {
 pub fn Ledger.expire(edit self, deadline: Deadline, day: Day) {
   claim identical(@handbook, old @handbook)
     and identical(@changes, old @changes)
+    and @deferrals == old @deferrals
     and has_expiry(@notes)
 
   // Nothing is earned by waiting.
@@ -239,6 +240,29 @@ fn Ledger.meet_condition(edit self, id: MilestoneId, part: Size, day: Day) {
 
 // Applies a petition if it counts, and notes what came of it.
 fn Ledger.hear(edit self, request: Request, day: Day) {
+  // Each petition gets one note, and one that doesn't count changes nothing else.
+  claim @notes.size == old @notes.size + 1 and (old @notes).is_prefix_of(@notes)
+  claim @notes.last() is some(note)
+    and note.day == day
+    and note.remark is :petition(noted, outcome)
+    and noted == request
+    and (outcome.has_counted() or identical(self, Ledger { ..old self, notes: @notes }))
+
+  // It never uses or gives back an attempt, and never earns or loses a part except by waiving it.
+  claim every id, each in @progress.items {
+    each.attempts_used == (old @progress).items[id].attempts_used and every at, part in each.parts {
+      part == (old @progress).items[id].parts[at]
+        or (part == :waived(day) and waives(request, @handbook, id, at))
+    }
+  }
+
+  claim identical(@handbook, old @handbook) and identical(@changes, old @changes)
+  claim (old @deferrals).is_prefix_of(@deferrals)
+  claim every at in 0..@progress.items.size {
+    @extra_attempts(at)
+      <= (old self).extra_attempts(at) + Int(request is :allow(id) and Int(id) == at)
+  }
+
   (outcome, subject) = match request {
     :waive(id, parts) => (@waive(id, parts, day), @handbook.milestones[id].name)
     :allow(id) => (@allow(id, day), @handbook.milestones[id].name)
@@ -251,6 +275,28 @@ fn Ledger.hear(edit self, request: Request, day: Day) {
 fn Ledger.waive(edit self, id: MilestoneId, named: [Text], day: Day) -> Outcome {
   require Int(id) < @progress.items.size
 
+  spec before = old @progress[id]
+  spec names = old @handbook.milestones[id].parts
+
+  claim @differs_only_at(old self, id) and @notes == old @notes
+  claim @progress[id].attempts_used == before.attempts_used
+
+  // It takes the prerequisites and a part to waive, whatever the committee and the attempts left.
+  claim result.has_counted()
+    == (@admitted <= day
+      and old @dismissal is none
+      and (old self).has_prerequisites(id)
+      and any at, part in before.parts { is_waivable(part, names[at], named) })
+
+  claim if result.has_counted() {
+    every at, part in before.parts {
+      @progress[id].parts[at]
+        == if is_waivable(part, names[at], named) { :waived(day) } else { part }
+    }
+  } else {
+    identical(self, old self)
+  }
+
   if day < @admitted { return :not_counted(:not_admitted) }
   if @dismissal is not none { return :not_counted(:dismissed) }
   if @progress[id].is_passed() { return :not_counted(:already_passed) }
@@ -258,6 +304,17 @@ fn Ledger.waive(edit self, id: MilestoneId, named: [Text], day: Day) -> Outcome 
 
   var progress = copy @progress[id], waived = List<Text>()
   for at, name in @handbook.milestones[id].parts {
+    invariant progress.parts.size == before.parts.size
+    invariant progress.attempt_limit == before.attempt_limit
+    invariant progress.attempts_used == before.attempts_used
+    invariant every other, part in before.parts {
+      progress.parts[other]
+        == if other < at and is_waivable(part, names[other], named) { :waived(day) } else { part }
+    }
+
+    invariant waived.is_empty()
+      == every other in 0..at { not is_waivable(before.parts[other], names[other], named) }
+
     if (named.is_empty() or named.has(name)) and progress.waive(at, day) { waived.push(name) }
   }
 
@@ -269,12 +326,47 @@ fn Ledger.waive(edit self, id: MilestoneId, named: [Text], day: Day) -> Outcome 
 fn Ledger.allow(edit self, id: MilestoneId, day: Day) -> Outcome {
   require Int(id) < @progress.items.size
 
+  spec before = old @progress[id]
+
+  // It counts even during a dismissal, and changes nothing but that milestone's limit.
+  claim result.has_counted() == (@admitted <= day and before.passed_on is none)
+  claim if result.has_counted() {
+    identical(self, Ledger { ..old self, progress: @progress })
+      and (every at, each in old @progress.items { at == Int(id) or @progress.items[at] == each })
+      and before.attempt_limit is some(limit)
+      and @progress[id].attempt_limit is some(raised)
+      and raised == limit + 1
+      and @progress[id].parts == before.parts
+      and @progress[id].attempts_used == before.attempts_used
+  } else {
+    identical(self, old self)
+  }
+
   if day < @admitted { return :not_counted(:not_admitted) }
   if @progress[id].is_passed() { return :not_counted(:already_passed) }
   :allowed(@progress[id].allow_attempt())
 }
 
 fn Ledger.defer(edit self, clock: ClockId, deferral: Deferral) -> Outcome {
+  claim identical(self, Ledger { ..old self, deferrals: @deferrals })
+  claim (old @deferrals).is_prefix_of(@deferrals)
+  claim result.has_counted() or @deferrals == old @deferrals
+
+  // It goes to each run of that clock, even during a dismissal, and to no other run.
+  claim result.has_counted()
+    == (@admitted <= deferral.on and any run in (old self).unfinished_runs() { run.clock == clock })
+  claim if result.has_counted() {
+    every run in (old self).unfinished_runs() {
+      run.clock != clock or @deferrals.has((run.key(), deferral))
+    }
+  }
+
+  claim every each in @deferrals {
+    (old @deferrals).has(each)
+      or (each.1 == deferral
+        and any run in (old self).unfinished_runs() { run.clock == clock and run.key() == each.0 })
+  }
+
   if deferral.on < @admitted { return :not_counted(:not_admitted) }
   runs = @unfinished_runs().filter(run => run.clock == clock)
   if runs.is_empty() { return :clock_not_running }
@@ -284,6 +376,9 @@ fn Ledger.defer(edit self, clock: ClockId, deferral: Deferral) -> Outcome {
 
 // Lifts a dismissal, unless a part is still owed without an attempt for it.
 fn Ledger.review_dismissal(edit self, day: Day) {
+  claim identical(self, Ledger { ..old self, dismissal: @dismissal, notes: @notes })
+  claim (old @notes).is_prefix_of(@notes)
+
   (dismissed_on, cause) = @dismissal else return
   if @progress.items.any(each => each.owes_a_part() and not each.has_attempts_left()) { return }
 
@@ -423,10 +518,18 @@ pub spec fn Ledger.is_open(self, id: MilestoneId, day: Day) -> Bool {
   @admitted <= day
     and @dismissal is none
     and @progress[id].parts.has(:owed)
-    and (every other in @handbook.milestones[id].prerequisites {
-      @progress.get(other) is some(each) and each.is_passed()
-    })
+    and @has_prerequisites(id)
     and @had_committee(id, day)
+}
+
+spec fn Ledger.has_prerequisites(self, id: MilestoneId) -> Bool {
+  every other in @handbook.milestones[id].prerequisites {
+    @progress.get(other) is some(each) and each.is_passed()
+  }
+}
+
+spec fn is_waivable(part: Part, name: Text, named: [Text]) -> Bool {
+  part is :owed | :conditional(_) and (named.size == 0 or named.has(name))
 }
 
 pub spec fn Ledger.had_committee(self, id: MilestoneId, day: Day) -> Bool {

@@ -98,11 +98,20 @@ fn events_through(student: Student, today: Day) -> List<Event> {
 
   claim every at in 1..result.size { result[at - 1].turn() <= result[at].turn() }
 
-  claim identical(result, in_turn(petition_events(student, today), exam_events(student, today)))
+  claim identical(
+    result,
+    in_turn(petition_events(student.petitions_through(today)), exam_events(student, today)),
+  )
 
+  petitions = petition_events(student.petitions_through(today))
   exams = exam_events(student, today)
+  prove every event in petitions { is_on_record(event, student, today) }
   prove every event in exams { is_on_record(event, student, today) }
-  in_turn(petition_events(student, today), exams)
+  prove every at: Int {
+    petitions.count(event => event.allows(at)) == allowed_by(student, at, today)
+  }
+
+  in_turn(petitions, exams)
 }
 
 fn in_turn(petitions: [Event], exams: [Event]) -> List<Event> {
@@ -110,13 +119,7 @@ fn in_turn(petitions: [Event], exams: [Event]) -> List<Event> {
 }
 
 // Any petition may be the one that lifts a dismissal, so each brings a review.
-fn petition_events(student: Student, today: Day) -> List<Event> {
-  claim every event in result { is_on_record(event, student, today) }
-  claim every at: Int {
-    result.count(event => event.allows(at)) == allowed_by(student, at, today)
-  }
-
-  petitions = student.petitions_through(today)
+fn petition_events(petitions: [Petition]) -> List<Event> {
   petitions.map(each => Event { day: each.day, action: :petition(each.request) })
     + petitions.map(each => Event { day: each.day, action: :review_dismissal })
 }

@@ -70,6 +70,8 @@ pub type Outcome =
   | nothing_to_waive
   | clock_not_running
 
+pub fn Outcome.has_counted(self) -> Bool { self is :waived(_) | :allowed(_) | :deferred(_) }
+
 pub fn Standing.controlling_deadline(self) -> Deadline? { deadlines.controlling(@deadlines, @day) }
 
 // A student is on probation from missing such a goal's deadline until they reach the goal.

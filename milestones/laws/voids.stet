@@ -64,7 +64,6 @@ proof fn events_are_the_same(student: Student, struck: Student, today: Day) {
   )
 
   if events_through(student, today) returns _ and events_through(struck, today) returns _ {
-    prove identical(petition_events(student, today), petition_events(struck, today))
     prove identical(exam_events(student, today), exam_events(struck, today))
   }
 }
