@@ -21,6 +21,7 @@ pub type Ledger {
   claim @progress.items.size == @handbook.milestones.size
   claim every at, each in @progress.items {
     (each.attempt_limit is none) == (@handbook.milestones[at].attempt_limit is none)
+      and (each.attempt_limit else 0) >= (@handbook.milestones[at].attempt_limit else 0)
       and each.parts.size == @handbook.milestones[at].parts.size
   }
 
@@ -52,6 +53,7 @@ pub fn Event.turn(self) -> (Day, Int, Int) {
 pub fn Ledger.new(handbook: Handbook, admitted: Day, changes: Changes, today: Day) -> Ledger {
   claim identical(result.handbook, handbook) and identical(result.changes, changes)
   claim every each in result.progress.items { each.parts.all(part => part is :owed) }
+  claim every at: Int { result.extra_attempts(at) == 0 }
 
   progress =
     SideTable<MilestoneId, Progress>.filled_by(handbook.milestones, milestone => milestone.fresh())

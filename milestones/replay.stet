@@ -49,6 +49,16 @@ pub fn standing_on(handbook: Handbook, student: Student, today: Day) -> Standing
   events = events_through(student, today)
   on_file = student.on_file(today)
   end = replay(start, events, on_file.time_off, today)
+
+  // Without this step, the limit on attempts takes a long search.
+  prove every at, each in end.ledger.progress.items {
+    if handbook.milestones[at].attempt_limit is some(limit) {
+      each.attempt_limit is some(raised) and raised <= limit + allowed_by(student, at, today)
+    }
+  } by {
+    prove end.ledger.extra_attempts(at) <= allowed_by(student, at, today)
+  }
+
   proof parts_are_on_record(end.ledger, events, student, today)
   standing_of(end.ledger, end.past, on_file, today)
 }
@@ -96,7 +106,7 @@ fn events_through(student: Student, today: Day) -> List<Event> {
     result.count(event => event.allows(at)) == allowed_by(student, at, today)
   }
 
-  claim every at in 1..result.size { result[at - 1].turn() <= result[at].turn() }
+  claim every at in 1..result.size { may_follow(result[at - 1], result[at]) }
 
   claim identical(
     result,
@@ -351,6 +361,21 @@ spec fn was_passed(
 spec fn was_waived(handbook: Handbook, student: Student, id: Int, at: Int, day: Day) -> Bool {
   any petition in student.petitions {
     petition.day == day and waives(petition.request, handbook, id, at)
+  }
+}
+
+// On one day, extra attempts and deferrals come first, then any lifting and then the milestones.
+spec fn may_follow(first: Event, next: Event) -> Bool {
+  if first.day != next.day { return first.day < next.day }
+  match first.action {
+    :petition(:allow(_) | :defer(_, _)) => true
+    :review_dismissal => next.action is not :petition(:allow(_) | :defer(_, _))
+    :petition(:waive(id, _)) | :sit(id, _) | :meet_condition(id, _) => next.action is :petition(
+      :waive(other, _)
+    )
+        | :sit(other, _)
+        | :meet_condition(other, _)
+      and id <= other
   }
 }
 
