@@ -86,13 +86,14 @@
   alone. It needs such a part and the prerequisites, but no committee or attempt. No clock for parts
   runs on a waived part.
 - An extra attempt counts for any milestone that isn't passed, even before its prerequisites are.
+  One that would raise a limit past the largest 64-bit number is a mistake.
 - A deferral applies to each run of its clock that's going or overdue on its date, and ends with
   that run. So it misses a run that an exam or a waiver starts on that same day.
 - A deferral is counted as a run of its own, from its date, and only extensions that begin after
   that date move it, with a fresh limit. The old count and earlier deferrals go on. The latest
   deadline holds, and on a tie the older count. A deferral that doesn't hold still counts.
 - For the notes on late extensions, a deferred run's days are those of the count that holds. So an
-  extension that was too late for the old deadline is still named, unless it moves the deferral.
+  extension that was too late for a missed deadline is still named, unless it moves the deferral.
 - Nothing expires during a dismissal, and extra attempts and deferrals apply to the results and runs
   as it left them. It's lifted once no part is owed without an attempt, and the clock that
   dismissed, if any, isn't overdue. Each deadline that has gone by then takes effect with its own

@@ -1,7 +1,7 @@
 # Doctoral Milestone Clocks
 
-Replays each doctoral student's exams, leaves and committee changes, and prints their standing,
-their controlling deadline and the milestones that they may attempt now. The library is in
+Replays each doctoral student's exams, leaves, petitions and committee changes, and prints their
+standing, their controlling deadline and the milestones that they may attempt now. The library is in
 milestones/, and src/main.stet is a small command that drives it.
 
     stet build
@@ -15,9 +15,9 @@ That prints example/standing.txt, which begins:
       Controlling deadline: 2028-01-09, in 367 days (shelf-life: qualifier goes stale)
       May attempt now: defense (attempt 1 of 2)
 
-The rest shows how each deadline was counted, and why any exam didn't count. Without `--on`, it
-reports on today. It exits with 1 for a mistake in a file, naming the line, and with 2 for a bad
-option or a file that can't be read.
+The rest shows how each deadline was counted, why any exam didn't count and what came of each
+petition. Without `--on`, it reports on today. It exits with 1 for a mistake in a file, naming the
+line, and with 2 for a bad option or a file that can't be read.
 
 ## The two files
 Both are plain text. `#` starts a comment, and an indented line belongs to the line above it. DATES
@@ -43,8 +43,8 @@ is `2026-02-10..2026-05-31` (both days included), `2026-02-10..` (no end yet) or
 |-|-|-|
 | `from POINT to POINT else probation` | between two points: `admission`, `candidacy`, `degree` or a milestone | The student is on probation until they get there, and may still sit exams. |
 | `from POINT to POINT else dismissal` | the same | The student is dismissed. |
-| `for conditions of MILESTONE` | from a part's conditional pass until the condition is met | The part is owed again. |
-| `for parts of MILESTONE` | from a part's pass, or conditional pass, until the milestone is passed | The part is owed again. |
+| `for conditions of MILESTONE` | from a part's conditional pass until the condition is met or the part is waived | The part is owed again. |
+| `for parts of MILESTONE` | from a part's pass, or conditional pass, until the milestone is passed or the part is waived | The part is owed again. |
 | `for result of MILESTONE [until POINT]` | from the milestone's pass until that point, or the degree | The whole milestone is owed again. |
 
 **The records** have a line `student NAME admitted DATE` for each student, with these indented below
@@ -59,6 +59,9 @@ it, in any order.
 | `DATE void MILESTONE SITTING-DATE` | That sitting was voided. |
 | `DATES leave KIND [granted DATE]` | A leave. |
 | `DATES extension CLOCK... [granted DATE]` | Stops those clocks for those days, as for a wait for the testing lab. |
+| `DATE waive MILESTONE [PART...]` | Credit for those parts, or for all of them, with no sitting, committee or attempt. It needs the prerequisites. |
+| `DATE allow MILESTONE` | One more attempt, at a milestone that has a limit and isn't passed. It lasts until the result goes stale. |
+| `DATE defer CLOCK to DUE` | A new date, after DATE, for each run of that clock that's going or overdue, whatever its terms for extensions. |
 
 A *stop* is a leave or an extension. To move a deadline, it has to begin by the day after it.
 - **Write `granted DATE` for ordinary paperwork,** whether it comes before, during or after the
@@ -71,6 +74,16 @@ A *stop* is a leave or an extension. To move a deadline, it has to begin by the 
 Once a clock has run out, the notes name each extension that began or was granted too late for it,
 unless that extension covers a day of another run of the clock.
 
+A *petition* is a waiver, an extra attempt or a deferral, and is dated the day when it was granted.
+Earlier reports leave it out, and it reopens no earlier exam. A day can have only one of each kind
+for a milestone or a clock.
+- **A deferral is counted from its own date.** Leaves move it by their days after that, and so do
+  extensions that begin after it, with a fresh limit. The old count goes on, and the latest deadline
+  holds. It brings back nothing that went stale or lapsed.
+- **Extra attempts and deferrals can lift a dismissal,** once every owed part has an attempt and the
+  clock that dismissed isn't overdue. The days of dismissal stop no clock, so each deadline that has
+  gone by then takes effect, and may dismiss again. To prevent that, defer it by the same day.
+
 To leave a student out, comment out their entries too. If an unindented comment reads as a whole
 `student NAME admitted DATE` line, an entry between it and the next student is a mistake. **No other
 comment is checked:** if that one is indented or reworded, its entries go to the student above.
@@ -79,7 +92,7 @@ NOTES.md has the finer rules.
 
 ## The library
 It only computes on the text and the date that it's given. milestones/standing.stet describes what
-it returns.
+it returns. Each petition is in a standing's notes, as `:petition(request, outcome)`.
 
 ```stet
 import milestones { Department }
@@ -109,18 +122,24 @@ the library returns. They're about the calls that return, and don't show that ev
 - Each part that's shown as passed or conditional got one of those marks at a sitting that isn't
   voided, and whose committee met the requirements on its date. That committee is the one from the
   last changes up to the date, and each person on it counts once, by an appointment held that day.
-- The attempts used are within the handbook's limit, and no attempt over it is offered.
+- Each part that's shown as waived has a waiver of that date which covers it.
+- The attempts used are within the handbook's limit plus the `allow` entries so far, and no attempt
+  over that is offered.
+- A petition changes no report from before its date.
 - No deadline that's listed has gone by, except one for probation.
 
 **Of the deadlines,** given what's passed and when each point was reached:
 - Until the studies end, every clock that the table of purposes says is running is listed, from the
   right day, and no other is.
-- Of the stops on file, a clock is stopped by just the leaves that it pauses for and its own
-  extensions, if they have no date of grant or were granted by its deadline. No grant revives a run
-  that had run out.
-- A deadline is the day that you'd reach by counting the clock's length one day at a time, and going
-  on through the stopped days that follow. So no clock runs out on a day when it's stopped. A day
-  stops it once however many stops cover it, and extensions add no more than their limit.
+- Of the stops on file, a run's own count is stopped by just the leaves that its clock pauses for
+  and that clock's extensions, if they have no date of grant or were granted by that count's
+  deadline. No grant revives a count that had run out.
+- That count ends on the day that you'd reach by counting the clock's length one day at a time, and
+  going on through the stopped days that follow. So it never runs out on a day when it's stopped. A
+  day stops it once however many stops cover it, and extensions add no more than their limit.
+- A run's deadline is the latest of its own count and those of its deferrals, and on a tie the one
+  that was entered first. A deferral never makes its run due sooner, and the run isn't due before
+  the date that it gives.
 - No running clock falls due between today and the controlling deadline. A deadline is marked as
   one that dismisses just when missing it would, and on a tie such a deadline comes first.
 
@@ -128,8 +147,15 @@ the library returns. They're about the calls that return, and don't show that ev
 - A sitting uses one attempt if the student is admitted and not dismissed, has passed the
   prerequisites, has a proper committee and sat a part that's owed. Any other changes nothing but
   the notes. The count starts again only when a passed milestone goes stale.
-- A sitting never touches a part that's passed or conditional.
-- A milestone is passed just when all its parts are, with no condition left open.
+- A sitting never touches a part that's passed, conditional or waived.
+- A milestone is passed just when all its parts are passed or waived, with no condition left open.
+- Each petition gets one note, and one that doesn't count changes nothing else. None uses an attempt
+  or gives one back.
+- A waiver counts just when the student is admitted and not dismissed, has passed the prerequisites,
+  and it covers a part that's owed or conditional. It waives those parts and no others.
+- An extra attempt counts just when the student is admitted and the milestone isn't passed, and it
+  raises that limit by one.
+- A student who owes a part with no attempt for it is dismissed, so no lifting leaves one.
 - A milestone is offered just when a sitting at the end of that day would count as an attempt at
   what's owed, unless the student is on leave or has already sat it that day.
 
@@ -142,6 +168,10 @@ record: that it needs its prerequisites, that a pass earns its part, and that a 
 stays conditional until its condition is met. Random histories also test that a report after a grant
 has the same expiries and uncounted exams up to that grant. Reading the files, the other ties
 between deadlines, the other notes and the report's wording are tested by examples.
+
+The model also checks which runs a deferral applies to, how far stops move it, that it ends with its
+run, that a stale result loses its extra attempts, when a dismissal is lifted and what expires then.
+That a petition never changes whether an earlier exam counted is tested on random histories.
 
 That a record's milestones, parts and clocks are in the handbook is checked as it's read, and again
 at run time in the replay.

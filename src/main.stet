@@ -9,7 +9,7 @@ import zone
 // Prints each doctoral student's standing, controlling deadline and open milestones.
 data Options {
   handbook: cli.File,  // the department's milestones, committee requirements and clocks
-  records: cli.File,   // each student's exams, leaves, extensions and committee changes
+  records: cli.File,   // each student's exams, leaves, extensions, petitions and committee changes
   on: time.Date?,      // the date to report on, if not today
 }
 
