@@ -1,11 +1,11 @@
 # Notes
 
 ## Open questions
-1. **Can a stop be granted for a run's old count after that count has run out, while a deferral
-   holds?** The program says no: each count takes just the stops that were granted by its own
-   deadline. Say that a clock is due on August 26, and on August 1 it's deferred to September 30. A
-   90-day leave from the spring, granted on September 15, then moves nothing. Granted by August 26,
-   it would have moved the deadline to November 24.
+1. **If an extension begins only after a deadline was moved off a closed day, do the days of that
+   move use up its limit?** The program says yes, to keep rule 2. Say that a clock extends by 10
+   days, and its deadline moves from Saturday, August 22 to Monday. A long extension from Tuesday
+   then gives 8 days, to September 1. With all 10 it would reach September 3, and a second
+   extension, for 2 days in the spring, would bring it back to September 1.
 
 ## Rules that must always hold
 1. A day stops my clock only once, however many leaves and extensions cover it, and I get every day
@@ -27,6 +27,8 @@
    counted.
 10. Every part that I've earned comes from a proper exam or a waiver.
 11. A deferral never makes its run due sooner.
+12. No deadline of mine falls on a closed day.
+13. Closing a day never makes a run of a clock due sooner.
 
 ## Other rules
 - A clock counts from the day after it starts. Its deadline is the last day that's in time, and the
@@ -35,6 +37,13 @@
   A month after January 31 ends on the last day of February.
 - A deadline moves through all the stopped days that follow it without a gap. An extension's days
   over the limit aren't stopped days. A stop that begins any later doesn't move it.
+- Stops are counted first, and then a deadline on a closed day moves to the next open day. The moved
+  deadline also moves through the stopped days that follow it, by rule 1, and off a closed day again
+  if it lands on one. It's said to be moved from the first of those closed days.
+- A stopped day within a move is shown as leave or extension, but earns no further day. So a leave
+  on just the Monday leaves a Saturday's deadline on that Monday. Each other day of a move counts
+  toward the limit for any later days of extension, though the limit never shortens a move.
+- The note on a deadline that ran out says where it was moved from, as the list of deadlines did.
 - A stop with a date of grant applies, with all its days, to each run of a clock whose deadline is
   on or after that date, as counted with the stops that were granted earlier or have no such date.
   It does nothing to a run that had already run out, even one for probation.
@@ -46,7 +55,8 @@
 - A day that's in both a leave and an extension counts as leave, if the clock pauses for that leave,
   so it doesn't use up the limit on extensions.
 - The limit on extensions is for each run of a clock, and the earliest days use it first.
-- A stop with no end leaves its clock with no date, and so does a deadline after 9999-12-31.
+- A stop with no end leaves its clock with no date, and so does a deadline that's counted or moved
+  past 9999-12-31.
 - A report on a date leaves out later exams, conditions, voids, petitions and committee changes, and
   stops that were granted later. Any other stop that's still to come does move its deadlines.
 - A missed probation deadline is listed as missed, and the controlling deadline is the next one.

@@ -80,6 +80,9 @@ for a milestone or a clock.
 - **A deferral is counted from its own date.** Leaves move it by their days after that, and so do
   extensions that begin after it, with a fresh limit. The old count goes on, and the latest deadline
   holds. It brings back nothing that went stale or lapsed.
+- **Each count takes only the stops that were granted by its own deadline,** even while a deferral
+  holds. So a leave that's granted after the old deadline can move the deferral, but not the old
+  count.
 - **Extra attempts and deferrals can lift a dismissal,** once every owed part has an attempt and the
   clock that dismissed isn't overdue. The days of dismissal stop no clock, so each deadline that has
   gone by then takes effect, and may dismiss again. To prevent that, defer it by the same day.
