@@ -28,6 +28,13 @@ pub fn read_span(text: Str) -> Span? {
 
 pub fn date(day: Day) -> time.Date { time.Date.from_day_number(day) }
 
+// The days when the graduate school is closed. The spans can overlap, and come in any order.
+pub data ClosedDays { weekends: Bool = false, spans: List<Span> = [] }
+
+pub fn ClosedDays.has(self, day: Day) -> Bool {
+  (@weekends and date(day).weekday() >= 6) or @spans.any(span => span.has(day))
+}
+
 pub type Count = Int where it >= 1
 
 pub table Unit | plural: Str {

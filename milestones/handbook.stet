@@ -1,5 +1,5 @@
 // The department's rules, as its coordinator writes them. README.md describes the format.
-import ./calendar { Count, Length, Unit }
+import ./calendar { ClosedDays, Count, Length, Unit }
 import ./committee { Appointment, Faculty, Requirement }
 import ./lines { Block, Line, Mistake }
 import ./progress { Progress }
@@ -13,6 +13,7 @@ pub type Handbook {
   pub readonly milestones: List<Milestone> = [],  // Each comes after its prerequisites.
   pub readonly candidacy: List<MilestoneId> = [],
   pub readonly clocks: List<ClockTerms> = [],
+  pub readonly closed: ClosedDays = ClosedDays {},
 }
 
 pub data Milestone {
@@ -85,6 +86,13 @@ fn Handbook.add(edit self, block: Block) {
       @faculty.get_or_insert(name, []).push(appointment)
     }
     ["candidacy", _, ..] => @candidacy = @with_prerequisites(line, line.words[1..])
+    ["closed", "weekends"] => @closed.weekends = true
+    ["closed", dates] if not dates.ends_with("..") and calendar.read_span(dates) is some(span) => {
+      @closed.spans.push(span)
+    }
+    ["closed", ..] => fail line.mistake(
+      "expected closed weekends, closed DATE or closed FIRST..LAST, with its dates in order"
+    )
     else => fail line.mistake(
       "expected leaves KIND..., faculty NAME DATES, milestone NAME or candidacy MILESTONE..."
     )

@@ -142,3 +142,38 @@ test "a clock from the last milestone to the degree is refused, unless another m
   expect mistake_in(clock).starts_with("1: this clock would never run")
   expect mistake_in("{clock}\nmilestone thesis\n after defense") == "accepted"
 }
+
+test "closed lines can come anywhere, and can repeat and overlap" {
+  text = """
+    closed 2026-12-24..2026-12-29
+    closed weekends
+    {sample}
+    closed 2026-12-22
+    closed weekends
+    closed 2026-12-29..2026-12-30
+    """
+
+  closed = Handbook.read(text).closed
+  open = [18, 19, 20, 21, 22, 23, 24, 25, 26, 27, 28, 29, 30, 31].filter(
+    number => not closed.has(helpers.day("2026-12-{number}"))
+  )
+  expect open == [18, 21, 23, 31]
+}
+
+test "a closed line takes just weekends, or dates that have an end" {
+  line = each(
+    "closed",
+    "closed fridays",
+    "closed 2026-12-24..",
+    "closed 2026-12-24..2026-12-23",
+    "closed weekends 2026-12-25",
+    "closed 2026-12-24 2026-12-25",
+  )
+
+  expect mistake_in(line).starts_with("1: expected closed weekends, closed DATE or")
+}
+
+expect mistake_in("closed 2026-12-24..9999-12-31") == "accepted"
+
+expect mistake_in("closed weekends\n 2026-12-25")
+  == "2: a closed line can't have indented lines below it"

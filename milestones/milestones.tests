@@ -195,6 +195,7 @@ const dated_handbook = """
   milestone q
     needs 1 tenured member during 2000-01-01..2023-06-30
   candidacy q
+  closed 2020-12-24..2021-01-01
   clock limit 5 years from admission to degree else dismissal
     extends freely
   """
