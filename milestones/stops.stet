@@ -1,5 +1,5 @@
 // Works out when a clock runs out, given the days on which it's stopped.
-import ./calendar { Day, Span, last_day }
+import ./calendar { ClosedDays, Day, Span, last_day }
 
 // What may stop one student's clock. The spans can overlap, and come in any order.
 pub data Stops {
@@ -15,6 +15,7 @@ pub data Countdown {
   extension_days: Int = 0,
   // Days of extension that were over the limit, through the day after the deadline.
   refused_days: Int = 0,
+  moved_from: Day? = none,  // The closed day that the deadline would have fallen on.
 }
 
 // The day that a deadline falls on, for comparing. One with no date comes after every day.
@@ -63,11 +64,7 @@ pub fn Stops.count_down(self, start: Day, plain_due: Day) -> Countdown {
     next = day + 1
     days = min(last_alike(@leaves, next), last_alike(@extensions, next)) - day
     is_extended = covers(@extensions, next)
-    grantable = if @extension_limit is some(limit) {
-      min(days, limit - extension_days)
-    } else {
-      days
-    }
+    grantable = @grantable(days, extension_days)
 
     spec from = day
     if covers(@leaves, next) {
@@ -94,8 +91,64 @@ pub fn Stops.count_down(self, start: Day, plain_due: Day) -> Countdown {
   Countdown { due: if runs_out { day } else { none }, leave_days, extension_days, refused_days }
 }
 
-fn Stops.is_stopped(self, day: Int, extension_days: Int) -> Bool {
-  covers(@leaves, day) or (covers(@extensions, day) and @extension_limit != extension_days)
+// Counts down, and moves a deadline that falls on a closed day to the next open one. A clock never
+// runs out while it's stopped, so the moved deadline goes on through any stopped days that follow.
+//
+// The days of a move count toward the limit on later extensions. Otherwise an earlier extension,
+// which shortens the move and uses up the limit, would bring the deadline closer.
+pub fn Stops.count_to_open_day(self, start: Day, plain_due: Day, closed: ClosedDays) -> Countdown {
+  require start < plain_due
+
+  unmoved = @count_down(start, plain_due)
+  moved_from = unmoved.due else return unmoved
+  if not closed.has(moved_from) { return unmoved }
+
+  var day: Int = moved_from, leave_days = unmoved.leave_days
+  var extension_days = unmoved.extension_days, refused_days = unmoved.refused_days
+
+  // The day after the old deadline is about to be counted again.
+  if covers(@extensions, min(day + 1, last_day)) { refused_days -= 1 }
+
+  while day < last_day and not @can_end_on(day, day - plain_due - leave_days, closed) {
+    decreases last_day - day
+
+    next = day + 1
+    days = min(last_alike(@leaves, next), last_alike(@extensions, next)) - day
+    is_extended = covers(@extensions, next)
+    grantable = @grantable(days, day - plain_due - leave_days)
+
+    if covers(@leaves, next) {
+      leave_days += days
+      day += days
+    } else if is_extended and grantable > 0 {
+      extension_days += grantable
+      day += grantable
+    } else {
+      closed_through = if covers(closed.spans, day) { last_alike(closed.spans, day) } else { day }
+      skipped = min(days, closed_through + 1 - day)
+      if is_extended { refused_days += skipped }
+      day += skipped
+    }
+  }
+
+  runs_out = @can_end_on(day, day - plain_due - leave_days, closed)
+  if runs_out and covers(@extensions, min(day + 1, last_day)) { refused_days += 1 }
+
+  due: Day? = if runs_out { day } else { none }
+  Countdown { due, leave_days, extension_days, refused_days, moved_from }
+}
+
+fn Stops.can_end_on(self, day: Day, limit_used: Int, closed: ClosedDays) -> Bool {
+  not closed.has(day) and not @is_stopped(min(day + 1, last_day), limit_used)
+}
+
+fn Stops.is_stopped(self, day: Int, limit_used: Int) -> Bool {
+  covers(@leaves, day) or (covers(@extensions, day) and @grantable(1, limit_used) > 0)
+}
+
+// Returns how many of these days of extension are within the limit.
+fn Stops.grantable(self, days: Int, limit_used: Int) -> Int {
+  if @extension_limit is some(limit) { min(days, max(limit - limit_used, 0)) } else { days }
 }
 
 fn covers(spans: [Span], day: Int) -> Bool { spans.any(span => span.has(day)) }

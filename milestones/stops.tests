@@ -1,11 +1,18 @@
 // Counts down a clock that starts on day 0, and allows 100 days.
-fn hundred_days(leaves: [(Int, Int)], extensions: [(Int, Int)], limit: Size? = none) -> Countdown {
+fn hundred_days(
+  leaves: [(Int, Int)],
+  extensions: [(Int, Int)],
+  limit: Size? = none,
+  closed: ClosedDays = ClosedDays {},
+) -> Countdown {
   Stops {
-    leaves: leaves.map(((first, last)) => Span { first, last }),
-    extensions: extensions.map(((first, last)) => Span { first, last }),
+    leaves: spans(leaves),
+    extensions: spans(extensions),
     extension_limit: limit,
-  }.count_down(0, 100)
+  }.count_to_open_day(0, 100, closed)
 }
+
+fn spans(pairs: [(Int, Int)]) -> List<Span> { pairs.map(((first, last)) => Span { first, last }) }
 
 expect hundred_days([], []) == Countdown { due: 100 }
 
@@ -80,4 +87,81 @@ test "agrees with counting one day at a time" (
 
   expected.due = today - 1
   expect hundred_days(leave_spans, extension_spans, limit) == expected
+}
+
+// Day 100 is a Saturday.
+const weekends = ClosedDays { weekends: true }
+
+test "a deadline moves off a closed day once its stops have been counted" {
+  expect hundred_days([], [], closed: weekends) == Countdown { due: 102, moved_from: 100 }
+  expect hundred_days([(1, 3)], [], closed: weekends) == Countdown { due: 103, leave_days: 3 }
+  expect hundred_days([], [(1, 50)], 8, weekends)
+    == Countdown { due: 109, extension_days: 8, refused_days: 42, moved_from: 108 }
+
+  holidays = ClosedDays { weekends: true, spans: spans([(109, 109), (103, 106), (102, 104)]) }
+  expect hundred_days([], [], closed: holidays) == Countdown { due: 110, moved_from: 100 }
+}
+
+test "a moved deadline goes on through the stopped days that follow it, and may move again" {
+  expect hundred_days([(104, 110)], [], closed: weekends).due == 102
+  expect hundred_days([(102, 102)], [], closed: weekends).due == 102
+  expect hundred_days([(102, 105)], [], closed: weekends).due == 105
+  expect hundred_days([(103, 107)], [(110, 111)], closed: weekends)
+    == Countdown { due: 111, leave_days: 5, extension_days: 2, moved_from: 100 }
+}
+
+test "the days of a move use up the limit, so an earlier extension brings no deadline closer" {
+  expect hundred_days([], [(103, 150)], 10, weekends)
+    == Countdown { due: 110, extension_days: 8, refused_days: 1, moved_from: 100 }
+  expect hundred_days([], [(1, each(1..=10)), (103, 150)], 10, weekends).due == 110
+}
+
+test "a deadline that's moved past the calendar's end has no date" {
+  expect hundred_days([], [], closed: ClosedDays { spans: spans([(100, last_day - 1)]) }).due
+    == last_day
+  expect hundred_days([], [], closed: ClosedDays { spans: spans([(100, last_day)]) })
+    == Countdown { due: none, moved_from: 100 }
+  expect hundred_days([(103, last_day)], [], closed: weekends).due is none
+  expect hundred_days([], [(103, last_day)], closed: weekends).due is none
+}
+
+type Few = Int where 0 <= it <= 5
+
+// These are short and near the deadline, so that moves and stops often meet.
+fn near_the_end(pairs: [(Small, Few)]) -> List<(Int, Int)> {
+  pairs.first_items(4).map(((at, days)) => (95 + at / 2, 95 + at / 2 + days))
+}
+
+test "agrees with moving one day at a time" (
+  leaves: List<(Small, Few)>,
+  extensions: List<(Small, Few)>,
+  holidays: List<(Small, Few)>,
+  limit: Few?,
+) {
+  (off, extended, shut) = (near_the_end(leaves), near_the_end(extensions), near_the_end(holidays))
+  closed = ClosedDays { weekends: each(true, false), spans: spans(shut) }
+
+  var expected = Countdown { due: none }, today = 0, ticks = 0, moved = 0
+  while expected.due is none {
+    was_closed = (closed.weekends and today % 7 is 2 | 3) or shut.any(x => x.0 <= today <= x.1)
+    today += 1
+    is_extended = extended.any(x => x.0 <= today <= x.1)
+    if off.any(x => x.0 <= today <= x.1) {
+      expected.leave_days += 1
+    } else if is_extended and (limit else 1000) > expected.extension_days + moved {
+      expected.extension_days += 1
+    } else {
+      expected.refused_days += Int(is_extended)
+      if ticks < 100 {
+        ticks += 1
+      } else if was_closed {
+        moved += 1
+        expected.moved_from = expected.moved_from else (today - 1)
+      } else {
+        expected.due = today - 1
+      }
+    }
+  }
+
+  expect hundred_days(off, extended, limit, closed) == expected
 }
