@@ -1,5 +1,5 @@
 // Which clocks are running for a student, and which of their deadlines controls.
-import ./calendar { Day, last_day }
+import ./calendar { ClosedDays, Day, last_day }
 import ./handbook { ClockId, ClockTerms, Handbook, MilestoneId, Penalty, Point, Purpose }
 import ./progress { Progress }
 import ./records { TimeOff, adds_to }
@@ -158,27 +158,27 @@ pub fn Run.deadline(
   claim result.stake == @stake and result.dismisses == @dismisses and result.started == @started
 
   // The latest of its counts holds, and on a tie the oldest.
-  claim @own_count(rules, time_off).rank() <= result.rank()
+  claim @own_count(rules, handbook.closed, time_off).rank() <= result.rank()
   claim every each in deferrals {
-    @deferred_count(each, rules, time_off).rank() <= result.rank()
+    @deferred_count(each, rules, handbook.closed, time_off).rank() <= result.rank()
   }
 
   claim if result.deferral is some(holding) {
-    result.countdown == @deferred_count(holding, rules, time_off)
-      and @own_count(rules, time_off).rank() < result.rank()
+    result.countdown == @deferred_count(holding, rules, handbook.closed, time_off)
+      and @own_count(rules, handbook.closed, time_off).rank() < result.rank()
       and any at, each in deferrals {
         each == holding and every older in 0..at {
-          @deferred_count(deferrals[older], rules, time_off).rank() < result.rank()
+          @deferred_count(deferrals[older], rules, handbook.closed, time_off).rank() < result.rank()
         }
       }
   } else {
-    result.countdown == @own_count(rules, time_off)
+    result.countdown == @own_count(rules, handbook.closed, time_off)
   }
 
   terms = handbook.clocks[@clock]
-  var countdown = @own_count(terms, time_off), deferral: Deferral? = none
+  var countdown = @own_count(terms, handbook.closed, time_off), deferral: Deferral? = none
   for each in deferrals {
-    deferred = @deferred_count(each, terms, time_off)
+    deferred = @deferred_count(each, terms, handbook.closed, time_off)
     if deferred.rank() > countdown.rank() {
       countdown = deferred
       deferral = each
@@ -196,16 +196,21 @@ pub fn Run.deadline(
   }
 }
 
-internal fn Run.own_count(self, terms: ClockTerms, time_off: TimeOff) -> Countdown {
+internal fn Run.own_count(
+  self,
+  terms: ClockTerms,
+  closed: ClosedDays,
+  time_off: TimeOff,
+) -> Countdown {
   // It's counted from the clock's own length, through the stops that apply to that clock.
   claim if terms.length.after(@started) is some(plain_due) {
-    result == @count_down(terms, time_off, plain_due)
+    result == @count_down(terms, closed, time_off, plain_due)
   } else {
     result.due is none
   }
 
   plain_due = terms.length.after(@started) else return Countdown { due: none }
-  @count_down(terms, time_off, plain_due)
+  @count_down(terms, closed, time_off, plain_due)
 }
 
 // A deferral is counted as a run of its own, so it has a fresh limit on extensions.
@@ -213,12 +218,14 @@ internal fn Run.deferred_count(
   self,
   deferral: Deferral,
   terms: ClockTerms,
+  closed: ClosedDays,
   time_off: TimeOff,
 ) -> Countdown {
   claim result.rank() >= deferral.due
 
   Run { ..self, started: deferral.on }.count_down(
     terms,
+    closed,
     time_off.for_deferral(deferral.on),
     deferral.due,
   )
@@ -229,19 +236,21 @@ internal fn Run.deferred_count(
 internal fn Run.count_down(
   self,
   terms: ClockTerms,
+  closed: ClosedDays,
   time_off: TimeOff,
   plain_due: Day,
 ) -> Countdown {
   require @started < plain_due
 
   // Just the stops that were on file by the deadline count, with all their days.
-  claim result == stops_of(@clock, terms, time_off.on_file(result.due else last_day))
-    .count_down(@started, plain_due)
+  claim result
+    == stops_of(@clock, terms, time_off.on_file(result.due else last_day))
+      .count_to_open_day(@started, plain_due, closed)
 
   // No grant revives a run: on each earlier day, what was on file already put the deadline later.
   claim every day: Day {
     if day < (result.due else last_day)
-        and @count_as_of(day, terms, time_off, plain_due).due is some(due) {
+        and @count_as_of(day, terms, closed, time_off, plain_due).due is some(due) {
       day < due
     }
   }
@@ -250,21 +259,22 @@ internal fn Run.count_down(
   loop {
     decreases last_day - as_of
     invariant every day: Day {
-      if @count_as_of(day, terms, time_off, plain_due).due is some(due) {
+      if @count_as_of(day, terms, closed, time_off, plain_due).due is some(due) {
         min(day + 1, as_of) <= due
       }
     }
 
-    countdown = @count_as_of(as_of, terms, time_off, plain_due)
+    countdown = @count_as_of(as_of, terms, closed, time_off, plain_due)
     due = countdown.due else last_day
     prove every day: Day {
       if as_of <= day {
-        due <= (@count_as_of(day, terms, time_off, plain_due).due else last_day)
+        due <= (@count_as_of(day, terms, closed, time_off, plain_due).due else last_day)
       }
     } by {
       more_on_file_never_hurts(
         self,
         terms,
+        closed,
         time_off.on_file(as_of),
         time_off.on_file(day),
         plain_due,
@@ -285,25 +295,29 @@ internal fn Run.count_as_of(
   self,
   day: Day,
   terms: ClockTerms,
+  closed: ClosedDays,
   time_off: TimeOff,
   plain_due: Day,
 ) -> Countdown {
   require @started < plain_due
 
-  stops_of(@clock, terms, time_off.on_file(day)).count_down(@started, plain_due)
+  stops_of(@clock, terms, time_off.on_file(day)).count_to_open_day(@started, plain_due, closed)
 }
 
 internal proof fn more_on_file_never_hurts(
   run: Run,
   terms: ClockTerms,
+  closed: ClosedDays,
   fewer: TimeOff,
   more: TimeOff,
   plain_due: Day,
 ) {
   require run.started < plain_due
   claim if adds_to(fewer, more)
-      and stops_of(run.clock, terms, more).count_down(run.started, plain_due).due is some(later) {
-    stops_of(run.clock, terms, fewer).count_down(run.started, plain_due).due is some(sooner)
+      and stops_of(run.clock, terms, more).count_to_open_day(run.started, plain_due, closed).due
+        is some(later) {
+    stops_of(run.clock, terms, fewer).count_to_open_day(run.started, plain_due, closed).due
+        is some(sooner)
       and sooner <= later
   }
 
@@ -313,6 +327,7 @@ internal proof fn more_on_file_never_hurts(
       stops_of(run.clock, terms, more),
       run.started,
       plain_due,
+      closed,
     )
   }
 }

@@ -1,7 +1,7 @@
 // Replays one student's record, in date order, into their standing on a day.
 part laws/grants, laws/petitions, laws/time_off, laws/voids
 
-import ./calendar { Day }
+import ./calendar { ClosedDays, Day }
 import ./deadlines { Deadline, Deferral, Run }
 import ./handbook { ClockTerms, Handbook, MilestoneId }
 import ./late { Stretch }

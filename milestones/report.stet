@@ -162,11 +162,12 @@ fn countdown_text(deadline: Deadline) -> Text {
     "from {date(deadline.started)}"
   }
 
-  if count.due is none { return "{out}, with no end in sight" }
+  moved = if count.moved_from is some(day) { ", moved from {date(day)} (closed)" } else { "" }
+  if count.due is none { return "{out}, with no end in sight{moved}" }
   if count.leave_days > 0 { out.add(", plus {days(count.leave_days)} of leave") }
   if count.extension_days > 0 { out.add(", plus {days(count.extension_days)} of extension") }
   if count.refused_days > 0 { out.add(" (the rest refused, over the limit)") }
-  out
+  out + moved
 }
 
 fn remark_text(note: Note) -> Text {

@@ -224,7 +224,22 @@ proof fn count_alike_days(stops: Stops, start: Int, from: Int, to: Int) {
 }
 
 // More leave, or more extensions, never bring a deadline closer.
-pub proof fn more_stops_never_hurt(fewer: Stops, more: Stops, start: Day, plain_due: Day) {
+pub proof fn more_stops_never_hurt(
+  fewer: Stops,
+  more: Stops,
+  start: Day,
+  plain_due: Day,
+  closed: ClosedDays,
+) {
+  require start < plain_due, fewer.is_part_of(more)
+  claim if more.count_to_open_day(start, plain_due, closed).due is some(later) {
+    fewer.count_to_open_day(start, plain_due, closed).due is some(sooner) and sooner <= later
+  }
+
+  more_stops_run_out_no_sooner(fewer, more, start, plain_due)
+}
+
+proof fn more_stops_run_out_no_sooner(fewer: Stops, more: Stops, start: Day, plain_due: Day) {
   require start < plain_due, fewer.is_part_of(more)
   claim if more.count_down(start, plain_due).due is some(later) {
     fewer.count_down(start, plain_due).due is some(sooner) and sooner <= later
@@ -240,12 +255,19 @@ pub proof fn more_stops_never_hurt(fewer: Stops, more: Stops, start: Day, plain_
 }
 
 // Only the days that are covered matter, and not how many spans cover them.
-pub proof fn overlaps_change_nothing(one: Stops, other: Stops, start: Day, plain_due: Day) {
+pub proof fn overlaps_change_nothing(
+  one: Stops,
+  other: Stops,
+  start: Day,
+  plain_due: Day,
+  closed: ClosedDays,
+) {
   require start < plain_due, one.is_part_of(other), other.is_part_of(one)
-  claim one.count_down(start, plain_due).due == other.count_down(start, plain_due).due
+  claim one.count_to_open_day(start, plain_due, closed).due
+    == other.count_to_open_day(start, plain_due, closed).due
 
-  more_stops_never_hurt(one, other, start, plain_due)
-  more_stops_never_hurt(other, one, start, plain_due)
+  more_stops_never_hurt(one, other, start, plain_due, closed)
+  more_stops_never_hurt(other, one, start, plain_due, closed)
 }
 
 // Each day of leave is one in `more` too, and each day of an extension is one there, or is leave.

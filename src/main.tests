@@ -383,3 +383,127 @@ test "a deferral lifts a dismissal for time, and a leave moves it by just its la
   )
   expect report.contains("2027-09-15  advancing")
 }
+
+// Reports under the example handbook with weekends closed. The 24 months of a student who was
+// admitted on 2024-08-22 end on Saturday 2026-08-22.
+fn weekends_on(on: Str, entries: [Str], admitted: Str = "2024-08-22", more: Str = "") -> Text {
+  report_from(admitted, on, entries, "{example_handbook}closed weekends\n{more}")
+}
+
+const qualifying = "qualifying  qualifier due, or dismissal"
+
+test "closing weekends moves three of the example's deadlines, however often it's said"
+    with scenarios {
+  expected = example_standing
+    .replace("2028-01-09, in 367 days", "2028-01-10, in 368 days")
+    .replace("2028-01-09  shelf-life", "2028-01-10  shelf-life")
+    .replace("from 2023-01-09", "from 2023-01-09, moved from 2028-01-09 (closed)")
+    .replace("2027-04-04, in 87 days", "2027-04-05, in 88 days")
+    .replace("2027-04-04  revisions", "2027-04-05  revisions")
+    .replace(
+      "2026-11-16, plus 49 days of leave",
+      "2026-11-16, plus 49 days of leave, moved from 2027-04-04 (closed)",
+    )
+    .replace("2029-05-13  shelf-life", "2029-05-14  shelf-life")
+    .replace("from 2024-05-13", "from 2024-05-13, moved from 2029-05-13 (closed)")
+
+  with_tool(() => {
+    write_file("once", "{example_handbook}closed weekends\n")
+    write_file("twice", "closed weekends\n{example_handbook}closed weekends\n")
+    expect run_command("once students --on 2027-01-07") == CommandResult { stdout: expected }
+    expect run_command("twice students --on 2027-01-07") == CommandResult { stdout: expected }
+  })
+}
+
+test "a student whose time ends on a Saturday has until Monday" {
+  expect weekends_on("2026-08-24", []).starts_with("""
+    A: precandidate
+      Controlling deadline: 2026-08-24, today (qualifying: qualifier due, or dismissal)
+      May attempt now: qualifier (attempt 1 of 2)
+    """)
+  expect weekends_on("2026-08-23", []).contains("May attempt now: qualifier")
+  expect report_from("2024-08-22", "2026-08-25", []).starts_with("A: dismissed on 2026-08-23")
+
+  dismissed = weekends_on("2026-08-25", [])
+  expect dismissed.starts_with("A: dismissed on 2026-08-25")
+  expect dismissed.ends_with("(qualifying, from 2024-08-22, moved from 2026-08-22 (closed))\n")
+}
+
+test "a pass is in time on the moved deadline, or on a closed day before it" {
+  day = each("2026-08-24", "2026-08-23")
+  report =
+    weekends_on("2026-08-25", ["{day} exam qualifier mechanics=pass dynamics=pass design=pass"])
+  expect report.starts_with("A: precandidate\n")
+  expect report.contains("qualifier  passed on {day}")
+  expect report.contains("2031-08-25  shelf-life")
+}
+
+test "a deadline moves past a holiday, and past a weekend that follows it" {
+  holiday = "closed 2026-12-24..2027-01-01"
+  moved = "{qualifying}; from 2024-12-24, moved from 2026-12-24 (closed)\n"
+  expect weekends_on("2026-12-01", [], "2024-12-24", holiday).contains("2027-01-04  {moved}")
+  expect report_from("2024-12-24", "2026-12-01", [], "{example_handbook}{holiday}")
+    .contains("2027-01-02  {moved}")
+  expect weekends_on("2026-12-01", [], "2024-12-23", holiday)
+    .contains("2026-12-23  {qualifying}; from 2024-12-23\n")
+}
+
+test "a leave is added before a deadline is moved" {
+  expect weekends_on("2026-08-01", ["2025-03-03..2025-03-05 leave medical"])
+    .contains("2026-08-25  {qualifying}; from 2024-08-22, plus 3 days of leave\n")
+  expect weekends_on("2026-08-01", ["2025-03-03..2025-03-10 leave medical"]).contains(
+    "2026-08-31  {qualifying}; from 2024-08-22, plus 8 days of leave, "
+      + "moved from 2026-08-30 (closed)\n"
+  )
+}
+
+test "of two deadlines that move to the same day, the one that dismisses controls" {
+  exam = "2025-08-22 exam qualifier mechanics=pass dynamics=fail design=fail"
+  report = weekends_on("2026-08-01", [exam], "2024-08-23")
+  expect report.contains("Controlling deadline: 2026-08-24, in 23 days (qualifying")
+  expect report.contains("2026-08-24  partial-pass")
+  expect report_from("2024-08-23", "2026-08-01", [exam])
+    .contains("Controlling deadline: 2026-08-22, in 21 days (partial-pass")
+}
+
+test "a deferral moves too, and the older count wins if they move to the same day" {
+  expect weekends_on("2026-08-24", ["2026-08-03 defer qualifying to 2027-01-31"]).contains(
+    "2027-02-01  {qualifying}; deferred on 2026-08-03 to 2027-01-31, "
+      + "moved from 2027-01-31 (closed)\n"
+  )
+  expect weekends_on("2026-08-24", ["2026-08-03 defer qualifying to 2026-08-23"])
+    .contains("2026-08-24  {qualifying}; from 2024-08-22, moved from 2026-08-22 (closed)\n")
+}
+
+test "a grant or a deferral is in time until the moved deadline" {
+  leave = "2025-03-03..2025-03-07 leave medical granted"
+  expect weekends_on("2026-08-25", ["{leave} 2026-08-24"]).contains("2026-08-27  qualifying")
+  expect weekends_on("2026-08-25", ["{leave} 2026-08-25"]).starts_with("A: dismissed on 2026-08-25")
+
+  exam = "2025-08-22 exam qualifier mechanics=pass"
+  deferral = "defer partial-pass to 2026-10-01"
+  expect weekends_on("2026-09-01", [exam, "2026-08-24 {deferral}"], "2025-01-06")
+    .contains("2026-10-01  partial-pass")
+  expect weekends_on("2026-09-01", [exam, "2026-08-25 {deferral}"], "2025-01-06")
+    .contains("2026-08-25  qualifier mechanics  went stale")
+}
+
+test "a student isn't dismissed during a leave that begins by the day after a moved deadline" {
+  first = each("2026-08-24", "2026-08-25")
+  report = weekends_on("2026-08-25", ["{first}..2026-09-30 leave medical"])
+  expect report.starts_with("A: precandidate, on medical leave\n")
+  expect report.contains("2026-09-30  qualifying")
+  expect weekends_on("2026-08-25", ["{first}.. leave medical"])
+    .contains("from 2024-08-22, with no end in sight, moved from 2026-08-22 (closed)\n")
+  expect weekends_on("2026-08-25", ["2026-08-26.. leave medical"]).starts_with("A: dismissed")
+}
+
+test "an extension is late only if it's too late for the moved deadline" {
+  in_time = [qualified, "2026-08-25..2026-09-03 extension time-limit granted 2026-08-24"]
+  expect weekends_on("2026-08-25", in_time, "2019-08-22")
+    .contains("from 2019-08-22, plus 10 days of extension, moved from 2026-08-22 (closed)\n")
+
+  late = [qualified, "2026-08-26..2026-09-03 extension time-limit"]
+  expect weekends_on("2026-08-25", late, "2019-08-22")
+    .contains("began too late for time-limit's deadline of 2026-08-24")
+}

@@ -289,13 +289,13 @@ proof fn missed_run_stays_missed(
 
   terms = handbook.clocks[run.clock]
   if terms.length.after(run.started) is some(plain_due) {
-    missed_count_stays_missed(run, terms, fewer, more, plain_due, day)
+    missed_count_stays_missed(run, terms, handbook.closed, fewer, more, plain_due, day)
   }
 
   prove every each in deferrals {
     is_same_if_missed(
-      run.deferred_count(each, terms, fewer),
-      run.deferred_count(each, terms, more),
+      run.deferred_count(each, terms, handbook.closed, fewer),
+      run.deferred_count(each, terms, handbook.closed, more),
       day,
     )
   } by {
@@ -303,6 +303,7 @@ proof fn missed_run_stays_missed(
     missed_count_stays_missed(
       Run { ..run, started: each.on },
       terms,
+      handbook.closed,
       fewer.for_deferral(each.on),
       more.for_deferral(each.on),
       each.due,
@@ -318,6 +319,7 @@ spec fn is_same_if_missed(one: Countdown, other: Countdown, day: Day) -> Bool {
 proof fn missed_count_stays_missed(
   run: Run,
   terms: ClockTerms,
+  closed: ClosedDays,
   fewer: TimeOff,
   more: TimeOff,
   plain_due: Day,
@@ -325,12 +327,12 @@ proof fn missed_count_stays_missed(
 ) {
   require adds_grants(fewer, more, day), run.started < plain_due
   claim is_same_if_missed(
-    run.count_down(terms, fewer, plain_due),
-    run.count_down(terms, more, plain_due),
+    run.count_down(terms, closed, fewer, plain_due),
+    run.count_down(terms, closed, more, plain_due),
     day,
   )
 
-  count_is_postponed(run, terms, fewer, more, plain_due)
+  count_is_postponed(run, terms, closed, fewer, more, plain_due)
 }
 
 proof fn deferrals_differ_by_grants(fewer: TimeOff, more: TimeOff, on: Day, from: Day) {

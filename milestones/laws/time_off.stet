@@ -172,15 +172,17 @@ proof fn run_is_postponed(
 
   terms = handbook.clocks[run.clock]
   if terms.length.after(run.started) is some(plain_due) {
-    count_is_postponed(run, terms, fewer, more, plain_due)
+    count_is_postponed(run, terms, handbook.closed, fewer, more, plain_due)
   }
 
   prove every each in deferrals {
-    run.deferred_count(each, terms, fewer).rank() <= run.deferred_count(each, terms, more).rank()
+    run.deferred_count(each, terms, handbook.closed, fewer).rank()
+      <= run.deferred_count(each, terms, handbook.closed, more).rank()
   } by {
     count_is_postponed(
       Run { ..run, started: each.on },
       terms,
+      handbook.closed,
       fewer.for_deferral(each.on),
       more.for_deferral(each.on),
       each.due,
@@ -191,14 +193,22 @@ proof fn run_is_postponed(
 proof fn count_is_postponed(
   run: Run,
   terms: ClockTerms,
+  closed: ClosedDays,
   fewer: TimeOff,
   more: TimeOff,
   plain_due: Day,
 ) {
   require adds_to(fewer, more), run.started < plain_due
-  claim run.count_down(terms, fewer, plain_due).rank()
-    <= run.count_down(terms, more, plain_due).rank()
+  claim run.count_down(terms, closed, fewer, plain_due).rank()
+    <= run.count_down(terms, closed, more, plain_due).rank()
 
-  due = run.count_down(terms, more, plain_due).due else calendar.last_day
-  deadlines.more_on_file_never_hurts(run, terms, fewer.on_file(due), more.on_file(due), plain_due)
+  due = run.count_down(terms, closed, more, plain_due).due else calendar.last_day
+  deadlines.more_on_file_never_hurts(
+    run,
+    terms,
+    closed,
+    fewer.on_file(due),
+    more.on_file(due),
+    plain_due,
+  )
 }
