@@ -73,3 +73,16 @@ awk 'BEGIN {
 "$PROGRAM" handbook stubborn --on 2600-01-01 > out
 grep -q 'Stubborn: completed on 2526-12-31' out
 [ "$(grep -c 'was lifted' out)" = 500 ]
+
+# With weekends closed, the 50,000 deadlines of Saturday 2027-10-30 move to Monday.
+{ cat handbook; echo 'closed weekends'; } > weekends
+"$PROGRAM" weekends many --on 2027-01-07 > out
+[ "$(grep -c '2027-11-01  limit.*, moved from 2027-10-30 (closed)$' out)" = 50000 ]
+
+# One deadline moves through 5,000 closed years, each on its own line.
+{ cat weekends; awk 'BEGIN {
+  for (year = 7026; year >= 2027; year--) print "closed " year "-01-01.." year "-12-31"
+}'; } > shut
+echo 'student Patient admitted 2025-09-01' > patient
+"$PROGRAM" shut patient --on 2027-01-07 > out
+grep -q '7027-01-01  limit.*, moved from 2027-09-01 (closed)$' out

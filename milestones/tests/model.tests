@@ -35,6 +35,8 @@ data History {
   waivers: List<Waiver> = [],
   allowances: List<(Int, Int)> = [],  // The day and the milestone of each extra attempt.
   deferrals: List<Deferral> = [],
+  closes_weekends: Bool = false,
+  holidays: List<(Int, Int)> = [],  // The first and the last day of each.
 }
 
 fn random_history(seed: u64) -> History {
@@ -86,7 +88,23 @@ fn random_history(seed: u64) -> History {
     history.add_petition(edit rng, day)
   }
 
+  for _ in 0..[0, 0, 1, 5][rng.below(4)] { history.close_some_days(edit rng) }
+
   history
+}
+
+fn History.close_some_days(edit self, edit rng: random.Rng) {
+  first = rng.below(70)
+  if rng.below(4) == 0 {
+    @closes_weekends = true
+  } else {
+    @holidays.push((first, first + rng.below(8)))
+  }
+}
+
+// Day 2 is a Saturday.
+fn History.is_closed(self, day: Int) -> Bool {
+  (@closes_weekends and day % 7 is 2 | 3) or @holidays.any(((first, last)) => first <= day <= last)
 }
 
 // Adds a random petition, unless that day already has one like it.
@@ -145,6 +163,9 @@ fn History.handbook(self) -> Text {
       needs 2 members
     candidacy m1
     """
+
+  if @closes_weekends { text.add("\nclosed weekends") }
+  for (first, last) in @holidays { text.add("\nclosed {date(first)}..{date(last)}") }
 
   for at, timer in @timers {
     purpose = match timer.kind {
@@ -216,6 +237,7 @@ data Run {
   leaves: List<Stop>,  // These are the stops that apply to this run.
   extensions: List<Stop>,
   extended: Int = 0,
+  closed_days: List<Int> = [],  // Those that the deadline has been moved off.
   missed: Int? = none,
 }
 
@@ -246,12 +268,18 @@ fn Run.tick(edit self, history: History, day: Int) {
   timer = history.timers[@timer]
   if @deferral is some(deferral) and day <= deferral.day { return }
   if @missed is not none or is_within(@leaves, day, timer.pauses) { return }
-  if is_within(@extensions, day, [@timer]) and @extended < timer.limit {
+  if is_within(@extensions, day, [@timer]) and @extended + @closed_days.size < timer.limit {
     @extended += 1
     return
   }
 
-  if @days_left == 0 { @missed = day - 1 } else { @days_left -= 1 }
+  if @days_left > 0 {
+    @days_left -= 1
+  } else if history.is_closed(day - 1) {
+    @closed_days.push(day - 1)
+  } else {
+    @missed = day - 1
+  }
 }
 
 fn Run.extensions_on(self, day: Int) -> List<Stop> {
@@ -266,6 +294,12 @@ fn Run.due(self, history: History, today: Int) -> Int {
     day += 1
     ahead.tick(history, day)
   }
+}
+
+fn Run.moved_from(self, history: History, today: Int) -> Int? {
+  var ahead = copy self
+  for day in today + 1..=@due(history, today) { ahead.tick(history, day) }
+  ahead.closed_days.first()
 }
 
 // Starts a run, and takes in each day's grants up to `today` unless its deadline had gone by.
@@ -509,6 +543,7 @@ data Summary {
   open: List<Text>,
   dues: List<(Text, Int)>,
   deferred: List<(Text, Int, Int)>,  // The clock and both dates of each deferral that holds.
+  moved: List<(Text, Int)>,  // The clock of each moved deadline, and where it was moved from.
   controlling: Int?,
   // An extension's clock, first day, missed deadline and fault.
   late: List<(Text, Int, Int, Text)>,
@@ -563,6 +598,9 @@ fn modeled(history: History, today: Int) -> Summary {
     deferred: model.listed()
       .filter_map(run => run.deferral.map(each => ("c{each.of}", each.day, each.due)))
       .sorted(),
+    moved: model.listed()
+      .filter_map(run => run.moved_from(history, today).map(day => ("c{run.timer}", day)))
+      .sorted(),
     controlling: dues.map(((_, due)) => due).filter(due => due >= today).min(),
     late: model.late_extensions(),
     petitions: model.petitions,
@@ -591,6 +629,7 @@ fn summary(standing: Standing) -> Summary {
     open: standing.open_milestones().map(each => each.name),
     dues: standing.deadlines.map(each => (each.clock, each.rank())).sorted(),
     deferred: standing.deadlines.filter_map(deferral_in).sorted(),
+    moved: standing.deadlines.filter_map(move_in).sorted(),
     controlling: standing.controlling_deadline().map(each => each.rank()),
     late: standing.notes.filter_map(late_extension_in).sorted(),
     petitions: standing.notes.filter_map(petition_in),
@@ -601,6 +640,10 @@ fn summary(standing: Standing) -> Summary {
 fn deferral_in(deadline: milestones.Deadline) -> (Text, Int, Int)? {
   deferral = try deadline.deferral
   (deadline.clock, deferral.on, deferral.due)
+}
+
+fn move_in(deadline: milestones.Deadline) -> (Text, Int)? {
+  (deadline.clock, try deadline.countdown.moved_from)
 }
 
 fn lifting_in(note: milestones.Note) -> (Int, Int)? {
@@ -754,6 +797,7 @@ test "a grant changes nothing that happened before it, and on its day brings no 
       open: now.open,
       dues: now.dues,
       deferred: now.deferred,
+      moved: now.moved,
       controlling: now.controlling,
       late: now.late,
     }
@@ -926,6 +970,84 @@ test "on its day, a deferral brings no deadline closer" {
 
       expect later is some(each) and each.rank() >= sooner.rank()
       if later != sooner { moved += 1 }
+    }
+  }
+
+  expect moved > 50
+}
+
+// Random stops seldom meet a move, so these begin around one.
+fn History.stop_around(edit self, edit rng: random.Rng, deadline: milestones.Deadline) {
+  from = deadline.countdown.moved_from else return
+  first = from + 1 + rng.below(deadline.rank() - from + 2)
+  stop = Stop { first, last: first + rng.below(12), of: rng.below(2) }
+  if rng.below(2) == 0 {
+    @leaves.push(stop)
+  } else {
+    @extensions.push(Stop { ..stop, of: timer_of(deadline) })
+  }
+}
+
+fn timer_of(deadline: milestones.Deadline) -> Int {
+  deadline.clock[1..].to_int() else panic("a clock is named by its number")
+}
+
+test "no deadline falls on a closed day, and no clock runs out during a leave that it pauses for" {
+  set_time_limit(120s)
+  var moved = 0, moved_into_a_stop = 0
+  for number in 0..4000 {
+    (seed, today) = (u64(number), number % 50)
+    var history = random_history(seed), rng = random.new(~seed)
+    for _ in 0..4 { history.close_some_days(edit rng) }
+    for deadline in replayed(history, today, seed).deadlines {
+      history.stop_around(edit rng, deadline)
+    }
+
+    standing = replayed(history, today, seed)
+    expect summary(standing) == modeled(history, today)
+
+    expired = standing.notes.filter_map(note => if note.remark is :expired(each) {
+      some(each)
+    } else {
+      none
+    })
+
+    for deadline in standing.deadlines + expired {
+      due = deadline.rank()
+      timer = history.timers[timer_of(deadline)]
+      leaves = history.leaves.filter(stop => (stop.granted else 0) <= min(due, today))
+      expect not history.is_closed(due) and not is_within(leaves, due + 1, timer.pauses)
+      if deadline.countdown.moved_from is not none {
+        moved += 1
+        moved_into_a_stop += Int(is_within(leaves, due, timer.pauses))
+      }
+    }
+  }
+
+  expect moved > 500 and moved_into_a_stop > 10
+}
+
+test "if nothing has run out, closing more days changes no result and brings no deadline closer" {
+  set_time_limit(120s)
+  var moved = 0
+  for number in 0..4000 {
+    (seed, today) = (u64(number), number % 50)
+    history = random_history(seed)
+    before = replayed(history, today, seed)
+    if before.notes.any(note => note.remark is :expired(_)) { continue }
+
+    var more = copy history, rng = random.new(~seed)
+    more.close_some_days(edit rng)
+    after = replayed(more, today, seed)
+    expect after.status == before.status and after.milestones == before.milestones
+    expect after.deadlines.size == before.deadlines.size
+    for later in after.deadlines {
+      sooner = before.deadlines.first_where(each => {
+        each.clock == later.clock and each.stake == later.stake
+      })
+
+      expect sooner is some(each) and each.rank() <= later.rank()
+      if sooner != later { moved += 1 }
     }
   }
 
