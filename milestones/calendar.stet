@@ -35,6 +35,20 @@ pub fn ClosedDays.has(self, day: Day) -> Bool {
   (@weekends and date(day).weekday() >= 6) or @spans.any(span => span.has(day))
 }
 
+// Returns a day up to which all the days after this one are closed, so that a long closure can be
+// crossed in one step. It may stop short of the closure's end.
+pub fn ClosedDays.still_closed_through(self, day: Day) -> Day {
+  claim result >= day
+  claim every later in day + 1..=result { @has(later) }
+
+  var last = day
+  for span in @spans {
+    if span.has(last + 1) { last = span.last }
+  }
+
+  last
+}
+
 pub type Count = Int where it >= 1
 
 pub table Unit | plural: Str {

@@ -124,8 +124,7 @@ pub fn Stops.count_to_open_day(self, start: Day, plain_due: Day, closed: ClosedD
       extension_days += grantable
       day += grantable
     } else {
-      closed_through = if covers(closed.spans, day) { last_alike(closed.spans, day) } else { day }
-      skipped = min(days, closed_through + 1 - day)
+      skipped = min(days, closed.still_closed_through(day) + 1 - day)
       if is_extended { refused_days += skipped }
       day += skipped
     }
