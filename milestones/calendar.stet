@@ -32,6 +32,11 @@ pub fn date(day: Day) -> time.Date { time.Date.from_day_number(day) }
 pub data ClosedDays { weekends: Bool = false, spans: List<Span> = [] }
 
 pub fn ClosedDays.has(self, day: Day) -> Bool {
+  // Day 2, which is 1970-01-03, was a Saturday.
+  claim result
+    == ((@weekends and day.floor_mod(7) is 2 | 3)
+      or any span in @spans { span.first <= day <= span.last })
+
   (@weekends and date(day).weekday() >= 6) or @spans.any(span => span.has(day))
 }
 

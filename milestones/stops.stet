@@ -99,6 +99,30 @@ pub fn Stops.count_down(self, start: Day, plain_due: Day) -> Countdown {
 pub fn Stops.count_to_open_day(self, start: Day, plain_due: Day, closed: ClosedDays) -> Countdown {
   require start < plain_due
 
+  spec counted = @count_down(start, plain_due)
+
+  // Just a deadline that falls on a closed day is moved, and it says which day that was.
+  claim if counted.due is some(day) and closed.has(day) {
+    result.moved_from == day
+  } else {
+    result == counted and result.moved_from is none
+  }
+
+  // It goes to the first day that's open, and isn't followed by a stopped day.
+  claim counted.rank() <= result.rank()
+  claim if result.due is some(due) { @may_be_due(start, plain_due, closed, due) }
+  claim every day in counted.rank()..result.rank() {
+    not @may_be_due(start, plain_due, closed, day)
+  }
+
+  // Each day of leave is accounted for, and extensions add no more than their limit.
+  claim if result.due is some(due) {
+    result.leave_days == @days_on_leave(start, due)
+      and due >= plain_due + result.leave_days + result.extension_days
+  }
+
+  claim if @extension_limit is some(limit) { result.extension_days <= limit }
+
   unmoved = @count_down(start, plain_due)
   moved_from = unmoved.due else return unmoved
   if not closed.has(moved_from) { return unmoved }
@@ -111,12 +135,19 @@ pub fn Stops.count_to_open_day(self, start: Day, plain_due: Day, closed: ClosedD
 
   while day < last_day and not @can_end_on(day, day - plain_due - leave_days, closed) {
     decreases last_day - day
+    invariant moved_from <= day <= last_day and leave_days == @days_on_leave(start, day)
+    invariant plain_due + leave_days + extension_days <= day
+    invariant if @extension_limit is some(limit) { extension_days <= limit }
+    invariant every earlier in moved_from..day {
+      not @may_be_due(start, plain_due, closed, earlier)
+    }
 
     next = day + 1
     days = min(last_alike(@leaves, next), last_alike(@extensions, next)) - day
     is_extended = covers(@extensions, next)
     grantable = @grantable(days, day - plain_due - leave_days)
 
+    spec from = day
     if covers(@leaves, next) {
       leave_days += days
       day += days
@@ -128,6 +159,11 @@ pub fn Stops.count_to_open_day(self, start: Day, plain_due: Day, closed: ClosedD
       if is_extended { refused_days += skipped }
       day += skipped
     }
+
+    proof count_alike_days(self, start, from, day)
+    prove every passed in from..day { not @may_be_due(start, plain_due, closed, passed) } by {
+      count_alike_days(self, start, from, passed)
+    }
   }
 
   runs_out = @can_end_on(day, day - plain_due - leave_days, closed)
@@ -137,16 +173,16 @@ pub fn Stops.count_to_open_day(self, start: Day, plain_due: Day, closed: ClosedD
   Countdown { due, leave_days, extension_days, refused_days, moved_from }
 }
 
-fn Stops.can_end_on(self, day: Day, limit_used: Int, closed: ClosedDays) -> Bool {
+fn Stops.can_end_on(self, day: Day, limit_used: Size, closed: ClosedDays) -> Bool {
   not closed.has(day) and not @is_stopped(min(day + 1, last_day), limit_used)
 }
 
-fn Stops.is_stopped(self, day: Int, limit_used: Int) -> Bool {
+fn Stops.is_stopped(self, day: Int, limit_used: Size) -> Bool {
   covers(@leaves, day) or (covers(@extensions, day) and @grantable(1, limit_used) > 0)
 }
 
 // Returns how many of these days of extension are within the limit.
-fn Stops.grantable(self, days: Int, limit_used: Int) -> Int {
+fn Stops.grantable(self, days: Int, limit_used: Size) -> Int {
   if @extension_limit is some(limit) { min(days, max(limit - limit_used, 0)) } else { days }
 }
 
@@ -198,6 +234,17 @@ spec fn Stops.within_limit(self, days: Int) -> Int {
   if @extension_limit is some(limit) { min(days, limit) } else { days }
 }
 
+// What the claims mean by a day that's open, and isn't followed by a stopped one. An extension is
+// over its limit once this day is that much later than leaves alone would have made the count.
+spec fn Stops.may_be_due(self, start: Int, plain_due: Int, closed: ClosedDays, day: Day) -> Bool {
+  next = min(day + 1, last_day)
+  is_over_limit =
+    @extension_limit is some(limit) and day >= plain_due + @days_on_leave(start, day) + limit
+  not closed.has(day)
+    and not is_in(@leaves, next)
+    and (not is_in(@extensions, next) or is_over_limit)
+}
+
 pub spec fn is_in(spans: [Span], day: Int) -> Bool {
   any span in spans { span.first <= day <= span.last }
 }
@@ -236,6 +283,10 @@ pub proof fn more_stops_never_hurt(
   }
 
   more_stops_run_out_no_sooner(fewer, more, start, plain_due)
+  if more.count_to_open_day(start, plain_due, closed).due is some(later) {
+    runs_no_faster(fewer, more, start, later)
+    prove fewer.may_be_due(start, plain_due, closed, later)
+  }
 }
 
 proof fn more_stops_run_out_no_sooner(fewer: Stops, more: Stops, start: Day, plain_due: Day) {
