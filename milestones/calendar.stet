@@ -40,6 +40,10 @@ pub fn ClosedDays.has(self, day: Day) -> Bool {
   (@weekends and date(day).weekday() >= 6) or @spans.any(span => span.has(day))
 }
 
+pub spec fn ClosedDays.is_part_of(self, more: ClosedDays) -> Bool {
+  every day: Day { not @has(day) or more.has(day) }
+}
+
 // Returns a day up to which all the days after this one are closed, so that a long closure can be
 // crossed in one step. It may stop short of the closure's end.
 pub fn ClosedDays.still_closed_through(self, day: Day) -> Day {

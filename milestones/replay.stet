@@ -1,5 +1,5 @@
 // Replays one student's record, in date order, into their standing on a day.
-part laws/grants, laws/petitions, laws/time_off, laws/voids
+part laws/closed, laws/grants, laws/petitions, laws/time_off, laws/voids
 
 import ./calendar { ClosedDays, Day }
 import ./deadlines { Deadline, Deferral, Run }
@@ -43,6 +43,11 @@ pub fn standing_on(handbook: Handbook, student: Student, today: Day) -> Standing
   // Any deadline that has gone by has had its effect, or is shown as probation.
   claim every each in result.deadlines {
     if each.countdown.due is some(due) { due >= today or each.stake is :goal(:probation) }
+  }
+
+  // No deadline falls on a closed day.
+  claim every each in result.deadlines {
+    if each.countdown.due is some(due) { not handbook.closed.has(due) }
   }
 
   start = Ledger.new(handbook, student.admitted, student.changes, today)
