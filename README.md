@@ -38,6 +38,7 @@ is `2026-02-10..2026-05-31` (both days included), `2026-02-10..` (no end yet) or
 | `clock NAME LENGTH PURPOSE` | A deadline. LENGTH is like `90 days`, `18 months` or `7 years`. These lines can be indented below it: |
 | · `pauses for KIND...` | The leaves that stop it. Without this line none does. |
 | · `extends by N days`, `extends freely` | How far extensions can move it. Without this line they can't. |
+| `closed weekends`, `closed DATES` | Days when the graduate school is closed. These lines can repeat and overlap, and a span needs an end. |
 
 | A clock's PURPOSE | It runs | When it runs out |
 |-|-|-|
@@ -46,6 +47,12 @@ is `2026-02-10..2026-05-31` (both days included), `2026-02-10..` (no end yet) or
 | `for conditions of MILESTONE` | from a part's conditional pass until the condition is met or the part is waived | The part is owed again. |
 | `for parts of MILESTONE` | from a part's pass, or conditional pass, until the milestone is passed or the part is waived | The part is owed again. |
 | `for result of MILESTONE [until POINT]` | from the milestone's pass until that point, or the degree | The whole milestone is owed again. |
+
+**A deadline that would fall on a closed day moves to the next open day,** for every clock and every
+deferral, and its line ends with `moved from DATE (closed)`. The moved date is the deadline for
+every purpose, so a stop that covers the day after it moves it further. The days of the move count
+toward the limit for such an extension. Closed days earlier in a run count like any others. Entries
+count on a closed day, and milestones are offered on one.
 
 **The records** have a line `student NAME admitted DATE` for each student, with these indented below
 it, in any order.
@@ -95,7 +102,8 @@ NOTES.md has the finer rules.
 
 ## The library
 It only computes on the text and the date that it's given. milestones/standing.stet describes what
-it returns. Each petition is in a standing's notes, as `:petition(request, outcome)`.
+it returns. Each petition is in a standing's notes, as `:petition(request, outcome)`. A deadline that
+was moved off a closed day has that day in `countdown.moved_from`.
 
 ```stet
 import milestones { Department }
@@ -129,7 +137,7 @@ the library returns. They're about the calls that return, and don't show that ev
 - The attempts used are within the handbook's limit plus the `allow` entries so far, and no attempt
   over that is offered.
 - A petition changes no report from before its date.
-- No deadline that's listed has gone by, except one for probation.
+- No deadline that's listed has gone by, except one for probation, and none is on a closed day.
 
 **Of the deadlines,** given what's passed and when each point was reached:
 - Until the studies end, every clock that the table of purposes says is running is listed, from the
@@ -138,8 +146,12 @@ the library returns. They're about the calls that return, and don't show that ev
   and that clock's extensions, if they have no date of grant or were granted by that count's
   deadline. No grant revives a count that had run out.
 - That count ends on the day that you'd reach by counting the clock's length one day at a time, and
-  going on through the stopped days that follow. So it never runs out on a day when it's stopped. A
-  day stops it once however many stops cover it, and extensions add no more than their limit.
+  going on through the stopped days that follow. A day stops it once however many stops cover it,
+  and extensions add no more than their limit.
+- If that day is closed, the count is marked as moved from it, and goes on to the first open day
+  that isn't followed by a stopped one. No other count is moved. So a count never runs out on a day
+  when it's stopped. An extension's days over the limit, which a move uses up too, aren't stopped.
+- Closing more days never makes a run due sooner, given the same stops and deferrals.
 - A run's deadline is the latest of its own count and those of its deferrals, and on a tie the one
   that was entered first. A deferral never makes its run due sooner, and the run isn't due before
   the date that it gives.
@@ -175,6 +187,10 @@ between deadlines, the other notes and the report's wording are tested by exampl
 The model also checks which runs a deferral applies to, how far stops move it, that it ends with its
 run, that a stale result loses its extra attempts, when a dismissal is lifted and what expires then.
 That a petition never changes whether an earlier exam counted is tested on random histories.
+
+The model has closed days too, and checks what a moved deadline means for exams, petitions and late
+extensions. The days of extension that are shown or refused after a move are checked against a count
+of one day at a time.
 
 That a record's milestones, parts and clocks are in the handbook is checked as it's read, and again
 at run time in the replay.
