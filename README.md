@@ -102,8 +102,8 @@ NOTES.md has the finer rules.
 
 ## The library
 It only computes on the text and the date that it's given. milestones/standing.stet describes what
-it returns. Each petition is in a standing's notes, as `:petition(request, outcome)`. A deadline that
-was moved off a closed day has that day in `countdown.moved_from`.
+it returns. Each petition is in a standing's notes, as `:petition(request, outcome)`. A deadline
+that was moved off a closed day has that day in `countdown.moved_from`.
 
 ```stet
 import milestones { Department }
