@@ -127,7 +127,7 @@ the library returns. They're about the calls that return, and don't show that ev
   of grant that undoes a missed deadline can bring another closer, or even dismiss the student.**
 - A stop with a date of grant changes no report from before that date. In a report on that date, it
   changes no status, result, count of attempts or probation, and brings no deadline closer, not even
-  the controlling one. That holds whatever has already run out.
+  the controlling one. That holds whatever has already run out, but not for later reports.
 - Striking out the voided sittings changes nothing in the standing but its notes, except that a
   milestone that was sat today isn't offered again today.
 - Each part that's shown as passed or conditional got one of those marks at a sitting that isn't
@@ -139,7 +139,8 @@ the library returns. They're about the calls that return, and don't show that ev
 - A petition changes no report from before its date.
 - No deadline that's listed has gone by, except one for probation, and none is on a closed day.
 
-**Of the deadlines,** given what's passed and when each point was reached:
+**Of the deadlines,** given the passes, the points reached and their dates. A clock has a *run* for
+each time that it starts. A run has a *count* of days of its own, and one for each deferral.
 - Until the studies end, every clock that the table of purposes says is running is listed, from the
   right day, and no other is.
 - Of the stops on file, a run's own count is stopped by just the leaves that its clock pauses for
@@ -147,16 +148,21 @@ the library returns. They're about the calls that return, and don't show that ev
   deadline. No grant revives a count that had run out.
 - That count ends on the day that you'd reach by counting the clock's length one day at a time, and
   going on through the stopped days that follow. A day stops it once however many stops cover it,
-  and extensions add no more than their limit.
-- If that day is closed, the count is marked as moved from it, and goes on to the first open day
-  that isn't followed by a stopped one. No other count is moved. So a count never runs out on a day
-  when it's stopped. An extension's days over the limit, which a move uses up too, aren't stopped.
-- Closing more days never makes a run due sooner, given the same stops and deferrals.
-- A run's deadline is the latest of its own count and those of its deferrals, and on a tie the one
-  that was entered first. A deferral never makes its run due sooner, and the run isn't due before
-  the date that it gives.
+  and an extension's days over the limit don't stop it.
+- If that day is open, the count isn't moved. If it's closed, the count is marked as moved from it,
+  and goes on to the first open day that isn't followed by a stopped one. **The days of the move use
+  up the limit on later extensions, and a stopped day within it earns no further day.**
+- The day after that count's deadline is never a stopped day, though the deadline itself can be.
+- A run's deadline is the latest of its counts, and on a tie the oldest. A deferral never makes its
+  run due sooner, and the run isn't due before the date that it gives.
+- Closing more days never makes a run due sooner, given the same start, stops and deferrals.
 - No running clock falls due between today and the controlling deadline. A deadline is marked as
   one that dismisses just when missing it would, and on a tie such a deadline comes first.
+
+**A later deadline isn't always better for the student.** If a stop, a deferral or a closed day
+keeps a pass good on the day of its retake, the new mark is ignored, and the old pass can then go
+stale. That can dismiss a student or undo a degree. A new `closed` line applies to past deadlines
+too, so compare the report before and after.
 
 **Of each step of the replay,** which never sees a voided sitting:
 - A sitting uses one attempt if the student is admitted and not dismissed, has passed the
@@ -184,9 +190,10 @@ stays conditional until its condition is met. Random histories also test that a 
 has the same expiries and uncounted exams up to that grant. Reading the files, the other ties
 between deadlines, the other notes and the report's wording are tested by examples.
 
-The model also checks which runs a deferral applies to, how far stops move it, that it ends with its
-run, that a stale result loses its extra attempts, when a dismissal is lifted and what expires then.
-That a petition never changes whether an earlier exam counted is tested on random histories.
+The model also checks that each waiver and extra attempt takes effect in a whole record, which runs
+a deferral applies to, how far stops and closed days move it, that it ends with its run, that a
+stale result loses its extra attempts, when a dismissal is lifted and what expires then. That a
+petition never changes whether an earlier exam counted is tested on random histories.
 
 The model has closed days too, and checks what a moved deadline means for exams, petitions and late
 extensions. The days of extension that are shown or refused after a move are checked against a count
