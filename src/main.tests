@@ -507,3 +507,36 @@ test "an extension is late only if it's too late for the moved deadline" {
   expect weekends_on("2026-08-25", late, "2019-08-22")
     .contains("began too late for time-limit's deadline of 2026-08-24")
 }
+
+// Mechanics is good through Saturday 2026-08-22, and is passed again on the Monday.
+const retaken_on_monday = [
+  "2025-08-22 exam qualifier mechanics=pass dynamics=fail design=fail",
+  "2026-08-24 exam qualifier mechanics=pass dynamics=pass design=conditional",
+  "2026-09-10 met qualifier design",
+]
+
+test "weekends that are closed from a date on leave earlier deadlines and exams alone" {
+  since = "closed weekends during 2026-09-01.."
+  report = report_from("2025-01-10", "2027-01-08", retaken_on_monday, "{example_handbook}{since}")
+  expect report.starts_with("A: precandidate\n")
+  expect report.contains("qualifier  passed on 2026-09-10")
+  expect report.contains(
+    "2032-01-12  time-limit  degree due, or dismissal; "
+      + "from 2025-01-10, moved from 2032-01-10 (closed)\n"
+  )
+
+  expect weekends_on("2027-01-08", retaken_on_monday, "2025-01-10", each("", since))
+    .starts_with("A: dismissed on 2026-08-25")
+}
+
+test "a span of closed weekends can begin or end in the middle of one" {
+  (dates, due, moved) = each(
+    ("2026-08-22..", "2026-08-24", ", moved from 2026-08-22 (closed)"),
+    ("2026-08-23..", "2026-08-22", ""),
+    ("2026-01-01..2026-08-22", "2026-08-23", ", moved from 2026-08-22 (closed)"),
+  )
+
+  handbook = "{example_handbook}closed weekends during {dates}"
+  expect report_from("2024-08-22", "2026-08-01", [], handbook)
+    .contains("{due}  {qualifying}; from 2024-08-22{moved}\n")
+}
