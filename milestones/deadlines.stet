@@ -157,6 +157,7 @@ pub fn Run.deadline(
   claim result.clock == rules.name and result.subject == @subject
   claim result.stake == @stake and result.dismisses == @dismisses and result.started == @started
   claim if result.countdown.due is some(due) { not handbook.closed.has(due) }
+  claim if result.countdown.moved_from is some(day) { handbook.closed.has(day) }
 
   // The latest of its counts holds, and on a tie the oldest.
   claim @own_count(rules, handbook.closed, time_off).rank() <= result.rank()

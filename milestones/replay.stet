@@ -45,9 +45,13 @@ pub fn standing_on(handbook: Handbook, student: Student, today: Day) -> Standing
     if each.countdown.due is some(due) { due >= today or each.stake is :goal(:probation) }
   }
 
-  // No deadline falls on a closed day.
+  // No deadline falls on a closed day, and none was moved off an open one.
   claim every each in result.deadlines {
     if each.countdown.due is some(due) { not handbook.closed.has(due) }
+  }
+
+  claim every each in result.deadlines {
+    if each.countdown.moved_from is some(day) { handbook.closed.has(day) }
   }
 
   start = Ledger.new(handbook, student.admitted, student.changes, today)

@@ -36,7 +36,8 @@ data History {
   allowances: List<(Int, Int)> = [],  // The day and the milestone of each extra attempt.
   deferrals: List<Deferral> = [],
   closes_weekends: Bool = false,
-  holidays: List<(Int, Int)> = [],  // The first and the last day of each.
+  weekend_spans: List<(Int, Int?)> = [],  // The first day of each, and the last if it has one.
+  holidays: List<(Int, Int)> = [],        // The first and the last day of each.
 }
 
 fn random_history(seed: u64) -> History {
@@ -95,16 +96,20 @@ fn random_history(seed: u64) -> History {
 
 fn History.close_some_days(edit self, edit rng: random.Rng) {
   first = rng.below(70)
-  if rng.below(4) == 0 {
-    @closes_weekends = true
-  } else {
-    @holidays.push((first, first + rng.below(8)))
+  match rng.below(8) {
+    0 | 1 => @closes_weekends = true
+    2 => @weekend_spans.push((first, none))
+    3 => @weekend_spans.push((first, first + rng.below(30)))
+    else => @holidays.push((first, first + rng.below(8)))
   }
 }
 
 // Day 2 is a Saturday.
 fn History.is_closed(self, day: Int) -> Bool {
-  (@closes_weekends and day % 7 is 2 | 3) or @holidays.any(((first, last)) => first <= day <= last)
+  closes_its_weekend =
+    @closes_weekends or @weekend_spans.any(((first, last)) => first <= day <= (last else day))
+  (closes_its_weekend and day % 7 is 2 | 3)
+    or @holidays.any(((first, last)) => first <= day <= last)
 }
 
 // Adds a random petition, unless that day already has one like it.
@@ -165,6 +170,11 @@ fn History.handbook(self) -> Text {
     """
 
   if @closes_weekends { text.add("\nclosed weekends") }
+  for (first, last) in @weekend_spans {
+    text.add("\nclosed weekends during {date(first)}..")
+    if last is some(day) { text.add("{date(day)}") }
+  }
+
   for (first, last) in @holidays { text.add("\nclosed {date(first)}..{date(last)}") }
 
   for at, timer in @timers {
@@ -1052,4 +1062,29 @@ test "if nothing has run out, closing more days changes no result and brings no 
   }
 
   expect moved > 50
+}
+
+test "a deadline on a weekend is moved just when some line closes that day" {
+  set_time_limit(120s)
+  var moved = 0, left = 0
+  for number in 0..2000 {
+    (seed, today) = (u64(number), number % 20)
+    var history = History { ..random_history(seed), closes_weekends: false }
+    var rng = random.new(~seed)
+    for _ in 0..3 {
+      first = rng.below(40)
+      history.weekend_spans.push((first, first + rng.below(15)))
+    }
+
+    for deadline in replayed(history, today, seed).deadlines {
+      expect not history.is_closed(deadline.rank())
+      left += Int(deadline.rank() % 7 is 2 | 3)
+      if deadline.countdown.moved_from is some(day) {
+        expect history.is_closed(day)
+        moved += Int(day % 7 is 2 | 3)
+      }
+    }
+  }
+
+  expect moved > 30 and left > 30
 }
