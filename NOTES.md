@@ -27,7 +27,7 @@
    counted.
 10. Every part that I've earned comes from a proper exam or a waiver.
 11. A deferral never makes its run due sooner.
-12. No deadline of mine falls on a closed day.
+12. No deadline of mine falls on a closed day, and a weekend that no line closes moves no deadline.
 13. Closing a day never makes a run of a clock due sooner.
 
 ## Other rules

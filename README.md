@@ -39,6 +39,7 @@ is `2026-02-10..2026-05-31` (both days included), `2026-02-10..` (no end yet) or
 | · `pauses for KIND...` | The leaves that stop it. Without this line none does. |
 | · `extends by N days`, `extends freely` | How far extensions can move it. Without this line they can't. |
 | `closed weekends`, `closed DATES` | Days when the graduate school is closed. These lines can repeat and overlap, and a span needs an end. |
+| `closed weekends during DATES` | Closes just the Saturdays and Sundays within DATES, which needs no end. These can repeat too, and a day is closed if any line closes it. |
 
 | A clock's PURPOSE | It runs | When it runs out |
 |-|-|-|
@@ -138,6 +139,7 @@ the library returns. They're about the calls that return, and don't show that ev
   over that is offered.
 - A petition changes no report from before its date.
 - No deadline that's listed has gone by, except one for probation, and none is on a closed day.
+  Any that's marked as moved was moved from a closed day.
 
 **Of the deadlines,** given the passes, the points reached and their dates. A clock has a *run* for
 each time that it starts. A run has a *count* of days of its own, and one for each deferral.
@@ -162,7 +164,7 @@ each time that it starts. A run has a *count* of days of its own, and one for ea
 **A later deadline isn't always better for the student.** If a stop, a deferral or a closed day
 keeps a pass good on the day of its retake, the new mark is ignored, and the old pass can then go
 stale. That can dismiss a student or undo a degree. A new `closed` line applies to past deadlines
-too, so compare the report before and after.
+too, so give a new rule on weekends its dates, and compare the report before and after.
 
 **Of each step of the replay,** which never sees a voided sitting:
 - A sitting uses one attempt if the student is admitted and not dismissed, has passed the

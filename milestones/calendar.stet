@@ -29,15 +29,19 @@ pub fn read_span(text: Str) -> Span? {
 pub fn date(day: Day) -> time.Date { time.Date.from_day_number(day) }
 
 // The days when the graduate school is closed. The spans can overlap, and come in any order.
-pub data ClosedDays { weekends: Bool = false, spans: List<Span> = [] }
+pub data ClosedDays {
+  weekends: List<Span> = [],  // Just the Saturdays and Sundays in these are closed.
+  spans: List<Span> = [],
+}
 
 pub fn ClosedDays.has(self, day: Day) -> Bool {
   // Day 2, which is 1970-01-03, was a Saturday.
   claim result
-    == ((@weekends and day.floor_mod(7) is 2 | 3)
+    == ((day.floor_mod(7) is 2 | 3 and any span in @weekends { span.first <= day <= span.last })
       or any span in @spans { span.first <= day <= span.last })
 
-  (@weekends and date(day).weekday() >= 6) or @spans.any(span => span.has(day))
+  (@weekends.any(span => span.has(day)) and date(day).weekday() >= 6)
+    or @spans.any(span => span.has(day))
 }
 
 pub spec fn ClosedDays.is_part_of(self, more: ClosedDays) -> Bool {

@@ -86,7 +86,10 @@ fn Handbook.add(edit self, block: Block) {
       @faculty.get_or_insert(name, []).push(appointment)
     }
     ["candidacy", _, ..] => @candidacy = @with_prerequisites(line, line.words[1..])
-    ["closed", "weekends"] => @closed.weekends = true
+    ["closed", "weekends"] => @closed.weekends.push(calendar.always)
+    ["closed", "weekends", "during", dates] => @closed.weekends.push(line.span(dates))
+    ["closed", "weekends", "during", ..] =>
+      fail line.mistake("expected closed weekends during DATES")
     ["closed", dates] if not dates.ends_with("..") and calendar.read_span(dates) is some(span) => {
       @closed.spans.push(span)
     }

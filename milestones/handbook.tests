@@ -177,3 +177,26 @@ expect mistake_in("closed 2026-12-24..9999-12-31") == "accepted"
 
 expect mistake_in("closed weekends\n 2026-12-25")
   == "2: a closed line can't have indented lines below it"
+
+test "lines for weekends can repeat, and each closes just those within its dates" {
+  text = """
+    closed weekends during 2026-12-27..
+    {sample}
+    closed weekends during 2026-12-05
+    closed weekends during 2026-12-13..2026-12-19
+    closed weekends during 2026-12-14..2026-12-19
+    """
+
+  closed = Handbook.read(text).closed
+  expect List
+      .filled_by(31, at => at + 1)
+      .filter(number => closed.has(helpers.day("2026-11-30") + number))
+    == [5, 13, 19, 27]
+}
+
+test "closed weekends during takes one span, with its dates in order" {
+  expect mistake_in("closed weekends during {each("", "2026-09-01.. 2026-12-31")}")
+    == "1: expected closed weekends during DATES"
+  expect mistake_in("closed weekends during 2026-09-01..2026-08-01")
+    .starts_with("1: expected dates in order")
+}

@@ -196,6 +196,7 @@ const dated_handbook = """
     needs 1 tenured member during 2000-01-01..2023-06-30
   candidacy q
   closed 2020-12-24..2021-01-01
+  closed weekends during 2021-02-01..2021-06-30
   clock limit 5 years from admission to degree else dismissal
     extends freely
   """

@@ -90,7 +90,7 @@ test "agrees with counting one day at a time" (
 }
 
 // Day 100 is a Saturday.
-const weekends = ClosedDays { weekends: true }
+const weekends = ClosedDays { weekends: [calendar.always] }
 
 test "a deadline moves off a closed day once its stops have been counted" {
   expect hundred_days([], [], closed: weekends) == Countdown { due: 102, moved_from: 100 }
@@ -98,7 +98,11 @@ test "a deadline moves off a closed day once its stops have been counted" {
   expect hundred_days([], [(1, 50)], 8, weekends)
     == Countdown { due: 109, extension_days: 8, refused_days: 42, moved_from: 108 }
 
-  holidays = ClosedDays { weekends: true, spans: spans([(109, 109), (103, 106), (102, 104)]) }
+  holidays = ClosedDays {
+    weekends: [calendar.always],
+    spans: spans([(109, 109), (103, 106), (102, 104)]),
+  }
+
   expect hundred_days([], [], closed: holidays) == Countdown { due: 110, moved_from: 100 }
 }
 
@@ -139,11 +143,15 @@ test "agrees with moving one day at a time" (
   limit: Few?,
 ) {
   (off, extended, shut) = (near_the_end(leaves), near_the_end(extensions), near_the_end(holidays))
-  closed = ClosedDays { weekends: each(true, false), spans: spans(shut) }
+  closes_weekends = each(true, false)
+  closed = ClosedDays {
+    weekends: if closes_weekends { [calendar.always] } else { [] },
+    spans: spans(shut),
+  }
 
   var expected = Countdown { due: none }, today = 0, ticks = 0, moved = 0
   while expected.due is none {
-    was_closed = (closed.weekends and today % 7 is 2 | 3) or shut.any(x => x.0 <= today <= x.1)
+    was_closed = (closes_weekends and today % 7 is 2 | 3) or shut.any(x => x.0 <= today <= x.1)
     today += 1
     is_extended = extended.any(x => x.0 <= today <= x.1)
     if off.any(x => x.0 <= today <= x.1) {
