@@ -540,3 +540,46 @@ test "a span of closed weekends can begin or end in the middle of one" {
   expect report_from("2024-08-22", "2026-08-01", [], handbook)
     .contains("{due}  {qualifying}; from 2024-08-22{moved}\n")
 }
+
+// The proposal is passed on 2026-06-01 with a condition, which is met five months later.
+fn revising_on(on: Str, deferred_on: Str) -> Text {
+  petitioner_on(on, [
+    "2024-09-01 adviser okafor",
+    "2024-09-01 committee tanaka brandt",
+    "2025-05-12 exam qualifier mechanics=pass dynamics=pass design=pass",
+    "2026-06-01 exam proposal conditional",
+    "{deferred_on} defer revisions to 2026-12-01",
+    "2026-11-02 met proposal",
+  ])
+}
+
+test "a deferral that's granted at the exam counts, but not one from the day before" {
+  report = revising_on("2027-01-08", deferred_on: "2026-06-01")
+  expect report.starts_with("A: candidate\n")
+  expect report.contains("proposal   passed on 2026-11-02")
+  expect report.ends_with("""
+      Notes
+        2026-06-01  revisions  deferral to 2026-12-01 gave at least that long for proposal
+
+    """)
+  expect revising_on("2026-06-01", deferred_on: "2026-06-01").contains("2026-12-01  revisions")
+
+  early = revising_on("2027-01-08", deferred_on: "2026-05-31")
+  expect early.contains("deferral to 2026-12-01 not counted: the clock wasn't running")
+  expect early.contains("2026-08-31  proposal   condition not met in time")
+}
+
+test "a deferral has one note for an older run and one that starts on its day" {
+  report = report_from("2025-08-25", "2027-01-08", [
+    "2026-05-11 exam qualifier mechanics=pass dynamics=fail design=fail",
+    "2026-08-17 allow qualifier",
+    "2026-08-17 exam qualifier dynamics=pass design=fail",
+    "2026-08-17 defer partial-pass to 2027-12-01",
+  ])
+
+  expect report.contains("Controlling deadline: 2027-08-25, in 229 days (qualifying")
+  expect report.contains("2027-12-01  partial-pass  qualifier mechanics goes stale")
+  expect report.contains("2027-12-01  partial-pass  qualifier dynamics goes stale")
+  expect report.count("deferral to") == 1
+  expect report.contains("gave at least that long for qualifier mechanics and qualifier dynamics\n")
+}
