@@ -15,6 +15,10 @@ pub type Handbook {
   pub readonly clocks: List<ClockTerms> = [],
   pub readonly closed: ClosedDays = ClosedDays {},
 }
+  // A deadline's clock can be told by its name.
+  claim every at, clock in @clocks {
+    every other in 0..at { @clocks[other].name != clock.name }
+  }
 
 pub data Milestone {
   name: Text,

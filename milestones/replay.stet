@@ -54,6 +54,17 @@ pub fn standing_on(handbook: Handbook, student: Student, today: Day) -> Standing
     if each.countdown.moved_from is some(day) { handbook.closed.has(day) }
   }
 
+  // A deferral has reached each listed run of its clock that had started by the end of its date.
+  claim every petition in student.petitions {
+    if petition.request is :defer(clock, due) and student.admitted <= petition.day <= today {
+      every each in result.deadlines {
+        if handbook.clocks.get(Int(clock))?.name == each.clock and each.started <= petition.day {
+          each.rank() >= due
+        }
+      }
+    }
+  }
+
   start = Ledger.new(handbook, student.admitted, student.changes, today)
   events = events_through(student, today)
   on_file = student.on_file(today)

@@ -461,8 +461,11 @@ fn Model.live(edit self, day: Int) {
     if @history.allowances.has((day, of)) { @allow(of, day) }
   }
 
-  for deferral in @history.deferrals.filter(each => each.day == day).sorted_by(each => each.of) {
-    @defer(deferral)
+  deferrals = @history.deferrals.filter(each => each.day == day).sorted_by(each => each.of)
+  first_deferral = @petitions.size
+  for deferral in deferrals {
+    did = @defer(deferral)
+    @petitions.push((day, "c{deferral.of}", "defer{did}"))
   }
 
   @lift(day)
@@ -487,6 +490,11 @@ fn Model.live(edit self, day: Int) {
     }
 
     @settle(day)
+  }
+
+  for at, deferral in deferrals {
+    did = @defer(deferral)
+    @petitions[first_deferral + at].2.add(did)
   }
 }
 
@@ -529,14 +537,22 @@ fn Model.allow(edit self, of: Int, day: Int) {
   @petitions.push((day, "m{of}", "allow{did}"))
 }
 
-fn Model.defer(edit self, deferral: Deferral) {
-  runs = @runs.filter(run => run.timer == deferral.of and run.deferral is none)
-  for run in runs {
-    @runs.push(@history.start_run(run.timer, run.part, deferral.day, @today, deferral))
+// Defers each run of the timer that doesn't have this deferral yet, and returns their names.
+fn Model.defer(edit self, deferral: Deferral) -> Text {
+  timer = @history.timers[deferral.of]
+  var names = ""
+  for part in 0..2 {
+    counts = @runs.filter(run => run.timer == deferral.of and run.part == part)
+    if counts.is_empty() or counts.any(run => run.deferral == deferral) { continue }
+    @runs.push(@history.start_run(deferral.of, part, deferral.day, @today, deferral))
+    names.add(match timer.kind {
+      :probation | :dismissal => " {timer.to}"
+      :conditions | :parts if timer.of == 0 => " m0 p{part}"
+      else => " m{timer.of}"
+    })
   }
 
-  did = if runs.is_empty() { "" } else { " {runs.size}" }
-  @petitions.push((deferral.day, "c{deferral.of}", "defer{did}"))
+  names
 }
 
 // Returns the runs that a report lists.
@@ -673,7 +689,7 @@ fn petition_in(note: milestones.Note) -> (Int, Text, Text)? {
   did = match outcome {
     :waived(parts) => " {parts.join(" ")}"
     :allowed(limit) => " {limit}"
-    :deferred(subjects) => " {subjects.size}"
+    :deferred(subjects) => " {subjects.join(" ")}"
     :not_counted(_) | :nothing_to_waive | :clock_not_running => ""
   }
 
@@ -984,6 +1000,36 @@ test "on its day, a deferral brings no deadline closer" {
   }
 
   expect moved > 50
+}
+
+// Random deferrals seldom meet the start of a run, so these are granted at exams and waivers.
+test "a deferral reaches every run of its clock that's going at the end of its date" {
+  set_time_limit(120s)
+  var started_that_day = 0
+  for number in 0..1500 {
+    seed = u64(number)
+    var history = History { ..random_history(seed), deferrals: [] }, rng = random.new(~seed)
+    days = Set.of(history.exams.map(each => each.day) + history.waivers.map(each => each.day))
+    for day in days {
+      for of in 0..history.timers.size {
+        due = day + 1 + rng.below(30)
+        if rng.below(4) == 0 { history.deferrals.push(Deferral { day, of, due }) }
+      }
+    }
+
+    today = rng.below(50)
+    standing = replayed(history, today, seed)
+    for deadline in standing.deadlines {
+      for deferral in history.deferrals.filter(each => each.of == timer_of(deadline)) {
+        if deadline.started <= deferral.day <= today { expect deadline.rank() >= deferral.due }
+        started_that_day += Int(deadline.started == deferral.day)
+      }
+    }
+
+    expect summary(standing) == modeled(history, today)
+  }
+
+  expect started_that_day > 50
 }
 
 // Random stops seldom meet a move, so these begin around one.
