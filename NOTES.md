@@ -26,7 +26,8 @@
 9. A petition changes no report from before its date, and never changes whether an earlier exam
    counted.
 10. Every part that I've earned comes from a proper exam or a waiver.
-11. A deferral never makes its run due sooner.
+11. A deferral reaches every run of its clock that's going at the end of its date, and never makes
+    one due sooner.
 12. No deadline of mine falls on a closed day, and a weekend that no line closes moves no deadline.
 13. Closing a day never makes a run of a clock due sooner.
 
@@ -98,7 +99,8 @@
 - An extra attempt counts for any milestone that isn't passed, even before its prerequisites are.
   One that would raise a limit past the largest 64-bit number is a mistake.
 - A deferral applies to each run of its clock that's going or overdue on its date, and ends with
-  that run. So it misses a run that an exam or a waiver starts on that same day.
+  that run. It also applies to one that starts later that day, even at an exam that dismisses,
+  unless that run ends the same day. Its one note names each run that it reached, the older first.
 - A deferral is counted as a run of its own, from its date, and only extensions that begin after
   that date move it, with a fresh limit. The old count and earlier deferrals go on. The latest
   deadline holds, and on a tie the older count. A deferral that doesn't hold still counts.

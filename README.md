@@ -85,6 +85,8 @@ unless that extension covers a day of another run of the clock.
 A *petition* is a waiver, an extra attempt or a deferral, and is dated the day when it was granted.
 Earlier reports leave it out, and it reopens no earlier exam. A day can have only one of each kind
 for a milestone or a clock.
+- **A deferral can be granted at the exam.** It also applies to each run of its clock that starts
+  later on its own date, unless that run ends that same day. Its note names each run it reached.
 - **A deferral is counted from its own date.** Leaves move it by their days after that, and so do
   extensions that begin after it, with a fresh limit. The old count goes on, and the latest deadline
   holds. It brings back nothing that went stale or lapsed.

@@ -39,6 +39,7 @@ pub type Action =
   | meet_condition(MilestoneId, part: Size)
   | petition(Request)
   | review_dismissal
+  | finish_deferral(ClockId, due: Day)
 
 // Events are taken in this order. Within a day, a milestone comes after its prerequisites.
 pub fn Event.turn(self) -> (Day, Int, Int) {
@@ -47,6 +48,7 @@ pub fn Event.turn(self) -> (Day, Int, Int) {
     :petition(:defer(clock, _)) => (@day, 1, Int(clock))
     :review_dismissal => (@day, 2, 0)
     :petition(:waive(id, _)) | :sit(id, _) | :meet_condition(id, _) => (@day, 3, Int(id))
+    :finish_deferral(clock, _) => (@day, 4, Int(clock))
   }
 }
 
@@ -82,7 +84,16 @@ pub fn Ledger.enter(edit self, event: Event) {
   }
 
   claim identical(@handbook, old @handbook) and identical(@changes, old @changes)
-  claim (old @notes).is_prefix_of(@notes) and (old @deferrals).is_prefix_of(@deferrals)
+  claim (old @deferrals).is_prefix_of(@deferrals)
+
+  // No note is lost, and just a deferral's own can change, when it's finished.
+  claim old @notes.size <= @notes.size and every at, note in old @notes {
+    @notes[at] == note
+      or (event.action is :finish_deferral(clock, due)
+        and note.is_about(:defer(clock, due), event.day)
+        and @notes[at].is_about(:defer(clock, due), event.day))
+  }
+
   claim every at in 0..@progress.items.size {
     @extra_attempts(at) <= (old self).extra_attempts(at) + Int(event.allows(at))
   }
@@ -92,6 +103,7 @@ pub fn Ledger.enter(edit self, event: Event) {
     :meet_condition(id, part) => @meet_condition(id, part, event.day)
     :petition(request) => @hear(request, event.day)
     :review_dismissal => @review_dismissal(event.day)
+    :finish_deferral(clock, due) => @finish_deferral(clock, Deferral { on: event.day, due })
   }
 }
 
@@ -374,6 +386,41 @@ fn Ledger.defer(edit self, clock: ClockId, deferral: Deferral) -> Outcome {
   if runs.is_empty() { return :clock_not_running }
   @deferrals.append(runs.map(run => (run.key(), deferral)))
   :deferred(runs.map(run => run.subject))
+}
+
+// A deferral is heard before its day's exams, since it may lift a dismissal. At the end of the day,
+// this applies it to the runs that have started since, and adds them to its note.
+fn Ledger.finish_deferral(edit self, clock: ClockId, deferral: Deferral) {
+  claim identical(self, Ledger { ..old self, deferrals: @deferrals, notes: @notes })
+  claim (old @deferrals).is_prefix_of(@deferrals) and @notes.size == old @notes.size
+
+  // Each run of that clock then has it, and no other run gets it.
+  claim if @admitted <= deferral.on {
+    every run in (old self).unfinished_runs() {
+      run.clock != clock or @deferrals.has((run.key(), deferral))
+    }
+  }
+
+  claim every each in @deferrals {
+    (old @deferrals).has(each)
+      or (each.1 == deferral
+        and any run in (old self).unfinished_runs() { run.clock == clock and run.key() == each.0 })
+  }
+
+  runs = @unfinished_runs()
+    .filter(run => run.clock == clock and not @deferrals.has((run.key(), deferral)))
+  if deferral.on < @admitted or runs.is_empty() { return }
+  @deferrals.append(runs.map(run => (run.key(), deferral)))
+
+  request = Request.defer(clock, deferral.due)
+  edit note = @notes.last_where(each => each.is_about(request, deferral.on))
+    else panic("a deferral is heard before it's finished")
+  subjects = runs.map(run => run.subject)
+  if edit note.remark is :petition(_, :deferred(older)) {
+    older.append(subjects)
+  } else {
+    note.remark = :petition(request, :deferred(subjects))
+  }
 }
 
 // Lifts a dismissal, unless a part is still owed without an attempt for it.

@@ -378,7 +378,8 @@ test "the notes say what each deferral did, or why it didn't count" {
     "2020-08-31 defer limit to 2030-01-01",
     "2020-09-01 defer limit to 2021-01-01",
     "2021-05-01 exam qualifier statics=conditional dynamics=conditional",
-    "2021-05-01 defer fixes to 2021-08-01",
+    "2021-04-30 defer fixes to 2021-08-01",
+    "2021-05-01 defer fixes to 2021-06-15",
     "2021-05-31 defer fixes to 2021-06-30",
     "2021-07-01 defer fixes to 2021-08-01",
   ]
@@ -387,7 +388,9 @@ test "the notes say what each deferral did, or why it didn't count" {
   expect notes_on("2021-07-01", events) == [
     "2020-08-31 limit deferral to 2030-01-01 not counted: not yet admitted",
     "2020-09-01 limit deferral to 2021-01-01 gave at least that long for degree",
-    "2021-05-01 fixes deferral to 2021-08-01 not counted: the clock wasn't running",
+    "2021-04-30 fixes deferral to 2021-08-01 not counted: the clock wasn't running",
+    "2021-05-01 fixes deferral to 2021-06-15 gave at least that long "
+      + "for qualifier statics and qualifier dynamics",
     "2021-05-31 fixes deferral to 2021-06-30 gave at least that long "
       + "for qualifier statics and qualifier dynamics",
     "2021-07-01 qualifier statics {lapsed}",

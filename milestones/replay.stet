@@ -152,6 +152,12 @@ fn in_turn(petitions: [Event], exams: [Event]) -> List<Event> {
 fn petition_events(petitions: [Petition]) -> List<Event> {
   petitions.map(each => Event { day: each.day, action: :petition(each.request) })
     + petitions.map(each => Event { day: each.day, action: :review_dismissal })
+    + petitions.filter_map(finishing_event)
+}
+
+fn finishing_event(petition: Petition) -> Event? {
+  :defer(clock, due) = petition.request else return none
+  Event { day: petition.day, action: :finish_deferral(clock, due) }
 }
 
 fn exam_events(student: Student, today: Day) -> List<Event> {
@@ -385,9 +391,12 @@ spec fn was_waived(handbook: Handbook, student: Student, id: Int, at: Int, day: 
 }
 
 // On one day, extra attempts and deferrals come first, then any lifting and then the milestones.
+// The deferrals are finished last.
 spec fn may_follow(first: Event, next: Event) -> Bool {
   if first.day != next.day { return first.day < next.day }
+  if next.action is :finish_deferral(_, _) { return true }
   match first.action {
+    :finish_deferral(_, _) => false
     :petition(:allow(_) | :defer(_, _)) => true
     :review_dismissal => next.action is not :petition(:allow(_) | :defer(_, _))
     :petition(:waive(id, _)) | :sit(id, _) | :meet_condition(id, _) => next.action is :petition(
@@ -406,6 +415,8 @@ spec fn is_on_record(event: Event, student: Student, today: Day) -> Bool {
       and stands(sitting, event.day, today)
       and sitting.marks == marks
     :petition(request) => student.petitions.has(Petition { day: event.day, request })
+    :finish_deferral(clock, due) =>
+      student.petitions.has(Petition { day: event.day, request: :defer(clock, due) })
     :meet_condition(_, _) | :review_dismissal => true
   }
 }

@@ -526,3 +526,37 @@ test "a sitting counts on the day when a dismissal is lifted, but a condition me
     == [:conditional(day("2021-05-01")), :passed(day("2021-07-01"))]
   expect after.status == :precandidate and after.attempts() == [3, 0, 0]
 }
+
+test "a deferral reaches a run that a waiver or a met condition starts on its day" {
+  clock = "clock shelf 1 year for result of qualifier"
+  events = [
+    "2021-05-01 exam qualifier statics=pass dynamics=conditional",
+    each("2021-06-01 waive qualifier", "2021-06-01 met qualifier dynamics"),
+    "2021-06-01 defer shelf to 2023-01-01",
+  ]
+
+  expect ana(events, "2022-12-01", clock).dues() == "shelf qualifier 2023-01-01"
+}
+
+test "a deferral misses a run that starts and ends on its day, but not an older one that ends then" {
+  clock = "clock fixes 30 days for conditions of qualifier"
+  events = ["2021-05-01 defer fixes to 2021-08-01", "2021-05-01 met qualifier statics"]
+  exam = "exam qualifier statics=conditional"
+  expect ana(events + ["2021-05-01 {exam}"], "2021-05-01", clock).remarks()
+    is [:petition(_, :clock_not_running)]
+  expect ana(events + ["2021-04-30 {exam}"], "2021-05-01", clock).remarks()
+    is [:petition(_, :deferred(["qualifier statics"]))]
+}
+
+test "a deferral reaches a run that starts at the exam that dismisses" {
+  clock = "clock fresh 30 days for parts of qualifier"
+  events = [
+    "2021-04-01 exam qualifier statics=fail",
+    partial,
+    "2021-05-01 defer fresh to 2021-12-01",
+    "2021-09-01 allow qualifier",
+  ]
+
+  expect ana(events, "2021-08-31", clock).status is :dismissed(_, _)
+  expect ana(events, "2021-09-01", clock).dues() == "fresh qualifier statics 2021-12-01"
+}
