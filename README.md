@@ -140,6 +140,8 @@ the library returns. They're about the calls that return, and don't show that ev
 - The attempts used are within the handbook's limit plus the `allow` entries so far, and no attempt
   over that is offered.
 - A petition changes no report from before its date.
+- Once a deferral has been granted to an admitted student, no listed deadline of that clock is
+  before the date that it gives, unless that run started after the day of the grant.
 - No deadline that's listed has gone by, except one for probation, and none is on a closed day.
   Any that's marked as moved was moved from a closed day.
 
@@ -195,7 +197,7 @@ has the same expiries and uncounted exams up to that grant. Reading the files, t
 between deadlines, the other notes and the report's wording are tested by examples.
 
 The model also checks that each waiver and extra attempt takes effect in a whole record, which runs
-a deferral applies to, how far stops and closed days move it, that it ends with its run, that a
+a deferral's note names, how far stops and closed days move it, that it ends with its run, that a
 stale result loses its extra attempts, when a dismissal is lifted and what expires then. That a
 petition never changes whether an earlier exam counted is tested on random histories.
 

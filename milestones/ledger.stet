@@ -2,7 +2,7 @@
 // ledger never sees a leave or an extension, so those can only matter by moving a deadline.
 import ./calendar { Day }
 import ./committee { Changes }
-import ./deadlines { Deadline, Deferral, Run, RunKey }
+import ./deadlines { Deadline, Deferral, Run, RunKey, Stake }
 import ./handbook { ClockId, Handbook, MilestoneId, Point }
 import ./progress { Mark, Part, Progress, earned }
 import ./records { Request }
@@ -86,6 +86,15 @@ pub fn Ledger.enter(edit self, event: Event) {
   claim identical(@handbook, old @handbook) and identical(@changes, old @changes)
   claim (old @deferrals).is_prefix_of(@deferrals)
 
+  // Any run that it starts is from its own day.
+  claim every key: RunKey {
+    if @is_going(key) and not (old self).is_going(key) {
+      key.started == event.day and event.action is not :finish_deferral(_, _)
+    }
+  }
+
+  claim @has_finished(event)
+
   // No note is lost, and just a deferral's own can change, when it's finished.
   claim old @notes.size <= @notes.size and every at, note in old @notes {
     @notes[at] == note
@@ -117,6 +126,9 @@ pub fn Ledger.expire(edit self, deadline: Deadline, day: Day) {
   claim every id, each in @progress.items {
     every at, part in each.parts { part is :owed or part == (old @progress).items[id].parts[at] }
   }
+
+  // It starts no run.
+  claim if (old self).can_lose(deadline.stake) { @has_only_lost(old self) }
 
   // Only a result that goes stale gives attempts back, and only its own.
   claim every at, before in old @progress.items {
@@ -272,6 +284,7 @@ fn Ledger.hear(edit self, request: Request, day: Day) {
 
   claim identical(@handbook, old @handbook) and identical(@changes, old @changes)
   claim (old @deferrals).is_prefix_of(@deferrals)
+  claim @starts_runs_only_on(old self, day)
   claim every at in 0..@progress.items.size {
     @extra_attempts(at)
       <= (old self).extra_attempts(at) + Int(request is :allow(id) and Int(id) == at)
@@ -294,6 +307,7 @@ fn Ledger.waive(edit self, id: MilestoneId, named: [Text], day: Day) -> Outcome 
 
   claim @differs_only_at(old self, id) and @notes == old @notes
   claim @progress[id].attempts_used == before.attempts_used
+  claim @starts_runs_only_on(old self, day)
 
   // It takes the prerequisites and a part to waive, whatever the committee and the attempts left.
   claim result.has_counted()
@@ -321,6 +335,7 @@ fn Ledger.waive(edit self, id: MilestoneId, named: [Text], day: Day) -> Outcome 
     invariant progress.parts.size == before.parts.size
     invariant progress.attempt_limit == before.attempt_limit
     invariant progress.attempts_used == before.attempts_used
+    invariant progress.passed_on is none or progress.passed_on == day
     invariant every other, part in before.parts {
       progress.parts[other]
         == if other < at and is_waivable(part, names[other], named) { :waived(day) } else { part }
@@ -452,7 +467,8 @@ fn Ledger.update(edit self, id: MilestoneId, take progress: Progress, day: Day) 
   }
 
   @progress[id] = progress
-  if @progress[id].is_passed() { @reach(:milestone(id), day) }
+  if not @progress[id].is_passed() { return }
+  @reach(:milestone(id), day)
   if @is_candidate() { @reach(:candidacy, day) }
   if @progress.items.all(each => each.is_passed()) { @reach(:degree, day) }
 }
@@ -495,6 +511,51 @@ pub fn Ledger.status(self, today: Day) -> Status {
   if @reached.get(:degree) is some(day) { return :complete(day) }
   if @is_candidate() { return :candidate }
   if @reached.has(:candidacy) { :candidacy_lapsed } else { :precandidate }
+}
+
+// The run is going or overdue, or was when the student was dismissed.
+pub spec fn Ledger.is_going(self, key: RunKey) -> Bool {
+  not @reached.has(:degree)
+    and @handbook.clocks.get(Int(key.clock)) is some(terms)
+    and deadlines.running_since(terms.purpose, key.stake, @progress, @reached) == key.started
+}
+
+spec fn Ledger.starts_runs_only_on(self, earlier: Ledger, day: Day) -> Bool {
+  every key: RunKey {
+    not @is_going(key) or earlier.is_going(key) or key.started == day
+  }
+}
+
+// If the event finishes a deferral, each run of its clock that had started by then has its date.
+pub spec fn Ledger.has_finished(self, event: Event) -> Bool {
+  :finish_deferral(clock, due) = event.action else return true
+  event.day < @admitted or every key: RunKey {
+    if key.clock == clock and key.started <= event.day and @is_going(key) {
+      any each in @deferrals { each.0 == key and each.1.due == due }
+    }
+  }
+}
+
+// A single part is at stake only until its milestone is passed.
+pub spec fn Ledger.can_lose(self, stake: Stake) -> Bool {
+  :condition(id, _) | :part(id, _) = stake else return true
+  @progress.get(id) is some(each) and each.passed_on is none
+}
+
+// Nothing has been earned, reached or deferred since the earlier ledger.
+pub spec fn Ledger.has_only_lost(self, earlier: Ledger) -> Bool {
+  identical(@handbook, earlier.handbook)
+    and @admitted == earlier.admitted
+    and identical(@reached, earlier.reached)
+    and @deferrals == earlier.deferrals
+    and every id, each in @progress.items {
+      (each.passed_on is none or each.passed_on == earlier.progress.items[id].passed_on)
+        and every at, part in each.parts {
+          part is :owed
+            or (part == earlier.progress.items[id].parts[at]
+              and each.passed_on == earlier.progress.items[id].passed_on)
+        }
+    }
 }
 
 pub spec fn Ledger.is_earned_at(self, event: Event, milestone: Int, at: Int, part: Part) -> Bool {

@@ -1,5 +1,5 @@
 // Replays one student's record, in date order, into their standing on a day.
-part laws/closed, laws/grants, laws/petitions, laws/time_off, laws/voids
+part laws/closed, laws/deferrals, laws/grants, laws/petitions, laws/time_off, laws/voids
 
 import ./calendar { ClosedDays, Day }
 import ./deadlines { Deadline, Deferral, Run }
@@ -55,19 +55,12 @@ pub fn standing_on(handbook: Handbook, student: Student, today: Day) -> Standing
   }
 
   // A deferral has reached each listed run of its clock that had started by the end of its date.
-  claim every petition in student.petitions {
-    if petition.request is :defer(clock, due) and student.admitted <= petition.day <= today {
-      every each in result.deadlines {
-        if handbook.clocks.get(Int(clock))?.name == each.clock and each.started <= petition.day {
-          each.rank() >= due
-        }
-      }
-    }
-  }
+  claim every each in result.deadlines { honors_deferrals(each, handbook, student, today) }
 
   start = Ledger.new(handbook, student.admitted, student.changes, today)
   events = events_through(student, today)
   on_file = student.on_file(today)
+  proof deferrals_are_finished(start, events, on_file.time_off, today)
   end = replay(start, events, on_file.time_off, today)
 
   // Without this step, the limit on attempts takes a long search.
@@ -80,6 +73,7 @@ pub fn standing_on(handbook: Handbook, student: Student, today: Day) -> Standing
   }
 
   proof parts_are_on_record(end.ledger, events, student, today)
+  proof standing_has_the_deferrals(end.ledger, end.past, events, student, today)
   standing_of(end.ledger, end.past, on_file, today)
 }
 
@@ -126,6 +120,7 @@ fn events_through(student: Student, today: Day) -> List<Event> {
     result.count(event => event.allows(at)) == allowed_by(student, at, today)
   }
 
+  claim finishes_each_deferral(result, student, today)
   claim every at in 1..result.size { may_follow(result[at - 1], result[at]) }
 
   claim identical(
@@ -227,6 +222,7 @@ fn pass_time(edit ledger: Ledger, edit past: List<Stretch>, time_off: TimeOff, d
     ledger.extra_attempts(at) <= (old ledger).extra_attempts(at)
   }
 
+  claim ledger.has_only_lost(old ledger)
   claim every each in running(ledger, time_off) { not is_missed(each, day) }
 
   // Time changes a ledger only by a deadline that's missed, and that always leaves a note.
@@ -238,6 +234,7 @@ fn pass_time(edit ledger: Ledger, edit past: List<Stretch>, time_off: TimeOff, d
   }
 
   loop {
+    invariant ledger.has_only_lost(old ledger)
     invariant identical(ledger, old ledger)
       or (running(old ledger, time_off) returns _
         and running(old ledger, time_off).any(each => is_missed(each, day))
@@ -256,7 +253,10 @@ fn pass_time(edit ledger: Ledger, edit past: List<Stretch>, time_off: TimeOff, d
 }
 
 fn expire_those_due(edit ledger: Ledger, missed: [Deadline], due: Int) {
+  proved require every each in missed { ledger.can_lose(each.stake) }
+
   for at, deadline in missed {
+    invariant ledger.has_only_lost(old ledger)
     invariant has_expiry(ledger.notes) or every each in missed[..at] { each.rank() != due }
 
     if deadline.rank() == due { ledger.expire(deadline, due + 1) }
@@ -274,6 +274,7 @@ fn is_missed(deadline: Deadline, day: Day) -> Bool {
 
 fn running(ledger: Ledger, time_off: TimeOff) -> List<Deadline> {
   claim result.size == ledger.runs().size
+  claim every each in result { ledger.can_lose(each.stake) }
   claim every at, run in ledger.runs() { result[at] == deadline_of(run, ledger, time_off) }
 
   ledger.runs().map(run => deadline_of(run, ledger, time_off))
@@ -387,6 +388,29 @@ spec fn was_passed(
 spec fn was_waived(handbook: Handbook, student: Student, id: Int, at: Int, day: Day) -> Bool {
   any petition in student.petitions {
     petition.day == day and waives(petition.request, handbook, id, at)
+  }
+}
+
+spec fn honors_deferrals(
+  deadline: Deadline,
+  handbook: Handbook,
+  student: Student,
+  today: Day,
+) -> Bool {
+  every petition in student.petitions {
+    if petition.request is :defer(clock, due)
+        and handbook.clocks.get(Int(clock))?.name == deadline.clock
+        and max(student.admitted, deadline.started) <= petition.day <= today {
+      deadline.rank() >= due
+    }
+  }
+}
+
+spec fn finishes_each_deferral(events: [Event], student: Student, today: Day) -> Bool {
+  every petition in student.petitions {
+    if petition.request is :defer(clock, due) and petition.day <= today {
+      events.has(Event { day: petition.day, action: :finish_deferral(clock, due) })
+    }
   }
 }
 
