@@ -583,3 +583,19 @@ test "a deferral has one note for an older run and one that starts on its day" {
   expect report.count("deferral to") == 1
   expect report.contains("gave at least that long for qualifier mechanics and qualifier dynamics\n")
 }
+
+test "a no-break space doesn't give a commented-out student's exams to the one above" {
+  space = each("\u{a0}", "\u{202f}", "\u{3000}")
+  records = """
+    student Kim admitted 2025-08-25
+    #{space}student Lee admitted 2025-08-25
+      2026-01-12 exam qualifier design=fail
+      2026-05-11 exam qualifier design=fail
+    """
+
+  expect Department.read(example_handbook, records) fails InputError {
+    source: :records,
+    line: 3,
+    ..,
+  }
+}
