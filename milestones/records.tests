@@ -1,3 +1,4 @@
+import unicode
 import ./helpers { day, plain_handbook, span }
 
 const clocks = """
@@ -167,6 +168,47 @@ test "whichever lines are commented out, an entry is its own student's or is ref
   }
 
   expect first_stray is none and students == records.flat_map(record => read_text(record))
+}
+
+// Returns all of Unicode's space separators, a tab, and its two spaces that have no width.
+fn every_space() -> List<Text> {
+  var spaces: List<Text> = ["\t", "\u{200b}", "\u{feff}"]
+  for code in 0..=0x10ffff {
+    if Char.of(u32(code)) is some(c) and unicode.category(c).label == "Zs" { spaces.push("{c}") }
+  }
+
+  spaces
+}
+
+test "in an unindented comment, any kind of space counts as a plain one, wherever it is" {
+  spaces = every_space()
+  expect spaces.size == 20
+
+  refused = "3: this entry's student is commented out, on line 2"
+  (comment, expected) = each(
+    ("# # student B de la Peña admitted 2021-09-01 # left", refused),
+    ("#  student B  admitted 2021-09-01 ", refused),
+    ("# student   admitted 2021-09-01", "accepted"),
+    ("# see # student B admitted 2021-09-01", "accepted"),
+  )
+
+  for space in spaces {
+    var variants: List<Text> = [comment.replace(" ", space)]
+    for at, byte in comment.bytes {
+      if byte == ' ' { variants.push("{comment[..at]}{space}{comment[at + 1..]}") }
+    }
+
+    for variant in variants {
+      _ = read_text(
+        "student A admitted 2020-09-01\n{variant}\n  2021-01-01 leave medical"
+      ) catch e {
+        expect "{e.line else 0}: {e.message}" == expected
+        continue
+      }
+
+      expect expected == "accepted"
+    }
+  }
 }
 
 test "a comment that's indented, or isn't a whole student line, changes nothing" {
