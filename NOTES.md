@@ -117,4 +117,5 @@
 - A clock that ends no later than it starts is a mistake, such as one from the defense to the
   qualifier, or from the last milestone to the degree. To time a deposit, make it a milestone.
 - A line ends with LF, CR LF or CR. Any other line break inside one is a mistake, even in a comment.
+- In an unindented comment, a zero-width space counts as a plain one too.
 - The first mistake in either file stops the whole report.

@@ -98,8 +98,9 @@ for a milestone or a clock.
   gone by then takes effect, and may dismiss again. To prevent that, defer it by the same day.
 
 To leave a student out, comment out their entries too. If an unindented comment reads as a whole
-`student NAME admitted DATE` line, an entry between it and the next student is a mistake. **No other
-comment is checked:** if that one is indented or reworded, its entries go to the student above.
+`student NAME admitted DATE` line, an entry between it and the next student is a mistake. Any kind
+of space counts as a plain one there. **No other comment is checked:** if that one is indented or
+reworded, its entries go to the student above.
 
 NOTES.md has the finer rules.
 

@@ -1,5 +1,6 @@
 // The layout that the handbook and the records share: words on lines, with # for comments, where an
 // indented line belongs to the unindented one above it.
+import unicode
 import ./calendar { Count, Day, Span }
 
 pub data Line { number: Int, words: List<Str> }
@@ -24,7 +25,7 @@ pub fn blocks(text: Str) -> List<Block> {
     }
 
     if whole.starts_with("#") and edit found.last() is some(block) {
-      block.comments.push(read_line(line.number, whole.trim_chars(comment_marks)))
+      block.comments.push(read_comment(line.number, whole))
     }
 
     if line.words.is_empty() { continue }
@@ -45,11 +46,18 @@ pub fn blocks(text: Str) -> List<Block> {
   found
 }
 
-const comment_marks = ascii_set("# \t")
-
 fn read_line(number: Int, text: Str) -> Line {
   Line { number, words: text.cut('#').0.words().list() }
 }
+
+fn read_comment(number: Int, text: Str) -> Line {
+  uncommented = unicode.trim_where(text, c => c == '#' or is_any_space(c))
+  pieces = unicode.split_where(uncommented.cut('#').0, is_any_space)
+  Line { number, words: pieces.filter(piece => not piece.is_empty()) }
+}
+
+// Unicode doesn't count its two zero-width spaces as white space.
+fn is_any_space(c: Char) -> Bool { c.is_space() or c is '\u{200b}' | '\u{feff}' }
 
 fn is_unusual_break(c: Char) -> Bool { c is '\u{b}' | '\u{c}' | '\u{85}' | '\u{2028}' | '\u{2029}' }
 
