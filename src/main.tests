@@ -599,3 +599,36 @@ test "a no-break space doesn't give a commented-out student's exams to the one a
     ..,
   }
 }
+
+// Returns the mistake in the example handbook once these words are changed.
+fn mistake_after_changing(words: Str, to: Str) -> Text {
+  _ = Department.read(example_handbook.replace(words, to), "") catch e {
+    return "{e.line else 0}: {e.message}"
+  }
+
+  "accepted"
+}
+
+test "a requirement for a quality that nobody has is a mistake on its line" {
+  expect mistake_after_changing("needs 4 members", to: "needs 4 faculty members")
+    == "26: no appointment has the quality \"faculty\""
+  expect mistake_after_changing("needs adviser\n  needs 3", to: "needs an adviser\n  needs 3")
+    == "19: no appointment has the quality \"an\""
+}
+
+test "a comma in a quality is a mistake on its faculty line" {
+  qualities = each("tenured, outside", "outside, tenured", "tenured,outside", "tenured , outside")
+  expect mistake_after_changing("tenured outside", to: qualities)
+    .starts_with("10: expected a quality with no comma in it")
+}
+
+test "a quality can be on a later line, or on an appointment that has ended" with scenarios {
+  mehta = example_handbook.lines()[9]
+  with_tool(() => {
+    write_file("moved", example_handbook.replace(mehta, "") + mehta)
+    expect run_command("moved students --on 2027-01-07")
+      == CommandResult { stdout: example_standing }
+  })
+
+  expect mistake_after_changing("2015-01-05..", to: "2015-01-05..2020-01-01") == "accepted"
+}
