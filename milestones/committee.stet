@@ -54,6 +54,7 @@ pub fn Committee.unmet(
   day: Day,
 ) -> List<Requirement> {
   claim result.is_empty() == @meets_all(requirements, faculty, day)
+  claim every each in result { requirements.has(each) }
 
   requirements.filter(each => each.during.has(day) and not @meets(each, faculty, day))
 }
@@ -110,5 +111,13 @@ spec fn was_appointed(faculty: Faculty, name: Text, quality: Text?, day: Day) ->
   faculty.get(name) is some(appointments) and any appointment in appointments {
     appointment.during.first <= day <= appointment.during.last
       and if quality is some(wanted) { appointment.qualities.has(wanted) } else { true }
+  }
+}
+
+// It asks for no quality, or for one that some appointment has, whatever its dates.
+internal spec fn Requirement.has_known_quality(self, faculty: Faculty) -> Bool {
+  wanted = @quality else return true
+  any _, appointments in faculty {
+    any appointment in appointments { appointment.qualities.has(wanted) }
   }
 }

@@ -57,6 +57,13 @@ pub type Penalty = probation | dismissal
 
 // A name has to be declared above the lines that use it, so prerequisites can't form a cycle.
 pub fn Handbook.read(text: Str) -> Handbook {
+  // No requirement asks for a quality that nobody has.
+  claim if succeeds {
+    every milestone in result.milestones {
+      every requirement in milestone.requirements { requirement.has_known_quality(result.faculty) }
+    }
+  }
+
   blocks = lines.blocks(text)
   lines.refuse_repeats(blocks.map(block => block.head), ["leaves", "candidacy"])
 

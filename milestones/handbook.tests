@@ -200,3 +200,25 @@ test "closed weekends during takes one span, with its dates in order" {
   expect mistake_in("closed weekends during 2026-09-01..2026-08-01")
     .starts_with("1: expected dates in order")
 }
+
+test "a requirement is accepted just when some faculty line has its quality" {
+  (above, below) = (each("", "a", "b a"), each("", "b", "c b"))
+  quality = each("a", "b", "c", "A", "ito")
+  needs = each("{quality} adviser", "2 {quality} members during 2030-01-01..")
+  text = """
+    faculty ito 2000-01-01..2001-01-01 {above}
+    milestone x
+    milestone y
+      attempts 2
+      needs adviser
+      needs {needs}
+    candidacy x
+    faculty {each("ito", "kim")} 2090-01-01.. {below}
+    """
+
+  if "{above} {below}".words().has(quality) {
+    expect Handbook.read(text).milestones[1].requirements[1].quality == quality
+  } else {
+    expect Handbook.read(text) fails Mistake { line: 6, .. }
+  }
+}

@@ -221,6 +221,9 @@ fn Ledger.objection(self, id: MilestoneId, marks: [Mark?], day: Day) -> Remark? 
 // This one rule decides both what may be attempted now, and whether a past sitting counted.
 pub fn Ledger.obstacle(self, id: MilestoneId, day: Day) -> Obstacle? {
   claim (result is none) == @is_open(id, day)
+  claim if result is some(:committee(lacking)) {
+    every each in lacking { @handbook.milestones[id].requirements.has(each) }
+  }
 
   milestone = @handbook.milestones[id]
   if day < @admitted { return :not_admitted }
