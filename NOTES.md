@@ -30,6 +30,7 @@
     one due sooner.
 12. No deadline of mine falls on a closed day, and a weekend that no line closes moves no deadline.
 13. Closing a day never makes a run of a clock due sooner.
+14. No exam is set aside for want of a quality that no appointment in the handbook has.
 
 ## Other rules
 - A clock counts from the day after it starts. Its deadline is the last day that's in time, and the
@@ -118,4 +119,5 @@
   qualifier, or from the last milestone to the degree. To time a deposit, make it a milestone.
 - A line ends with LF, CR LF or CR. Any other line break inside one is a mistake, even in a comment.
 - In an unindented comment, a zero-width space counts as a plain one too.
-- The first mistake in either file stops the whole report.
+- The first mistake in either file stops the whole report. A quality that nobody has, or a clock
+  that would never run, is looked for only once the rest of the handbook has been read.

@@ -28,12 +28,12 @@ is `2026-02-10..2026-05-31` (both days included), `2026-02-10..` (no end yet) or
 | Line | Meaning |
 |-|-|
 | `leaves KIND...` | The kinds of leave. |
-| `faculty NAME DATES [QUALITY...]` | An appointment, with qualities of your choosing, such as `tenured`, but not dates or numbers. A person can have several of these lines. |
+| `faculty NAME DATES [QUALITY...]` | An appointment, with qualities of your choosing, such as `tenured`, but not dates, numbers or words with a comma. A person can have several of these lines. |
 | `milestone NAME` | A milestone. The degree takes all of them. These lines can be indented below it: |
 | · `parts NAME...` | Parts that are passed separately. |
 | · `after MILESTONE...` | Its prerequisites. |
 | · `attempts N` | The limit on sittings. Without this line there's none. |
-| · `needs [QUALITY] adviser`, `needs N [QUALITY] members` | A committee requirement. End it with `during DATES` if it's only in force then. |
+| · `needs [QUALITY] adviser`, `needs N [QUALITY] members` | A committee requirement. End it with `during DATES` if it's only in force then. Its QUALITY has to be on some `faculty` line, above or below, whatever that line's dates. |
 | `candidacy MILESTONE...` | The milestones that make a student a candidate. |
 | `clock NAME LENGTH PURPOSE` | A deadline. LENGTH is like `90 days`, `18 months` or `7 years`. These lines can be indented below it: |
 | · `pauses for KIND...` | The leaves that stop it. Without this line none does. |
@@ -123,6 +123,10 @@ fn print_probations(handbook: Str, records: Str, today: time.Date) {
 ## What's proved
 The proofs start from a handbook and a record that have been read, and end at the `Standing` that
 the library returns. They're about the calls that return, and don't show that every call does.
+
+**Of the handbook,** this much is checked each time that it's read, by a check that's proved: each
+quality that a requirement asks for is on some appointment. A committee is only ever found short of
+its milestone's own requirements.
 
 **Of a student's whole record:**
 - If nothing has gone stale or lapsed, and no dismissal clock has run out, then adding leaves or

@@ -73,6 +73,12 @@ pub fn Handbook.read(text: Str) -> Handbook {
     fail Mistake { line: none, message: "a candidacy line has to name the milestones it takes" }
   }
 
+  // A quality can be on a faculty line below the requirement that asks for it.
+  milestone_blocks = blocks.filter(each => each.head.words[0] == "milestone")
+  for at, milestone in handbook.milestones {
+    refuse_unknown_qualities(milestone.requirements, milestone_blocks[at], handbook.faculty)
+  }
+
   // What the degree takes isn't known until the last milestone has been read.
   for at, block in blocks.filter(each => each.head.words[0] == "clock") {
     if handbook.never_runs(handbook.clocks[at].purpose) {
@@ -128,7 +134,24 @@ fn read_qualities(line: Line) -> List<Text> {
     )
   }
 
+  if words.first_where(word => word.has(',')) is some(word) {
+    fail line.mistake("expected a quality with no comma in it, but found {word}")
+  }
+
   line.names(words)
+}
+
+// No committee could meet such a requirement, so no exam would count.
+fn refuse_unknown_qualities(requirements: [Requirement], milestone: Block, faculty: Faculty) {
+  claim succeeds == every each in requirements { each.has_known_quality(faculty) }
+
+  for at, requirement in requirements {
+    quality = requirement.quality else continue
+    if not faculty.any((_, appointments) => appointments.any(each => each.qualities.has(quality))) {
+      needs = milestone.body.filter(line => line.words[0] == "needs")
+      fail needs[at].mistake("no appointment has the quality \"{quality}\"")
+    }
+  }
 }
 
 fn Handbook.add_milestone(edit self, name: Str, block: Block) {

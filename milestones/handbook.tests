@@ -4,6 +4,7 @@ const sample = """
   leaves medical personal
   faculty ito 2010-01-01..
   faculty ito 2016-07-01.. tenured licensed
+  faculty rao 2010-01-01.. outside
   milestone qualifier
     parts statics dynamics
     attempts 2
