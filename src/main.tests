@@ -632,3 +632,35 @@ test "a quality can be on a later line, or on an appointment that has ended" wit
 
   expect mistake_after_changing("2015-01-05..", to: "2015-01-05..2020-01-01") == "accepted"
 }
+
+// With no stop, this student's qualifying is due on 2026-08-22.
+fn with_leave_on(on: Str, dates: Str, granted: Str) -> Text {
+  report_from("2024-08-22", on, ["{dates} leave medical granted {granted}"])
+}
+
+test "a leave that was granted too late is named, from the day of its grant" {
+  spring = "2026-03-01..2026-05-31"
+  report = with_leave_on(each("2026-08-25", "2027-01-08"), spring, granted: "2026-08-25")
+  expect report.starts_with("A: dismissed on 2026-08-23")
+  expect report.ends_with(
+    "2026-08-23  qualifying  medical leave from 2026-03-01 was granted too late "
+      + "for qualifying's deadline of 2026-08-22\n"
+  )
+  expect not with_leave_on("2026-08-24", spring, granted: "2026-08-25").contains("leave")
+
+  in_time = with_leave_on("2026-08-25", spring, granted: "2026-08-22")
+  expect in_time.contains("2026-11-22  qualifying") and not in_time.contains("Notes")
+}
+
+test "a late leave is named only if it covers a day of the run, or the day after it" {
+  (first, last, is_named) = each(
+    ("2026-08-23", "2026-09-30", true),
+    ("2026-08-24", "2026-09-30", false),
+    ("2024-08-01", "2024-08-23", true),
+    ("2024-08-01", "2024-08-22", false),
+  )
+
+  report = with_leave_on("2027-01-08", "{first}..{last}", granted: "2026-08-25")
+  expect report.starts_with("A: dismissed on 2026-08-23")
+  expect report.contains("medical leave from {first} was granted too late") == is_named
+}
