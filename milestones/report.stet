@@ -195,6 +195,8 @@ fn remark_text(note: Note) -> Text {
 
       "extension from {date(first)} {what} too late for {note.subject}'s deadline of {date(missed)}"
     }
+    :late_leave(kind, first, missed) => "{kind} leave from {date(first)} was granted too late "
+      + "for {note.subject}'s deadline of {date(missed)}"
     :petition(request, outcome) => "{request_text(request)} {outcome_text(outcome)}"
     :dismissal_lifted(day, _) => "the dismissal of {date(day)} was lifted"
   }

@@ -60,6 +60,7 @@ pub type Remark =
   | no_open_condition
   | expired(Deadline)
   | late_extension(first: Day, missed: Day, Lateness)  // The note's subject is the clock.
+  | late_leave(kind: Text, first: Day, missed: Day)  // So is this one's.
   | petition(Request, Outcome)  // The note's subject is the milestone or the clock.
   | dismissal_lifted(dismissed_on: Day, Cause)
 

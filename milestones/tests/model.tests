@@ -242,6 +242,7 @@ fn History.records(self, seed: u64) -> Text {
 data Run {
   timer: Int,
   part: Int,
+  start: Int,
   deferral: Deferral?,
   days_left: Int,
   leaves: List<Stop>,  // These are the stops that apply to this run.
@@ -261,6 +262,8 @@ data Model {
   runs: List<Run> = [],
   missed: List<(Int, Int)> = [],  // Each timer that has run out, and its deadline.
   used: List<Stop> = [],  // The extensions that have covered a day of a run that they apply to.
+  // A timer, its missed deadline and the position of a leave that was granted too late for it.
+  late_leaves: List<(Int, Int, Int)> = [],
   dismissed_on: Int? = none,
   dismissed_by: Int? = none,      // The timer, if it wasn't for want of attempts.
   lifted: List<(Int, Int)> = [],  // The day when each dismissal was lifted, and the date it had.
@@ -325,6 +328,7 @@ fn History.start_run(
   var run = Run {
     timer,
     part,
+    start,
     deferral,
     days_left: if deferral is some(each) { each.due - start } else { @timers[timer].days },
     leaves: @leaves.filter(stop => stop.granted is none),
@@ -412,6 +416,15 @@ fn Model.expire(edit self, day: Int) {
 
     @missed.push_unique((run.timer, due))
     timer = @history.timers[run.timer]
+    for at, leave in @history.leaves {
+      if not (due < (leave.granted else due) <= @today) { continue }
+      for lived in run.start + 1..=due + 1 {
+        if is_within([leave], lived, timer.pauses) {
+          @late_leaves.push_unique((run.timer, due, at))
+        }
+      }
+    }
+
     match timer.kind {
       :probation => {}
       :dismissal => if @dismissed_on is none {
@@ -573,6 +586,8 @@ data Summary {
   controlling: Int?,
   // An extension's clock, first day, missed deadline and fault.
   late: List<(Text, Int, Int, Text)>,
+  // A note's day and clock, the leave's kind and first day, and the missed deadline.
+  late_leaves: List<(Int, Text, Text, Int, Int)>,
   petitions: List<(Int, Text, Text)>,
   lifted: List<(Int, Int)>,
 }
@@ -629,6 +644,11 @@ fn modeled(history: History, today: Int) -> Summary {
       .sorted(),
     controlling: dues.map(((_, due)) => due).filter(due => due >= today).min(),
     late: model.late_extensions(),
+    late_leaves: model.late_leaves
+      .map(((timer, due, at)) => {
+        (due + 1, "c{timer}", "k{history.leaves[at].of}", history.leaves[at].first, due)
+      })
+      .sorted(),
     petitions: model.petitions,
     lifted: model.lifted,
   }
@@ -658,6 +678,7 @@ fn summary(standing: Standing) -> Summary {
     moved: standing.deadlines.filter_map(move_in).sorted(),
     controlling: standing.controlling_deadline().map(each => each.rank()),
     late: standing.notes.filter_map(late_extension_in).sorted(),
+    late_leaves: standing.notes.filter_map(late_leave_in).sorted(),
     petitions: standing.notes.filter_map(petition_in),
     lifted: standing.notes.filter_map(lifting_in),
   }
@@ -699,6 +720,11 @@ fn petition_in(note: milestones.Note) -> (Int, Text, Text)? {
 fn late_extension_in(note: milestones.Note) -> (Text, Int, Int, Text)? {
   :late_extension(first, due, how) = note.remark else return none
   (note.subject, first, due, how.name)
+}
+
+fn late_leave_in(note: milestones.Note) -> (Int, Text, Text, Int, Int)? {
+  :late_leave(kind, first, due) = note.remark else return none
+  (note.day, note.subject, kind, first, due)
 }
 
 fn mark_of(part: milestones.Part) -> Text {
@@ -1133,4 +1159,26 @@ test "a deadline on a weekend is moved just when some line closes that day" {
   }
 
   expect moved > 30 and left > 30
+}
+
+// Random histories have few leaves, so these have more, which are often granted long afterward.
+test "agrees with the model on leaves that were granted too late, whatever the order of the lines" {
+  set_time_limit(120s)
+  var named = 0, on_probation = 0
+  for number in 0..1500 {
+    (seed, today) = (u64(number), 40 + number % 40)
+    var history = random_history(seed), rng = random.new(~seed)
+    for _ in 0..4 {
+      stop = random_stop(edit rng, rng.below(2))
+      history.leaves.push(Stop { ..stop, granted: rng.below(80) })
+    }
+
+    standing = replayed(history, today, seed)
+    expected = modeled(history, today)
+    expect summary(standing) == expected and standing.notes == replayed(history, today, ~seed).notes
+    named += expected.late_leaves.size
+    on_probation += Int(expected.is_on_probation and not expected.late_leaves.is_empty())
+  }
+
+  expect named > 200 and on_probation > 10
 }
