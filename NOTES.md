@@ -54,6 +54,9 @@
   days end at its deadline, even for probation. There's a note for each such deadline, dated the day
   when the clock ran out. An extension that was in time but over the limit is called refused
   instead.
+- A leave that was granted too late gets a note in the same way, for each deadline that it was too
+  late for, even one for probation. The note's subject is the clock, and parts that ran out together
+  share one. A leave that began too late gets none.
 - A day that's in both a leave and an extension counts as leave, if the clock pauses for that leave,
   so it doesn't use up the limit on extensions.
 - The limit on extensions is for each run of a clock, and the earliest days use it first.
@@ -105,8 +108,9 @@
 - A deferral is counted as a run of its own, from its date, and only extensions that begin after
   that date move it, with a fresh limit. The old count and earlier deferrals go on. The latest
   deadline holds, and on a tie the older count. A deferral that doesn't hold still counts.
-- For the notes on late extensions, a deferred run's days are those of the count that holds. So an
-  extension that was too late for a missed deadline is still named, unless it moves the deferral.
+- For the notes on late stops, a deferred run's days are those of the count that holds. So an
+  extension that was too late for a missed deadline is still named, unless it moves the deferral,
+  and a leave that had ended by a deferral's date isn't named for that deferral's deadline.
 - Nothing expires during a dismissal, and extra attempts and deferrals apply to the results and runs
   as it left them. It's lifted once no part is owed without an attempt, and the clock that
   dismissed, if any, isn't overdue. Each deadline that has gone by then takes effect with its own

@@ -80,7 +80,9 @@ A *stop* is a leave or an extension. To move a deadline, it has to begin by the 
   failed exam may now count and dismiss the student. Compare the report before and after.
 
 Once a clock has run out, the notes name each extension that began or was granted too late for it,
-unless that extension covers a day of another run of the clock.
+unless that extension covers a day of another run of the clock. They also name each leave that the
+clock pauses for, that was granted after that deadline, and that covers a day of that run or the day
+after it, even if the leave moved other deadlines.
 
 A *petition* is a waiver, an extra attempt or a deferral, and is dated the day when it was granted.
 Earlier reports leave it out, and it reopens no earlier exam. A day can have only one of each kind
@@ -106,8 +108,9 @@ NOTES.md has the finer rules.
 
 ## The library
 It only computes on the text and the date that it's given. milestones/standing.stet describes what
-it returns. Each petition is in a standing's notes, as `:petition(request, outcome)`. A deadline
-that was moved off a closed day has that day in `countdown.moved_from`.
+it returns. Each petition is in a standing's notes, as `:petition(request, outcome)`, and a leave
+that was granted too late is there as `:late_leave(kind, first, missed)`. A deadline that was moved
+off a closed day has that day in `countdown.moved_from`.
 
 ```stet
 import milestones { Department }
@@ -193,7 +196,7 @@ too, so give a new rule on weekends its dates, and compare the report before and
 
 ## What's only tested
 These are compared with a day-by-day model on thousands of random histories: when each point is
-reached, what else happens when a clock runs out, the status, which extensions are named as late,
+reached, what else happens when a clock runs out, the status, which stops are named as late,
 that the replay takes every event in its turn and every stop that's on file, and that an offered
 sitting counts among that day's other events. So is the rest of what a sitting does in a whole
 record: that it needs its prerequisites, that a pass earns its part, and that a conditional pass

@@ -94,7 +94,7 @@ fn standing_of(ledger: Ledger, past: [Stretch], student: Student, today: Day) ->
   }
 
   current = running(ledger, student.time_off)
-  other_notes = late.notes(ledger.handbook, student.time_off.extensions, past, current)
+  other_notes = late.notes(ledger.handbook, student.time_off, past, current)
     + sitting_notes(ledger.handbook, student, today)
 
   Standing {

@@ -86,3 +86,25 @@ grep -q 'Stubborn: completed on 2526-12-31' out
 echo 'student Patient admitted 2025-09-01' > patient
 "$PROGRAM" shut patient --on 2027-01-07 > out
 grep -q '7027-01-01  limit.*, moved from 2027-09-01 (closed)$' out
+
+# Each of 50,000 students has a deferral at the exam, and a leave that's granted too late for it.
+# The handbook closes weekends a year at a time, and has a quality on its last of 5,000 appointments.
+{ cat handbook; awk 'BEGIN {
+  print "clock revisions 90 days for conditions of qualifier\n  pauses for medical"
+  print "milestone defense\n  needs 1 q5000 member"
+  for (year = 1927; year < 2027; year++) {
+    print "closed weekends during " year "-01-01.." year "-12-31"
+  }
+  for (n = 1; n <= 5000; n++) print "faculty f" n " 2000-01-01.. q" n
+}'; } > revising
+awk 'BEGIN {
+  for (n = 1; n <= 50000; n++) {
+    print "student Number " n " admitted 2025-09-01"
+    print "# The committee gave six months."
+    print "  2026-06-05 exam qualifier conditional"
+    print "  2026-06-05 defer revisions to 2026-12-05"
+    print "  2026-10-01..2026-10-31 leave medical granted 2026-12-08"
+  }
+}' > revisers
+"$PROGRAM" revising revisers --on 2027-01-07 > out
+[ "$(grep -c "was granted too late for revisions's deadline of 2026-12-07$" out)" = 50000 ]

@@ -827,7 +827,8 @@ fn History.with_a_stop(self, seed: u64, granted: Int? = none) -> History {
 // The notes that only point out a stop are no part of what happened.
 fn happened_by(standing: Standing, day: Int) -> List<milestones.Note> {
   standing.notes.filter(
-    note => note.day <= day and note.remark is not :sat_on_leave | :late_extension(_, _, _)
+    note => note.day <= day
+      and note.remark is not :sat_on_leave | :late_extension(_, _, _) | :late_leave(_, _, _)
   )
 }
 
@@ -852,6 +853,7 @@ test "a grant changes nothing that happened before it, and on its day brings no 
       moved: now.moved,
       controlling: now.controlling,
       late: now.late,
+      late_leaves: now.late_leaves,
     }
 
     expect (now.controlling else granted) >= (was.controlling else granted)
@@ -1162,12 +1164,14 @@ test "a deadline on a weekend is moved just when some line closes that day" {
 }
 
 // Random histories have few leaves, so these have more, which are often granted long afterward.
+// Half have few exams, so that the student is left on probation and not out of attempts.
 test "agrees with the model on leaves that were granted too late, whatever the order of the lines" {
   set_time_limit(120s)
   var named = 0, on_probation = 0
   for number in 0..1500 {
     (seed, today) = (u64(number), 40 + number % 40)
     var history = random_history(seed), rng = random.new(~seed)
+    if number % 2 == 0 { history.exams.retain(_ => rng.below(8) == 0) }
     for _ in 0..4 {
       stop = random_stop(edit rng, rng.below(2))
       history.leaves.push(Stop { ..stop, granted: rng.below(80) })
