@@ -1,11 +1,10 @@
 # Notes
 
 ## Open questions
-1. **If an extension begins only after a deadline was moved off a closed day, do the days of that
-   move use up its limit?** The program says yes, to keep rule 2. Say that a clock extends by 10
-   days, and its deadline moves from Saturday, August 22 to Monday. A long extension from Tuesday
-   then gives 8 days, to September 1. With all 10 it would reach September 3, and a second
-   extension, for 2 days in the spring, would bring it back to September 1.
+1. **When a deferred deadline is missed, should the notes name a late leave from before the
+   deferral?** The program says no, since a deferred run's days are those of the count that holds.
+   Say that a run is deferred on June 1 to December 1, and a leave for the spring is granted on
+   December 2. It gets no note, though as an appeal a long one could carry the old count further.
 
 ## Rules that must always hold
 1. A day stops my clock only once, however many leaves and extensions cover it, and I get every day
@@ -44,7 +43,8 @@
   if it lands on one. It's said to be moved from the first of those closed days.
 - A stopped day within a move is shown as leave or extension, but earns no further day. So a leave
   on just the Monday leaves a Saturday's deadline on that Monday. Each other day of a move counts
-  toward the limit for any later days of extension, though the limit never shortens a move.
+  toward the limit for any later days of extension, though the limit never shortens a move. Without
+  that, an earlier extension could shorten the move and bring the deadline closer, against rule 2.
 - The note on a deadline that ran out says where it was moved from, as the list of deadlines did.
 - A stop with a date of grant applies, with all its days, to each run of a clock whose deadline is
   on or after that date, as counted with the stops that were granted earlier or have no such date.

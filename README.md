@@ -104,6 +104,15 @@ To leave a student out, comment out their entries too. If an unindented comment 
 of space counts as a plain one there. **No other comment is checked:** if that one is indented or
 reworded, its entries go to the student above.
 
+**Some things are easy to get wrong:**
+- Enter an exam that's held over several days under one date. Each date uses an attempt.
+- Every change to the handbook applies to the past, so keep one handbook for each set of rules.
+- A void cancels the sitting's passes too. A waiver dated at the sitting keeps them.
+- If a new pass was ignored and the old one then went stale, an extra attempt and a waiver put it
+  right.
+- To comment out a milestone or a clock, comment out its indented lines too.
+- An exam that's dated after the report is left out with no note, so check its year.
+
 NOTES.md has the finer rules.
 
 ## The library

@@ -106,3 +106,7 @@ These go on from the six above, on the same terms. "Ana" is the example's, with
 12. **An exam with a mistyped year vanishes.** A student admitted on 2024-08-26 has their qualifier
     pass entered as 2062-05-11 for 2026-05-11. They're dismissed on 2026-08-27, and nothing mentions
     the pass. Should a report without `--on` name results that are dated in the future?
+
+## What came of these
+The bug is fixed, and so are cases 1, 7 and 9, and the late leave in case 5. The owner has decided
+that the other cases stay as the program answers them.

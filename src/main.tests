@@ -664,3 +664,23 @@ test "a late leave is named only if it covers a day of the run, or the day after
   expect report.starts_with("A: dismissed on 2026-08-23")
   expect report.contains("medical leave from {first} was granted too late") == is_named
 }
+
+// These two try README.md's advice.
+test "a waiver that's dated at a voided sitting keeps its passes" {
+  entries = [
+    "2025-05-12 exam qualifier mechanics=pass dynamics=fail design=pass",
+    "2026-01-12 exam qualifier dynamics=pass",
+    "2026-12-01 void qualifier 2025-05-12",
+  ]
+
+  expect petitioner_on("2027-01-08", entries).starts_with("A: dismissed on 2026-08-27")
+  expect petitioner_on("2027-01-08", entries + ["2025-05-12 waive qualifier mechanics design"])
+    .contains("qualifier  passed on 2026-01-12")
+}
+
+test "an extra attempt and a waiver make up for a new pass that was ignored" {
+  remedy = ["2026-09-01 allow qualifier", "2026-09-01 waive qualifier mechanics"]
+  report = weekends_on("2027-01-08", retaken_on_monday[..] + remedy, "2025-01-10")
+  expect report.starts_with("A: precandidate\n")
+  expect report.contains("qualifier  passed on 2026-09-10")
+}
