@@ -136,9 +136,8 @@ fn print_probations(handbook: Str, records: Str, today: time.Date) {
 The proofs start from a handbook and a record that have been read, and end at the `Standing` that
 the library returns. They're about the calls that return, and don't show that every call does.
 
-**Of the handbook,** this much is checked each time that it's read, by a check that's proved: each
-quality that a requirement asks for is on some appointment. A committee is only ever found short of
-its milestone's own requirements.
+One rule is checked each time that a handbook is read, and is proved of any that's accepted: each
+quality that a requirement asks for is on some appointment.
 
 **Of a student's whole record:**
 - If nothing has gone stale or lapsed, and no dismissal clock has run out, then adding leaves or
@@ -191,6 +190,7 @@ too, so give a new rule on weekends its dates, and compare the report before and
 - A sitting uses one attempt if the student is admitted and not dismissed, has passed the
   prerequisites, has a proper committee and sat a part that's owed. Any other changes nothing but
   the notes. The count starts again only when a passed milestone goes stale.
+- A committee is only ever found short of its milestone's own requirements.
 - A sitting never touches a part that's passed, conditional or waived.
 - A milestone is passed just when all its parts are passed or waived, with no condition left open.
 - Each petition gets one note, and one that doesn't count changes nothing else. None uses an attempt

@@ -412,6 +412,12 @@ fn Ledger.finish_deferral(edit self, clock: ClockId, deferral: Deferral) {
   claim identical(self, Ledger { ..old self, deferrals: @deferrals, notes: @notes })
   claim (old @deferrals).is_prefix_of(@deferrals) and @notes.size == old @notes.size
 
+  // If it changes anything, the deferral's note says that it counted.
+  claim identical(self, old self) or any noted in @notes {
+    noted.is_about(:defer(clock, deferral.due), deferral.on)
+      and noted.remark is :petition(_, :deferred(_))
+  }
+
   // Each run of that clock then has it, and no other run gets it.
   claim if @admitted <= deferral.on {
     every run in (old self).unfinished_runs() {

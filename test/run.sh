@@ -88,7 +88,7 @@ echo 'student Patient admitted 2025-09-01' > patient
 grep -q '7027-01-01  limit.*, moved from 2027-09-01 (closed)$' out
 
 # Each of 50,000 students has a deferral at the exam, and a leave that's granted too late for it.
-# The handbook closes weekends a year at a time, and has a quality on its last of 5,000 appointments.
+# The handbook closes weekends a year at a time, and needs the last of its 5,000 appointments.
 { cat handbook; awk 'BEGIN {
   print "clock revisions 90 days for conditions of qualifier\n  pauses for medical"
   print "milestone defense\n  needs 1 q5000 member"
