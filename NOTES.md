@@ -1,11 +1,5 @@
 # Notes
 
-## Open questions
-1. **When a deferred deadline is missed, should the notes name a late leave from before the
-   deferral?** The program says no, since a deferred run's days are those of the count that holds.
-   Say that a run is deferred on June 1 to December 1, and a leave for the spring is granted on
-   December 2. It gets no note, though as an appeal a long one could carry the old count further.
-
 ## Rules that must always hold
 1. A day stops my clock only once, however many leaves and extensions cover it, and I get every day
    that I'm owed. No clock of mine runs out on a day when it's stopped.
