@@ -1,4 +1,5 @@
 import ./calendar { Day, Span }
+import ./milestones { Department }
 
 pub fn day(text: Str) -> Day { calendar.read_day(text) else panic("a test's date is valid") }
 
@@ -24,3 +25,38 @@ pub const plain_handbook = """
     needs 2 members
   candidacy proposal
   """
+
+// A package can't embed a file from outside it, so this is a copy, which test/example.sh checks.
+pub const example_handbook: Str = embed "tests/example_handbook.txt"
+
+// The one student of a test, who's called Ana.
+pub data Student { admitted: Str, handbook: Str = example_handbook }
+
+// Returns the text of the records, in which the entries begin on line 2.
+pub fn Student.records(self, entries: [Str]) -> Text {
+  "student Ana admitted {@admitted}\n  {entries.join("\n  ")}"
+}
+
+pub fn Student.report(self, on: Str, entries: [Str] = []) -> Text {
+  department = Department.read(@handbook, @records(entries))
+  milestones.text(department.standings(calendar.date(day(on)))[0])
+}
+
+// Returns the report's notes, without the spaces that line them up.
+pub fn Student.notes(self, on: Str, entries: [Str]) -> List<Text> {
+  notes = @report(on, entries).cut_text("  Notes\n").1 else return []
+  notes.lines().map(line => line.words().list().join(" "))
+}
+
+// Returns the first mistake as "LINE: MESSAGE", or "accepted". The line's number leaves out the
+// `skipped` lines at the top.
+pub fn mistake_in(handbook: Str, records: Str = "", skipped: Size = 0) -> Text {
+  _ = Department.read(handbook, records) catch e {
+    return "{(e.line else 0) - skipped}: {e.message}"
+  }
+
+  "accepted"
+}
+
+// This passes the example's qualifier, which is then good through 2026-05-10.
+pub const qualified = "2021-05-10 exam qualifier mechanics=pass dynamics=pass design=pass"
