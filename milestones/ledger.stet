@@ -41,15 +41,22 @@ pub type Action =
   | review_dismissal
   | finish_deferral(ClockId, due: Day)
 
-// Events are taken in this order. Within a day, a milestone comes after its prerequisites.
+// The phases of a day, in order. A deferral is heard before the lifting, which it may allow, and is
+// finished after the milestones, which may start more runs of its clock.
+type Phase = extra_attempts | deferrals | lifting | milestones | finishing_deferrals
+
+// Events are taken by day, then by phase, and then in the handbook's order of milestones or clocks,
+// in which a milestone comes after its prerequisites.
 pub fn Event.turn(self) -> (Day, Int, Int) {
-  match @action {
-    :petition(:allow(id)) => (@day, 0, Int(id))
-    :petition(:defer(clock, _)) => (@day, 1, Int(clock))
-    :review_dismissal => (@day, 2, 0)
-    :petition(:waive(id, _)) | :sit(id, _) | :meet_condition(id, _) => (@day, 3, Int(id))
-    :finish_deferral(clock, _) => (@day, 4, Int(clock))
+  (phase, position) = match @action {
+    :petition(:allow(id)) => (Phase.extra_attempts, Int(id))
+    :petition(:defer(clock, _)) => (Phase.deferrals, Int(clock))
+    :review_dismissal => (Phase.lifting, 0)
+    :petition(:waive(id, _)) | :sit(id, _) | :meet_condition(id, _) => (Phase.milestones, Int(id))
+    :finish_deferral(clock, _) => (Phase.finishing_deferrals, Int(clock))
   }
+
+  (@day, Int(phase), position)
 }
 
 pub fn Ledger.new(handbook: Handbook, admitted: Day, changes: Changes, today: Day) -> Ledger {

@@ -418,17 +418,15 @@ spec fn finishes_each_deferral(events: [Event], student: Student, today: Day) ->
 // The deferrals are finished last.
 spec fn may_follow(first: Event, next: Event) -> Bool {
   if first.day != next.day { return first.day < next.day }
-  if next.action is :finish_deferral(_, _) { return true }
   match first.action {
-    :finish_deferral(_, _) => false
     :petition(:allow(_) | :defer(_, _)) => true
     :review_dismissal => next.action is not :petition(:allow(_) | :defer(_, _))
-    :petition(:waive(id, _)) | :sit(id, _) | :meet_condition(id, _) => next.action is :petition(
-      :waive(other, _)
-    )
-        | :sit(other, _)
-        | :meet_condition(other, _)
-      and id <= other
+    :petition(:waive(id, _)) | :sit(id, _) | :meet_condition(id, _) => match next.action {
+      :petition(:allow(_) | :defer(_, _)) | :review_dismissal => false
+      :petition(:waive(other, _)) | :sit(other, _) | :meet_condition(other, _) => id <= other
+      :finish_deferral(_, _) => true
+    }
+    :finish_deferral(_, _) => next.action is :finish_deferral(_, _)
   }
 }
 
