@@ -14,9 +14,9 @@ pub type Ledger {
   pub readonly changes: read Changes,
   pub readonly progress: SideTable<MilestoneId, Progress>,
   pub readonly reached: Map<Point, Day> = Map(),  // The day when each point was first reached.
-  pub readonly deferrals: List<(RunKey, Deferral)> = [],
+  pub readonly deferrals: List<DeferredRun> = [],
   pub readonly dismissal: (Day, Cause)? = none,
-  pub readonly notes: List<Note> = [],
+  pub readonly notes: List<Note> = [],  // These are as they were written. See `final_note`.
 }
   claim @progress.items.size == @handbook.milestones.size
   claim every at, each in @progress.items {
@@ -31,6 +31,13 @@ pub type Ledger {
 
   // Nobody is dismissed for time without a note of the clock that ran out.
   claim if @dismissal is some((_, :out_of_time(_))) { has_expiry(@notes) }
+
+// A run that a deferral has reached, and the name of what's at stake in it.
+pub data DeferredRun { deferral: Deferral, key: RunKey, subject: Text }
+
+fn DeferredRun.new(run: Run, deferral: Deferral) -> DeferredRun {
+  DeferredRun { deferral, key: run.key(), subject: run.subject }
+}
 
 pub data Event { day: Day, action: Action }
 
@@ -61,6 +68,7 @@ pub fn Event.turn(self) -> (Day, Int, Int) {
 
 pub fn Ledger.new(handbook: Handbook, admitted: Day, changes: Changes, today: Day) -> Ledger {
   claim identical(result.handbook, handbook) and identical(result.changes, changes)
+  claim result.admitted == admitted
   claim every each in result.progress.items { each.parts.all(part => part is :owed) }
   claim every at: Int { result.extra_attempts(at) == 0 }
 
@@ -102,13 +110,8 @@ pub fn Ledger.enter(edit self, event: Event) {
 
   claim @has_finished(event)
 
-  // No note is lost, and just a deferral's own can change, when it's finished.
-  claim old @notes.size <= @notes.size and every at, note in old @notes {
-    @notes[at] == note
-      or (event.action is :finish_deferral(clock, due)
-        and note.is_about(:defer(clock, due), event.day)
-        and @notes[at].is_about(:defer(clock, due), event.day))
-  }
+  // No note is lost or changed.
+  claim (old @notes).is_prefix_of(@notes)
 
   claim every at in 0..@progress.items.size {
     @extra_attempts(at) <= (old self).extra_attempts(at) + Int(event.allows(at))
@@ -119,7 +122,7 @@ pub fn Ledger.enter(edit self, event: Event) {
     :meet_condition(id, part) => @meet_condition(id, part, event.day)
     :petition(request) => @hear(request, event.day)
     :review_dismissal => @review_dismissal(event.day)
-    :finish_deferral(clock, due) => @finish_deferral(clock, Deferral { on: event.day, due })
+    :finish_deferral(clock, due) => @defer(clock, Deferral { on: event.day, due })
   }
 }
 
@@ -303,7 +306,11 @@ fn Ledger.hear(edit self, request: Request, day: Day) {
   (outcome, subject) = match request {
     :waive(id, parts) => (@waive(id, parts, day), @handbook.milestones[id].name)
     :allow(id) => (@allow(id, day), @handbook.milestones[id].name)
-    :defer(clock, due) => (@defer(clock, Deferral { on: day, due }), @handbook.clocks[clock].name)
+    :defer(clock, due) => {
+      deferral = Deferral { on: day, due }
+      @defer(clock, deferral)
+      (@deferral_outcome(clock, deferral), @handbook.clocks[clock].name)
+    }
   }
 
   @notes.push(Note { day, subject, remark: :petition(request, outcome) })
@@ -386,72 +393,58 @@ fn Ledger.allow(edit self, id: MilestoneId, day: Day) -> Outcome {
   :allowed(@progress[id].allow_attempt())
 }
 
-fn Ledger.defer(edit self, clock: ClockId, deferral: Deferral) -> Outcome {
+// Gives a deferral to the runs of its clock that don't have it yet. That's done when it's heard,
+// and again when it's finished at the end of its day.
+fn Ledger.defer(edit self, clock: ClockId, deferral: Deferral) {
   claim identical(self, Ledger { ..old self, deferrals: @deferrals })
   claim (old @deferrals).is_prefix_of(@deferrals)
-  claim result.has_counted() or @deferrals == old @deferrals
 
   // It goes to each run of that clock, even during a dismissal, and to no other run.
-  claim result.has_counted()
-    == (@admitted <= deferral.on and any run in (old self).unfinished_runs() { run.clock == clock })
-  claim if result.has_counted() {
-    every run in (old self).unfinished_runs() {
-      run.clock != clock or @deferrals.has((run.key(), deferral))
-    }
-  }
-
-  claim every each in @deferrals {
-    (old @deferrals).has(each)
-      or (each.1 == deferral
-        and any run in (old self).unfinished_runs() { run.clock == clock and run.key() == each.0 })
-  }
-
-  if deferral.on < @admitted { return :not_counted(:not_admitted) }
-  runs = @unfinished_runs().filter(run => run.clock == clock)
-  if runs.is_empty() { return :clock_not_running }
-  @deferrals.append(runs.map(run => (run.key(), deferral)))
-  :deferred(runs.map(run => run.subject))
-}
-
-// A deferral is heard before its day's exams, since it may lift a dismissal. At the end of the day,
-// this applies it to the runs that have started since, and adds them to its note.
-fn Ledger.finish_deferral(edit self, clock: ClockId, deferral: Deferral) {
-  claim identical(self, Ledger { ..old self, deferrals: @deferrals, notes: @notes })
-  claim (old @deferrals).is_prefix_of(@deferrals) and @notes.size == old @notes.size
-
-  // If it changes anything, the deferral's note says that it counted.
-  claim identical(self, old self) or any noted in @notes {
-    noted.is_about(:defer(clock, deferral.due), deferral.on)
-      and noted.remark is :petition(_, :deferred(_))
-  }
-
-  // Each run of that clock then has it, and no other run gets it.
   claim if @admitted <= deferral.on {
     every run in (old self).unfinished_runs() {
-      run.clock != clock or @deferrals.has((run.key(), deferral))
+      run.clock != clock or @deferrals.has(DeferredRun(run, deferral))
+    }
+  } else {
+    @deferrals == old @deferrals
+  }
+
+  claim every each in @deferrals[old @deferrals.size..] {
+    any run in (old self).unfinished_runs() {
+      run.clock == clock and each == DeferredRun(run, deferral)
     }
   }
 
-  claim every each in @deferrals {
-    (old @deferrals).has(each)
-      or (each.1 == deferral
-        and any run in (old self).unfinished_runs() { run.clock == clock and run.key() == each.0 })
+  if deferral.on < @admitted { return }
+  for run in @unfinished_runs() {
+    if run.clock == clock { @deferrals.push_unique(DeferredRun(run, deferral)) }
   }
+}
 
-  runs = @unfinished_runs()
-    .filter(run => run.clock == clock and not @deferrals.has((run.key(), deferral)))
-  if deferral.on < @admitted or runs.is_empty() { return }
-  @deferrals.append(runs.map(run => (run.key(), deferral)))
+// Returns what a deferral has done so far, with the runs in the order that it reached them.
+fn Ledger.deferral_outcome(self, clock: ClockId, deferral: Deferral) -> Outcome {
+  claim result.has_counted() == @has_deferred(clock, deferral.on, deferral.due)
 
-  request = Request.defer(clock, deferral.due)
-  edit note = @notes.last_where(each => each.is_about(request, deferral.on))
-    else panic("a deferral is heard before it's finished")
-  subjects = runs.map(run => run.subject)
-  if edit note.remark is :petition(_, :deferred(older)) {
-    older.append(subjects)
+  if deferral.on < @admitted { return :not_counted(:not_admitted) }
+  runs = @deferrals.filter(each => each.deferral == deferral and each.key.clock == clock)
+  if runs.is_empty() { :clock_not_running } else { :deferred(runs.map(each => each.subject)) }
+}
+
+// Returns a note as it's reported. A deferral's takes its place among the notes when it's heard,
+// but has to name the runs that it reached later that day too.
+pub fn Ledger.final_note(self, note: Note) -> Note {
+  claim if note.remark is :petition(:defer(clock, due), _) {
+    result.day == note.day
+      and result.subject == note.subject
+      and result.remark is :petition(request, outcome)
+      and request == :defer(clock, due)
+      and outcome.has_counted() == @has_deferred(clock, note.day, due)
   } else {
-    note.remark = :petition(request, :deferred(subjects))
+    result == note
   }
+
+  :petition(:defer(clock, due), _) = note.remark else return note
+  outcome = @deferral_outcome(clock, Deferral { on: note.day, due })
+  Note { ..note, remark: :petition(:defer(clock, due), outcome) }
 }
 
 // Lifts a dismissal, unless a part is still owed without an attempt for it.
@@ -518,7 +511,7 @@ pub fn Ledger.unfinished_runs(self) -> List<Run> {
 
 // Returns the deferrals that were granted for this run, oldest first.
 pub fn Ledger.deferrals_of(self, run: Run) -> List<Deferral> {
-  @deferrals.filter(each => each.0 == run.key()).map(each => each.1)
+  @deferrals.filter_map(each => if each.key == run.key() { some(each.deferral) } else { none })
 }
 
 pub fn Ledger.status(self, today: Day) -> Status {
@@ -547,8 +540,15 @@ pub spec fn Ledger.has_finished(self, event: Event) -> Bool {
   :finish_deferral(clock, due) = event.action else return true
   event.day < @admitted or every key: RunKey {
     if key.clock == clock and key.started <= event.day and @is_going(key) {
-      any each in @deferrals { each.0 == key and each.1.due == due }
+      any each in @deferrals { each.key == key and each.deferral.due == due }
     }
+  }
+}
+
+// The student had been admitted by the deferral's date, and it has reached a run of that clock.
+spec fn Ledger.has_deferred(self, clock: ClockId, on: Day, due: Day) -> Bool {
+  @admitted <= on and any each in @deferrals {
+    each.key.clock == clock and each.deferral.on == on and each.deferral.due == due
   }
 }
 

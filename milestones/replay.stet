@@ -78,13 +78,21 @@ pub fn standing_on(handbook: Handbook, student: Student, today: Day) -> Standing
 }
 
 fn standing_of(ledger: Ledger, past: [Stretch], student: Student, today: Day) -> Standing {
-  claim every note in ledger.notes { result.notes.has(note) }
+  claim every note in ledger.notes { result.notes.has(ledger.final_note(note)) }
   claim ledger.status(today) returns _ and running(ledger, student.time_off) returns _
   claim milestone_standings(ledger, student, today) returns _
   claim result.student == student.name and result.day == today
   claim result.status == ledger.status(today) and result.leave == student.time_off.leave_on(today)
   claim result.milestones == milestone_standings(ledger, student, today)
+  claim result.milestones.size == ledger.handbook.milestones.size
   claim result.deadlines == by_urgency(running(ledger, student.time_off))
+  claim every each in result.deadlines {
+    if each.countdown.due is some(due) { not ledger.handbook.closed.has(due) }
+  }
+
+  claim every each in result.deadlines {
+    if each.countdown.moved_from is some(day) { ledger.handbook.closed.has(day) }
+  }
 
   // No clock that's running falls due between today and the controlling deadline.
   claim every run in ledger.runs() {
@@ -94,6 +102,7 @@ fn standing_of(ledger: Ledger, past: [Stretch], student: Student, today: Day) ->
   }
 
   current = running(ledger, student.time_off)
+  ledger_notes = ledger.notes.map(note => ledger.final_note(note))
   other_notes = late.notes(ledger.handbook, student.time_off, past, current)
     + sitting_notes(ledger.handbook, student, today)
 
@@ -104,7 +113,7 @@ fn standing_of(ledger: Ledger, past: [Stretch], student: Student, today: Day) ->
     leave: student.time_off.leave_on(today),
     milestones: milestone_standings(ledger, student, today),
     deadlines: by_urgency(current),
-    notes: (ledger.notes + other_notes).sorted_by(note => note.day),
+    notes: (ledger_notes + other_notes).sorted_by(note => note.day),
   }
 }
 
@@ -172,6 +181,7 @@ data Replayed { ledger: Ledger, past: List<Stretch> }
 fn replay(take start: Ledger, events: [Event], time_off: TimeOff, today: Day) -> Replayed {
   claim identical(result.ledger.handbook, start.handbook)
     and identical(result.ledger.changes, start.changes)
+    and result.ledger.admitted == start.admitted
   claim if comes_from(start, events) { comes_from(result.ledger, events) }
   claim every each in running(result.ledger, time_off) { not is_missed(each, today) }
   claim every at in 0..start.progress.items.size {

@@ -47,10 +47,6 @@ pub type Obstacle =
 // look.
 pub data Note { day: Day, subject: Text, remark: Remark }
 
-internal fn Note.is_about(self, request: Request, day: Day) -> Bool {
-  @day == day and @remark is :petition(noted, _) and noted == request
-}
-
 pub type Remark =
   | voided(on: Day)
   | not_counted(Obstacle)

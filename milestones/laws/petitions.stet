@@ -35,8 +35,8 @@ pub proof fn a_deferral_never_hurts(run: Run, ledger: Ledger, more: Ledger, time
 
   claim if deadline_of(run, ledger, time_off) returns before
       and deadline_of(run, more, time_off) returns after {
-    is_postponed(before, after) and every (key, deferral) in more.deferrals {
-      key != run.key() or (after.countdown.due else calendar.last_day) >= deferral.due
+    is_postponed(before, after) and every each in more.deferrals {
+      each.key != run.key() or (after.countdown.due else calendar.last_day) >= each.deferral.due
     }
   }
 }
