@@ -21,13 +21,43 @@ pub data Countdown {
 // The day that a deadline falls on, for comparing. One with no date comes after every day.
 pub fn Countdown.rank(self) -> Int { @due else (last_day + 1) }
 
+// A count that's under way. It has counted each day after `start`, through `day`.
+data Tally {
+  start: Day,
+  plain_due: Day,
+  day: Day,
+  days_left: Size,
+  leave_days: Size = 0,
+  extension_days: Size = 0,
+  refused_days: Size = 0,
+  moved_days: Size = 0,  // The unstopped days since none were left, which closed days have added.
+}
+
+fn Tally.new(start: Day, plain_due: Day) -> Tally {
+  require start < plain_due
+
+  Tally { start, plain_due, day: start, days_left: plain_due - start }
+}
+
+// The days of a move count toward the limit on later extensions. Otherwise an earlier extension,
+// which shortens the move and uses up the limit, would bring the deadline closer.
+fn Tally.limit_used(self) -> Size { @extension_days + @moved_days }
+
+// A span that reaches the calendar's last day has no end, so the day after is like that one.
+fn Tally.day_after(self) -> Day { min(@day + 1, last_day) }
+
+const never_closed = ClosedDays {}
+
 // Counts down a clock that starts on `start`, and would run out on `plain_due` if it never stopped.
-// The first day that it counts is the one after `start`.
+// The first day that it counts is the one after `start`. No day is closed, so this is the count
+// that `count_to_open_day` begins with, and that the claims compare it with.
 //
 // A day that's in both a leave and an extension is a day of leave, so it doesn't use up the limit
 // on extensions. The deadline moves through the stopped days that follow it without a gap.
-pub fn Stops.count_down(self, start: Day, plain_due: Day) -> Countdown {
+fn Stops.count_down(self, start: Day, plain_due: Day) -> Countdown {
   require start < plain_due
+  claim never panics
+  claim terminates
 
   // The deadline is the last day on which the clock hasn't run for more days than it allows.
   claim if result.due is some(due) {
@@ -51,55 +81,18 @@ pub fn Stops.count_down(self, start: Day, plain_due: Day) -> Countdown {
   claim if result.due is some(due) { result.leave_days == @days_on_leave(start, due) }
   claim if @extension_limit is some(limit) { result.extension_days <= limit }
 
-  var day: Int = start, days_left = plain_due - start
-  var leave_days = 0, extension_days = 0, refused_days = 0
-  while day < last_day and (days_left > 0 or @is_stopped(day + 1, extension_days)) {
-    decreases last_day - day
-    invariant start <= day <= last_day and days_left >= 0
-    invariant leave_days == @days_on_leave(start, day)
-    invariant extension_days == @within_limit(@days_extended(start, day))
-    invariant days_left == plain_due - start - @days_run(start, day)
-
-    // These days are all alike, so they're counted together.
-    next = day + 1
-    days = min(last_alike(@leaves, next), last_alike(@extensions, next)) - day
-    is_extended = covers(@extensions, next)
-    grantable = @grantable(days, extension_days)
-
-    spec from = day
-    if covers(@leaves, next) {
-      leave_days += days
-      day += days
-    } else if is_extended and grantable > 0 {
-      extension_days += grantable
-      day += grantable
-    } else {
-      used = min(days, days_left)
-      if is_extended { refused_days += used }
-      days_left -= used
-      day += used
-    }
-
-    proof count_alike_days(self, start, from, day)
-  }
-
-  // A span that reaches the calendar's last day has no end, so the day after is like that one.
-  day_after = min(day + 1, last_day)
-  runs_out = days_left == 0 and not @is_stopped(day_after, extension_days)
-  if runs_out and covers(@extensions, day_after) { refused_days += 1 }
-
-  Countdown { due: if runs_out { day } else { none }, leave_days, extension_days, refused_days }
+  @countdown_at(@walk(Tally(start, plain_due), never_closed), never_closed)
 }
 
 // Counts down, and moves a deadline that falls on a closed day to the next open one. A clock never
 // runs out while it's stopped, so the moved deadline goes on through any stopped days that follow.
-//
-// The days of a move count toward the limit on later extensions. Otherwise an earlier extension,
-// which shortens the move and uses up the limit, would bring the deadline closer.
 pub fn Stops.count_to_open_day(self, start: Day, plain_due: Day, closed: ClosedDays) -> Countdown {
   require start < plain_due
 
   spec counted = @count_down(start, plain_due)
+
+  claim never panics
+  claim terminates
 
   // Just a deadline that falls on a closed day is moved, and it says which day that was.
   claim if counted.due is some(day) and closed.has(day) {
@@ -123,58 +116,94 @@ pub fn Stops.count_to_open_day(self, start: Day, plain_due: Day, closed: ClosedD
 
   claim if @extension_limit is some(limit) { result.extension_days <= limit }
 
-  unmoved = @count_down(start, plain_due)
+  tally = @walk(Tally(start, plain_due), never_closed)
+  unmoved = @countdown_at(tally, never_closed)
   moved_from = unmoved.due else return unmoved
   if not closed.has(moved_from) { return unmoved }
+  Countdown { ..@countdown_at(@walk(tally, closed), closed), moved_from }
+}
 
-  var day: Int = moved_from, leave_days = unmoved.leave_days
-  var extension_days = unmoved.extension_days, refused_days = unmoved.refused_days
+// Counts on to the first day on which the clock can run out, or else to the calendar's last.
+fn Stops.walk(self, from: Tally, closed: ClosedDays) -> Tally {
+  proved require @accounts_for(from)
 
-  // The day after the old deadline is about to be counted again.
-  if covers(@extensions, min(day + 1, last_day)) { refused_days -= 1 }
+  claim never panics
+  claim terminates
+  claim @accounts_for(result) and result.follows(from)
+  claim result.day == last_day or @runs_out(result, closed)
+  claim if closed.weekends.is_empty() and closed.spans.is_empty() {
+    result.moved_days == from.moved_days
+  }
 
-  while day < last_day and not @can_end_on(day, day - plain_due - leave_days, closed) {
-    decreases last_day - day
-    invariant moved_from <= day <= last_day and leave_days == @days_on_leave(start, day)
-    invariant plain_due + leave_days + extension_days <= day
-    invariant if @extension_limit is some(limit) { extension_days <= limit }
-    invariant every earlier in moved_from..day {
-      not @may_be_due(start, plain_due, closed, earlier)
+  // Once no days are left, it passes no day that may be the deadline.
+  claim if from.days_left == 0 {
+    every day in from.day..result.day { not @may_be_due(from.start, from.plain_due, closed, day) }
+  }
+
+  var tally = from
+  while tally.day < last_day and not @runs_out(tally, closed) {
+    decreases last_day - tally.day
+    invariant @accounts_for(tally) and tally.follows(from)
+    invariant if closed.weekends.is_empty() and closed.spans.is_empty() {
+      tally.moved_days == from.moved_days
     }
 
+    invariant if from.days_left == 0 {
+      every day in from.day..tally.day { not @may_be_due(from.start, from.plain_due, closed, day) }
+    }
+
+    // These days are all alike, so they're counted together.
+    day = tally.day
     next = day + 1
-    days = min(last_alike(@leaves, next), last_alike(@extensions, next)) - day
+    var days = min(last_alike(@leaves, next), last_alike(@extensions, next)) - day
     is_extended = covers(@extensions, next)
-    grantable = @grantable(days, day - plain_due - leave_days)
+    grantable = @grantable(days, tally.limit_used())
 
-    spec from = day
     if covers(@leaves, next) {
-      leave_days += days
-      day += days
+      tally.leave_days += days
     } else if is_extended and grantable > 0 {
-      extension_days += grantable
-      day += grantable
+      days = grantable
+      tally.extension_days += days
     } else {
-      skipped = min(days, closed.still_closed_through(day) + 1 - day)
-      if is_extended { refused_days += skipped }
-      day += skipped
+      if tally.days_left > 0 {
+        days = min(days, tally.days_left)
+        tally.days_left -= days
+      } else {
+        days = min(days, closed.still_closed_through(day) + 1 - day)
+        tally.moved_days += days
+      }
+
+      if is_extended { tally.refused_days += days }
     }
 
-    proof count_alike_days(self, start, from, day)
-    prove every passed in from..day { not @may_be_due(start, plain_due, closed, passed) } by {
-      count_alike_days(self, start, from, passed)
+    tally.day += days
+
+    proof count_alike_days(self, from.start, day, tally.day)
+    prove every passed in day..tally.day {
+      from.days_left > 0 or not @may_be_due(from.start, from.plain_due, closed, passed)
+    } by {
+      count_alike_days(self, from.start, day, passed)
     }
   }
 
-  runs_out = @can_end_on(day, day - plain_due - leave_days, closed)
-  if runs_out and covers(@extensions, min(day + 1, last_day)) { refused_days += 1 }
-
-  due: Day? = if runs_out { day } else { none }
-  Countdown { due, leave_days, extension_days, refused_days, moved_from }
+  tally
 }
 
-fn Stops.can_end_on(self, day: Day, limit_used: Size, closed: ClosedDays) -> Bool {
-  not closed.has(day) and not @is_stopped(min(day + 1, last_day), limit_used)
+// Ends a count. If an extension covers the day after the deadline, that day was refused too.
+fn Stops.countdown_at(self, tally: Tally, closed: ClosedDays) -> Countdown {
+  runs_out = @runs_out(tally, closed)
+  Countdown {
+    due: if runs_out { tally.day } else { none },
+    leave_days: tally.leave_days,
+    extension_days: tally.extension_days,
+    refused_days: tally.refused_days + Int(runs_out and covers(@extensions, tally.day_after())),
+  }
+}
+
+fn Stops.runs_out(self, tally: Tally, closed: ClosedDays) -> Bool {
+  tally.days_left == 0
+    and not closed.has(tally.day)
+    and not @is_stopped(tally.day_after(), tally.limit_used())
 }
 
 fn Stops.is_stopped(self, day: Int, limit_used: Size) -> Bool {
@@ -205,6 +234,28 @@ fn last_alike(spans: [Span], day: Day) -> Day {
   }
 
   last
+}
+
+// Each day that the tally has counted is in it once, and extensions have what their limit allows.
+spec fn Stops.accounts_for(self, tally: Tally) -> Bool {
+  tally.start + tally.refused_days <= tally.day
+    and tally.start < tally.plain_due
+    and tally.day + tally.days_left
+      == tally.plain_due + tally.leave_days + tally.extension_days + tally.moved_days
+    and tally.leave_days == @days_on_leave(tally.start, tally.day)
+    and if tally.moved_days == 0 {
+      tally.extension_days == @within_limit(@days_extended(tally.start, tally.day))
+    } else {
+      tally.days_left == 0 and tally.extension_days == @within_limit(tally.extension_days)
+    }
+}
+
+// It's the same count, and has got at least as far.
+spec fn Tally.follows(self, earlier: Tally) -> Bool {
+  @start == earlier.start
+    and @plain_due == earlier.plain_due
+    and @day >= earlier.day
+    and @days_left <= earlier.days_left
 }
 
 // What the claims mean by the days that a clock has run, from the day after `start` through `day`.
