@@ -152,35 +152,34 @@ pub fn Run.deadline(
 ) -> Deadline {
   require Int(@clock) < handbook.clocks.size
 
-  spec rules = handbook.clocks[@clock]
+  spec terms = handbook.clocks[@clock]
+  spec counts = Counter { clock: @clock, terms, closed: handbook.closed, time_off }
 
-  claim result.clock == rules.name and result.subject == @subject
+  claim result.clock == terms.name and result.subject == @subject
   claim result.stake == @stake and result.dismisses == @dismisses and result.started == @started
   claim if result.countdown.due is some(due) { not handbook.closed.has(due) }
   claim if result.countdown.moved_from is some(day) { handbook.closed.has(day) }
 
   // The latest of its counts holds, and on a tie the oldest.
-  claim @own_count(rules, handbook.closed, time_off).rank() <= result.rank()
-  claim every each in deferrals {
-    @deferred_count(each, rules, handbook.closed, time_off).rank() <= result.rank()
-  }
+  claim counts.own_count(@started).rank() <= result.rank()
+  claim every each in deferrals { counts.deferred_count(each).rank() <= result.rank() }
 
   claim if result.deferral is some(holding) {
-    result.countdown == @deferred_count(holding, rules, handbook.closed, time_off)
-      and @own_count(rules, handbook.closed, time_off).rank() < result.rank()
+    result.countdown == counts.deferred_count(holding)
+      and counts.own_count(@started).rank() < result.rank()
       and any at, each in deferrals {
         each == holding and every older in 0..at {
-          @deferred_count(deferrals[older], rules, handbook.closed, time_off).rank() < result.rank()
+          counts.deferred_count(deferrals[older]).rank() < result.rank()
         }
       }
   } else {
-    result.countdown == @own_count(rules, handbook.closed, time_off)
+    result.countdown == counts.own_count(@started)
   }
 
-  terms = handbook.clocks[@clock]
-  var countdown = @own_count(terms, handbook.closed, time_off), deferral: Deferral? = none
+  counter = Counter(@clock, handbook, time_off)
+  var countdown = counter.own_count(@started), deferral: Deferral? = none
   for each in deferrals {
-    deferred = @deferred_count(each, terms, handbook.closed, time_off)
+    deferred = counter.deferred_count(each)
     if deferred.rank() > countdown.rank() {
       countdown = deferred
       deferral = each
@@ -188,7 +187,7 @@ pub fn Run.deadline(
   }
 
   Deadline {
-    clock: terms.name,
+    clock: counter.terms.name,
     subject: @subject,
     stake: @stake,
     dismisses: @dismisses,
@@ -198,61 +197,53 @@ pub fn Run.deadline(
   }
 }
 
-internal fn Run.own_count(
-  self,
-  terms: ClockTerms,
-  closed: ClosedDays,
-  time_off: TimeOff,
-) -> Countdown {
+// All that one student's counts of a clock go by, whichever days they start and end on.
+internal data Counter {
+  clock: ClockId,
+  terms: read ClockTerms,
+  closed: read ClosedDays,
+  time_off: read TimeOff,
+}
+
+internal fn Counter.new(clock: ClockId, handbook: Handbook, time_off: TimeOff) -> Counter {
+  require Int(clock) < handbook.clocks.size
+
+  Counter { clock, terms: handbook.clocks[clock], closed: handbook.closed, time_off }
+}
+
+internal fn Counter.own_count(self, started: Day) -> Countdown {
   // It's counted from the clock's own length, through the stops that apply to that clock.
-  claim if terms.length.after(@started) is some(plain_due) {
-    result == @count_down(terms, closed, time_off, plain_due)
+  claim if @terms.length.after(started) is some(plain_due) {
+    result == @count_with_grants(started, plain_due)
   } else {
     result.due is none
   }
 
-  plain_due = terms.length.after(@started) else return Countdown { due: none }
-  @count_down(terms, closed, time_off, plain_due)
+  plain_due = @terms.length.after(started) else return Countdown { due: none }
+  @count_with_grants(started, plain_due)
 }
 
 // A deferral is counted as a run of its own, so it has a fresh limit on extensions.
-internal fn Run.deferred_count(
-  self,
-  deferral: Deferral,
-  terms: ClockTerms,
-  closed: ClosedDays,
-  time_off: TimeOff,
-) -> Countdown {
+internal fn Counter.deferred_count(self, deferral: Deferral) -> Countdown {
   claim result.rank() >= deferral.due
 
-  Run { ..self, started: deferral.on }.count_down(
-    terms,
-    closed,
-    time_off.for_deferral(deferral.on),
-    deferral.due,
-  )
+  time_off = @time_off.for_deferral(deferral.on)
+  Counter { ..self, time_off }.count_with_grants(deferral.on, deferral.due)
 }
 
 // Counts through the stops that were granted in time. Each may move the deadline far enough for
 // another to be in time, so it counts again until there are no more.
-internal fn Run.count_down(
-  self,
-  terms: ClockTerms,
-  closed: ClosedDays,
-  time_off: TimeOff,
-  plain_due: Day,
-) -> Countdown {
-  require @started < plain_due
+internal fn Counter.count_with_grants(self, start: Day, plain_due: Day) -> Countdown {
+  require start < plain_due
 
   // Just the stops that were on file by the deadline count, with all their days.
   claim result
-    == stops_of(@clock, terms, time_off.on_file(result.due else last_day))
-      .count_to_open_day(@started, plain_due, closed)
+    == stops_of(@clock, @terms, @time_off.on_file(result.due else last_day))
+      .count_to_open_day(start, plain_due, @closed)
 
   // No grant revives a run: on each earlier day, what was on file already put the deadline later.
   claim every day: Day {
-    if day < (result.due else last_day)
-        and @count_as_of(day, terms, closed, time_off, plain_due).due is some(due) {
+    if day < (result.due else last_day) and @count_as_of(day, start, plain_due).due is some(due) {
       day < due
     }
   }
@@ -261,30 +252,27 @@ internal fn Run.count_down(
   loop {
     decreases last_day - as_of
     invariant every day: Day {
-      if @count_as_of(day, terms, closed, time_off, plain_due).due is some(due) {
-        min(day + 1, as_of) <= due
-      }
+      if @count_as_of(day, start, plain_due).due is some(due) { min(day + 1, as_of) <= due }
     }
 
-    countdown = @count_as_of(as_of, terms, closed, time_off, plain_due)
+    countdown = @count_as_of(as_of, start, plain_due)
     due = countdown.due else last_day
     prove every day: Day {
       if as_of <= day {
-        due <= (@count_as_of(day, terms, closed, time_off, plain_due).due else last_day)
+        due <= (@count_as_of(day, start, plain_due).due else last_day)
       }
     } by {
       more_on_file_never_hurts(
         self,
-        terms,
-        closed,
-        time_off.on_file(as_of),
-        time_off.on_file(day),
+        @time_off.on_file(as_of),
+        @time_off.on_file(day),
+        start,
         plain_due,
       )
     }
 
-    if not time_off.has_grant(after: as_of, through: due) {
-      proof records.file_changes_only_by_grants(time_off, as_of, due)
+    if not @time_off.has_grant(after: as_of, through: due) {
+      proof records.file_changes_only_by_grants(@time_off, as_of, due)
       return countdown
     }
 
@@ -293,44 +281,31 @@ internal fn Run.count_down(
 }
 
 // Counts through all the stops that are on file on that day.
-internal fn Run.count_as_of(
-  self,
-  day: Day,
-  terms: ClockTerms,
-  closed: ClosedDays,
-  time_off: TimeOff,
-  plain_due: Day,
-) -> Countdown {
-  require @started < plain_due
+internal fn Counter.count_as_of(self, day: Day, start: Day, plain_due: Day) -> Countdown {
+  require start < plain_due
 
-  stops_of(@clock, terms, time_off.on_file(day)).count_to_open_day(@started, plain_due, closed)
+  stops_of(@clock, @terms, @time_off.on_file(day)).count_to_open_day(start, plain_due, @closed)
 }
 
 internal proof fn more_on_file_never_hurts(
-  run: Run,
-  terms: ClockTerms,
-  closed: ClosedDays,
+  counter: Counter,
   fewer: TimeOff,
   more: TimeOff,
+  start: Day,
   plain_due: Day,
 ) {
-  require run.started < plain_due
+  spec few = stops_of(counter.clock, counter.terms, fewer)
+  spec many = stops_of(counter.clock, counter.terms, more)
+
+  require start < plain_due
+
   claim if adds_to(fewer, more)
-      and stops_of(run.clock, terms, more).count_to_open_day(run.started, plain_due, closed).due
-        is some(later) {
-    stops_of(run.clock, terms, fewer).count_to_open_day(run.started, plain_due, closed).due
-        is some(sooner)
-      and sooner <= later
+      and many.count_to_open_day(start, plain_due, counter.closed).due is some(later) {
+    few.count_to_open_day(start, plain_due, counter.closed).due is some(sooner) and sooner <= later
   }
 
   if adds_to(fewer, more) {
-    stops.more_stops_never_hurt(
-      stops_of(run.clock, terms, fewer),
-      stops_of(run.clock, terms, more),
-      run.started,
-      plain_due,
-      closed,
-    )
+    stops.more_stops_never_hurt(few, many, start, plain_due, counter.closed)
   }
 }
 

@@ -2,8 +2,8 @@
 part laws/closed, laws/deferrals, laws/grants, laws/petitions, laws/time_off, laws/voids
 
 import ./calendar { ClosedDays, Day }
-import ./deadlines { Deadline, Deferral, Run }
-import ./handbook { ClockTerms, Handbook, MilestoneId }
+import ./deadlines { Counter, Deadline, Deferral, Run }
+import ./handbook { Handbook, MilestoneId }
 import ./late { Stretch }
 import ./ledger { Event, Ledger, waives }
 import ./records { Petition, Sitting, Student, TimeOff, adds_to }

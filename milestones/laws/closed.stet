@@ -17,39 +17,28 @@ pub proof fn closing_a_day_never_hurts(
     is_postponed(before, after)
   }
 
-  terms = handbook.clocks[run.clock]
-  if terms.length.after(run.started) is some(plain_due) {
-    closing_postpones_a_count(run, terms, handbook.closed, more.closed, time_off, plain_due)
+  (one, other) = (Counter(run.clock, handbook, time_off), Counter(run.clock, more, time_off))
+  if one.terms.length.after(run.started) is some(plain_due) {
+    closing_postpones_a_count(one, more.closed, run.started, plain_due)
   }
 
   prove every each in deferrals {
-    run.deferred_count(each, terms, handbook.closed, time_off).rank()
-      <= run.deferred_count(each, terms, more.closed, time_off).rank()
+    one.deferred_count(each).rank() <= other.deferred_count(each).rank()
   } by {
-    closing_postpones_a_count(
-      Run { ..run, started: each.on },
-      terms,
-      handbook.closed,
-      more.closed,
-      time_off.for_deferral(each.on),
-      each.due,
-    )
+    deferred = Counter { ..one, time_off: time_off.for_deferral(each.on) }
+    closing_postpones_a_count(deferred, more.closed, each.on, each.due)
   }
 }
 
-proof fn closing_postpones_a_count(
-  run: Run,
-  terms: ClockTerms,
-  fewer: ClosedDays,
-  more: ClosedDays,
-  time_off: TimeOff,
-  plain_due: Day,
-) {
-  require fewer.is_part_of(more), run.started < plain_due
-  claim run.count_down(terms, fewer, time_off, plain_due).rank()
-    <= run.count_down(terms, more, time_off, plain_due).rank()
+proof fn closing_postpones_a_count(one: Counter, more: ClosedDays, start: Day, plain_due: Day) {
+  spec other = Counter { ..one, closed: more }
 
-  due = run.count_down(terms, more, time_off, plain_due).due else calendar.last_day
-  prove run.count_as_of(due, terms, fewer, time_off, plain_due).rank()
-    <= run.count_as_of(due, terms, more, time_off, plain_due).rank()
+  require one.closed.is_part_of(more), start < plain_due
+
+  claim one.count_with_grants(start, plain_due).rank()
+    <= other.count_with_grants(start, plain_due).rank()
+
+  due = other.count_with_grants(start, plain_due).due else calendar.last_day
+  prove one.count_as_of(due, start, plain_due).rank()
+    <= other.count_as_of(due, start, plain_due).rank()
 }

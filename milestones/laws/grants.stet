@@ -287,28 +287,17 @@ proof fn missed_run_stays_missed(
     one == other or day <= one.rank() <= other.rank()
   }
 
-  terms = handbook.clocks[run.clock]
-  if terms.length.after(run.started) is some(plain_due) {
-    missed_count_stays_missed(run, terms, handbook.closed, fewer, more, plain_due, day)
+  (one, other) = (Counter(run.clock, handbook, fewer), Counter(run.clock, handbook, more))
+  if one.terms.length.after(run.started) is some(plain_due) {
+    missed_count_stays_missed(one, more, run.started, plain_due, day)
   }
 
   prove every each in deferrals {
-    is_same_if_missed(
-      run.deferred_count(each, terms, handbook.closed, fewer),
-      run.deferred_count(each, terms, handbook.closed, more),
-      day,
-    )
+    is_same_if_missed(one.deferred_count(each), other.deferred_count(each), day)
   } by {
     deferrals_differ_by_grants(fewer, more, each.on, day)
-    missed_count_stays_missed(
-      Run { ..run, started: each.on },
-      terms,
-      handbook.closed,
-      fewer.for_deferral(each.on),
-      more.for_deferral(each.on),
-      each.due,
-      day,
-    )
+    deferred = Counter { ..one, time_off: fewer.for_deferral(each.on) }
+    missed_count_stays_missed(deferred, more.for_deferral(each.on), each.on, each.due, day)
   }
 }
 
@@ -317,22 +306,20 @@ spec fn is_same_if_missed(one: Countdown, other: Countdown, day: Day) -> Bool {
 }
 
 proof fn missed_count_stays_missed(
-  run: Run,
-  terms: ClockTerms,
-  closed: ClosedDays,
-  fewer: TimeOff,
+  one: Counter,
   more: TimeOff,
+  start: Day,
   plain_due: Day,
   day: Day,
 ) {
-  require adds_grants(fewer, more, day), run.started < plain_due
+  require adds_grants(one.time_off, more, day), start < plain_due
   claim is_same_if_missed(
-    run.count_down(terms, closed, fewer, plain_due),
-    run.count_down(terms, closed, more, plain_due),
+    one.count_with_grants(start, plain_due),
+    Counter { ..one, time_off: more }.count_with_grants(start, plain_due),
     day,
   )
 
-  count_is_postponed(run, terms, closed, fewer, more, plain_due)
+  count_is_postponed(one, more, start, plain_due)
 }
 
 proof fn deferrals_differ_by_grants(fewer: TimeOff, more: TimeOff, on: Day, from: Day) {

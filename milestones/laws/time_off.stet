@@ -170,45 +170,28 @@ proof fn run_is_postponed(
     is_postponed(sooner, later)
   }
 
-  terms = handbook.clocks[run.clock]
-  if terms.length.after(run.started) is some(plain_due) {
-    count_is_postponed(run, terms, handbook.closed, fewer, more, plain_due)
+  (one, other) = (Counter(run.clock, handbook, fewer), Counter(run.clock, handbook, more))
+  if one.terms.length.after(run.started) is some(plain_due) {
+    count_is_postponed(one, more, run.started, plain_due)
   }
 
   prove every each in deferrals {
-    run.deferred_count(each, terms, handbook.closed, fewer).rank()
-      <= run.deferred_count(each, terms, handbook.closed, more).rank()
+    one.deferred_count(each).rank() <= other.deferred_count(each).rank()
   } by {
-    count_is_postponed(
-      Run { ..run, started: each.on },
-      terms,
-      handbook.closed,
-      fewer.for_deferral(each.on),
-      more.for_deferral(each.on),
-      each.due,
-    )
+    deferred = Counter { ..one, time_off: fewer.for_deferral(each.on) }
+    count_is_postponed(deferred, more.for_deferral(each.on), each.on, each.due)
   }
 }
 
-proof fn count_is_postponed(
-  run: Run,
-  terms: ClockTerms,
-  closed: ClosedDays,
-  fewer: TimeOff,
-  more: TimeOff,
-  plain_due: Day,
-) {
-  require adds_to(fewer, more), run.started < plain_due
-  claim run.count_down(terms, closed, fewer, plain_due).rank()
-    <= run.count_down(terms, closed, more, plain_due).rank()
+proof fn count_is_postponed(one: Counter, more: TimeOff, start: Day, plain_due: Day) {
+  spec other = Counter { ..one, time_off: more }
 
-  due = run.count_down(terms, closed, more, plain_due).due else calendar.last_day
-  deadlines.more_on_file_never_hurts(
-    run,
-    terms,
-    closed,
-    fewer.on_file(due),
-    more.on_file(due),
-    plain_due,
-  )
+  require adds_to(one.time_off, more), start < plain_due
+
+  claim one.count_with_grants(start, plain_due).rank()
+    <= other.count_with_grants(start, plain_due).rank()
+
+  due = other.count_with_grants(start, plain_due).due else calendar.last_day
+  fewer = one.time_off
+  deadlines.more_on_file_never_hurts(one, fewer.on_file(due), more.on_file(due), start, plain_due)
 }
