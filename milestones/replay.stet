@@ -1,5 +1,6 @@
 // Replays one student's record, in date order, into their standing on a day.
-part laws/closed, laws/deferrals, laws/grants, laws/petitions, laws/time_off, laws/voids
+part laws/closed, laws/credit, laws/deferrals, laws/grants, laws/petitions, laws/time_off
+part laws/voids, laws/shared, laws/lists
 
 import ./calendar { ClosedDays, Day }
 import ./deadlines { Counter, Deadline, Deferral, Run }

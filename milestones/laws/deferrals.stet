@@ -1,7 +1,23 @@
-// Why a deferral reaches every run of its clock that's going at the end of its date: it's finished
-// after that day's exams, and no later event or expiry starts a run from that day or before.
+// What a deferral does to the runs of its clock.
 part of replay
 
+// Whatever stops there are, a run is due no sooner for having more deferrals, and never before the
+// date that any of them gives.
+pub proof fn a_deferral_never_hurts(run: Run, ledger: Ledger, more: Ledger, time_off: TimeOff) {
+  require identical(more.handbook, ledger.handbook), Int(run.clock) < ledger.handbook.clocks.size
+  require ledger.deferrals.is_prefix_of(more.deferrals)
+
+  claim if deadline_of(run, ledger, time_off) returns before
+      and deadline_of(run, more, time_off) returns after {
+    is_postponed(before, after) and every each in more.deferrals {
+      each.key != run.key() or (after.countdown.due else calendar.last_day) >= each.deferral.due
+    }
+  }
+}
+
+// A deferral reaches every run of its clock that's going at the end of its date, since it's
+// finished after that day's exams, and no later event or expiry starts a run from that day or
+// before. The rest of this file proves that for `standing_on`.
 proof fn deferrals_are_finished(start: Ledger, events: [Event], time_off: TimeOff, today: Day) {
   require every at in 1..events.size { may_follow(events[at - 1], events[at]) }
   claim if replay(start, events, time_off, today) returns end {
