@@ -243,16 +243,26 @@ proof fn expiries_agree(
   }
 }
 
+// A deadline or a count is unchanged if it had gone by on that day, and otherwise is due no sooner.
+spec fn is_same_if_missed<T: Exact + Equal>(
+  one: T,
+  other: T,
+  rank: fn(T) -> Int,
+  day: Day,
+) -> Bool {
+  one == other or day <= rank(one) <= rank(other)
+}
+
 proof fn same_runs_are_missed(ledger: Ledger, fewer: TimeOff, more: TimeOff, day: Day) {
   require adds_grants(fewer, more, day)
   claim if running(ledger, fewer) returns one and running(ledger, more) returns other {
     identical(missed_by(one, day), missed_by(other, day))
-      and every at, each in one { each == other[at] or day <= each.rank() <= other[at].rank() }
+      and every at, each in one { is_same_if_missed(each, other[at], Deadline.rank, day) }
   }
 
   if running(ledger, fewer) returns one and running(ledger, more) returns other {
     prove every at, run in ledger.runs() {
-      one[at] == other[at] or day <= one[at].rank() <= other[at].rank()
+      is_same_if_missed(one[at], other[at], Deadline.rank, day)
     } by {
       missed_run_stays_missed(run, ledger.handbook, ledger.deferrals_of(run), fewer, more, day)
     }
@@ -272,7 +282,7 @@ proof fn missed_run_stays_missed(
   require adds_grants(fewer, more, day), Int(run.clock) < handbook.clocks.size
   claim if run.deadline(handbook, fewer, deferrals) returns one
       and run.deadline(handbook, more, deferrals) returns other {
-    one == other or day <= one.rank() <= other.rank()
+    is_same_if_missed(one, other, Deadline.rank, day)
   }
 
   (one, other) = (Counter(run.clock, handbook, fewer), Counter(run.clock, handbook, more))
@@ -281,16 +291,12 @@ proof fn missed_run_stays_missed(
   }
 
   prove every each in deferrals {
-    is_same_if_missed(one.deferred_count(each), other.deferred_count(each), day)
+    is_same_if_missed(one.deferred_count(each), other.deferred_count(each), Countdown.rank, day)
   } by {
     deferrals_differ_by_grants(fewer, more, each.on, day)
     deferred = Counter { ..one, time_off: fewer.for_deferral(each.on) }
     missed_count_stays_missed(deferred, more.for_deferral(each.on), each.on, each.due, day)
   }
-}
-
-spec fn is_same_if_missed(one: Countdown, other: Countdown, day: Day) -> Bool {
-  one == other or day <= one.rank() <= other.rank()
 }
 
 proof fn missed_count_stays_missed(
@@ -304,6 +310,7 @@ proof fn missed_count_stays_missed(
   claim is_same_if_missed(
     one.count_with_grants(start, plain_due),
     Counter { ..one, time_off: more }.count_with_grants(start, plain_due),
+    Countdown.rank,
     day,
   )
 
