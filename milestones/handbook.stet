@@ -55,6 +55,13 @@ pub type Point = admission | candidacy | degree | milestone(MilestoneId)
 
 pub type Penalty = probation | dismissal
 
+// What can't be checked until the whole handbook has been read, each with the line that it's on. A
+// quality can be on any faculty line, and what the degree takes depends on the last milestone.
+data Unchecked {
+  requirements: List<(Requirement, read Line)> = [],
+  purposes: List<(Purpose, read Line)> = [],
+}
+
 // A name has to be declared above the lines that use it, so prerequisites can't form a cycle.
 pub fn Handbook.read(text: Str) -> Handbook {
   // No requirement asks for a quality that nobody has.
@@ -67,34 +74,42 @@ pub fn Handbook.read(text: Str) -> Handbook {
   blocks = lines.blocks(text)
   lines.refuse_repeats(blocks.map(block => block.head), ["leaves", "candidacy"])
 
-  var handbook = Handbook {}
-  for block in blocks { handbook.add(block) }
+  var handbook = Handbook {}, unchecked = Unchecked {}
+  for block in blocks {
+    invariant unchecked.has_requirements_of(handbook.milestones)
+
+    handbook.add(block, edit unchecked)
+  }
+
   if handbook.candidacy.is_empty() {
     fail Mistake { line: none, message: "a candidacy line has to name the milestones it takes" }
   }
 
-  // A quality can be on a faculty line below the requirement that asks for it.
-  milestone_blocks = blocks.filter(each => each.head.words[0] == "milestone")
-  for at, milestone in handbook.milestones {
-    refuse_unknown_qualities(milestone.requirements, milestone_blocks[at], handbook.faculty)
+  for (requirement, line) in unchecked.requirements {
+    refuse_unknown_quality(requirement, line, handbook.faculty)
   }
 
-  // What the degree takes isn't known until the last milestone has been read.
-  for at, block in blocks.filter(each => each.head.words[0] == "clock") {
-    if handbook.never_runs(handbook.clocks[at].purpose) {
-      fail block.head.mistake("this clock would never run, since its end is reached by its start")
+  for (purpose, line) in unchecked.purposes {
+    if handbook.never_runs(purpose) {
+      fail line.mistake("this clock would never run, since its end is reached by its start")
     }
   }
 
   handbook
 }
 
-fn Handbook.add(edit self, block: Block) {
+fn Handbook.add(edit self, block: Block, edit unchecked: Unchecked) {
+  from block
+
+  claim if succeeds and (old unchecked).has_requirements_of(old @milestones) {
+    unchecked.has_requirements_of(@milestones)
+  }
+
   line = block.head
   match line.words {
-    ["milestone", name] => return @add_milestone(name, block)
+    ["milestone", name] => return @add_milestone(name, block, edit unchecked)
     ["clock", name, count, unit, _, ..] => {
-      return @add_clock(name, read_length(line, count, unit), block)
+      return @add_clock(name, read_length(line, count, unit), block, edit unchecked)
     }
     ["leaves", _, ..] => @leave_kinds = line.names(line.words[1..])
     ["faculty", name, dates, ..] => {
@@ -142,19 +157,22 @@ fn read_qualities(line: Line) -> List<Text> {
 }
 
 // No committee could meet such a requirement, so no exam would count.
-fn refuse_unknown_qualities(requirements: [Requirement], milestone: Block, faculty: Faculty) {
-  claim succeeds == every each in requirements { each.has_known_quality(faculty) }
+fn refuse_unknown_quality(requirement: Requirement, line: Line, faculty: Faculty) {
+  claim succeeds == requirement.has_known_quality(faculty)
 
-  for at, requirement in requirements {
-    quality = requirement.quality else continue
-    if not faculty.any((_, appointments) => appointments.any(each => each.qualities.has(quality))) {
-      needs = milestone.body.filter(line => line.words[0] == "needs")
-      fail needs[at].mistake("no appointment has the quality \"{quality}\"")
-    }
+  quality = requirement.quality else return
+  if not faculty.any((_, appointments) => appointments.any(each => each.qualities.has(quality))) {
+    fail line.mistake("no appointment has the quality \"{quality}\"")
   }
 }
 
-fn Handbook.add_milestone(edit self, name: Str, block: Block) {
+fn Handbook.add_milestone(edit self, name: Str, block: Block, edit unchecked: Unchecked) {
+  from block
+
+  claim if succeeds and (old unchecked).has_requirements_of(old @milestones) {
+    unchecked.has_requirements_of(@milestones)
+  }
+
   if @milestones.any(other => other.name == name) {
     fail block.head.mistake("there's already a milestone called {name}")
   }
@@ -166,11 +184,18 @@ fn Handbook.add_milestone(edit self, name: Str, block: Block) {
   lines.refuse_repeats(block.body, ["parts", "after", "attempts"])
   var milestone = Milestone { name, parts: [name] }
   for line in block.body {
+    invariant (old unchecked).requirements.is_prefix_of(unchecked.requirements)
+    invariant unchecked.has_requirements_of([milestone])
+
     match line.words {
       ["parts", _, ..] => milestone.parts = line.names(line.words[1..])
       ["after", _, ..] => milestone.prerequisites = @with_prerequisites(line, line.words[1..])
       ["attempts", count] => milestone.attempt_limit = line.count(count)
-      ["needs", _, ..] => milestone.requirements.push(read_requirement(line))
+      ["needs", _, ..] => {
+        requirement = read_requirement(line)
+        milestone.requirements.push(requirement)
+        unchecked.requirements.push((requirement, line))
+      }
       else => fail line.mistake("expected parts NAME..., after MILESTONE..., attempts N or needs")
     }
   }
@@ -202,7 +227,15 @@ fn read_requirement(line: Line) -> Requirement {
   }
 }
 
-fn Handbook.add_clock(edit self, name: Str, length: Length, block: Block) {
+fn Handbook.add_clock(
+  edit self,
+  name: Str,
+  length: Length,
+  block: Block,
+  edit unchecked: Unchecked,
+) {
+  from block
+
   if @clocks.any(other => other.name == name) {
     fail block.head.mistake("there's already a clock called {name}")
   }
@@ -223,6 +256,7 @@ fn Handbook.add_clock(edit self, name: Str, length: Length, block: Block) {
     }
   }
 
+  unchecked.purposes.push((clock.purpose, block.head))
   @clocks.push(clock)
 }
 
@@ -325,4 +359,12 @@ pub fn Handbook.leave_named(self, line: Line, kind: Str) -> Text {
   }
 
   kind
+}
+
+spec fn Unchecked.has_requirements_of(self, milestones: [Milestone]) -> Bool {
+  every milestone in milestones {
+    every requirement in milestone.requirements {
+      any (listed, _) in @requirements { listed == requirement }
+    }
+  }
 }
