@@ -4,7 +4,7 @@
 import ./calendar { Day, Span }
 import ./committee { Changes }
 import ./handbook { ClockId, Handbook, Milestone, MilestoneId }
-import ./lines { Block, Line }
+import ./lines { Block, Line, Mistake }
 import ./progress { Mark }
 
 pub data Student {
@@ -103,7 +103,9 @@ pub fn TimeOff.leave_on(self, day: Day) -> Leave? {
 pub fn read_students(text: Str, handbook: Handbook) -> List<Student> {
   var students = List<Student>(), names = Set<Text>()
   for block in lines.blocks(text) {
-    student = read_student(block, handbook)
+    (entries, stray) = cut_stray_entries(block)
+    student = read_student(block.head, entries, handbook)
+    if stray is some(mistake) { fail mistake }
     if names.has(student.name) {
       fail block.head.mistake("there's already a student called {student.name}")
     }
@@ -115,21 +117,26 @@ pub fn read_students(text: Str, handbook: Handbook) -> List<Student> {
   students
 }
 
-fn read_student(block: Block, handbook: Handbook) -> Student {
-  var student = read_head(block.head)
-
-  // What's below a student line that's been commented out isn't this student's.
-  others = block.comments.filter(reads_as_head)
-  own = block.body.count(line => others.first() is not some(other) or line.number < other.number)
-
-  // Voids are read last, since each has to find its sitting.
-  for line in block.body[..own].sorted_by(each => each.words is [_, "void", ..]) {
-    student.add(line, handbook)
+// An entry below a student line that's been commented out isn't this block's student's. Returns the
+// entries that are, and the mistake for the first that isn't.
+fn cut_stray_entries(block: Block) -> ([Line], Mistake?) {
+  commented_out = block.comments.filter(reads_as_head)
+  for at, entry in block.body {
+    above = commented_out.partition_point(head => head.number < entry.number)
+    owner = commented_out[..above].last() else continue
+    mistake = entry.mistake("this entry's student is commented out, on line {owner.number}")
+    return (block.body[..at], mistake)
   }
 
-  if block.body.get(own) is some(stray)
-      and others.last_where(other => other.number < stray.number) is some(owner) {
-    fail stray.mistake("this entry's student is commented out, on line {owner.number}")
+  (block.body, none)
+}
+
+fn read_student(head: Line, entries: [Line], handbook: Handbook) -> Student {
+  var student = read_head(head)
+
+  // Voids are read last, since each has to find its sitting.
+  for line in entries.sorted_by(each => each.words is [_, "void", ..]) {
+    student.add(line, handbook)
   }
 
   student
