@@ -34,7 +34,7 @@ pub data ClosedDays {
   spans: List<Span> = [],
 }
 
-pub fn ClosedDays.has(self, day: Day) -> Bool {
+pub inline fn ClosedDays.has(self, day: Day) -> Bool {
   // Day 2, which is 1970-01-03, was a Saturday.
   claim result
     == ((day.floor_mod(7) is 2 | 3 and any span in @weekends { span.first <= day <= span.last })

@@ -200,7 +200,8 @@ fn Stops.countdown_at(self, tally: Tally, closed: ClosedDays) -> Countdown {
   }
 }
 
-fn Stops.runs_out(self, tally: Tally, closed: ClosedDays) -> Bool {
+// This and `ClosedDays.has` are inline so that a walk with no closed days pays nothing for them.
+inline fn Stops.runs_out(self, tally: Tally, closed: ClosedDays) -> Bool {
   tally.days_left == 0
     and not closed.has(tally.day)
     and not @is_stopped(tally.day_after(), tally.limit_used())
