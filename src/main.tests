@@ -100,128 +100,8 @@ test "a student who's commented out doesn't give their record to the one above" 
   })
 }
 
-// Reports on a student who was admitted on 2019-08-25.
-fn report_on(on: Str, entries: [Str], handbook: Str = example_handbook) -> Text {
-  report_from("2019-08-25", on, entries, handbook)
-}
-
-// Two parts are passed, and then sat again a year and nine days later.
-fn report_on_second_sitting(leave: Str) -> Text {
-  entries = [
-    "2020-05-11 exam qualifier mechanics=pass dynamics=pass design=fail",
-    leave,
-    "2021-05-20 exam qualifier mechanics=pass dynamics=pass",
-  ]
-
-  handbook = example_handbook.replace("design\n  attempts 2", "design\n  attempts 3")
-  report_on("2021-06-01", entries, handbook)
-}
-
-test "sitting the parts that a leave has kept good uses no attempt" {
-  grant = each("", "granted 2021-01-01", "granted 2021-05-11")
-  report = report_on_second_sitting("2021-01-01..2021-01-30 leave medical {grant}")
-  expect report.contains("May attempt now: qualifier (attempt 2 of 3, only design)")
-  expect report.contains("2021-05-20  qualifier  not counted: none of its parts was owed")
-  expect report.contains("2021-06-10  partial-pass  qualifier mechanics goes stale")
-  expect report.contains("2021-06-10  partial-pass  qualifier dynamics goes stale")
-}
-
 // With this and no stop, time-limit is due on 2026-08-25.
 const qualified = "2021-05-10 exam qualifier mechanics=pass dynamics=pass design=pass"
-
-test "an extension that begins the day after a deadline moves it, as far as its limit" {
-  entries = [qualified, "2026-08-26..2027-02-25 extension time-limit"]
-  once = report_on("2026-10-01", entries)
-  expect once.starts_with("A: precandidate")
-  expect once.contains("Controlling deadline: 2027-02-25, in 147 days (time-limit")
-  expect once.contains("plus 184 days of extension\n")
-
-  twice = report_on("2026-10-01", entries + ["2027-02-26..2027-12-31 extension time-limit"])
-  expect twice.contains("Controlling deadline: 2027-08-25")
-  expect twice.contains("plus 365 days of extension (the rest refused, over the limit)")
-}
-
-test "a leave that begins the day after a deadline moves it to the leave's last day" {
-  leave = "2021-08-26..2021-12-15 leave medical"
-  during = report_on("2021-09-01", [leave])
-  expect during.starts_with("A: precandidate, on medical leave\n")
-  expect during.contains(
-    "2021-12-15  qualifying  qualifier due, or dismissal; from 2019-08-25, plus 112 days of leave"
-  )
-  expect report_on("2021-12-16", [leave]).starts_with("A: dismissed on 2021-12-16")
-}
-
-test "a stop that's granted by the deadline counts from that day, and makes time for another" {
-  entries = [qualified, "2026-08-26..2027-02-25 extension time-limit granted 2026-08-25"]
-  expect report_on("2026-08-24", entries).contains("2026-08-25  time-limit")
-  expect report_on(each("2026-08-25", "2026-10-01"), entries).contains("2027-02-25  time-limit")
-
-  leave = "2026-03-01..2026-03-10 leave medical granted 2026-09-15"
-  expect report_on("2026-10-01", entries + [leave]).contains("2027-03-07  time-limit")
-}
-
-test "stops that are granted the day after the deadline are too late, and can't help each other" {
-  late = "2026-08-26..2027-02-25 extension time-limit granted 2026-08-26"
-  other = each("", "2026-03-01..2026-03-10 leave medical granted 2026-08-26")
-  report = report_on("2026-10-01", [qualified, late, other])
-  expect report.starts_with("A: dismissed on 2026-08-26")
-  expect report.contains(
-    "extension from 2026-08-26 was granted too late for time-limit's deadline of 2026-08-25"
-  )
-}
-
-test "a leave that's granted after parts went stale moves just the clocks that were still running" {
-  report = report_on_second_sitting("2021-01-01..2021-01-30 leave medical granted 2021-05-25")
-  expect report.contains("2021-05-12  qualifier mechanics  went stale")
-  expect report.contains("2021-05-12  qualifier dynamics   went stale")
-  expect report.contains("May attempt now: qualifier (attempt 3 of 3, only design)")
-  expect report.contains("2022-05-20  partial-pass  qualifier mechanics goes stale")
-  expect report.contains("2022-05-20  partial-pass  qualifier dynamics goes stale")
-  expect report.contains("Controlling deadline: 2021-09-24, in 115 days (qualifying")
-  expect report.contains("qualifier due, or dismissal; from 2019-08-25, plus 30 days of leave")
-}
-
-test "a leave isn't shown until it's granted, and a late grant doesn't end probation" {
-  leave = "2022-08-01..2022-12-31 leave medical"
-  late = [qualified, "{leave} granted 2022-09-01"]
-  expect report_on("2022-08-31", late).starts_with("A: precandidate, on probation\n")
-  expect report_on("2022-09-01", late)
-    .starts_with("A: precandidate, on probation, on medical leave")
-  expect report_on("2022-09-01", [qualified, leave])
-    .starts_with("A: precandidate, on medical leave")
-}
-
-test "an extension that began too late is named, whenever it was granted" {
-  grant = each("", "granted 2026-08-01", "granted 2026-09-01")
-  report =
-    report_on("2026-10-01", [qualified, "2026-08-27..2027-02-25 extension time-limit {grant}"])
-  expect report.starts_with("A: dismissed on 2026-08-26")
-  expect report.ends_with(
-    "2026-08-26  time-limit  extension from 2026-08-27 began too late "
-      + "for time-limit's deadline of 2026-08-25\n"
-  )
-}
-
-test "an extension that's only over its limit is said to be refused, and not late" {
-  entries = [
-    qualified,
-    "2023-01-01..2023-12-31 extension time-limit",
-    "2027-08-26..2027-12-31 extension time-limit",
-  ]
-
-  report = report_on("2027-10-01", entries)
-  expect report.starts_with("A: dismissed on 2027-08-26")
-  expect report.contains("(the rest refused, over the limit)") and not report.contains("too late")
-}
-
-test "an extension of two clocks is named for just the one that has run out, even for probation" {
-  entries = [qualified, "2022-09-01..2022-09-30 extension advancing time-limit"]
-  expect not report_on("2022-08-25", entries).contains("too late")
-
-  report = report_on("2022-08-26", entries)
-  expect report.count("too late") == 1 and report.contains("advancing's deadline of 2022-08-25")
-  expect report.contains("2026-09-24  time-limit")
-}
 
 fn report_from(admitted: Str, on: Str, entries: [Str], handbook: Str = example_handbook) -> Text {
   department = Department.read(handbook, "student A admitted {admitted}\n  {entries.join("\n  ")}")
@@ -631,38 +511,6 @@ test "a quality can be on a later line, or on an appointment that has ended" wit
   })
 
   expect mistake_after_changing("2015-01-05..", to: "2015-01-05..2020-01-01") == "accepted"
-}
-
-// With no stop, this student's qualifying is due on 2026-08-22.
-fn with_leave_on(on: Str, dates: Str, granted: Str) -> Text {
-  report_from("2024-08-22", on, ["{dates} leave medical granted {granted}"])
-}
-
-test "a leave that was granted too late is named, from the day of its grant" {
-  spring = "2026-03-01..2026-05-31"
-  report = with_leave_on(each("2026-08-25", "2027-01-08"), spring, granted: "2026-08-25")
-  expect report.starts_with("A: dismissed on 2026-08-23")
-  expect report.ends_with(
-    "2026-08-23  qualifying  medical leave from 2026-03-01 was granted too late "
-      + "for qualifying's deadline of 2026-08-22\n"
-  )
-  expect not with_leave_on("2026-08-24", spring, granted: "2026-08-25").contains("leave")
-
-  in_time = with_leave_on("2026-08-25", spring, granted: "2026-08-22")
-  expect in_time.contains("2026-11-22  qualifying") and not in_time.contains("Notes")
-}
-
-test "a late leave is named only if it covers a day of the run, or the day after it" {
-  (first, last, is_named) = each(
-    ("2026-08-23", "2026-09-30", true),
-    ("2026-08-24", "2026-09-30", false),
-    ("2024-08-01", "2024-08-23", true),
-    ("2024-08-01", "2024-08-22", false),
-  )
-
-  report = with_leave_on("2027-01-08", "{first}..{last}", granted: "2026-08-25")
-  expect report.starts_with("A: dismissed on 2026-08-23")
-  expect report.contains("medical leave from {first} was granted too late") == is_named
 }
 
 // These two try README.md's advice.

@@ -35,3 +35,69 @@ test "a late leave from before a deferral isn't named, though as an appeal it wo
     "2027-01-24  qualifying  qualifier due, or dismissal; from 2024-08-26, plus 151 days of leave\n"
   )
 }
+
+test "an extension that began too late is named, whenever it was granted" {
+  ana = Student { admitted: "2019-08-25" }
+  grant = each("", "granted 2026-08-01", "granted 2026-09-01")
+  report =
+    ana.report("2026-10-01", [qualified, "2026-08-27..2027-02-25 extension time-limit {grant}"])
+  expect report.starts_with("Ana: dismissed on 2026-08-26")
+  expect report.ends_with(
+    "2026-08-26  time-limit  extension from 2026-08-27 began too late "
+      + "for time-limit's deadline of 2026-08-25\n"
+  )
+}
+
+test "an extension that's only over its limit is said to be refused, and not late" {
+  ana = Student { admitted: "2019-08-25" }
+  entries = [
+    qualified,
+    "2023-01-01..2023-12-31 extension time-limit",
+    "2027-08-26..2027-12-31 extension time-limit",
+  ]
+
+  report = ana.report("2027-10-01", entries)
+  expect report.starts_with("Ana: dismissed on 2027-08-26")
+  expect report.contains("(the rest refused, over the limit)") and not report.contains("too late")
+}
+
+test "an extension of two clocks is named for just the one that has run out, even for probation" {
+  ana = Student { admitted: "2019-08-25" }
+  entries = [qualified, "2022-09-01..2022-09-30 extension advancing time-limit"]
+  expect not ana.report("2022-08-25", entries).contains("too late")
+
+  report = ana.report("2022-08-26", entries)
+  expect report.count("too late") == 1 and report.contains("advancing's deadline of 2022-08-25")
+  expect report.contains("2026-09-24  time-limit")
+}
+
+test "a leave that was granted too late is named, from the day of its grant" {
+  ana = Student { admitted: "2024-08-22" }
+  spring = "2026-03-01..2026-05-31"
+  report =
+    ana.report(each("2026-08-25", "2027-01-08"), ["{spring} leave medical granted 2026-08-25"])
+  expect report.starts_with("Ana: dismissed on 2026-08-23")
+  expect report.ends_with(
+    "2026-08-23  qualifying  medical leave from 2026-03-01 was granted too late "
+      + "for qualifying's deadline of 2026-08-22\n"
+  )
+  expect not ana.report("2026-08-24", ["{spring} leave medical granted 2026-08-25"])
+    .contains("leave")
+
+  in_time = ana.report("2026-08-25", ["{spring} leave medical granted 2026-08-22"])
+  expect in_time.contains("2026-11-22  qualifying") and not in_time.contains("Notes")
+}
+
+test "a late leave is named only if it covers a day of the run, or the day after it" {
+  ana = Student { admitted: "2024-08-22" }
+  (first, last, is_named) = each(
+    ("2026-08-23", "2026-09-30", true),
+    ("2026-08-24", "2026-09-30", false),
+    ("2024-08-01", "2024-08-23", true),
+    ("2024-08-01", "2024-08-22", false),
+  )
+
+  report = ana.report("2027-01-08", ["{first}..{last} leave medical granted 2026-08-25"])
+  expect report.starts_with("Ana: dismissed on 2026-08-23")
+  expect report.contains("medical leave from {first} was granted too late") == is_named
+}
