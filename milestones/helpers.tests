@@ -60,3 +60,11 @@ pub fn mistake_in(handbook: Str, records: Str = "", skipped: Size = 0) -> Text {
 
 // This passes the example's qualifier, which is then good through 2026-05-10.
 pub const qualified = "2021-05-10 exam qualifier mechanics=pass dynamics=pass design=pass"
+
+// These make a candidate of a student who was admitted on 2020-08-24, under the example's handbook.
+pub const reached_candidacy = [
+  "2020-09-01 adviser okafor",
+  "2020-09-01 committee brandt mehta tanaka",
+  qualified,
+  "2023-04-12 exam proposal pass",
+]

@@ -108,56 +108,6 @@ fn report_from(admitted: Str, on: Str, entries: [Str], handbook: Str = example_h
   milestones.text(department.standings(time.Date.parse(on) else panic("that's a date"))[0])
 }
 
-// Reports on a student who was admitted on 2024-08-26.
-fn petitioner_on(on: Str, entries: [Str]) -> Text { report_from("2024-08-26", on, entries) }
-
-// Reports on a student who was admitted on 2020-08-24, and whose qualifier is good through
-// 2026-05-10.
-fn candidate_on(on: Str, entries: [Str]) -> Text {
-  earlier = [
-    "2020-09-01 adviser okafor",
-    "2020-09-01 committee brandt mehta tanaka",
-    qualified,
-    "2023-04-12 exam proposal pass",
-  ]
-
-  report_from("2020-08-24", on, earlier[..] + entries)
-}
-
-const defended = "2026-12-10 exam defense pass"
-
-test "a waived part isn't offered and doesn't age, but its milestone's result does" {
-  waiver = "2024-08-26 waive qualifier mechanics"
-  waived = petitioner_on("2026-01-07", [waiver])
-  expect waived.contains("qualifier  mechanics waived, dynamics owed, design owed; open\n")
-  expect waived.contains("May attempt now: qualifier (attempt 1 of 2, only dynamics and design)")
-  expect waived.contains("Controlling deadline: 2026-08-26, in 231 days (qualifying")
-  expect not waived.contains("partial-pass")
-
-  passed =
-    petitioner_on("2026-06-01", [waiver, "2026-05-11 exam qualifier dynamics=pass design=pass"])
-  expect passed.contains("qualifier  passed on 2026-05-11")
-  expect passed.contains("2031-05-11  shelf-life")
-}
-
-test "a waiver needs the prerequisites, but no committee" {
-  proposal = "2024-08-26 waive proposal"
-  expect petitioner_on("2024-09-01", [proposal])
-    .ends_with("2024-08-26  proposal  waiver not counted: needs qualifier first\n")
-
-  both = petitioner_on("2024-09-01", [proposal, "2024-08-26 waive qualifier"])
-  expect both.starts_with("A: candidate\n")
-  expect both.contains("Controlling deadline: 2029-08-26, in 1,820 days (shelf-life")
-}
-
-test "waiving a stale result doesn't make an earlier exam count" {
-  report = candidate_on("2027-01-07", [defended, "2026-12-15 waive qualifier"])
-  expect report.starts_with("A: candidate\n")
-  expect report.contains("2031-12-15  shelf-life")
-  expect report.contains("2026-12-10  defense    not counted: needs qualifier first")
-  expect report.contains("May attempt now: defense (attempt 1 of 2)")
-}
-
 // Returns the line of the first mistake in a student's entries, which begin on line 2.
 fn mistaken_line(entries: [Str], handbook: Str = example_handbook) -> Int? {
   _ = report_from("2024-08-26", "2027-01-07", entries, handbook) catch e { return e.line }
@@ -172,96 +122,6 @@ test "a petition that makes no sense is a mistake on its line" {
   allow = "2026-02-02 allow qualifier"
   expect mistaken_line([allow]) is none and mistaken_line([allow, allow]) == 3
   expect mistaken_line([allow], example_handbook.replace("design\n  attempts 2", "design")) == 2
-}
-
-test "a deferral to an earlier date leaves the deadline as it was" {
-  expect petitioner_on("2026-06-01", ["2026-05-01 defer qualifying to 2026-06-30"])
-    .contains("2026-08-26  qualifying  qualifier due, or dismissal; from 2024-08-26\n")
-}
-
-test "a deferral keeps a result good, but doesn't bring back one that went stale" {
-  expect candidate_on("2027-01-07", [defended, "2026-04-01 defer shelf-life to 2027-05-31"])
-    .starts_with("A: completed on 2026-12-10\n")
-
-  late = candidate_on("2027-01-07", [defended, "2026-05-11 defer shelf-life to 2027-05-31"])
-  expect late.starts_with("A: candidacy lapsed\n")
-  expect late.contains("2026-05-11  shelf-life  deferral to 2027-05-31 not counted")
-}
-
-test "only an extension that begins after a deferral moves it, with a fresh limit" {
-  entries = [
-    "2027-08-25..2028-08-23 extension time-limit",
-    "2028-06-01 defer time-limit to 2028-12-15",
-  ]
-
-  deferred = "time-limit  degree due, or dismissal; deferred on 2028-06-01 to 2028-12-15"
-  expect candidate_on("2028-07-01", entries).contains("2028-12-15  {deferred}\n")
-  expect candidate_on("2028-07-01", entries + ["2028-10-01..2028-10-20 extension time-limit"])
-    .contains("2029-01-04  {deferred}, plus 20 days of extension\n")
-}
-
-const out_of_attempts = [
-  "2025-05-12 exam qualifier mechanics=pass dynamics=pass design=fail",
-  "2026-01-12 exam qualifier design=fail",
-  "2026-01-26 exam qualifier design=pass",
-]
-
-test "an extra attempt lifts a dismissal, and an exam that was sat in it stays uncounted" {
-  entries = out_of_attempts[..] + ["2026-02-02 allow qualifier"]
-  expect petitioner_on("2026-02-01", entries).starts_with("A: dismissed on 2026-01-12")
-
-  report = petitioner_on("2026-02-02", entries)
-  expect report.starts_with("""
-    A: precandidate
-      Controlling deadline: 2026-05-12, in 99 days (partial-pass: qualifier mechanics goes stale)
-      May attempt now: qualifier (attempt 3 of 3, only design)
-    """)
-  expect report.ends_with("""
-      Notes
-        2026-01-26  qualifier  not counted: studies ended
-        2026-02-02  qualifier  extra attempt raised the limit to 3
-        2026-02-02  qualifier  the dismissal of 2026-01-12 was lifted
-
-    """)
-}
-
-test "parts whose deadline went by during a dismissal go stale, unless they're deferred" {
-  entries = out_of_attempts[..] + ["2026-06-01 allow qualifier"]
-  stale = petitioner_on("2026-06-01", entries)
-  expect stale.contains("2026-05-13  qualifier mechanics  went stale")
-  expect stale.contains("2026-05-13  qualifier dynamics   went stale")
-  expect stale.contains("May attempt now: qualifier (attempt 3 of 3)\n")
-
-  kept = petitioner_on("2026-06-01", entries + ["2026-06-01 defer partial-pass to 2026-08-20"])
-  expect kept.contains("May attempt now: qualifier (attempt 3 of 3, only design)")
-  expect kept.contains("2026-08-20  partial-pass  qualifier mechanics goes stale")
-  expect kept.contains("2026-08-20  partial-pass  qualifier dynamics goes stale")
-}
-
-test "a dismissal clock that went by during a dismissal dismisses again, unless it's deferred" {
-  entries = out_of_attempts[..] + ["2026-09-15 allow qualifier"]
-  expect petitioner_on("2026-09-15", entries)
-    .starts_with("A: dismissed on 2026-08-27, out of time on qualifying\n")
-  expect petitioner_on("2026-09-15", entries + ["2026-09-15 defer qualifying to 2027-01-31"])
-    .starts_with("""
-      A: precandidate
-        Controlling deadline: 2027-01-31, in 138 days (qualifying: qualifier due, or dismissal)
-        May attempt now: qualifier (attempt 3 of 3)
-
-      """)
-}
-
-test "a deferral lifts a dismissal for time, and a leave moves it by just its later days" {
-  deferral = "2026-09-15 defer qualifying to 2027-01-31"
-  expect petitioner_on("2026-09-14", [deferral]).starts_with("A: dismissed on 2026-08-27")
-  expect petitioner_on("2026-10-01", [deferral]).starts_with("A: precandidate\n")
-
-  report = petitioner_on("2026-10-01", [deferral, "2026-09-06..2026-09-25 leave medical"])
-  expect report.contains(
-    "2027-02-10  qualifying  qualifier due, or dismissal; "
-      + "deferred on 2026-09-15 to 2027-01-31, plus 10 days of leave\n"
-  )
-  expect report.contains("2027-09-15  advancing")
 }
 
 // Reports under the example handbook with weekends closed. The 24 months of a student who was
@@ -421,49 +281,6 @@ test "a span of closed weekends can begin or end in the middle of one" {
     .contains("{due}  {qualifying}; from 2024-08-22{moved}\n")
 }
 
-// The proposal is passed on 2026-06-01 with a condition, which is met five months later.
-fn revising_on(on: Str, deferred_on: Str) -> Text {
-  petitioner_on(on, [
-    "2024-09-01 adviser okafor",
-    "2024-09-01 committee tanaka brandt",
-    "2025-05-12 exam qualifier mechanics=pass dynamics=pass design=pass",
-    "2026-06-01 exam proposal conditional",
-    "{deferred_on} defer revisions to 2026-12-01",
-    "2026-11-02 met proposal",
-  ])
-}
-
-test "a deferral that's granted at the exam counts, but not one from the day before" {
-  report = revising_on("2027-01-08", deferred_on: "2026-06-01")
-  expect report.starts_with("A: candidate\n")
-  expect report.contains("proposal   passed on 2026-11-02")
-  expect report.ends_with("""
-      Notes
-        2026-06-01  revisions  deferral to 2026-12-01 gave at least that long for proposal
-
-    """)
-  expect revising_on("2026-06-01", deferred_on: "2026-06-01").contains("2026-12-01  revisions")
-
-  early = revising_on("2027-01-08", deferred_on: "2026-05-31")
-  expect early.contains("deferral to 2026-12-01 not counted: the clock wasn't running")
-  expect early.contains("2026-08-31  proposal   condition not met in time")
-}
-
-test "a deferral has one note for an older run and one that starts on its day" {
-  report = report_from("2025-08-25", "2027-01-08", [
-    "2026-05-11 exam qualifier mechanics=pass dynamics=fail design=fail",
-    "2026-08-17 allow qualifier",
-    "2026-08-17 exam qualifier dynamics=pass design=fail",
-    "2026-08-17 defer partial-pass to 2027-12-01",
-  ])
-
-  expect report.contains("Controlling deadline: 2027-08-25, in 229 days (qualifying")
-  expect report.contains("2027-12-01  partial-pass  qualifier mechanics goes stale")
-  expect report.contains("2027-12-01  partial-pass  qualifier dynamics goes stale")
-  expect report.count("deferral to") == 1
-  expect report.contains("gave at least that long for qualifier mechanics and qualifier dynamics\n")
-}
-
 test "a no-break space doesn't give a commented-out student's exams to the one above" {
   space = each("\u{a0}", "\u{202f}", "\u{3000}")
   records = """
@@ -511,19 +328,6 @@ test "a quality can be on a later line, or on an appointment that has ended" wit
   })
 
   expect mistake_after_changing("2015-01-05..", to: "2015-01-05..2020-01-01") == "accepted"
-}
-
-// These two try README.md's advice.
-test "a waiver that's dated at a voided sitting keeps its passes" {
-  entries = [
-    "2025-05-12 exam qualifier mechanics=pass dynamics=fail design=pass",
-    "2026-01-12 exam qualifier dynamics=pass",
-    "2026-12-01 void qualifier 2025-05-12",
-  ]
-
-  expect petitioner_on("2027-01-08", entries).starts_with("A: dismissed on 2026-08-27")
-  expect petitioner_on("2027-01-08", entries + ["2025-05-12 waive qualifier mechanics design"])
-    .contains("qualifier  passed on 2026-01-12")
 }
 
 test "an extra attempt and a waiver make up for a new pass that was ignored" {
