@@ -26,6 +26,18 @@ pub const plain_handbook = """
   candidacy proposal
   """
 
+// The plain handbook, with a clock of most kinds.
+pub const timed_handbook: Text = """
+  {plain_handbook}
+  clock qualifying 12 months from admission to qualifier else probation
+    pauses for medical
+    extends by 30 days
+  clock limit 5 years from admission to degree else dismissal
+    extends freely
+  clock fixes 30 days for conditions of qualifier
+  clock shelf 3 years for result of qualifier
+  """
+
 // A package can't embed a file from outside it, so this is a copy, which test/example.sh checks.
 pub const example_handbook: Str = embed "tests/example_handbook.txt"
 
@@ -41,6 +53,8 @@ pub fn Student.report(self, on: Str, entries: [Str] = []) -> Text {
   department = Department.read(@handbook, @records(entries))
   milestones.text(department.standings(calendar.date(day(on)))[0])
 }
+
+pub fn Student.headline(self, on: Str, entries: [Str]) -> Text { @report(on, entries).lines()[0] }
 
 // Returns the report's notes, without the spaces that line them up.
 pub fn Student.notes(self, on: Str, entries: [Str]) -> List<Text> {

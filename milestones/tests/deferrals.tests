@@ -1,5 +1,5 @@
 // Which runs a deferral reaches, how it's counted and what its note says.
-import ../helpers { Student, reached_candidacy }
+import ../helpers { Student, reached_candidacy, timed_handbook }
 
 test "a deferral's note keeps its place in the day, and names the runs that start after it" {
   ana = Student { admitted: "2025-08-25" }
@@ -126,4 +126,78 @@ test "a deferral has one note for an older run and one that starts on its day" {
   expect report.contains("2027-12-01  partial-pass  qualifier dynamics goes stale")
   expect report.count("deferral to") == 1
   expect report.contains("gave at least that long for qualifier mechanics and qualifier dynamics\n")
+}
+
+test "the notes say what each deferral did, or why it didn't count" {
+  ana = Student { admitted: "2020-09-01", handbook: timed_handbook }
+  events = [
+    "2020-08-31 defer limit to 2030-01-01",
+    "2020-09-01 defer limit to 2021-01-01",
+    "2021-05-01 exam qualifier statics=conditional dynamics=conditional",
+    "2021-04-30 defer fixes to 2021-08-01",
+    "2021-05-01 defer fixes to 2021-06-15",
+    "2021-05-31 defer fixes to 2021-06-30",
+    "2021-07-01 defer fixes to 2021-08-01",
+  ]
+
+  lapsed = "condition not met in time (fixes, deferred on 2021-05-31 to 2021-06-30)"
+  expect ana.notes("2021-07-01", events) == [
+    "2020-08-31 limit deferral to 2030-01-01 not counted: not yet admitted",
+    "2020-09-01 limit deferral to 2021-01-01 gave at least that long for degree",
+    "2021-04-30 fixes deferral to 2021-08-01 not counted: the clock wasn't running",
+    "2021-05-01 fixes deferral to 2021-06-15 gave at least that long "
+      + "for qualifier statics and qualifier dynamics",
+    "2021-05-31 fixes deferral to 2021-06-30 gave at least that long "
+      + "for qualifier statics and qualifier dynamics",
+    "2021-07-01 qualifier statics {lapsed}",
+    "2021-07-01 qualifier dynamics {lapsed}",
+    "2021-07-01 fixes deferral to 2021-08-01 not counted: the clock wasn't running",
+  ]
+}
+
+test "the latest count holds, and on a tie the older one" {
+  ana = Student { admitted: "2020-09-01", handbook: timed_handbook }
+  tie = "2021-03-01 defer qualifying to 2021-09-01"
+  expect ana.report("2021-06-01", [tie]).contains("or probation; from 2020-09-01\n")
+
+  events = [
+    "2021-04-01 defer qualifying to 2021-12-01",
+    "2021-05-01 defer qualifying to {each("2021-11-01", "2021-12-01")}",
+  ]
+
+  expect ana.report("2021-06-01", events).contains("; deferred on 2021-04-01 to 2021-12-01\n")
+
+  // The old count goes on, and this extension is all its own.
+  overtaken = ["2021-04-01 defer qualifying to 2021-09-10", "2021-04-01.. extension qualifying"]
+  expect ana.report("2021-06-01", overtaken)
+    .contains("; from 2020-09-01, plus 30 days of extension")
+}
+
+test "a deferral ends probation until its own date, and a late extension is still named" {
+  ana = Student { admitted: "2020-09-01", handbook: timed_handbook }
+  events = [
+    "2021-09-10..2021-12-31 extension qualifying",
+    "2021-10-01 defer qualifying to 2021-11-01",
+  ]
+
+  expect ana.headline("2021-09-30", events) == "Ana: precandidate, on probation"
+  expect ana.headline("2021-10-01", events) == "Ana: precandidate"
+  expect ana.headline("2021-11-02", events) == "Ana: precandidate, on probation"
+  expect ana.report("2021-10-01", events).contains("began too late for qualifying's deadline")
+}
+
+test "each count takes just the stops that were granted by its own deadline" {
+  ana = Student { admitted: "2020-09-01", handbook: timed_handbook }
+  deferral = "2021-08-01 defer qualifying to 2021-09-30"
+  spring = "2021-01-01..2021-03-31 leave medical granted"
+  expect ana.report("2021-10-01", [deferral, "{spring} 2021-09-01"])
+    .contains("2021-11-30  qualifying")
+  expect ana.report("2021-10-01", [deferral, "{spring} 2021-09-02"])
+    .contains("2021-09-30  qualifying")
+
+  autumn = "2021-09-21..2021-09-30 leave medical granted"
+  expect ana.report("2021-10-01", [deferral, "{autumn} 2021-09-30"])
+    .contains("2021-10-10  qualifying")
+  expect ana.report("2021-10-01", [deferral, "{autumn} 2021-10-01"])
+    .contains("2021-09-30  qualifying")
 }

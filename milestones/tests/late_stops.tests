@@ -1,5 +1,5 @@
 // Which leaves and extensions the notes name as too late for a deadline.
-import ../helpers { Student, qualified }
+import ../helpers { Student, qualified, timed_handbook }
 
 test "late extensions are named first, and then the clock's late leaves in date order" {
   ana = Student { admitted: "2019-08-25" }
@@ -100,4 +100,54 @@ test "a late leave is named only if it covers a day of the run, or the day after
   report = ana.report("2027-01-08", ["{first}..{last} leave medical granted 2026-08-25"])
   expect report.starts_with("Ana: dismissed on 2026-08-23")
   expect report.contains("medical leave from {first} was granted too late") == is_named
+}
+
+test "a late leave is named for probation too, but only for a clock that pauses for it" {
+  events = [
+    "2021-01-01..2021-01-31 leave medical granted 2021-09-02",
+    "2021-02-01..2021-02-28 leave personal granted 2021-09-02",
+  ]
+
+  clock = "clock slow 2 years from admission to degree else dismissal\n  pauses for medical"
+  ana = Student { admitted: "2020-09-01", handbook: "{timed_handbook}\n{clock}" }
+  expect ana.report("2021-09-02", events).contains("plus 31 days of leave")
+  expect ana.notes("2021-09-02", events) == [
+    "2021-09-02 qualifying medical leave from 2021-01-01 was granted too late "
+      + "for qualifying's deadline of 2021-09-01",
+  ]
+}
+
+test "parts that ran out together share a note, even if the leave was in just one of their runs" {
+  rules = """
+    milestone lab
+      parts steel soil wood
+    closed 2021-05-31..2021-06-14
+    clock fresh 30 days for parts of lab
+      pauses for medical
+    """
+
+  (first, second) = each(("steel", "soil"), ("soil", "steel"))
+  leave = each("2021-05-02", "2021-05-20")
+  events = [
+    "2021-05-01 exam lab {first}=pass",
+    "2021-05-10 exam lab {second}=pass",
+    "{leave} leave medical granted 2021-07-01",
+  ]
+
+  ana = Student { admitted: "2020-09-01", handbook: "{timed_handbook}\n{rules}" }
+  expect ana.notes("2021-07-01", events).filter(note => note.contains("too late")) == [
+    "2021-06-16 fresh medical leave from {leave} was granted too late "
+      + "for fresh's deadline of 2021-06-15",
+  ]
+}
+
+test "a leave is late for a deferred deadline only if it covers a day of the deferral's count" {
+  ana = Student { admitted: "2020-09-01", handbook: timed_handbook }
+  (last, is_named) = each(("2021-06-01", false), ("2021-06-02", true))
+  events = [
+    "2021-06-01 defer qualifying to 2021-12-01",
+    "2021-05-01..{last} leave medical granted 2021-12-02",
+  ]
+
+  expect ana.report("2021-12-02", events).contains("too late") == is_named
 }

@@ -1,5 +1,5 @@
 // What a waiver gives credit for, and what it needs.
-import ../helpers { Student, reached_candidacy }
+import ../helpers { Student, reached_candidacy, timed_handbook }
 
 test "a waived part isn't offered and doesn't age, but its milestone's result does" {
   ana = Student { admitted: "2024-08-26" }
@@ -50,4 +50,30 @@ test "a waiver that's dated at a voided sitting keeps its passes" {
   expect ana.report("2027-01-08", entries).starts_with("Ana: dismissed on 2026-08-27")
   expect ana.report("2027-01-08", entries + ["2025-05-12 waive qualifier mechanics design"])
     .contains("qualifier  passed on 2026-01-12")
+}
+
+test "the notes say what each waiver did, or why it didn't count" {
+  ana = Student { admitted: "2020-09-01", handbook: timed_handbook }
+  events = [
+    "2020-08-31 waive qualifier",
+    "2020-09-01 waive defense",
+    "2021-01-01..2021-01-31 leave medical",
+    "2021-01-02 waive qualifier statics",
+    "2021-01-03 waive qualifier statics",
+    "2021-01-04 waive qualifier statics dynamics",
+    "2021-01-05 waive qualifier",
+    "2021-05-01 exam proposal fail",
+    "2021-06-01 exam proposal fail",
+    "2021-06-02 waive proposal",
+  ]
+
+  expect ana.notes("2021-07-01", events) == [
+    "2020-08-31 qualifier waiver not counted: not yet admitted",
+    "2020-09-01 defense waiver not counted: needs qualifier first",
+    "2021-01-02 qualifier waiver of statics gave credit for statics",
+    "2021-01-03 qualifier waiver of statics not counted: no such part was owed or conditional",
+    "2021-01-04 qualifier waiver of statics and dynamics gave credit for dynamics",
+    "2021-01-05 qualifier waiver not counted: already passed",
+    "2021-06-02 proposal waiver not counted: studies ended",
+  ]
 }
