@@ -20,12 +20,8 @@ const sample = """
   """
 
 // Returns the mistake in the sample when these lines are added, counting lines from the first one.
-fn mistake_in(extra: Str) -> Text {
-  _ = Handbook.read("{sample}\n{extra}") catch e {
-    return "{(e.line else 0) - sample.lines().size}: {e.message}"
-  }
-
-  "accepted"
+fn mistake_after(extra: Str) -> Text {
+  helpers.mistake_in("{sample}\n{extra}", skipped: sample.lines().size)
 }
 
 test "a milestone has its parts, attempts and requirements" {
@@ -55,25 +51,25 @@ test "a person can have several appointments" {
 }
 
 test "a mistake is reported with its line" {
-  expect mistake_in("milestone defense") == "1: there's already a milestone called defense"
-  expect mistake_in("milestone x\n after x") == "2: no milestone called x has been declared"
-  expect mistake_in("milestone x\n parts a a") == "2: a is listed twice"
-  expect mistake_in("milestone x\n attempts 1\n attempts 2")
+  expect mistake_after("milestone defense") == "1: there's already a milestone called defense"
+  expect mistake_after("milestone x\n after x") == "2: no milestone called x has been declared"
+  expect mistake_after("milestone x\n parts a a") == "2: a is listed twice"
+  expect mistake_after("milestone x\n attempts 1\n attempts 2")
     == "3: there's already a line for attempts"
-  expect mistake_in("milestone x\n attempts 0")
+  expect mistake_after("milestone x\n attempts 0")
     == "2: expected a whole number from 1 up, but found 0"
-  expect mistake_in("milestone x\n needs 2 adviser").starts_with("2: expected needs")
-  expect mistake_in("milestone x\n tries 2").starts_with("2: expected parts")
-  expect mistake_in("candidacy defense") == "1: there's already a line for candidacy"
-  expect mistake_in("faculty none 2020-01-01..") == "1: nobody can be called none"
-  expect mistake_in("faculty kim 2020-02-30..").starts_with("1: expected dates in order")
-  expect mistake_in("faculty kim 2020-01-01..\n tenured")
+  expect mistake_after("milestone x\n needs 2 adviser").starts_with("2: expected needs")
+  expect mistake_after("milestone x\n tries 2").starts_with("2: expected parts")
+  expect mistake_after("candidacy defense") == "1: there's already a line for candidacy"
+  expect mistake_after("faculty none 2020-01-01..") == "1: nobody can be called none"
+  expect mistake_after("faculty kim 2020-02-30..").starts_with("1: expected dates in order")
+  expect mistake_after("faculty kim 2020-01-01..\n tenured")
     == "2: a faculty line can't have indented lines below it"
-  expect mistake_in("attempts 2").starts_with("1: expected leaves")
+  expect mistake_after("attempts 2").starts_with("1: expected leaves")
 }
 
 test "a stray space doesn't turn the end of an appointment into a quality" {
-  expect mistake_in("faculty kim 2001-08-15.. 2026-06-30 tenured")
+  expect mistake_after("faculty kim 2001-08-15.. 2026-06-30 tenured")
     == "1: expected a quality, but found 2026-06-30 (write one DATES, with no spaces in it)"
 }
 
@@ -110,16 +106,17 @@ test "a clock can time a goal, a condition, a part or a result" {
 
 test "a mistake in a clock is reported with its line" {
   head = "clock c 6 months for parts of qualifier"
-  expect mistake_in("{head}\n{head}") == "2: there's already a clock called c"
-  expect mistake_in("{head}\n pauses for jury") == "2: no leave called jury has been declared"
-  expect mistake_in("{head}\n extends by 2 months").starts_with("2: expected pauses")
-  expect mistake_in("{head}\n extends by {Int.max_value()} days").starts_with("2: that's too many")
-  expect mistake_in(head.replace("months", "terms"))
+  expect mistake_after("{head}\n{head}") == "2: there's already a clock called c"
+  expect mistake_after("{head}\n pauses for jury") == "2: no leave called jury has been declared"
+  expect mistake_after("{head}\n extends by 2 months").starts_with("2: expected pauses")
+  expect mistake_after("{head}\n extends by {Int.max_value()} days")
+    .starts_with("2: that's too many")
+  expect mistake_after(head.replace("months", "terms"))
     == "1: expected days, months or years, but found terms"
-  expect mistake_in(head.replace("parts", "all")).starts_with("1: expected from POINT")
-  expect mistake_in("clock c 1 day from admission to degree else fine")
+  expect mistake_after(head.replace("parts", "all")).starts_with("1: expected from POINT")
+  expect mistake_after("clock c 1 day from admission to degree else fine")
     == "1: expected probation or dismissal, but found fine"
-  expect mistake_in("milestone degree") == "1: a milestone can't be called degree"
+  expect mistake_after("milestone degree") == "1: a milestone can't be called degree"
 }
 
 test "a clock that could never run is refused" {
@@ -132,7 +129,7 @@ test "a clock that could never run is refused" {
     "for result of defense until candidacy",
   )
 
-  expect mistake_in("clock c 1 year {purpose}").starts_with("1: this clock would never run")
+  expect mistake_after("clock c 1 year {purpose}").starts_with("1: this clock would never run")
   expect Handbook.read(
     "milestone x\nclock c 1 day from admission to candidacy else probation"
   ) fails Mistake { line: 2, .. }
@@ -140,8 +137,8 @@ test "a clock that could never run is refused" {
 
 test "a clock from the last milestone to the degree is refused, unless another milestone follows" {
   clock = "clock deposit 6 months from defense to degree else dismissal"
-  expect mistake_in(clock).starts_with("1: this clock would never run")
-  expect mistake_in("{clock}\nmilestone thesis\n after defense") == "accepted"
+  expect mistake_after(clock).starts_with("1: this clock would never run")
+  expect mistake_after("{clock}\nmilestone thesis\n after defense") == "accepted"
 }
 
 test "closed lines can come anywhere, and can repeat and overlap" {
@@ -171,12 +168,12 @@ test "a closed line takes just weekends, or dates that have an end" {
     "closed 2026-12-24 2026-12-25",
   )
 
-  expect mistake_in(line).starts_with("1: expected closed weekends, closed DATE or")
+  expect mistake_after(line).starts_with("1: expected closed weekends, closed DATE or")
 }
 
-expect mistake_in("closed 2026-12-24..9999-12-31") == "accepted"
+expect mistake_after("closed 2026-12-24..9999-12-31") == "accepted"
 
-expect mistake_in("closed weekends\n 2026-12-25")
+expect mistake_after("closed weekends\n 2026-12-25")
   == "2: a closed line can't have indented lines below it"
 
 test "lines for weekends can repeat, and each closes just those within its dates" {
@@ -196,9 +193,9 @@ test "lines for weekends can repeat, and each closes just those within its dates
 }
 
 test "closed weekends during takes one span, with its dates in order" {
-  expect mistake_in("closed weekends during {each("", "2026-09-01.. 2026-12-31")}")
+  expect mistake_after("closed weekends during {each("", "2026-09-01.. 2026-12-31")}")
     == "1: expected closed weekends during DATES"
-  expect mistake_in("closed weekends during 2026-09-01..2026-08-01")
+  expect mistake_after("closed weekends during 2026-09-01..2026-08-01")
     .starts_with("1: expected dates in order")
 }
 

@@ -1,24 +1,21 @@
 import unicode
 import ./helpers { day, plain_handbook, span }
 
-const clocks = """
+const rules: Text = """
+  {plain_handbook}
   clock fixed 9 years from admission to degree else dismissal
   clock limit 7 years from admission to degree else probation
     extends freely
   """
 
-fn read_text(text: Str) -> List<Student> {
-  read_students(text, Handbook.read("{plain_handbook}\n{clocks}"))
+fn read_text(text: Str) -> List<Student> { read_students(text, Handbook.read(rules)) }
+
+fn record_of(events: [Str]) -> Text {
+  "student Ana de la Peña admitted 2020-09-01\n  {events.join("\n  ")}"
 }
 
-fn ana(events: [Str]) -> Student {
-  read_text("student Ana de la Peña admitted 2020-09-01\n  {events.join("\n  ")}")[0]
-}
-
-fn mistake_in(events: [Str]) -> Text {
-  _ = ana(events) catch e { return "{e.line else 0}: {e.message}" }
-  "accepted"
-}
+fn ana(events: [Str]) -> Student { read_text(record_of(events))[0] }
+fn mistake_among(events: [Str]) -> Text { helpers.mistake_in(rules, record_of(events)) }
 
 expect read_text("# Nobody yet.").is_empty()
 expect ana([]) == Student { name: "Ana de la Peña", admitted: day("2020-09-01") }
@@ -65,12 +62,12 @@ test "a grant takes one date, at the end of a stop" {
     "2021-01-01 adviser ito granted 2021-02-01",
   )
 
-  expect mistake_in([line]).starts_with("2: ")
+  expect mistake_among([line]).starts_with("2: ")
 }
 
 test "a clock can be called granted" {
   clock = "clock granted 1 year from admission to degree else probation\n  extends freely"
-  handbook = Handbook.read("{plain_handbook}\n{clocks}\n{clock}")
+  handbook = Handbook.read("{rules}\n{clock}")
   (ending, granted) = each(("", none), ("granted 2021-02-01", some(day("2021-02-01"))))
   names = each("granted limit", "limit granted")
   text = "student A admitted 2020-09-01\n  2021-01-01 extension {names} {ending}"
@@ -99,31 +96,31 @@ test "a condition names its part, unless there's only one" {
 }
 
 test "names that the handbook doesn't have are refused" {
-  expect mistake_in(["2021-01-01 adviser lee"]) == "2: lee isn't listed as faculty"
-  expect mistake_in(["2021-01-01 leave jury"]) == "2: no leave called jury has been declared"
-  expect mistake_in(["2021-01-01 extension x"]) == "2: no clock called x has been declared"
-  expect mistake_in(["2021-01-01 extension limit fixed"]) == "2: fixed can't be extended"
-  expect mistake_in(["2021-01-01 exam x pass"]) == "2: no milestone called x has been declared"
-  expect mistake_in(["2021-01-01 met qualifier x"]) == "2: qualifier has no part called x"
-  expect mistake_in(["2021-01-01 exam proposal ok"])
+  expect mistake_among(["2021-01-01 adviser lee"]) == "2: lee isn't listed as faculty"
+  expect mistake_among(["2021-01-01 leave jury"]) == "2: no leave called jury has been declared"
+  expect mistake_among(["2021-01-01 extension x"]) == "2: no clock called x has been declared"
+  expect mistake_among(["2021-01-01 extension limit fixed"]) == "2: fixed can't be extended"
+  expect mistake_among(["2021-01-01 exam x pass"]) == "2: no milestone called x has been declared"
+  expect mistake_among(["2021-01-01 met qualifier x"]) == "2: qualifier has no part called x"
+  expect mistake_among(["2021-01-01 exam proposal ok"])
     == "2: expected pass, conditional or fail, but found ok"
-  expect mistake_in(["2021-01-01 graduated"]).starts_with("2: expected a date, and then")
+  expect mistake_among(["2021-01-01 graduated"]).starts_with("2: expected a date, and then")
 }
 
 test "lines that could mean two things are refused" {
   sitting = "2021-05-01 exam proposal fail"
   void = "2021-06-01 void proposal 2021-05-01"
-  expect mistake_in(["2021-05-01 exam qualifier pass"])
+  expect mistake_among(["2021-05-01 exam qualifier pass"])
     == "2: say which part of qualifier: statics, dynamics"
-  expect mistake_in(["2021-05-01 exam proposal pass fail"]) == "2: proposal has two marks"
-  expect mistake_in([sitting, sitting]) == "3: proposal already has a sitting that day"
-  expect mistake_in([void]) == "2: proposal has no sitting on 2021-05-01"
-  expect mistake_in([sitting, void, void]) == "4: that sitting is already voided"
-  expect mistake_in([sitting, "2021-04-30 void proposal 2021-05-01"])
+  expect mistake_among(["2021-05-01 exam proposal pass fail"]) == "2: proposal has two marks"
+  expect mistake_among([sitting, sitting]) == "3: proposal already has a sitting that day"
+  expect mistake_among([void]) == "2: proposal has no sitting on 2021-05-01"
+  expect mistake_among([sitting, void, void]) == "4: that sitting is already voided"
+  expect mistake_among([sitting, "2021-04-30 void proposal 2021-05-01"])
     == "3: a sitting can't be voided before it's held"
-  expect mistake_in(["2021-01-01 adviser ito", "2021-01-01 adviser kim"])
+  expect mistake_among(["2021-01-01 adviser ito", "2021-01-01 adviser kim"])
     == "3: the adviser already changes that day"
-  expect mistake_in(["2021-01-01 committee ito", "2021-01-01 committee none"])
+  expect mistake_among(["2021-01-01 committee ito", "2021-01-01 committee none"])
     == "3: the committee already changes that day"
 }
 
@@ -199,14 +196,8 @@ test "in an unindented comment, any kind of space counts as a plain one, whereve
     }
 
     for variant in variants {
-      _ = read_text(
-        "student A admitted 2020-09-01\n{variant}\n  2021-01-01 leave medical"
-      ) catch e {
-        expect "{e.line else 0}: {e.message}" == expected
-        continue
-      }
-
-      expect expected == "accepted"
+      text = "student A admitted 2020-09-01\n{variant}\n  2021-01-01 leave medical"
+      expect helpers.mistake_in(rules, text) == expected
     }
   }
 }
@@ -234,26 +225,29 @@ test "in the handbook, a comment that reads as a student changes nothing" {
 }
 
 test "a petition is refused for an unknown name, or if that day has one like it" {
-  expect mistake_in(["2021-01-01 waive x"]) == "2: no milestone called x has been declared"
-  expect mistake_in(["2021-01-01 waive qualifier statics x"]) == "2: qualifier has no part called x"
-  expect mistake_in(["2021-01-01 waive qualifier statics", "2021-01-01 waive qualifier dynamics"])
-    == "3: there's already a line to waive qualifier that day"
-  expect mistake_in(["2021-01-01 allow x"]) == "2: no milestone called x has been declared"
-  expect mistake_in(["2021-01-01 allow defense"]) == "2: defense has no limit on attempts"
-  expect mistake_in(["2021-01-01 allow proposal", "2021-01-01 allow proposal"])
+  expect mistake_among(["2021-01-01 waive x"]) == "2: no milestone called x has been declared"
+  expect mistake_among(["2021-01-01 waive qualifier statics x"])
+    == "2: qualifier has no part called x"
+  expect mistake_among([
+    "2021-01-01 waive qualifier statics",
+    "2021-01-01 waive qualifier dynamics",
+  ]) == "3: there's already a line to waive qualifier that day"
+  expect mistake_among(["2021-01-01 allow x"]) == "2: no milestone called x has been declared"
+  expect mistake_among(["2021-01-01 allow defense"]) == "2: defense has no limit on attempts"
+  expect mistake_among(["2021-01-01 allow proposal", "2021-01-01 allow proposal"])
     == "3: there's already a line to allow proposal that day"
-  expect mistake_in(["2021-01-01 defer x to 2022-01-01"])
+  expect mistake_among(["2021-01-01 defer x to 2022-01-01"])
     == "2: no clock called x has been declared"
-  expect mistake_in([
+  expect mistake_among([
     "2021-01-01 defer fixed to 2022-01-01",
     "2021-01-01 defer fixed to 2023-01-01",
   ]) == "3: there's already a line to defer fixed that day"
 }
 
 test "a deferral's new date is after its own" {
-  expect mistake_in(["2021-01-02 defer fixed to {each("2021-01-01", "2021-01-02")}"])
+  expect mistake_among(["2021-01-02 defer fixed to {each("2021-01-01", "2021-01-02")}"])
     == "2: a deferral's new date has to be after the day it's granted"
-  expect mistake_in(["2021-01-02 defer fixed to 2021-01-03"]) == "accepted"
+  expect mistake_among(["2021-01-02 defer fixed to 2021-01-03"]) == "accepted"
 }
 
 test "petitions of different kinds, subjects or days don't clash" {
