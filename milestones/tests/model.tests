@@ -16,28 +16,40 @@ type Kind = probation | dismissal | conditions | parts | result
 
 // A clock can pause for leave of kind 0, 1 or both. `to` is a goal's end, or a result's.
 data Timer { kind: Kind, days: Int, of: Int, from: Text, to: Text, pauses: List<Int>, limit: Int }
-data Stop { first: Int, last: Int, of: Int, granted: Int? = none }
 data Exam { day: Int, of: Int, marks: List<Text>, voided_on: Int? }
+
+data Stop { first: Int, last: Int, granted: Int? = none }
+data Leave { kind: Int, stop: Stop }
+data Extension { timer: Int, stop: Stop }
+
+fn Stop.has(self, day: Int) -> Bool { @first <= day <= @last }
+fn Stop.is_on_file(self, day: Int) -> Bool { (@granted else day) <= day }
+
+fn is_on_leave(leaves: [Leave], day: Int, kinds: [Int]) -> Bool {
+  leaves.any(leave => leave.stop.has(day) and kinds.has(leave.kind))
+}
+
+// The days whose weekends are closed. With no first day, it's written as just `closed weekends`.
+data Weekends { first: Int? = none, last: Int? = none }
 
 // A petition that's granted on `day`. A waiver with no parts is for all of them.
 data Waiver { day: Int, of: Int, parts: List<Int> }
-data Deferral { day: Int, of: Int, due: Int }
+data Deferral { day: Int, timer: Int, due: Int }
 
 data History {
   attempts: Int,
   retires: Int,   // The last day on which the adviser `ito` is appointed.
   replaced: Int,  // The day when `rao` takes over.
   timers: List<Timer> = [],
-  leaves: List<Stop> = [],
-  extensions: List<Stop> = [],
+  leaves: List<Leave> = [],
+  extensions: List<Extension> = [],
   exams: List<Exam> = [],
   met: List<(Int, Int, Int)> = [],  // The day, the milestone and the part.
   waivers: List<Waiver> = [],
   allowances: List<(Int, Int)> = [],  // The day and the milestone of each extra attempt.
   deferrals: List<Deferral> = [],
-  closes_weekends: Bool = false,
-  weekend_spans: List<(Int, Int?)> = [],  // The first day of each, and the last if it has one.
-  holidays: List<(Int, Int)> = [],        // The first and the last day of each.
+  weekends: List<Weekends> = [],
+  holidays: List<(Int, Int)> = [],  // The first and the last day of each.
 }
 
 fn random_history(seed: u64) -> History {
@@ -64,10 +76,12 @@ fn random_history(seed: u64) -> History {
       limit: 1 + rng.below(12),
     })
 
-    for _ in 0..rng.below(3) { history.extensions.push(random_stop(edit rng, clock)) }
+    for _ in 0..rng.below(3) {
+      history.extensions.push(Extension { timer: clock, stop: random_stop(edit rng) })
+    }
   }
 
-  for _ in 0..rng.below(3) { history.leaves.push(random_stop(edit rng, rng.below(2))) }
+  for _ in 0..rng.below(3) { history.leaves.push(random_leave(edit rng)) }
   for day in 0..60 {
     for of in 0..3 {
       for part in 0..part_counts[of] {
@@ -82,8 +96,8 @@ fn random_history(seed: u64) -> History {
     }
   }
 
-  for edit stop in history.leaves { stop.granted = random_grant(edit rng, stop) }
-  for edit stop in history.extensions { stop.granted = random_grant(edit rng, stop) }
+  for edit each in history.leaves { each.stop.granted = random_grant(edit rng, each.stop) }
+  for edit each in history.extensions { each.stop.granted = random_grant(edit rng, each.stop) }
   for _ in 0..[0, 4, 12][rng.below(3)] {
     day = rng.below(70)
     history.add_petition(edit rng, day)
@@ -97,17 +111,16 @@ fn random_history(seed: u64) -> History {
 fn History.close_some_days(edit self, edit rng: random.Rng) {
   first = rng.below(70)
   match rng.below(8) {
-    0 | 1 => @closes_weekends = true
-    2 => @weekend_spans.push((first, none))
-    3 => @weekend_spans.push((first, first + rng.below(30)))
+    0 | 1 => @weekends.push(Weekends {})
+    2 => @weekends.push(Weekends { first })
+    3 => @weekends.push(Weekends { first, last: first + rng.below(30) })
     else => @holidays.push((first, first + rng.below(8)))
   }
 }
 
 // Day 2 is a Saturday.
 fn History.is_closed(self, day: Int) -> Bool {
-  closes_its_weekend =
-    @closes_weekends or @weekend_spans.any(((first, last)) => first <= day <= (last else day))
+  closes_its_weekend = @weekends.any(each => (each.first else day) <= day <= (each.last else day))
   (closes_its_weekend and day % 7 is 2 | 3)
     or @holidays.any(((first, last)) => first <= day <= last)
 }
@@ -123,8 +136,8 @@ fn History.add_petition(edit self, edit rng: random.Rng, day: Int) {
     1 | 2 => @allowances.push_unique((day, of))
     else => {
       timer = rng.below(@timers.size)
-      if not @deferrals.any(other => other.day == day and other.of == timer) {
-        @deferrals.push(Deferral { day, of: timer, due: day + 1 + rng.below(30) })
+      if not @deferrals.any(other => other.day == day and other.timer == timer) {
+        @deferrals.push(Deferral { day, timer, due: day + 1 + rng.below(30) })
       }
     }
   }
@@ -140,9 +153,13 @@ fn random_grant(edit rng: random.Rng, stop: Stop) -> Int? {
   if rng.below(2) == 0 { none } else { stop.first - 10 + rng.below(40) }
 }
 
-fn random_stop(edit rng: random.Rng, of: Int) -> Stop {
+fn random_stop(edit rng: random.Rng, granted: Int? = none) -> Stop {
   first = rng.below(50)
-  Stop { first, last: first + rng.below(12), of }
+  Stop { first, last: first + rng.below(12), granted }
+}
+
+fn random_leave(edit rng: random.Rng, granted: Int? = none) -> Leave {
+  Leave { kind: rng.below(2), stop: random_stop(edit rng, granted) }
 }
 
 fn date(day: Int) -> time.Date { time.Date.from_day_number(day) }
@@ -169,10 +186,10 @@ fn History.handbook(self) -> Text {
     candidacy m1
     """
 
-  if @closes_weekends { text.add("\nclosed weekends") }
-  for (first, last) in @weekend_spans {
-    text.add("\nclosed weekends during {date(first)}..")
-    if last is some(day) { text.add("{date(day)}") }
+  for each in @weekends {
+    text.add("\nclosed weekends")
+    if each.first is some(day) { text.add(" during {date(day)}..") }
+    if each.last is some(day) { text.add("{date(day)}") }
   }
 
   for (first, last) in @holidays { text.add("\nclosed {date(first)}..{date(last)}") }
@@ -193,8 +210,9 @@ fn History.handbook(self) -> Text {
   text
 }
 
-fn Stop.grant(self) -> Text {
-  if @granted is some(day) { " granted {date(day)}" } else { "" }
+fn stop_line(stop: Stop, what: Str) -> Text {
+  grant = if stop.granted is some(day) { " granted {date(day)}" } else { "" }
+  "{date(stop.first)}..{date(stop.last)} {what}{grant}"
 }
 
 // The lines are shuffled, since their order shouldn't matter.
@@ -204,18 +222,12 @@ fn History.records(self, seed: u64) -> Text {
     "{date(0)} committee kim",
     "{date(@replaced)} adviser rao",
   ]
-  for stop in @leaves {
-    lines.push("{date(stop.first)}..{date(stop.last)} leave k{stop.of}{stop.grant()}")
-  }
-
-  for stop in @extensions {
-    lines.push("{date(stop.first)}..{date(stop.last)} extension c{stop.of}{stop.grant()}")
-  }
-
+  for each in @leaves { lines.push(stop_line(each.stop, "leave k{each.kind}")) }
+  for each in @extensions { lines.push(stop_line(each.stop, "extension c{each.timer}")) }
   for (day, of, part) in @met { lines.push("{date(day)} met m{of} p{part}") }
   for (day, of) in @allowances { lines.push("{date(day)} allow m{of}") }
   for each in @deferrals {
-    lines.push("{date(each.day)} defer c{each.of} to {date(each.due)}")
+    lines.push("{date(each.day)} defer c{each.timer} to {date(each.due)}")
   }
 
   for waiver in @waivers {
@@ -245,8 +257,8 @@ data Run {
   start: Int,
   deferral: Deferral?,
   days_left: Int,
-  leaves: List<Stop>,  // These are the stops that apply to this run.
-  extensions: List<Stop>,
+  leaves: List<Leave>,  // These are the stops that apply to this run.
+  extensions: List<Extension>,
   extended: Int = 0,
   closed_days: List<Int> = [],  // Those that the deadline has been moved off.
   missed: Int? = none,
@@ -261,7 +273,7 @@ data Model {
   reached: List<Text> = [],
   runs: List<Run> = [],
   missed: List<(Int, Int)> = [],  // Each timer that has run out, and its deadline.
-  used: List<Stop> = [],  // The extensions that have covered a day of a run that they apply to.
+  used: List<Extension> = [],     // Those that have covered a day of a run that they apply to.
   // A timer, its missed deadline and the position of a leave that was granted too late for it.
   late_leaves: List<(Int, Int, Int)> = [],
   dismissed_on: Int? = none,
@@ -273,15 +285,12 @@ data Model {
   petitions: List<(Int, Text, Text)> = [],  // The day and subject of each, and what it did.
 }
 
-fn is_within(stops: [Stop], day: Int, of: [Int]) -> Bool {
-  stops.any(stop => stop.first <= day <= stop.last and of.has(stop.of))
-}
-
 fn Run.tick(edit self, history: History, day: Int) {
   timer = history.timers[@timer]
   if @deferral is some(deferral) and day <= deferral.day { return }
-  if @missed is not none or is_within(@leaves, day, timer.pauses) { return }
-  if is_within(@extensions, day, [@timer]) and @extended + @closed_days.size < timer.limit {
+  if @missed is not none or is_on_leave(@leaves, day, timer.pauses) { return }
+  is_extended = @extensions.any(each => each.timer == @timer and each.stop.has(day))
+  if is_extended and @extended + @closed_days.size < timer.limit {
     @extended += 1
     return
   }
@@ -295,8 +304,8 @@ fn Run.tick(edit self, history: History, day: Int) {
   }
 }
 
-fn Run.extensions_on(self, day: Int) -> List<Stop> {
-  @extensions.filter(stop => is_within([stop], day, [@timer]))
+fn Run.extensions_on(self, day: Int) -> List<Extension> {
+  @extensions.filter(each => each.timer == @timer and each.stop.has(day))
 }
 
 // Returns the deadline of a run that has been ticked through `today`.
@@ -324,21 +333,22 @@ fn History.start_run(
   today: Int,
   deferral: Deferral? = none,
 ) -> Run {
-  extensions = @extensions.filter(stop => deferral is none or stop.first > start)
+  extensions = @extensions.filter(each => deferral is none or each.stop.first > start)
   var run = Run {
     timer,
     part,
     start,
     deferral,
     days_left: if deferral is some(each) { each.due - start } else { @timers[timer].days },
-    leaves: @leaves.filter(stop => stop.granted is none),
-    extensions: extensions.filter(stop => stop.granted is none),
+    leaves: @leaves.filter(each => each.stop.granted is none),
+    extensions: extensions.filter(each => each.stop.granted is none),
   }
 
-  for day in Set.of((@leaves + extensions).filter_map(stop => stop.granted)).keys().sorted() {
+  stops = @leaves.map(each => each.stop) + extensions.map(each => each.stop)
+  for day in Set.of(stops.filter_map(stop => stop.granted)).keys().sorted() {
     if day > today or day > run.due(self, start) { continue }
-    run.leaves.append(@leaves.filter(stop => stop.granted == day))
-    run.extensions.append(extensions.filter(stop => stop.granted == day))
+    run.leaves.append(@leaves.filter(each => each.stop.granted == day))
+    run.extensions.append(extensions.filter(each => each.stop.granted == day))
   }
 
   run
@@ -417,9 +427,9 @@ fn Model.expire(edit self, day: Int) {
     @missed.push_unique((run.timer, due))
     timer = @history.timers[run.timer]
     for at, leave in @history.leaves {
-      if not (due < (leave.granted else due) <= @today) { continue }
+      if not (due < (leave.stop.granted else due) <= @today) { continue }
       for lived in run.start + 1..=due + 1 {
-        if is_within([leave], lived, timer.pauses) {
+        if is_on_leave([leave], lived, timer.pauses) {
           @late_leaves.push_unique((run.timer, due, at))
         }
       }
@@ -474,11 +484,11 @@ fn Model.live(edit self, day: Int) {
     if @history.allowances.has((day, of)) { @allow(of, day) }
   }
 
-  deferrals = @history.deferrals.filter(each => each.day == day).sorted_by(each => each.of)
+  deferrals = @history.deferrals.filter(each => each.day == day).sorted_by(each => each.timer)
   first_deferral = @petitions.size
   for deferral in deferrals {
     did = @defer(deferral)
-    @petitions.push((day, "c{deferral.of}", "defer{did}"))
+    @petitions.push((day, "c{deferral.timer}", "defer{did}"))
   }
 
   @lift(day)
@@ -552,12 +562,12 @@ fn Model.allow(edit self, of: Int, day: Int) {
 
 // Defers each run of the timer that doesn't have this deferral yet, and returns their names.
 fn Model.defer(edit self, deferral: Deferral) -> Text {
-  timer = @history.timers[deferral.of]
+  timer = @history.timers[deferral.timer]
   var names = ""
   for part in 0..2 {
-    counts = @runs.filter(run => run.timer == deferral.of and run.part == part)
+    counts = @runs.filter(run => run.timer == deferral.timer and run.part == part)
     if counts.is_empty() or counts.any(run => run.deferral == deferral) { continue }
-    @runs.push(@history.start_run(deferral.of, part, deferral.day, @today, deferral))
+    @runs.push(@history.start_run(deferral.timer, part, deferral.day, @today, deferral))
     names.add(match timer.kind {
       :probation | :dismissal => " {timer.to}"
       :conditions | :parts if timer.of == 0 => " m0 p{part}"
@@ -585,7 +595,7 @@ data Summary {
   moved: List<(Text, Int)>,  // The clock of each moved deadline, and where it was moved from.
   controlling: Int?,
   // An extension's clock, first day, missed deadline and fault.
-  late: List<(Text, Int, Int, Text)>,
+  late_extensions: List<(Text, Int, Int, Text)>,
   // A note's day and clock, the leave's kind and first day, and the missed deadline.
   late_leaves: List<(Int, Text, Text, Int, Int)>,
   petitions: List<(Int, Text, Text)>,
@@ -599,8 +609,9 @@ fn Model.late_extensions(self) -> List<(Text, Int, Int, Text)> {
   }
 
   for (timer, due) in @missed {
-    for stop in @history.extensions {
-      if stop.of != timer or used.has(stop) or (stop.granted else @today) > @today { continue }
+    for extension in @history.extensions {
+      stop = extension.stop
+      if extension.timer != timer or used.has(extension) or not stop.is_on_file(@today) { continue }
       if stop.first >= due + 2 {
         late.push(("c{timer}", stop.first, due, "began"))
       } else if (stop.granted else due) > due {
@@ -624,7 +635,7 @@ fn modeled(history: History, today: Int) -> Summary {
   if model.dismissed_on is some(day) { status = "dismissed {day}" }
   if today < admitted { status = "applicant" }
 
-  leaves = history.leaves.filter(stop => (stop.granted else today) <= today)
+  leaves = history.leaves.filter(each => each.stop.is_on_file(today))
   Summary {
     status,
     is_on_probation: dues.any(((_, due)) => due < today),
@@ -632,21 +643,21 @@ fn modeled(history: History, today: Int) -> Summary {
     attempts: model.attempts,
     limits: model.extra.map(extra => some(history.attempts + extra)),
     open: [0, 1, 2]
-      .filter(of => model.may_sit(of, today) and not is_within(leaves, today, [0, 1]))
+      .filter(of => model.may_sit(of, today) and not is_on_leave(leaves, today, [0, 1]))
       .filter(of => not history.exams.any(exam => exam.day == today and exam.of == of))
       .map(of => "m{of}"),
     dues: dues.sorted(),
     deferred: model.listed()
-      .filter_map(run => run.deferral.map(each => ("c{each.of}", each.day, each.due)))
+      .filter_map(run => run.deferral.map(each => ("c{each.timer}", each.day, each.due)))
       .sorted(),
     moved: model.listed()
       .filter_map(run => run.moved_from(history, today).map(day => ("c{run.timer}", day)))
       .sorted(),
     controlling: dues.map(((_, due)) => due).filter(due => due >= today).min(),
-    late: model.late_extensions(),
+    late_extensions: model.late_extensions(),
     late_leaves: model.late_leaves
       .map(((timer, due, at)) => {
-        (due + 1, "c{timer}", "k{history.leaves[at].of}", history.leaves[at].first, due)
+        (due + 1, "c{timer}", "k{history.leaves[at].kind}", history.leaves[at].stop.first, due)
       })
       .sorted(),
     petitions: model.petitions,
@@ -677,7 +688,7 @@ fn summary(standing: Standing) -> Summary {
     deferred: standing.deadlines.filter_map(deferral_in).sorted(),
     moved: standing.deadlines.filter_map(move_in).sorted(),
     controlling: standing.controlling_deadline().map(each => each.rank()),
-    late: standing.notes.filter_map(late_extension_in).sorted(),
+    late_extensions: standing.notes.filter_map(late_extension_in).sorted(),
     late_leaves: standing.notes.filter_map(late_leave_in).sorted(),
     petitions: standing.notes.filter_map(petition_in),
     lifted: standing.notes.filter_map(lifting_in),
@@ -753,10 +764,20 @@ test "agrees with the model on histories that reach every status" {
     expect summary(standing) == expected
     seen.add(expected.status.cut(' ').0)
     if expected.is_on_probation { seen.add("probation") }
-    seen.extend(expected.late.map(each => each.3))
+    seen.extend(expected.late_extensions.map(((_, _, _, fault)) => "{fault} too late"))
   }
 
-  expect seen.size == 9
+  expect seen == Set.of([
+    "applicant",
+    "precandidate",
+    "candidate",
+    "lapsed",
+    "complete",
+    "dismissed",
+    "probation",
+    "began too late",
+    "granted too late",
+  ])
 }
 
 test "a sitting counts just when its milestone was said to be open, or only a leave was in the way" (
@@ -816,9 +837,10 @@ test "a voided sitting is as if it had never been held" (seed: u64) {
 fn History.with_a_stop(self, seed: u64, granted: Int? = none) -> History {
   var more = copy self, rng = random.new(~seed)
   if @timers.is_empty() or rng.below(2) == 0 {
-    more.leaves.push(Stop { ..random_stop(edit rng, rng.below(2)), granted })
+    more.leaves.push(random_leave(edit rng, granted))
   } else {
-    more.extensions.push(Stop { ..random_stop(edit rng, rng.below(@timers.size)), granted })
+    timer = rng.below(@timers.size)
+    more.extensions.push(Extension { timer, stop: random_stop(edit rng, granted) })
   }
 
   more
@@ -852,7 +874,7 @@ test "a grant changes nothing that happened before it, and on its day brings no 
       deferred: now.deferred,
       moved: now.moved,
       controlling: now.controlling,
-      late: now.late,
+      late_extensions: now.late_extensions,
       late_leaves: now.late_leaves,
     }
 
@@ -901,8 +923,8 @@ test "the controlling deadline warns of dismissal just when missing it would bri
     history.exams.retain(exam => exam.day <= today and (exam.voided_on else today) <= today)
     history.met.retain(((day, _, _)) => day <= today)
     history.drop_petitions_after(today)
-    history.leaves.retain(stop => (stop.granted else today) <= today)
-    history.extensions.retain(stop => (stop.granted else today) <= today)
+    history.leaves.retain(each => each.stop.is_on_file(today))
+    history.extensions.retain(each => each.stop.is_on_file(today))
     standing = replayed(history, today, seed)
     deadline = standing.controlling_deadline() else continue
 
@@ -1010,8 +1032,8 @@ test "on its day, a deferral brings no deadline closer" {
     (seed, today) = (u64(number), number % 40)
     history = random_history(seed)
     var rng = random.new(~seed)
-    deferral = Deferral { day: today, of: rng.below(5), due: today + 1 + rng.below(30) }
-    if deferral.of >= history.timers.size or history.deferrals.any(each => each.day == today) {
+    deferral = Deferral { day: today, timer: rng.below(5), due: today + 1 + rng.below(30) }
+    if deferral.timer >= history.timers.size or history.deferrals.any(each => each.day == today) {
       continue
     }
 
@@ -1039,16 +1061,16 @@ test "a deferral reaches every run of its clock that's going at the end of its d
     var history = History { ..random_history(seed), deferrals: [] }, rng = random.new(~seed)
     days = Set.of(history.exams.map(each => each.day) + history.waivers.map(each => each.day))
     for day in days {
-      for of in 0..history.timers.size {
+      for timer in 0..history.timers.size {
         due = day + 1 + rng.below(30)
-        if rng.below(4) == 0 { history.deferrals.push(Deferral { day, of, due }) }
+        if rng.below(4) == 0 { history.deferrals.push(Deferral { day, timer, due }) }
       }
     }
 
     today = rng.below(50)
     standing = replayed(history, today, seed)
     for deadline in standing.deadlines {
-      for deferral in history.deferrals.filter(each => each.of == timer_of(deadline)) {
+      for deferral in history.deferrals.filter(each => each.timer == timer_of(deadline)) {
         if deadline.started <= deferral.day <= today { expect deadline.rank() >= deferral.due }
         started_that_day += Int(deadline.started == deferral.day)
       }
@@ -1064,11 +1086,12 @@ test "a deferral reaches every run of its clock that's going at the end of its d
 fn History.stop_around(edit self, edit rng: random.Rng, deadline: milestones.Deadline) {
   from = deadline.countdown.moved_from else return
   first = from + 1 + rng.below(deadline.rank() - from + 2)
-  stop = Stop { first, last: first + rng.below(12), of: rng.below(2) }
+  stop = Stop { first, last: first + rng.below(12) }
+  kind = rng.below(2)
   if rng.below(2) == 0 {
-    @leaves.push(stop)
+    @leaves.push(Leave { kind, stop })
   } else {
-    @extensions.push(Stop { ..stop, of: timer_of(deadline) })
+    @extensions.push(Extension { timer: timer_of(deadline), stop })
   }
 }
 
@@ -1099,11 +1122,11 @@ test "no deadline falls on a closed day, and no clock runs out during a leave th
     for deadline in standing.deadlines + expired {
       due = deadline.rank()
       timer = history.timers[timer_of(deadline)]
-      leaves = history.leaves.filter(stop => (stop.granted else 0) <= min(due, today))
-      expect not history.is_closed(due) and not is_within(leaves, due + 1, timer.pauses)
+      leaves = history.leaves.filter(each => each.stop.is_on_file(min(due, today)))
+      expect not history.is_closed(due) and not is_on_leave(leaves, due + 1, timer.pauses)
       if deadline.countdown.moved_from is not none {
         moved += 1
-        moved_into_a_stop += Int(is_within(leaves, due, timer.pauses))
+        moved_into_a_stop += Int(is_on_leave(leaves, due, timer.pauses))
       }
     }
   }
@@ -1143,11 +1166,11 @@ test "a deadline on a weekend is moved just when some line closes that day" {
   var moved = 0, left = 0
   for number in 0..2000 {
     (seed, today) = (u64(number), number % 20)
-    var history = History { ..random_history(seed), closes_weekends: false }
-    var rng = random.new(~seed)
+    var history = random_history(seed), rng = random.new(~seed)
+    history.weekends.retain(each => each.first is not none)
     for _ in 0..3 {
       first = rng.below(40)
-      history.weekend_spans.push((first, first + rng.below(15)))
+      history.weekends.push(Weekends { first, last: first + rng.below(15) })
     }
 
     for deadline in replayed(history, today, seed).deadlines {
@@ -1173,8 +1196,9 @@ test "agrees with the model on leaves that were granted too late, whatever the o
     var history = random_history(seed), rng = random.new(~seed)
     if number % 2 == 0 { history.exams.retain(_ => rng.below(8) == 0) }
     for _ in 0..4 {
-      stop = random_stop(edit rng, rng.below(2))
-      history.leaves.push(Stop { ..stop, granted: rng.below(80) })
+      var leave = random_leave(edit rng)
+      leave.stop.granted = rng.below(80)
+      history.leaves.push(leave)
     }
 
     standing = replayed(history, today, seed)
