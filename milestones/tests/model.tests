@@ -887,28 +887,41 @@ test "a grant changes nothing that happened before it, and on its day brings no 
   expect moved > 25
 }
 
+fn has_expiry(standing: Standing) -> Bool { standing.notes.any(note => note.remark is :expired(_)) }
+
+// Checks that the results and the runs are the same, and that none is due sooner. Returns how many
+// of the deadlines differ.
+fn expect_no_worse(before: Standing, after: Standing) -> Int {
+  expect after.status == before.status
+  expect after.milestones.map(each => each.progress) == before.milestones.map(each => each.progress)
+  expect after.deadlines.size == before.deadlines.size
+
+  var moved = 0
+  for later in after.deadlines {
+    sooner = same_run(before, later)
+    expect sooner is some(each) and each.rank() <= later.rank()
+    if sooner != later { moved += 1 }
+  }
+
+  moved
+}
+
+fn same_run(standing: Standing, deadline: milestones.Deadline) -> milestones.Deadline? {
+  standing.deadlines.first_where(
+    each => each.clock == deadline.clock and each.stake == deadline.stake
+  )
+}
+
 test "if nothing has run out, one more stop changes no result and brings no deadline closer" {
   set_time_limit(120s)
   var moved = 0
   for number in 0..2000 {
-    seed = u64(number)
+    (seed, today) = (u64(number), number % 50)
     history = random_history(seed)
-    before = replayed(history, number % 50, seed)
-    if before.notes.any(note => note.remark is :expired(_)) { continue }
+    before = replayed(history, today, seed)
+    if has_expiry(before) { continue }
 
-    after = replayed(history.with_a_stop(seed), number % 50, seed)
-    expect after.status == before.status
-    expect after.milestones.map(each => each.progress)
-      == before.milestones.map(each => each.progress)
-    expect after.deadlines.size == before.deadlines.size
-    for later in after.deadlines {
-      sooner = before.deadlines.first_where(each => {
-        each.clock == later.clock and each.stake == later.stake
-      })
-
-      expect sooner is some(each) and each.rank() <= later.rank()
-      if sooner != later { moved += 1 }
-    }
+    moved += expect_no_worse(before, replayed(history.with_a_stop(seed), today, seed))
   }
 
   expect moved > 50
@@ -1040,10 +1053,7 @@ test "on its day, a deferral brings no deadline closer" {
     before = replayed(history, today, seed)
     after = replayed(History { ..history, deferrals: history.deferrals + [deferral] }, today, seed)
     for sooner in before.deadlines {
-      later = after.deadlines.first_where(each => {
-        each.clock == sooner.clock and each.stake == sooner.stake
-      })
-
+      later = same_run(after, sooner)
       expect later is some(each) and each.rank() >= sooner.rank()
       if later != sooner { moved += 1 }
     }
@@ -1141,21 +1151,13 @@ test "if nothing has run out, closing more days changes no result and brings no 
     (seed, today) = (u64(number), number % 50)
     history = random_history(seed)
     before = replayed(history, today, seed)
-    if before.notes.any(note => note.remark is :expired(_)) { continue }
+    if has_expiry(before) { continue }
 
     var more = copy history, rng = random.new(~seed)
     more.close_some_days(edit rng)
     after = replayed(more, today, seed)
-    expect after.status == before.status and after.milestones == before.milestones
-    expect after.deadlines.size == before.deadlines.size
-    for later in after.deadlines {
-      sooner = before.deadlines.first_where(each => {
-        each.clock == later.clock and each.stake == later.stake
-      })
-
-      expect sooner is some(each) and each.rank() <= later.rank()
-      if sooner != later { moved += 1 }
-    }
+    expect after.milestones == before.milestones
+    moved += expect_no_worse(before, after)
   }
 
   expect moved > 50
