@@ -5,6 +5,7 @@ import server/scenarios { CommandResult, run_command, write_file }
 const example_handbook: Str = embed "../example/handbook.txt"
 const example_students: Str = embed "../example/students.txt"
 const example_standing: Str = embed "../example/standing.txt"
+const readme: Str = embed "../README.md"
 
 fn with_tool(scene: fn()) {
   files = [("handbook", example_handbook), ("students", example_students)]
@@ -15,6 +16,18 @@ test "the example prints its standings" with scenarios {
   with_tool(() => {
     expect run_command("handbook students --on 2027-01-07")
       == CommandResult { stdout: example_standing }
+  })
+}
+
+test "README.md's example runs as it's shown" with scenarios {
+  // These are its handbook, its records and its report.
+  texts = readme.split_text("```text\n").list()[1..].map(piece => piece.cut_text("```").0)
+  command = "handbook.txt students.txt --on 2027-01-07"
+  expect readme.contains("tmp/main {command}\n")
+  with_tool(() => {
+    write_file("handbook.txt", texts[0])
+    write_file("students.txt", texts[1])
+    expect run_command(command) == CommandResult { stdout: texts[2] }
   })
 }
 
