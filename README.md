@@ -243,5 +243,5 @@ Reading the files, the order of deadlines on the same day, the other notes and t
 wording are tested by examples. That a record names only what's in the handbook is checked as it's
 read, and again in the replay.
 
-`stet test --scripts` runs the tests. milestones/tests has a file of examples for each rule on stops,
-petitions and closed days, and its folder random has the model.
+`stet test --scripts` runs the tests. milestones/tests has files of examples for stops, petitions,
+closed days and mistakes, and its folder random has the model.

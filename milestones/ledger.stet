@@ -16,7 +16,7 @@ pub type Ledger {
   pub readonly reached: Map<Point, Day> = Map(),  // The day when each point was first reached.
   pub readonly deferrals: List<DeferredRun> = [],
   pub readonly dismissal: (Day, Cause)? = none,
-  pub readonly notes: List<Note> = [],  // These are as they were written. See `final_note`.
+  pub readonly notes: List<Note> = [],  // `final_note` brings a deferral's up to date.
 }
   claim @progress.items.size == @handbook.milestones.size
   claim every at, each in @progress.items {
